@@ -1,0 +1,19 @@
+// The tables.
+import server/db
+
+pub type Migrations {}
+
+// At startup the server runs any of these that it hasn't run before. To change a table, add a step
+// at the end, and never edit one that has run.
+pub Migrations is db.Schema {
+  steps = [
+    db.app_id("fe97f23199b29adf"),
+    db.step(
+      "create_style",
+      """
+        create table style (id bigserial primary key, name text not null);
+        create unique index style_named_once on style (lower(name))
+        """,
+    ),
+  ]
+}
