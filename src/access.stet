@@ -1,11 +1,61 @@
 // Who is calling, and which rows they may reach. A statement takes each table from one of these
 // functions, so a handler can't forget a check.
-import sql
+import json { Json }
+import keys
+import sql { Row }
+import server/auth
+import server/http { SignedIn, Staff }
+import server/row_ids
 import server/tables
+
+// ## Callers
+
+// The library knows a role by its number, and treats the last as staff.
+pub type Role = field_worker | researcher | admin
+pub Role is Json
+pub Role is Row
+
+// The migration that creates the accounts adds this one.
+const admin_id: Str = "1"
+
+data TokenOwner is Row { id: Int, role: Role }
+
+// The admin's token is a setting. Every other is stored, as its hash.
+pub fn sign_in(request: http.SignInRequest, admin_token: keys.Key) -> auth.SignIn<Text> {
+  proof = auth.verify_key("ADMIN_TOKEN", request.bearer(), admin_token) catch e {
+    return auth.key_unavailable(e)
+  }
+
+  if proof is not none {
+    return auth.by_proof_lookup(proof, _ => :found(copy admin_id, Int(Role.admin)))
+  }
+
+  auth.by_hash(request.bearer(), hash => {
+    owner = Accounts.whole().find_by_token<TokenOwner>("token_hash", hash) else return :unknown
+    :found("{owner.id}", Int(owner.role))
+  })
+}
+
+// ## Accounts
+
+pub type Accounts {}
+Accounts is tables.Shared { name = "account" }
+
+pub fn accounts_for_admin(_: Staff<Text>) -> sql.Writable<Accounts, sql.Everyone> {
+  Accounts.rows()
+}
 
 // ## Styles
 
 pub type Styles {}
 Styles is tables.Shared { name = "style" }
 
+pub Styles is row_ids.Table {
+  Key = Int
+  fn column() -> row_ids.Column { Styles.whole().ids_in("id") }
+}
+
 pub fn styles() -> sql.Rows<Styles> { Styles.rows().read_only() }
+
+// Field workers and researchers both come across styles that have no name here yet.
+pub fn styles_for_member(_: SignedIn<Text>) -> sql.Writable<Styles, sql.Everyone> { Styles.rows() }

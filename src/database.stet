@@ -1,5 +1,6 @@
 // The tables.
 import server/db
+import server/idempotency_sql
 
 pub type Migrations {}
 
@@ -13,6 +14,18 @@ pub Migrations is db.Schema {
       """
         create table style (id bigserial primary key, name text not null);
         create unique index style_named_once on style (lower(name))
+        """,
+    ),
+    idempotency_sql.create_table,
+    db.step(
+      "create_account",
+      """
+        create table account (
+          id bigserial primary key,
+          name text not null,
+          role text not null check (role in ('field_worker', 'researcher', 'admin')),
+          token_hash bytea unique);
+        insert into account (name, role) values ('admin', 'admin')
         """,
     ),
   ]

@@ -1,17 +1,20 @@
 // A survey service that dates sites by their pottery under rival chronologies. Any number of copies
 // can share the database.
 import cores
+import keys
 import settings
 import system
-import server/auth
 import server/config
 import server/db { Db }
 import server/http
+import ./access { Role }
 import ./database
+import ./accounts
 import ./styles
 
 fn add_routes(edit router: http.Router<Text>) {
   styles.add_routes(edit router)
+  accounts.add_routes(edit router)
   router.health("/healthz", () => true)
 }
 
@@ -20,7 +23,12 @@ fn main() {
   system.private_file_modes()
   host = settings.host("HOST") else "127.0.0.1"
   port = settings.port("PORT") else 8080
-  http_config = http.Config { max_body: 65_536 }
+  admin_token = Keys.get("ADMIN_TOKEN") else fail config.invalid("ADMIN_TOKEN", "it isn't set")
+  if not keys.has_min_size(admin_token, 16) {
+    fail config.invalid("ADMIN_TOKEN", "it's under 16 bytes, so it could be guessed")
+  }
+
+  http_config = http.Config { max_body: 65_536, staff_role: Int(Role.admin) }
 
   // Check the settings first, since a migration can't be undone.
   http_config.validate(host)
@@ -36,7 +44,7 @@ fn main() {
         host,
         port,
         http_config,
-        _ => auth.by_hash(none, _ => :unknown),
+        request => access.sign_in(request, admin_token),
         http.json_errors,
         add_routes,
       )

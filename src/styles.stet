@@ -1,16 +1,34 @@
 // The pottery styles that finds and chronologies both refer to.
+import error
 import json { Json }
 import sql { Row }
-import server/db { Page }
-import server/http { Anyone }
+import server/db { Page, Tx }
+import server/http { Anyone, Created, SignedIn }
 import server/owned
+import server/row_ids { Id }
 import server/verbs { Verbs }
-import ./access
+import ./access { Styles }
+import ./names { Name }
 
-pub fn add_routes(edit router: http.Router<Text>) { router.read("GET /styles", list_styles) }
+pub fn add_routes(edit router: http.Router<Text>) {
+  router.read("GET /styles", list_styles)
+  router.change("POST /styles", add_style)
+}
 
-data Style is Json, Row { id: Int, name: Text }
+data Style is Json, Row { id: Id<Styles>, name: Text }
 
 fn list_styles(_: Anyone, paging: owned.Wanted<200>) -> Page<Style> {
   db.page<Style>(access.styles(), "id", paging.page())
+}
+
+data NewStyle is Json { name: Name }
+
+fn add_style(member: SignedIn<Text>, edit tx: Tx, new: NewStyle) -> Created<Style> {
+  style = tx.execute_one<Style>("""
+    insert into {access.styles_for_member(member)} (name) values ({new.name})
+    on conflict do nothing returning *
+    """)
+    else fail error.conflict("A style already has that name.", code: "name_taken")
+
+  Created(style)
 }

@@ -1,0 +1,24 @@
+// Helpers for the tests that call the running server.
+import json
+import server/scenarios { TestClient, as_user }
+
+pub const admin_token: Str = "the admin's token for tests"
+
+fn with_token(name: Str, token: Str) -> TestClient {
+  as_user(name).with_header("authorization", "Bearer {token}")
+}
+
+pub fn admin() -> TestClient { with_token("admin", admin_token) }
+
+fn add_member(name: Str, role: Str) -> TestClient {
+  body = json.object().put("name", name).put("role", role).finish()
+  id = admin().post("/accounts", body).int_at("id")
+  with_token(name, admin().post("/accounts/{id}/token", "").text_at("token"))
+}
+
+pub fn field_worker(name: Str) -> TestClient { add_member(name, "field_worker") }
+pub fn researcher(name: Str) -> TestClient { add_member(name, "researcher") }
+
+pub fn add_style(member: TestClient, name: Str) -> Int {
+  member.post("/styles", json.object().put("name", name).finish()).int_at("id")
+}
