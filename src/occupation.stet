@@ -1,0 +1,80 @@
+// When a site may have been inhabited, given the spans of the styles that were found there.
+import ./years { Span, Year }
+
+pub spec fn covers(spans: [Span], year: Int) -> Bool {
+  any span in spans { span.first <= year <= span.last }
+}
+
+// They're in order, with at least one year between each and the next.
+pub spec fn are_apart(periods: [Span]) -> Bool {
+  every i in 0..periods.size {
+    every j in i + 1..periods.size {
+      periods[j].first - periods[i].last > if periods[i].last == -1 { 2 } else { 1 }
+    }
+  }
+}
+
+// Joins the spans that overlap or follow each other directly.
+pub fn periods(spans: [Span]) -> List<Span> {
+  claim every year: Year { covers(result, year) == covers(spans, year) }
+  claim are_apart(result)
+
+  sorted = spans.sorted_by(span => span.first)
+  var joined = List<Span>()
+  for at, span in sorted {
+    invariant every year: Year { covers(joined, year) == covers(sorted[..at], year) }
+    invariant are_apart(joined)
+    invariant every period in joined {
+      every rest in sorted[at..] { period.first <= rest.first }
+    }
+
+    if joined.last() is some(latest)
+        and years.position_of(span.first) <= years.position_of(latest.last) + 1 {
+      joined[joined.size - 1] = Span { first: latest.first, last: max(latest.last, span.last) }
+    } else {
+      joined.push(span)
+    }
+  }
+
+  joined
+}
+
+// The apparent abandonments: the years that no span covers, after one span and before another.
+pub fn gaps(spans: [Span]) -> List<Span> {
+  claim every year: Year {
+    covers(result, year)
+      == (not covers(spans, year)
+        and (any span in spans { span.last < year })
+        and (any span in spans { span.first > year }))
+  }
+
+  joined = periods(spans)
+  prove every span in spans { covers(joined, span.first) and covers(joined, span.last) }
+  if joined.is_empty() { return [] }
+  prove covers(spans, joined[0].first) and covers(spans, joined[joined.size - 1].last)
+
+  var between = List<Span>()
+  for at in 1..joined.size {
+    invariant every year: Year {
+      covers(between, year)
+        == (joined[0].first <= year <= joined[at - 1].last and not covers(joined, year))
+    }
+
+    between.push(Span {
+      first: years.year_after(joined[at - 1].last),
+      last: years.year_before(joined[at].first),
+    })
+  }
+
+  between
+}
+
+// The periods in which both sites may have been inhabited.
+pub fn shared_periods(ours: [Span], theirs: [Span]) -> List<Span> {
+  claim every year: Year {
+    covers(result, year) == (covers(ours, year) and covers(theirs, year))
+  }
+
+  their_periods = periods(theirs)
+  periods(ours).flat_map(our => their_periods.filter_map(their => our.overlap(their)))
+}
