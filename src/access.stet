@@ -1,5 +1,6 @@
 // Who is calling, and which rows they may reach. A statement takes each table from one of these
 // functions, so a handler can't forget a check.
+import error
 import json { Json }
 import keys
 import sql { Row }
@@ -7,6 +8,8 @@ import server/auth
 import server/http { SignedIn, Staff }
 import server/row_ids
 import server/tables
+import server/verbs
+import ./grid { Cell }
 
 // ## Callers
 
@@ -36,6 +39,17 @@ pub fn sign_in(request: http.SignInRequest, admin_token: keys.Key) -> auth.SignI
   })
 }
 
+pub check FieldWorker {}
+
+pub FieldWorker is verbs.Caller<Text> {
+  checks = ["field_worker"]
+
+  fn admit(take by: SignedIn<Text>, _given: (), edit _tx: verbs.NoDatabase) -> FieldWorker {
+    if by.role != Int(Role.field_worker) { fail error.forbidden() }
+    FieldWorker {}
+  }
+}
+
 // ## Accounts
 
 pub type Accounts {}
@@ -59,3 +73,29 @@ pub fn styles() -> sql.Rows<Styles> { Styles.rows().read_only() }
 
 // Field workers and researchers both come across styles that have no name here yet.
 pub fn styles_for_member(_: SignedIn<Text>) -> sql.Writable<Styles, sql.Everyone> { Styles.rows() }
+
+// ## Sites
+
+// These are the only columns that a public route can select, filter or sort by.
+pub data PublicSite is Row { id: Int, name: Text, cell: Cell }
+
+pub type Sites {}
+
+Sites is tables.Unowned {
+  name = "site"
+  Public = PublicSite
+}
+
+pub Sites is row_ids.Table {
+  Key = Int
+  fn column() -> row_ids.Column { Sites.whole().ids_in("id") }
+}
+
+pub fn sites() -> sql.Rows<PublicSite> { Sites.readable() }
+
+// With their exact locations and their notes.
+pub fn sites_for_member(_: SignedIn<Text>) -> sql.Rows<Sites> { Sites.whole().shared().read_only() }
+
+pub fn sites_for_field_worker(_: FieldWorker) -> sql.Writable<Sites, sql.Everyone> {
+  Sites.whole().shared()
+}

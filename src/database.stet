@@ -28,5 +28,20 @@ pub Migrations is db.Schema {
         insert into account (name, role) values ('admin', 'admin')
         """,
     ),
+    db.step(
+      "create_site",
+      """
+        create table site (
+          id bigserial primary key,
+          name text not null,
+          cell_row integer not null,
+          cell_column integer not null,
+          latitude numeric(8, 6) not null,
+          longitude numeric(9, 6) not null,
+          notes text not null);
+        create unique index site_named_once on site (lower(name));
+        create index site_by_cell on site (cell_row, cell_column)
+        """,
+    ),
   ]
 }

@@ -9,12 +9,14 @@ import server/db { Db }
 import server/http
 import ./access { Role }
 import ./database
+import ./sites
 import ./accounts
 import ./styles
 
 fn add_routes(edit router: http.Router<Text>) {
   styles.add_routes(edit router)
   accounts.add_routes(edit router)
+  sites.add_routes(edit router)
   router.health("/healthz", () => true)
 }
 

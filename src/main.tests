@@ -4,7 +4,7 @@ import tasks
 import server/db { Schema }
 import server/scenarios { anonymous }
 import server/test_db
-import ./scenes { add_style, admin, admin_token, field_worker, researcher }
+import ./scenes { add_site, add_style, admin, admin_token, field_worker, researcher, site_body }
 
 with scenarios
 
@@ -48,5 +48,44 @@ test "when two members name the same style at once, it's added once" {
     bodies = [`{"name":"Moche"}`, `{"name":"MOCHE"}`]
     statuses = tasks.map_index(2, i => members[i].post("/styles", bodies[i]).status())
     expect statuses.sorted() == [201, 409]
+  })
+}
+
+// ## Sites
+
+test "the public sees a site's area, and members see its location and notes" {
+  with_server(() => {
+    body = site_body("Huaca Alta", -8.134912, -78.990817, "Behind the school")
+    expect field_worker("ana").post("/sites", body).status() == 201
+
+    shown = `{"id":1,"name":"Huaca Alta","area":`
+      + `{"south":-8.15,"west":-79.00,"north":-8.10,"east":-78.95}}`
+    expect anonymous().get("/sites/1").body == shown
+    expect anonymous().get("/sites").json_at("items.0") == shown
+    expect anonymous().get("/sites/1/record").status() == 401
+
+    record = researcher("rosa").get("/sites/1/record")
+    expect record.json_at("location") == `{"latitude":-8.134912,"longitude":-78.990817}`
+    expect record.text_at("notes") == "Behind the school"
+    expect record.header("cache-control").contains("no-store")
+  })
+}
+
+test "a field worker corrects a site, and its area follows" {
+  with_server(() => {
+    ana = field_worker("ana")
+    (id, other_id) = (add_site(ana, "Huaca Alta"), add_site(ana, "Pampa"))
+    moved = site_body("Huaca Baja", -8.01, -78.5)
+    expect researcher("rosa").put("/sites/{id}", moved).status() == 403
+    expect ana.put("/sites/{id}", moved).status() == 200
+    expect anonymous().get("/sites/{id}").json_at("area.south") == "-8.05"
+
+    expect ana.put("/sites/{other_id}", moved).status() == 409
+    expect ana.post("/sites", moved).status() == 409
+    expect ana.put("/sites/99", moved).status() == 404
+    expect ana.post("/sites", moved.replace("-8.01", "-98.01")).status() == 400
+
+    expect ana.delete("/sites/{other_id}").status() == 204
+    expect anonymous().get("/sites/{other_id}").status() == 404
   })
 }

@@ -1,6 +1,7 @@
 // Helpers for the tests that call the running server.
 import json
 import server/scenarios { TestClient, as_user }
+import ./grid { Latitude, Location, Longitude }
 
 pub const admin_token: Str = "the admin's token for tests"
 
@@ -21,4 +22,18 @@ pub fn researcher(name: Str) -> TestClient { add_member(name, "researcher") }
 
 pub fn add_style(member: TestClient, name: Str) -> Int {
   member.post("/styles", json.object().put("name", name).finish()).int_at("id")
+}
+
+pub fn site_body(name: Str, latitude: Latitude, longitude: Longitude, notes: Str = "") -> Text {
+  location = Location { latitude, longitude }
+  json.object().put("name", name).put("location", location).put("notes", notes).finish()
+}
+
+pub fn add_site(
+  worker: TestClient,
+  name: Str,
+  latitude: Latitude = -8.134912,
+  longitude: Longitude = -78.990817,
+) -> Int {
+  worker.post("/sites", site_body(name, latitude, longitude)).int_at("id")
 }

@@ -1,0 +1,76 @@
+// Field workers record sites. Members may read the whole record, and the public only its area.
+import error
+import json { Json }
+import sql { Row }
+import server/db { Page, Tx }
+import server/http { Anyone, Created, SignedIn }
+import server/owned
+import server/row
+import server/row_ids { Id }
+import server/verbs { Verbs }
+import ./access { FieldWorker, PublicSite, Sites }
+import ./grid { Area, Location }
+import ./names { Name, Notes }
+
+pub fn add_routes(edit router: http.Router<Text>) {
+  router.read("GET /sites", list_sites)
+  router.query("GET /sites/:id", show_site)
+  router.query("GET /sites/:id/record", show_record)
+  router.change("POST /sites", add_site)
+  router.change("PUT /sites/:id", correct_site)
+  router.change("DELETE /sites/:id", remove_site)
+}
+
+// A site as every public reply shows it.
+pub data SiteView is Json { id: Int, name: Text, area: Area }
+
+pub fn view(site: PublicSite) -> SiteView {
+  SiteView { id: site.id, name: site.name, area: site.cell.area() }
+}
+
+pub fn find(edit tx: Tx, id: Int) -> PublicSite {
+  error.found(tx.find<PublicSite>(access.sites(), id))
+}
+
+fn list_sites(_: Anyone, paging: owned.Wanted<200>) -> Page<SiteView> {
+  page = db.page<PublicSite>(access.sites(), "id", paging.page())
+  Page { items: page.items.map(view), next: page.next }
+}
+
+fn show_site(_: Anyone, edit tx: Tx, id: Int) -> SiteView { view(find(edit tx, id)) }
+
+data Record is Json, Row { id: Id<Sites>, name: Text, location: Location, notes: Text }
+
+fn show_record(member: SignedIn<Text>, edit tx: Tx, id: Int) -> Record {
+  error.found(tx.find<Record>(access.sites_for_member(member), id))
+}
+
+data NewSite is Json { name: Name, location: Location, notes: Notes = "" }
+
+// If the name is taken, a unique index refuses the row, and the reply is a 409.
+fn add_site(worker: FieldWorker, edit tx: Tx, new: NewSite) -> Created<Record> {
+  (location, cell) = (new.location, new.location.cell())
+  Created(row.required(tx.execute_one<Record>("""
+    insert into {access.sites_for_field_worker(worker)}
+      (name, notes, latitude, longitude, cell_row, cell_column)
+    values
+      ({new.name}, {new.notes}, {location.latitude}, {location.longitude}, {cell.row}, {cell.column})
+    returning *
+    """)))
+}
+
+fn correct_site(worker: FieldWorker, edit tx: Tx, id: Int, new: NewSite) -> Record {
+  (location, cell) = (new.location, new.location.cell())
+  error.found(tx.execute_one<Record>("""
+    update {access.sites_for_field_worker(worker)}
+    set name = {new.name}, notes = {new.notes},
+      latitude = {location.latitude}, longitude = {location.longitude},
+      cell_row = {cell.row}, cell_column = {cell.column}
+    where id = {id}
+    returning *
+    """))
+}
+
+fn remove_site(worker: FieldWorker, edit tx: Tx, id: Int) {
+  tx.must_change("delete from {access.sites_for_field_worker(worker)} where id = {id}")
+}
