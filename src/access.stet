@@ -39,14 +39,18 @@ pub fn sign_in(request: http.SignInRequest, admin_token: keys.Key) -> auth.SignI
   })
 }
 
-pub check FieldWorker {}
+fn account_id(member: SignedIn<Text>) -> Int {
+  member.id.to_int() else panic("sign_in gives an account's number")
+}
+
+pub check FieldWorker { pub readonly id: Int }
 
 pub FieldWorker is verbs.Caller<Text> {
   checks = ["field_worker"]
 
   fn admit(take by: SignedIn<Text>, _given: (), edit _tx: verbs.NoDatabase) -> FieldWorker {
     if by.role != Int(Role.field_worker) { fail error.forbidden() }
-    FieldWorker {}
+    FieldWorker { id: account_id(by) }
   }
 }
 
@@ -98,4 +102,29 @@ pub fn sites_for_member(_: SignedIn<Text>) -> sql.Rows<Sites> { Sites.whole().sh
 
 pub fn sites_for_field_worker(_: FieldWorker) -> sql.Writable<Sites, sql.Everyone> {
   Sites.whole().shared()
+}
+
+// ## Finds
+
+pub data PublicFind is Json, Row { id: Int, site_id: Int, style_id: Int }
+
+pub type Finds {}
+
+Finds is tables.Unowned {
+  name = "find"
+  Public = PublicFind
+}
+
+pub Finds is row_ids.Table {
+  Key = Int
+  fn column() -> row_ids.Column { Finds.whole().ids_in("id") }
+}
+
+pub fn finds() -> sql.Rows<PublicFind> { Finds.readable() }
+
+// With their notes.
+pub fn finds_for_member(_: SignedIn<Text>) -> sql.Rows<Finds> { Finds.whole().shared().read_only() }
+
+pub fn finds_for_field_worker(_: FieldWorker) -> sql.Writable<Finds, sql.Everyone> {
+  Finds.whole().shared()
 }

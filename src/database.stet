@@ -43,5 +43,18 @@ pub Migrations is db.Schema {
         create index site_by_cell on site (cell_row, cell_column)
         """,
     ),
+    db.step(
+      "create_find",
+      """
+        create table find (
+          id bigserial primary key,
+          site_id bigint not null references site,
+          style_id bigint not null references style,
+          recorded_by bigint not null references account,
+          notes text not null);
+        create index find_by_site on find (site_id, style_id);
+        create index find_by_style on find (style_id)
+        """,
+    ),
   ]
 }

@@ -9,6 +9,7 @@ import server/db { Db }
 import server/http
 import ./access { Role }
 import ./database
+import ./finds
 import ./sites
 import ./accounts
 import ./styles
@@ -17,6 +18,7 @@ fn add_routes(edit router: http.Router<Text>) {
   styles.add_routes(edit router)
   accounts.add_routes(edit router)
   sites.add_routes(edit router)
+  finds.add_routes(edit router)
   router.health("/healthz", () => true)
 }
 

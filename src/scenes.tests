@@ -1,6 +1,6 @@
 // Helpers for the tests that call the running server.
 import json
-import server/scenarios { TestClient, as_user }
+import server/scenarios { Reply, TestClient, as_user }
 import ./grid { Latitude, Location, Longitude }
 
 pub const admin_token: Str = "the admin's token for tests"
@@ -36,4 +36,9 @@ pub fn add_site(
   longitude: Longitude = -78.990817,
 ) -> Int {
   worker.post("/sites", site_body(name, latitude, longitude)).int_at("id")
+}
+
+pub fn post_find(worker: TestClient, site_id: Int, style_id: Int, notes: Str = "") -> Reply {
+  body = json.object().put("style_id", style_id).put("notes", notes).finish()
+  worker.post("/sites/{site_id}/finds", body)
 }

@@ -72,5 +72,9 @@ fn correct_site(worker: FieldWorker, edit tx: Tx, id: Int, new: NewSite) -> Reco
 }
 
 fn remove_site(worker: FieldWorker, edit tx: Tx, id: Int) {
+  if tx.one<Int>("select id from {access.finds()} where site_id = {id} limit 1") is not none {
+    fail error.conflict("Remove this site's finds first.", code: "has_finds")
+  }
+
   tx.must_change("delete from {access.sites_for_field_worker(worker)} where id = {id}")
 }

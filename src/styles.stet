@@ -32,3 +32,11 @@ fn add_style(member: SignedIn<Text>, edit tx: Tx, new: NewStyle) -> Created<Styl
 
   Created(style)
 }
+
+// Fails with 400 unless each of these names a style.
+pub fn check_known(edit tx: Tx, ids: [Int]) {
+  known = tx.all<Int>("select id from {access.styles()} where id = any({ids})")
+  if ids.first_where(id => not known.has(id)) is some(unknown) {
+    fail error.bad_request("There is no style {unknown}.", code: "unknown_style")
+  }
+}
