@@ -5,7 +5,7 @@ import json { Json }
 import keys
 import sql { Row }
 import server/auth
-import server/http { SignedIn, Staff }
+import server/http { MaybeStaff, SignedIn, Staff }
 import server/row_ids
 import server/tables
 import server/verbs
@@ -51,6 +51,17 @@ pub FieldWorker is verbs.Caller<Text> {
   fn admit(take by: SignedIn<Text>, _given: (), edit _tx: verbs.NoDatabase) -> FieldWorker {
     if by.role != Int(Role.field_worker) { fail error.forbidden() }
     FieldWorker { id: account_id(by) }
+  }
+}
+
+pub check Researcher { pub readonly id: Int }
+
+pub Researcher is verbs.Caller<Text> {
+  checks = ["researcher"]
+
+  fn admit(take by: SignedIn<Text>, _given: (), edit _tx: verbs.NoDatabase) -> Researcher {
+    if by.role != Int(Role.researcher) { fail error.forbidden() }
+    Researcher { id: account_id(by) }
   }
 }
 
@@ -127,4 +138,34 @@ pub fn finds_for_member(_: SignedIn<Text>) -> sql.Rows<Finds> { Finds.whole().sh
 
 pub fn finds_for_field_worker(_: FieldWorker) -> sql.Writable<Finds, sql.Everyone> {
   Finds.whole().shared()
+}
+
+// ## Chronologies
+
+pub type Chronologies {}
+Chronologies is tables.Shared { name = "chronology" }
+
+pub Chronologies is row_ids.Table {
+  Key = Int
+  fn column() -> row_ids.Column { Chronologies.whole().ids_in("id") }
+}
+
+pub type StyleSpans {}
+StyleSpans is tables.Shared { name = "style_span" }
+
+pub fn chronologies() -> sql.Rows<Chronologies> { Chronologies.rows().read_only() }
+pub fn style_spans() -> sql.Rows<StyleSpans> { StyleSpans.rows().read_only() }
+
+pub fn chronologies_for_researcher(_: Researcher) -> sql.Writable<Chronologies, sql.Everyone> {
+  Chronologies.rows()
+}
+
+pub fn style_spans_for_researcher(_: Researcher) -> sql.Writable<StyleSpans, sql.Everyone> {
+  StyleSpans.rows()
+}
+
+// Its author or an admin may withdraw a chronology, and a rival may not.
+pub fn withdraw_chronology(member: MaybeStaff<Text>, id: Int, published_by: Int) -> sql.Statement {
+  if member.staff is none and account_id(member.caller) != published_by { fail error.forbidden() }
+  "update {Chronologies.rows()} set is_withdrawn = true where id = {id}"
 }

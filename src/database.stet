@@ -1,5 +1,6 @@
 // The tables.
 import server/db
+import server/db_rules
 import server/idempotency_sql
 
 pub type Migrations {}
@@ -56,5 +57,46 @@ pub Migrations is db.Schema {
         create index find_by_style on find (style_id)
         """,
     ),
+    db.step(
+      "create_chronology",
+      """
+        create table chronology (
+          id bigserial primary key,
+          name text not null,
+          source text not null,
+          style_count integer not null,
+          published_by bigint not null references account,
+          published_at timestamptz not null default now(),
+          is_withdrawn boolean not null default false);
+        create unique index chronology_named_once on chronology (lower(name));
+        create table style_span (
+          chronology_id bigint not null references chronology,
+          style_id bigint not null references style,
+          first_year integer not null,
+          last_year integer not null,
+          primary key (chronology_id, style_id),
+          constraint no_year_zero check (first_year <> 0 and last_year <> 0),
+          constraint years_in_order
+            check (-20000 <= first_year and first_year <= last_year and last_year <= 20000))
+        """,
+    ),
+
+    // Once it's published, a chronology can be withdrawn, and nothing else about it can change.
+    db_rules.on_update(
+      "chronology_is_only_withdrawn",
+      "chronology",
+      """
+        new.is_withdrawn
+        and (new.name, new.source, new.style_count, new.published_by, new.published_at)
+          = (old.name, old.source, old.style_count, old.published_by, old.published_at)
+        """,
+    ),
+    db_rules.always(
+      "chronology_is_whole",
+      "chronology",
+      "style_count = (select count(*) from style_span where chronology_id = chronology.id)",
+    ),
+    db_rules.on_update("span_is_never_changed", "style_span", "false"),
+    db_rules.on_delete("span_is_never_deleted", "style_span", "false"),
   ]
 }

@@ -9,6 +9,7 @@ import server/db { Db }
 import server/http
 import ./access { Role }
 import ./database
+import ./chronologies
 import ./finds
 import ./sites
 import ./accounts
@@ -19,6 +20,7 @@ fn add_routes(edit router: http.Router<Text>) {
   accounts.add_routes(edit router)
   sites.add_routes(edit router)
   finds.add_routes(edit router)
+  chronologies.add_routes(edit router)
   router.health("/healthz", () => true)
 }
 

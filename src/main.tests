@@ -1,11 +1,12 @@
 // These tests run the real server beside an empty database, on a simulated network and clock.
 import keys { FakeKeys }
+import sql
 import tasks
 import server/db { Schema }
 import server/scenarios { anonymous }
 import server/test_db
 import ./scenes {
-  add_site, add_style, admin, admin_token, field_worker, post_find, researcher, site_body,
+  add_site, add_style, admin, admin_token, field_worker, post_find, publish, researcher, site_body,
 }
 
 with scenarios
@@ -140,5 +141,81 @@ test "a site isn't removed from under a find that's entered at the same time" {
     }))
 
     expect statuses == [201, 409] or statuses == [404, 204]
+  })
+}
+
+// ## Chronologies
+
+test "only a researcher publishes a chronology, and anyone can read it" {
+  with_server(() => {
+    (ana, rosa) = (field_worker("ana"), researcher("rosa"))
+    styles = [(add_style(rosa, "Salinar"), -200, 100)]
+    for other in [ana, admin()] { expect publish(other, "Long", styles).status() == 403 }
+    expect publish(rosa, "Long", styles).status() == 201
+    expect publish(rosa, "long", styles).status() == 409
+
+    expect anonymous().get("/chronologies").text_at("items.0.name") == "Long"
+    expect anonymous().get("/chronologies/1").json_at("styles")
+      == `[{"style_id":1,"years":{"first":-200,"last":100}}]`
+  })
+}
+
+test "a chronology with a bad span or style is refused whole" {
+  with_server(() => {
+    rosa = researcher("rosa")
+    (salinar, moche) = (add_style(rosa, "Salinar"), add_style(rosa, "Moche"))
+    for bad in [
+      (moche, 0, 9),
+      (moche, -9, 0),
+      (moche, 9, 8),
+      (moche, 1, 20_001),
+      (salinar, 1, 9),
+      (99, 1, 9),
+    ] {
+      expect publish(rosa, "Long", [(salinar, -200, 100), bad]).status() == 400
+    }
+
+    expect publish(rosa, "Long", []).status() == 400
+    expect anonymous().get("/chronologies").int_at("items.size") == 0
+  })
+}
+
+test "its author or an admin withdraws a chronology, which can still be read" {
+  with_server(() => {
+    (rosa, rival) = (researcher("rosa"), researcher("rival"))
+    styles = [(add_style(rosa, "Salinar"), -200, 100)]
+    for name in ["Long", "Short"] { _ = publish(rosa, name, styles) }
+
+    expect rival.post("/chronologies/1/withdraw", "").status() == 403
+    expect anonymous().get("/chronologies/1").json_at("is_withdrawn") == "false"
+    expect rosa.post("/chronologies/1/withdraw", "").status() == 204
+    expect admin().post("/chronologies/2/withdraw", "").status() == 204
+    for id in 1..=2 {
+      shown = anonymous().get("/chronologies/{id}")
+      expect shown.json_at("is_withdrawn") == "true" and shown.int_at("styles.size") == 1
+    }
+  })
+}
+
+fn is_refused(statement: sql.Statement) -> Bool {
+  with db.Pool = db.new_pool(), db.Db = test_db.of_scene() {
+    db.transaction(tx => tx.execute(statement)) catch _ { return true }
+  }
+
+  false
+}
+
+test "the database refuses any change to a published chronology" {
+  with_server(() => {
+    rosa = researcher("rosa")
+    (salinar, moche) = (add_style(rosa, "Salinar"), add_style(rosa, "Moche"))
+    _ = publish(rosa, "Long", [(salinar, -200, 100)])
+
+    expect is_refused("update style_span set last_year = 101")
+    expect is_refused("delete from style_span")
+    expect is_refused("insert into style_span values (1, {moche}, 100, 800)")
+    expect is_refused("update chronology set name = 'Short', is_withdrawn = true")
+    expect is_refused("delete from chronology")
+    expect not is_refused("update chronology set is_withdrawn = true")
   })
 }

@@ -1,5 +1,5 @@
 // Helpers for the tests that call the running server.
-import json
+import json { Json }
 import server/scenarios { Reply, TestClient, as_user }
 import ./grid { Latitude, Location, Longitude }
 
@@ -41,4 +41,15 @@ pub fn add_site(
 pub fn post_find(worker: TestClient, site_id: Int, style_id: Int, notes: Str = "") -> Reply {
   body = json.object().put("style_id", style_id).put("notes", notes).finish()
   worker.post("/sites/{site_id}/finds", body)
+}
+
+// These aren't the server's own types, so that a test can send years that it refuses.
+data Years is Json { first: Int, last: Int }
+data StyleYears is Json { style_id: Int, years: Years }
+
+// Each style is its id, its first year and its last.
+pub fn publish(author: TestClient, name: Str, styles: [(Int, Int, Int)]) -> Reply {
+  dated =
+    styles.map(((style_id, first, last)) => StyleYears { style_id, years: Years { first, last } })
+  author.post("/chronologies", json.object().put("name", name).put("styles", dated).finish())
 }
