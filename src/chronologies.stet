@@ -11,6 +11,7 @@ import server/row
 import server/row_ids { Id }
 import server/verbs { Verbs }
 import ./access { Chronologies, Researcher }
+import ./dating { Chronology }
 import ./names { Name }
 import ./styles
 import ./years { Span }
@@ -42,6 +43,12 @@ fn spans_in(edit tx: Tx, id: Int) -> List<StyleSpan> {
     select * from {access.style_spans()} where chronology_id = {id}
     order by first_year, last_year, style_id
     """)
+}
+
+// Fails with 404 if there's no such chronology.
+pub fn load(edit tx: Tx, id: Int) -> Chronology {
+  _ = find(edit tx, id)
+  Chronology { id, spans: Map.of(spans_in(edit tx, id), span => (span.style_id, span.years)) }
 }
 
 fn list_chronologies(_: Anyone, paging: owned.Wanted<200>) -> Page<Publication> {

@@ -9,6 +9,7 @@ import server/row
 import server/row_ids { Id }
 import server/verbs { Verbs }
 import ./access { FieldWorker, Finds, PublicFind }
+import ./dating { StyleCount }
 import ./names { Notes }
 import ./sites
 import ./styles
@@ -51,4 +52,11 @@ fn add_find(worker: FieldWorker, edit tx: Tx, site_id: Int, new: NewFind) -> Cre
 
 fn remove_find(worker: FieldWorker, edit tx: Tx, id: Int) {
   tx.must_change("delete from {access.finds_for_field_worker(worker)} where id = {id}")
+}
+
+pub fn assemblage_of(edit tx: Tx, site_id: Int) -> List<StyleCount> {
+  tx.all<StyleCount>("""
+    select style_id, count(*) as finds from {access.finds()} where site_id = {site_id}
+    group by style_id order by style_id
+    """)
 }

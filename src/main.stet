@@ -9,6 +9,7 @@ import server/db { Db }
 import server/http
 import ./access { Role }
 import ./database
+import ./summaries
 import ./chronologies
 import ./finds
 import ./sites
@@ -21,6 +22,7 @@ fn add_routes(edit router: http.Router<Text>) {
   sites.add_routes(edit router)
   finds.add_routes(edit router)
   chronologies.add_routes(edit router)
+  summaries.add_routes(edit router)
   router.health("/healthz", () => true)
 }
 

@@ -6,7 +6,8 @@ import server/db { Schema }
 import server/scenarios { anonymous }
 import server/test_db
 import ./scenes {
-  add_site, add_style, admin, admin_token, field_worker, post_find, publish, researcher, site_body,
+  add_site, add_style, admin, admin_token, enter_survey, field_worker, post_find, publish,
+  researcher, site_body,
 }
 
 with scenarios
@@ -217,5 +218,47 @@ test "the database refuses any change to a published chronology" {
     expect is_refused("update chronology set name = 'Short', is_withdrawn = true")
     expect is_refused("delete from chronology")
     expect not is_refused("update chronology set is_withdrawn = true")
+  })
+}
+
+// ## Dating under one chronology
+
+fn with_survey(scene: fn()) {
+  with_server(() => {
+    enter_survey()
+    scene()
+  })
+}
+
+test "a find's weight is spread across the turn of the era, with no century zero" {
+  with_survey(() => {
+    salinar = anonymous().get("/chronologies/1/finds/8")
+    expect salinar.json_at("years") == `{"first":-200,"last":100}`
+    expect salinar.json_at("centuries")
+      == `[{"century":-2,"weight":0.333333},`
+        + `{"century":-1,"weight":0.333333},{"century":1,"weight":0.333334}]`
+
+    plain = anonymous().get("/chronologies/1/finds/5")
+    expect plain.json_at("years") == "null" and plain.json_at("centuries") == "[]"
+    for path in ["3/finds/8", "1/finds/99", "3/sites/1", "1/sites/99"] {
+      expect anonymous().get("/chronologies/{path}").status() == 404
+    }
+  })
+}
+
+test "a site's periods, gaps and weights follow the chronology" {
+  with_survey(() => {
+    long = anonymous().get("/chronologies/1/sites/1")
+    expect long.json_at("periods") == `[{"first":101,"last":950},{"first":1001,"last":1400}]`
+    expect long.json_at("gaps") == `[{"first":951,"last":1000}]`
+    expect long.int_at("finds") == 5 and long.int_at("undated_finds") == 1
+    expect long.json_at("styles.0") == `{"style_id":2,"finds":2,"years":{"first":101,"last":800}}`
+
+    // That's a seventh of each of two Moche finds, and a quarter of the Wari one.
+    expect long.json_at("centuries.6") == `{"century":8,"weight":0.535716}`
+
+    short = anonymous().get("/chronologies/2/sites/1")
+    expect short.json_at("gaps") == `[{"first":601,"last":700},{"first":901,"last":1100}]`
+    expect short.json_at("centuries.4") == `{"century":7,"weight":0.000000}`
   })
 }

@@ -53,3 +53,30 @@ pub fn publish(author: TestClient, name: Str, styles: [(Int, Int, Int)]) -> Repl
     styles.map(((style_id, first, last)) => StyleYears { style_id, years: Years { first, last } })
   author.post("/chronologies", json.object().put("name", name).put("styles", dated).finish())
 }
+
+// Enters a small survey, in which everything is numbered from 1 in the order that it's given here.
+// The chronologies disagree about whether Moche lasted until Wari began. Neither dates Plain.
+pub fn enter_survey() {
+  (ana, rosa) = (field_worker("ana"), researcher("rosa"))
+  [salinar, moche, wari, chimu, plain] = ["Salinar", "Moche", "Wari", "Chimu", "Plain"].map(
+    name => add_style(ana, name)
+  ) else panic("there are five")
+
+  sites: List<(Text, Latitude, List<Int>)> = [
+    ("Huaca", -8.13, [moche, moche, wari, chimu, plain]),
+    ("Pampa", -8.14, [moche]),
+    ("Cerro", -8.09, [wari]),
+    ("Playa", -8.16, [salinar]),
+    ("Sierra", -8.01, [moche]),
+  ]
+
+  for (name, latitude, styles) in sites {
+    site = add_site(ana, name, latitude)
+    for style in styles { expect post_find(ana, site, style).status() == 201 }
+  }
+
+  long = [(salinar, -200, 100), (moche, 101, 800), (wari, 751, 950), (chimu, 1001, 1400)]
+  short = [(salinar, -100, 100), (moche, 201, 600), (wari, 701, 900), (chimu, 1101, 1400)]
+  expect publish(rosa, "Long", long).status() == 201
+  expect publish(rosa, "Short", short).status() == 201
+}
