@@ -8,7 +8,7 @@ import server/owned
 import server/row
 import server/row_ids { Id }
 import server/verbs { Verbs }
-import ./access { FieldWorker, Finds, PublicFind }
+import ./access { FieldWorker, Finds, PublicFind, PublicSite }
 import ./dating { StyleCount }
 import ./names { Notes }
 import ./sites
@@ -54,9 +54,36 @@ fn remove_find(worker: FieldWorker, edit tx: Tx, id: Int) {
   tx.must_change("delete from {access.finds_for_field_worker(worker)} where id = {id}")
 }
 
-pub fn assemblage_of(edit tx: Tx, site_id: Int) -> List<StyleCount> {
-  tx.all<StyleCount>("""
-    select style_id, count(*) as finds from {access.finds()} where site_id = {site_id}
-    group by style_id order by style_id
+// ## Assemblages
+
+data SiteCount is Row { site_id: Int, count: StyleCount }
+
+// They're keyed by site, and each is in order of style.
+fn assemblages_among(edit tx: Tx, finds: sql.Rows<PublicFind>) -> Map<Int, List<StyleCount>> {
+  counts = tx.all<SiteCount>("""
+    select site_id, style_id, count(*) as finds from {finds}
+    group by site_id, style_id order by site_id, style_id
     """)
+
+  var by_site = Map<Int, List<StyleCount>>()
+  for counted in counts {
+    by_site.get_or_insert(counted.site_id, []).push(counted.count)
+  }
+
+  by_site
+}
+
+pub fn assemblage_of(edit tx: Tx, site_id: Int) -> List<StyleCount> {
+  assemblages_among(edit tx, access.finds().where("site_id = {site_id}")).get(site_id) else []
+}
+
+pub fn with_assemblages(edit tx: Tx, listed: [PublicSite]) -> List<(PublicSite, List<StyleCount>)> {
+  ids = listed.map(site => site.id)
+  var by_site = assemblages_among(edit tx, access.finds().where("site_id = any({ids})"))
+  listed.map(site => (site, by_site.swap_remove(site.id) else []))
+}
+
+// There's one for each site that has any finds.
+pub fn all_assemblages(edit tx: Tx) -> List<List<StyleCount>> {
+  assemblages_among(edit tx, access.finds()).values()
 }

@@ -9,6 +9,7 @@ import server/db { Db }
 import server/http
 import ./access { Role }
 import ./database
+import ./valley
 import ./summaries
 import ./chronologies
 import ./finds
@@ -23,6 +24,7 @@ fn add_routes(edit router: http.Router<Text>) {
   finds.add_routes(edit router)
   chronologies.add_routes(edit router)
   summaries.add_routes(edit router)
+  valley.add_routes(edit router)
   router.health("/healthz", () => true)
 }
 

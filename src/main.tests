@@ -3,12 +3,13 @@ import keys { FakeKeys }
 import sql
 import tasks
 import server/db { Schema }
-import server/scenarios { anonymous }
+import server/scenarios { Reply, anonymous }
 import server/test_db
 import ./scenes {
   add_site, add_style, admin, admin_token, enter_survey, field_worker, post_find, publish,
   researcher, site_body,
 }
+import ./weights { Weight }
 
 with scenarios
 
@@ -260,5 +261,67 @@ test "a site's periods, gaps and weights follow the chronology" {
     short = anonymous().get("/chronologies/2/sites/1")
     expect short.json_at("gaps") == `[{"first":601,"last":700},{"first":901,"last":1100}]`
     expect short.json_at("centuries.4") == `{"century":7,"weight":0.000000}`
+  })
+}
+
+// ## The valley
+
+// Returns one field of each item of a list in a reply.
+fn column(reply: Reply, list: Str, field: Str) -> List<Text> {
+  List.filled_by(reply.int_at("{list}.size"), i => reply.json_at("{list}.{i}.{field}"))
+}
+
+test "the valley's centuries hold the weight of every dated find" {
+  with_survey(() => {
+    for id in 1..=2 {
+      summary = anonymous().get("/chronologies/{id}/centuries")
+      expect summary.int_at("finds") == 9 and summary.int_at("undated_finds") == 1
+      shares = column(summary, "centuries", "weight")
+      expect shares.sum(text => Weight.read(text) else panic("it's a decimal")) == 8
+    }
+
+    short = anonymous().get("/chronologies/2/centuries")
+    expect column(short, "centuries", "century").join(" ") == "-1 1 2 3 4 5 6 7 8 9 10 11 12 13 14"
+    expect column(short, "centuries", "sites").join(" ") == "1 1 0 3 3 3 3 0 2 2 0 0 1 1 1"
+    expect short.json_at("centuries.0")
+      == `{"century":-1,"years":{"first":-100,"last":-1},"sites":1,"weight":0.500000}`
+  })
+}
+
+test "a site that's inhabited twice in a century is counted in it once" {
+  with_survey(() => {
+    _ = publish(researcher("luis"), "Brief", [(2, 501, 520), (3, 581, 600)])
+    expect anonymous().get("/chronologies/3/centuries").int_at("centuries.0.sites") == 4
+    expect anonymous().get("/chronologies/3/centuries/6").json_at("items.0.periods")
+      == `[{"first":501,"last":520},{"first":581,"last":600}]`
+  })
+}
+
+test "a century's sites are listed with their years and weights in it" {
+  with_survey(() => {
+    eighth = anonymous().get("/chronologies/1/centuries/8")
+    expect column(eighth, "items", "site.id") == ["1", "2", "3", "5"]
+    expect column(eighth, "items", "weight") == ["0.535716", "0.142858", "0.250000", "0.142858"]
+    expect eighth.json_at("items.2.periods") == `[{"first":751,"last":800}]`
+
+    next = anonymous().get("/chronologies/1/centuries/8?limit=3").text_at("next")
+    rest = anonymous().get("/chronologies/1/centuries/8?after={next}")
+    expect column(rest, "items", "site.id") == ["5"]
+  })
+}
+
+fn sites_in_year(chronology_id: Int, year: Int) -> List<Text> {
+  column(anonymous().get("/chronologies/{chronology_id}/years/{year}"), "items", "id")
+}
+
+test "a year's sites are those that could have been inhabited at once" {
+  with_survey(() => {
+    expect sites_in_year(1, 750) == ["1", "2", "5"]
+      and sites_in_year(1, 751) == ["1", "2", "3", "5"]
+    expect sites_in_year(2, 751) == ["1", "3"] and sites_in_year(2, 650).is_empty()
+    expect sites_in_year(1, -1) == ["4"]
+    for path in ["years/0", "centuries/0", "years/20001", "centuries/-201"] {
+      expect anonymous().get("/chronologies/1/{path}").status() == 404
+    }
   })
 }

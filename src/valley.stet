@@ -1,0 +1,126 @@
+// The public routes that summarize the whole valley's settlement under one chronology.
+import json { Json }
+import server/db { Page, Tx }
+import server/http { Anyone }
+import server/owned
+import server/rate
+import server/verbs { Verbs }
+import ./access { PublicSite }
+import ./chronologies
+import ./dating { Chronology, StyleCount }
+import ./finds
+import ./sites { SiteView }
+import ./weights { Weight }
+import ./years { Century, Span, Year }
+
+pub fn add_routes(edit router: http.Router<Text>) {
+  router.read("GET /chronologies/:chronology_id/centuries", summarize_centuries)
+  router.query("GET /chronologies/:chronology_id/centuries/:century", list_sites_in_century)
+  router.query("GET /chronologies/:chronology_id/years/:year", list_sites_in_year)
+}
+
+// A summary reads every find, so one address can't ask for it without end.
+type Summaries {}
+Summaries is http.Limit { rate = rate.Rate { name: "summaries", n: 120, per: 1m } }
+
+data CenturySummary is Json { century: Century, years: Span, sites: Int, weight: Weight }
+data Summary is Json { finds: Int, undated_finds: Int, centuries: List<CenturySummary> }
+
+fn summarize_centuries(_: Anyone<Summaries>, request: http.Request, chronology_id: Int) -> Summary {
+  (chronology, assemblages) = db.snapshot(tx => {
+    (chronologies.load(edit tx, chronology_id), finds.all_assemblages(edit tx))
+  })
+
+  request.compute(() => summarize(chronology, assemblages))
+}
+
+fn summarize(chronology: Chronology, assemblages: [List<StyleCount>]) -> Summary {
+  var finds_by_style = Map<Int, Size>(), sites_by_century = Map<Int, Int>()
+  for assemblage in assemblages {
+    for count in assemblage {
+      finds_by_style.get_or_insert(count.style_id, 0) += count.finds
+    }
+
+    for century in centuries_reached(chronology.periods_of(assemblage)) {
+      sites_by_century.increment(century)
+    }
+  }
+
+  pooled = finds_by_style.map((style_id, count) => StyleCount { style_id, finds: count })
+  weighing = chronology.weigh(pooled)
+  Summary {
+    finds: pooled.sum(count => count.finds),
+    undated_finds: weighing.undated_finds,
+    centuries: weighing.centuries.map(share => CenturySummary {
+      century: share.century,
+      years: years.years_of(share.century),
+      sites: sites_by_century.get(share.century) else 0,
+      weight: share.weight,
+    }),
+  }
+}
+
+// The periods are in order. A century that two of them reach is listed once.
+fn centuries_reached(periods: [Span]) -> List<Century> {
+  var reached = List<Century>()
+  for period in periods {
+    for at in years.century_position_of(period.first)..=years.century_position_of(period.last) {
+      reached.push(years.century_at(at))
+    }
+  }
+
+  reached.dedup()
+  reached
+}
+
+type Paging = owned.Wanted<100>
+
+// `periods` has just the years that are in the century, since two sites in one century needn't have
+// a year in common.
+data SiteInCentury is Json { site: SiteView, periods: List<Span>, weight: Weight }
+
+fn list_sites_in_century(
+  _: Anyone,
+  edit tx: Tx,
+  chronology_id: Int,
+  century: Century,
+  paging: Paging,
+) -> Page<SiteInCentury> {
+  (chronology, during) = (chronologies.load(edit tx, chronology_id), years.years_of(century))
+  page = sites_inhabited(edit tx, chronology, during, paging)
+
+  var items = List<SiteInCentury>()
+  for (site, assemblage) in finds.with_assemblages(edit tx, page.items) {
+    share = chronology.weigh(assemblage).centuries.first_where(share => share.century == century)
+      else panic("the site has a find whose span reaches this century")
+    periods = chronology.periods_of(assemblage).filter_map(period => period.overlap(during))
+    items.push(SiteInCentury { site: sites.view(site), periods, weight: share.weight })
+  }
+
+  Page { items, next: page.next }
+}
+
+fn list_sites_in_year(
+  _: Anyone,
+  edit tx: Tx,
+  chronology_id: Int,
+  year: Year,
+  paging: Paging,
+) -> Page<SiteView> {
+  chronology = chronologies.load(edit tx, chronology_id)
+  page = sites_inhabited(edit tx, chronology, Span { first: year, last: year }, paging)
+  Page { items: page.items.map(sites.view), next: page.next }
+}
+
+// The sites with a find that could date from one of those years.
+fn sites_inhabited(
+  edit tx: Tx,
+  chronology: Chronology,
+  during: Span,
+  paging: Paging,
+) -> Page<PublicSite> {
+  style_ids = chronology.spans.filter_map((id, span) => span.overlap(during).map(_ => id))
+  inhabited = access.sites()
+    .where("id in (select site_id from {access.finds()} where style_id = any({style_ids}))")
+  tx.page<PublicSite>(inhabited, "id", paging.page())
+}
