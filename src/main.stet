@@ -9,6 +9,7 @@ import server/db { Db }
 import server/http
 import ./access { Role }
 import ./database
+import ./comparisons
 import ./valley
 import ./summaries
 import ./chronologies
@@ -25,6 +26,7 @@ fn add_routes(edit router: http.Router<Text>) {
   chronologies.add_routes(edit router)
   summaries.add_routes(edit router)
   valley.add_routes(edit router)
+  comparisons.add_routes(edit router)
   router.health("/healthz", () => true)
 }
 

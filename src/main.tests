@@ -5,6 +5,7 @@ import tasks
 import server/db { Schema }
 import server/scenarios { Reply, anonymous }
 import server/test_db
+import ./grid { Longitude }
 import ./scenes {
   add_site, add_style, admin, admin_token, enter_survey, field_worker, post_find, publish,
   researcher, site_body,
@@ -323,5 +324,64 @@ test "a year's sites are those that could have been inhabited at once" {
     for path in ["years/0", "centuries/0", "years/20001", "centuries/-201"] {
       expect anonymous().get("/chronologies/1/{path}").status() == 404
     }
+  })
+}
+
+// ## Comparing chronologies
+
+test "neighbors are listed with whether their overlap depends on the chronology" {
+  with_survey(() => {
+    around_pampa = anonymous().get("/sites/2/neighbors")
+    expect column(around_pampa, "items", "site.id") == ["1", "3", "4"]
+    expect column(around_pampa, "items", "verdict") == [`"agreed"`, `"disputed"`, `"rejected"`]
+    expect around_pampa.json_at("items.1.readings")
+      == `[{"chronology_id":1,"answer":"yes","years":[{"first":751,"last":800}]},`
+        + `{"chronology_id":2,"answer":"no","years":[]}]`
+    expect anonymous().get("/sites/2/overlap/3").body == around_pampa.json_at("items.1")
+
+    expect column(anonymous().get("/sites/2/neighbors?within=0"), "items", "site.id") == ["1"]
+    expect anonymous().get("/sites/2/neighbors?within=2").int_at("items.size") == 4
+    expect anonymous().get("/sites/2/overlap/2").status() == 400
+    for path in ["99/neighbors", "99/overlap/2", "2/overlap/99"] {
+      expect anonymous().get("/sites/{path}").status() == 404
+    }
+  })
+}
+
+test "a site that's far to the east or west isn't a neighbor" {
+  with_server(() => {
+    ana = field_worker("ana")
+    longitudes: [Longitude] = [-78.99, -78.94, -78.89, -79.01, -79.06]
+    for i, longitude in longitudes { _ = add_site(ana, "Site {i}", longitude: longitude) }
+
+    neighbors = anonymous().get("/sites/1/neighbors")
+    expect column(neighbors, "items", "site.id") == ["2", "4"]
+    expect neighbors.text_at("items.0.verdict") == "unknown"
+  })
+}
+
+fn pampa_and_cerro(query: Str) -> Reply { anonymous().get("/sites/2/overlap/3{query}") }
+
+test "a withdrawn chronology is compared only if it's asked for" {
+  with_survey(() => {
+    expect pampa_and_cerro("?chronology=2&chronology=2").int_at("readings.size") == 1
+    expect pampa_and_cerro("?chronology=2").text_at("verdict") == "rejected"
+    expect pampa_and_cerro("?chronology=9").status() == 404
+
+    expect admin().post("/chronologies/2/withdraw", "").status() == 204
+    expect pampa_and_cerro("").text_at("verdict") == "agreed"
+    expect pampa_and_cerro("?chronology=2&chronology=1").text_at("verdict") == "disputed"
+  })
+}
+
+test "if there are too many chronologies to compare, none is silently left out" {
+  with_survey(() => {
+    luis = researcher("luis")
+    for id in 3..=20 { _ = publish(luis, "Draft {id}", [(2, 1, 9)]) }
+    expect pampa_and_cerro("").int_at("readings.size") == 20
+
+    _ = publish(luis, "One more", [(2, 1, 9)])
+    expect pampa_and_cerro("").status() == 400
+    expect pampa_and_cerro("?chronology=1&chronology=21").text_at("verdict") == "unopposed"
   })
 }

@@ -1,0 +1,83 @@
+// The public routes that show which conclusions depend on the chronology.
+import error
+import json { Json }
+import server/db { Page }
+import server/http { Anyone }
+import server/owned
+import server/verbs { Verbs }
+import ./access { PublicSite }
+import ./chronologies
+import ./dating { Chronology, StyleCount }
+import ./finds
+import ./rivals { Reading, Verdict }
+import ./sites { SiteView }
+
+pub fn add_routes(edit router: http.Router<Text>) {
+  router.read("GET /sites/:id/overlap/:other_id", compare_pair)
+  router.read("GET /sites/:id/neighbors", compare_neighbors)
+}
+
+// This reads ?chronology=1&chronology=2.
+data Chosen is http.Query { chronology: List<Int> = [] }
+
+// Whether `site` is a possible contemporary of the one that was asked about.
+data Overlap is Json { site: SiteView, verdict: Verdict, readings: List<Reading> }
+
+fn overlap_with(
+  site: PublicSite,
+  theirs: [StyleCount],
+  ours: [StyleCount],
+  compared: [Chronology],
+) -> Overlap {
+  readings = rivals.overlaps(compared, ours, theirs)
+  Overlap { site: sites.view(site), verdict: rivals.verdict(readings), readings }
+}
+
+fn compare_pair(_: Anyone, id: Int, other_id: Int, chosen: Chosen) -> Overlap {
+  if id == other_id {
+    fail error.bad_request("Name two different sites.", code: "same_site")
+  }
+
+  db.snapshot(tx => {
+    (site, other) = (sites.find(edit tx, id), sites.find(edit tx, other_id))
+    (ours, theirs) = (finds.assemblage_of(edit tx, site.id), finds.assemblage_of(edit tx, other.id))
+    overlap_with(other, theirs, ours, chronologies.load_rivals(edit tx, chosen.chronology))
+  })
+}
+
+// It's in cells of the public grid. If it were a true distance, a reader could vary it to find how
+// far apart sites are, and place them all from two or three that are known.
+type Cells = Int where 0 <= it <= 7200
+data Reach is http.Query { within: Cells = 1 }
+
+fn compare_neighbors(
+  _: Anyone,
+  request: http.Request,
+  id: Int,
+  reach: Reach,
+  chosen: Chosen,
+  paging: owned.Wanted<50>,
+) -> Page<Overlap> {
+  (compared, ours, neighbors, next) = db.snapshot(tx => {
+    cell = sites.find(edit tx, id).cell
+    nearby = access.sites().where("""
+      id <> {id}
+      and cell_row between {cell.row - reach.within} and {cell.row + reach.within}
+      and cell_column between {cell.column - reach.within} and {cell.column + reach.within}
+      """)
+
+    page = tx.page<PublicSite>(nearby, "id", paging.page())
+    (
+      chronologies.load_rivals(edit tx, chosen.chronology),
+      finds.assemblage_of(edit tx, id),
+      finds.with_assemblages(edit tx, page.items),
+      page.next,
+    )
+  })
+
+  items = request.compute(() => {
+    neighbors.map(((site, theirs)) => overlap_with(site, theirs, ours, compared))
+  })
+
+  Page { items, next }
+}

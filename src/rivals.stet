@@ -1,0 +1,93 @@
+// Puts one question to several chronologies, and says whether the answer depends on which is
+// chosen. Each answers from its own spans alone, and only the answers are compared.
+import json { Json }
+import ./dating { Chronology, StyleCount }
+import ./occupation { covers }
+import ./years { Span, Year }
+
+// It's unknown if the chronology doesn't date enough of the styles to say.
+pub type Answer = yes | no | unknown
+
+// One chronology's answer. If that's yes, `years` says when.
+pub data Reading is Json { chronology_id: Int, answer: Answer, years: List<Span> = [] }
+
+pub type Verdict = agreed | disputed | unopposed | rejected | unknown
+pub Verdict is Json
+
+table verdict_given(some_yes: Bool, some_no: Bool, some_unknown: Bool) -> Verdict {
+  true  | true  | _     => :disputed
+  true  | false | false => :agreed
+  true  | false | true  => :unopposed
+  false | true  | false => :rejected
+  false | _     | _     => :unknown
+}
+
+pub fn verdict(readings: [Reading]) -> Verdict {
+  claim (result == :agreed)
+    == (readings.size > 0 and every reading in readings { reading.answer == :yes })
+  claim (result == :rejected)
+    == (readings.size > 0 and every reading in readings { reading.answer == :no })
+  claim (result == :disputed) == any one in readings {
+    any other in readings { one.answer == :yes and other.answer == :no }
+  }
+
+  verdict_given(
+    readings.any(reading => reading.answer == :yes),
+    readings.any(reading => reading.answer == :no),
+    readings.any(reading => reading.answer == :unknown),
+  )
+}
+
+// ## Contemporaries
+
+// Could two sites have been inhabited at once? There's a reading for each rival, in order.
+pub fn overlaps(rivals: [Chronology], ours: [StyleCount], theirs: [StyleCount]) -> List<Reading> {
+  claim result.size == rivals.size
+  claim every i in 0..rivals.size { is_overlap_under(rivals[i], ours, theirs, result[i]) }
+
+  (our_datable, their_datable) = (datable(rivals, ours), datable(rivals, theirs))
+  rivals.map(chronology => {
+    can_rule_out = dates_all(chronology, our_datable) and dates_all(chronology, their_datable)
+    overlap_under(chronology, ours, theirs, can_rule_out)
+  })
+}
+
+// The reading has exactly the years that this one chronology allows to both sites, and it's a yes
+// exactly if there are any.
+spec fn is_overlap_under(
+  chronology: Chronology,
+  ours: [StyleCount],
+  theirs: [StyleCount],
+  reading: Reading,
+) -> Bool {
+  reading.chronology_id == chronology.id
+    and (reading.answer == :yes) == (reading.years.size > 0)
+    and every year: Year {
+      covers(reading.years, year)
+        == (chronology.allows(ours, year) and chronology.allows(theirs, year))
+    }
+}
+
+fn overlap_under(
+  chronology: Chronology,
+  ours: [StyleCount],
+  theirs: [StyleCount],
+  can_rule_out: Bool,
+) -> Reading {
+  claim is_overlap_under(chronology, ours, theirs, result)
+
+  shared = occupation.shared_periods(chronology.spans_of(ours), chronology.spans_of(theirs))
+  answer: Answer = if not shared.is_empty() { :yes } else if can_rule_out { :no } else { :unknown }
+  Reading { chronology_id: chronology.id, answer, years: shared }
+}
+
+// The styles that any rival dates. A plain ware that none of them does isn't held against each, or
+// no overlap could ever be ruled out.
+fn datable(rivals: [Chronology], assemblage: [StyleCount]) -> List<Int> {
+  assemblage.map(count => count.style_id).filter(id => rivals.any(rival => rival.spans.has(id)))
+}
+
+// It's false if there are none, since there's then no evidence to go by.
+fn dates_all(chronology: Chronology, style_ids: [Int]) -> Bool {
+  not style_ids.is_empty() and style_ids.all(id => chronology.spans.has(id))
+}

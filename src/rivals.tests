@@ -1,0 +1,65 @@
+// Each style is its id, its first year and its last.
+fn chronology(id: Int, styles: [(Int, Year, Year)]) -> Chronology {
+  Chronology {
+    id,
+    spans: Map.of(styles, ((style_id, first, last)) => (style_id, Span { first, last })),
+  }
+}
+
+fn found(style_ids: [Int]) -> List<StyleCount> {
+  style_ids.map(style_id => StyleCount { style_id, finds: 1 })
+}
+
+fn answers(readings: [Reading]) -> List<Answer> { readings.map(reading => reading.answer) }
+
+expect verdict([]) == :unknown
+
+test "sites aren't contemporaries because one chronology's span meets another's" {
+  early = chronology(1, [(1, 100, 200), (2, 300, 400)])
+  late = chronology(2, [(1, 300, 400), (2, 500, 600)])
+  readings = overlaps([early, late], found([1]), found([2]))
+  expect answers(readings) == [:no, :no] and verdict(readings) == :rejected
+
+  (just_first, just_second) = (chronology(1, [(1, 100, 200)]), chronology(2, [(2, 100, 200)]))
+  expect answers(overlaps([just_first, just_second], found([1]), found([2])))
+    == [:unknown, :unknown]
+}
+
+test "a chronology that leaves out a rival's style can't rule an overlap out" {
+  full = chronology(1, [(1, 100, 200), (2, 300, 400), (3, 150, 350)])
+  partial = chronology(2, [(1, 100, 200), (2, 300, 400)])
+  readings = overlaps([full, partial], found([1, 3]), found([2]))
+  expect answers(readings) == [:yes, :unknown] and verdict(readings) == :unopposed
+}
+
+test "a style that nobody dates is no evidence either way" {
+  rivals = [chronology(1, [(1, 100, 200), (2, 300, 400)])]
+  expect answers(overlaps(rivals, found([1, 9]), found([2, 9]))) == [:no]
+  expect answers(overlaps(rivals, found([9]), found([2, 9]))) == [:unknown]
+  expect answers(overlaps(rivals, found([1]), found([]))) == [:unknown]
+}
+
+// There are few of these, so that styles are shared and spans touch.
+type FewStyles = Int where 1 <= it <= 5
+type NearYear = Int where -8 <= it <= 8 and it != 0
+type Drawn = List<(FewStyles, NearYear, NearYear)>
+
+fn rivals_from(drawn: [Drawn]) -> List<Chronology> {
+  List.filled_by(drawn.size, id => {
+    chronology(id, drawn[id].map(((style_id, a, b)) => (Int(style_id), min(a, b), max(a, b))))
+  })
+}
+
+fn assemblage_from(drawn: [FewStyles]) -> List<StyleCount> {
+  found(Set.of(drawn.map(id => Int(id))).keys().sorted())
+}
+
+test "it doesn't matter which of two sites is asked about" (
+  drawn: List<Drawn>,
+  our_styles: List<FewStyles>,
+  their_styles: List<FewStyles>,
+) {
+  (rivals, ours, theirs) =
+    (rivals_from(drawn), assemblage_from(our_styles), assemblage_from(their_styles))
+  expect overlaps(rivals, ours, theirs) == overlaps(rivals, theirs, ours)
+}
