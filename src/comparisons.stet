@@ -9,12 +9,13 @@ import ./access { PublicSite }
 import ./chronologies
 import ./dating { Chronology, StyleCount }
 import ./finds
-import ./rivals { Reading, Verdict }
+import ./rivals { Abandonment, Reading, Verdict }
 import ./sites { SiteView }
 
 pub fn add_routes(edit router: http.Router<Text>) {
   router.read("GET /sites/:id/overlap/:other_id", compare_pair)
   router.read("GET /sites/:id/neighbors", compare_neighbors)
+  router.read("GET /sites/:id/abandonments", compare_abandonments)
 }
 
 // This reads ?chronology=1&chronology=2.
@@ -80,4 +81,19 @@ fn compare_neighbors(
   })
 
   Page { items, next }
+}
+
+data Abandonments is Json { site: SiteView, abandonments: List<Abandonment> }
+
+fn compare_abandonments(_: Anyone, request: http.Request, id: Int, chosen: Chosen) -> Abandonments {
+  (site, assemblage, compared) = db.snapshot(tx => {
+    (
+      sites.find(edit tx, id),
+      finds.assemblage_of(edit tx, id),
+      chronologies.load_rivals(edit tx, chosen.chronology),
+    )
+  })
+
+  abandonments = request.compute(() => rivals.abandonments(compared, assemblage))
+  Abandonments { site: sites.view(site), abandonments }
 }

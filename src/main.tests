@@ -385,3 +385,21 @@ test "if there are too many chronologies to compare, none is silently left out" 
     expect pampa_and_cerro("?chronology=1&chronology=21").text_at("verdict") == "unopposed"
   })
 }
+
+test "a site's abandonments are listed with whether they depend on the chronology" {
+  with_survey(() => {
+    huaca = anonymous().get("/sites/1/abandonments")
+    expect column(huaca, "abandonments", "verdict") == [`"agreed"`, `"disputed"`]
+    expect column(huaca, "abandonments", "between") == [
+      `{"earlier_styles":[2,3],"later_styles":[4]}`,
+      `{"earlier_styles":[2],"later_styles":[3,4]}`,
+    ]
+    expect huaca.json_at("abandonments.1.readings")
+      == `[{"chronology_id":1,"answer":"no","years":[]},`
+        + `{"chronology_id":2,"answer":"yes","years":[{"first":601,"last":700}]}]`
+
+    expect anonymous().get("/sites/1/abandonments?chronology=1").int_at("abandonments.size") == 1
+    expect anonymous().get("/sites/2/abandonments").int_at("abandonments.size") == 0
+    expect anonymous().get("/sites/99/abandonments").status() == 404
+  })
+}

@@ -91,3 +91,74 @@ fn datable(rivals: [Chronology], assemblage: [StyleCount]) -> List<Int> {
 fn dates_all(chronology: Chronology, style_ids: [Int]) -> Bool {
   not style_ids.is_empty() and style_ids.all(id => chronology.spans.has(id))
 }
+
+// ## Abandonments
+
+// A gap is known by the styles on each side of it, and not by its years. So chronologies that put
+// the same break in the pottery at different dates still agree that the site was abandoned.
+pub data Break { earlier_styles: List<Int>, later_styles: List<Int> }
+
+pub data Abandonment is Json { between: Break, verdict: Verdict, readings: List<Reading> }
+
+// Returns each break that any rival shows, with a reading for each rival, in order.
+pub fn abandonments(rivals: [Chronology], assemblage: [StyleCount]) -> List<Abandonment> {
+  claim every abandonment in result {
+    abandonment.readings.size == rivals.size
+      and abandonment.verdict == verdict(abandonment.readings)
+      and every i in 0..rivals.size { is_gap_under(rivals[i], assemblage, abandonment.readings[i]) }
+  }
+
+  gaps = rivals.map(chronology => chronology.gaps_of(assemblage))
+  var breaks = Set<Break>()
+  for i, chronology in rivals {
+    for gap in gaps[i] { breaks.add(break_at(chronology, assemblage, gap)) }
+  }
+
+  breaks.keys().map(between => {
+    readings = List.filled_by(rivals.size, i => break_under(rivals[i], gaps[i], between))
+    Abandonment { between, verdict: verdict(readings), readings }
+  })
+}
+
+// This one chronology allows none of the reading's years, and it's a yes exactly if there are any.
+spec fn is_gap_under(chronology: Chronology, assemblage: [StyleCount], reading: Reading) -> Bool {
+  reading.chronology_id == chronology.id
+    and (reading.answer == :yes) == (reading.years.size > 0)
+    and every year: Year {
+      if covers(reading.years, year) { not chronology.allows(assemblage, year) }
+    }
+}
+
+fn break_at(chronology: Chronology, assemblage: [StyleCount], gap: Span) -> Break {
+  var between = Break { earlier_styles: [], later_styles: [] }
+  for count in assemblage {
+    span = chronology.spans.get(count.style_id) else continue
+    edit side = if span.last < gap.first { between.earlier_styles } else { between.later_styles }
+    side.push(count.style_id)
+  }
+
+  between
+}
+
+// `gaps` are the site's under this chronology. The answer is yes if one of them comes after all of
+// the earlier styles and before all of the later ones.
+fn break_under(chronology: Chronology, gaps: [Span], between: Break) -> Reading {
+  claim result.chronology_id == chronology.id
+  claim (result.answer == :yes) == (result.years.size > 0)
+  claim every gap in result.years { gaps.has(gap) }
+
+  undecided = Reading { chronology_id: chronology.id, answer: :unknown }
+  ends = between.earlier_styles.filter_map(id => chronology.spans.get(id)?.last)
+  starts = between.later_styles.filter_map(id => chronology.spans.get(id)?.first)
+  last_before = ends.max() else return undecided
+  first_after = starts.min() else return undecided
+
+  // Dating more styles could close a gap but never open one, so only a yes needs them all.
+  separating = gaps.filter(gap => last_before < gap.first and gap.last < first_after)
+  if separating.is_empty() { return Reading { chronology_id: chronology.id, answer: :no } }
+  if ends.size < between.earlier_styles.size or starts.size < between.later_styles.size {
+    return undecided
+  }
+
+  Reading { chronology_id: chronology.id, answer: :yes, years: separating }
+}

@@ -63,3 +63,55 @@ test "it doesn't matter which of two sites is asked about" (
     (rivals_from(drawn), assemblage_from(our_styles), assemblage_from(their_styles))
   expect overlaps(rivals, ours, theirs) == overlaps(rivals, theirs, ours)
 }
+
+// ## Abandonments
+
+fn verdicts(listed: [Abandonment]) -> List<Verdict> { listed.map(one => one.verdict) }
+
+test "chronologies agree on an abandonment that they put in different centuries" {
+  early = chronology(1, [(1, 100, 200), (2, 301, 400)])
+  late = chronology(2, [(1, 500, 600), (2, 701, 800)])
+  listed = abandonments([early, late], found([1, 2, 9]))
+  expect verdicts(listed) == [:agreed]
+  expect listed[0].between == Break { earlier_styles: [1], later_styles: [2] }
+  expect listed[0].readings[1].years == [Span { first: 601, last: 700 }]
+}
+
+test "an abandonment is disputed if a rival closes the gap, fills it or reverses the styles" {
+  rival = each(
+    chronology(2, [(1, -100, -1), (2, 1, 400)]),
+    chronology(2, [(1, 100, 200), (2, 301, 400), (3, 201, 300)]),
+    chronology(2, [(2, 100, 200), (1, 301, 400)]),
+  )
+
+  listed = abandonments([chronology(1, [(1, 100, 200), (2, 301, 400)]), rival], found([1, 2, 3]))
+  expect answers(listed[0].readings) == [:yes, :no] and listed[0].verdict == :disputed
+}
+
+test "a rival that leaves out one of the styles can deny an abandonment, but can't confirm it" {
+  full = chronology(1, [(1, 100, 200), (2, 301, 400), (3, 350, 450)])
+  one_side = chronology(2, [(2, 301, 400), (3, 350, 450)])
+  closed = chronology(3, [(1, 100, 320), (2, 301, 400)])
+  open = chronology(4, [(1, 100, 200), (2, 301, 400)])
+  listed = abandonments([full, one_side, closed, open], found([1, 2, 3]))
+  expect answers(listed[0].readings) == [:yes, :unknown, :no, :unknown]
+}
+
+test "every gap under every rival is listed, and each listed break has a rival that shows it" (
+  drawn: List<Drawn>,
+  styles: List<FewStyles>,
+) {
+  (rivals, assemblage) = (rivals_from(drawn), assemblage_from(styles))
+  listed = abandonments(rivals, assemblage)
+  expect listed.all(one => answers(one.readings).has(:yes))
+  for i, rival in rivals {
+    for gap in rival.gaps_of(assemblage) {
+      expect listed.any(one => one.readings[i].years == [gap])
+    }
+  }
+}
+
+test "a chronology never disputes a copy of itself" (drawn: Drawn, styles: List<FewStyles>) {
+  listed = abandonments(rivals_from([drawn, drawn]), assemblage_from(styles))
+  expect listed.all(one => one.verdict == :agreed)
+}
