@@ -7,4 +7,6 @@ limits src/main.stet
 
   // One file says which rows a statement can reach. Plain SQL can reach any.
   only src/access may use server/tables
+  only src/sites may use src/access.sites_for_member, src/access.sites_for_field_worker
+  only src/finds may use src/access.finds_for_member, src/access.finds_for_field_worker
   nobody may use db.unchecked
