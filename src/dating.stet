@@ -1,8 +1,8 @@
 // What one chronology makes of a site's finds.
 import sql { Row }
 import ./occupation { covers }
-import ./weights { Lot, Share }
-import ./years { Span, Year }
+import ./weights { Lot, Share, Weight }
+import ./years { Century, Span, Year }
 
 // `spans` is keyed by style. It needn't have every style.
 pub data Chronology { id: Int, spans: Map<Int, Span> }
@@ -46,14 +46,24 @@ pub fn Chronology.weigh(self, assemblage: [StyleCount]) -> Weighing {
   claim result.undated_finds
     == assemblage.sum(count => if @spans.has(count.style_id) { 0 } else { count.finds })
 
-  var lots = List<Lot>(), undated_finds: Size = 0
+  undated_finds =
+    assemblage.filter(count => not @spans.has(count.style_id)).sum(count => count.finds)
+  Weighing { centuries: weights.spread(@lots_of(assemblage)), undated_finds }
+}
+
+// The same as one century of `weigh`, without the work of the others.
+pub fn Chronology.weight_in(self, assemblage: [StyleCount], century: Century) -> Weight {
+  weights.weight_in(@lots_of(assemblage), century)
+}
+
+fn Chronology.lots_of(self, assemblage: [StyleCount]) -> List<Lot> {
+  claim result.sum(lot => lot.finds)
+    == assemblage.sum(count => if @spans.has(count.style_id) { count.finds } else { 0 })
+
+  var lots = List<Lot>()
   for count in assemblage {
-    if @spans.get(count.style_id) is some(span) {
-      lots.push(Lot { span, finds: count.finds })
-    } else {
-      undated_finds += count.finds
-    }
+    if @spans.get(count.style_id) is some(span) { lots.push(Lot { span, finds: count.finds }) }
   }
 
-  Weighing { centuries: weights.spread(lots), undated_finds }
+  lots
 }

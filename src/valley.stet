@@ -89,13 +89,11 @@ fn list_sites_in_century(
   (chronology, during) = (chronologies.load(edit tx, chronology_id), years.years_of(century))
   page = sites_inhabited(edit tx, chronology, during, paging)
 
-  var items = List<SiteInCentury>()
-  for (site, assemblage) in finds.with_assemblages(edit tx, page.items) {
-    share = chronology.weigh(assemblage).centuries.first_where(share => share.century == century)
-      else panic("the site has a find whose span reaches this century")
-    periods = chronology.periods_of(assemblage).filter_map(period => period.overlap(during))
-    items.push(SiteInCentury { site: sites.view(site), periods, weight: share.weight })
-  }
+  items = finds.with_assemblages(edit tx, page.items).map(((site, assemblage)) => SiteInCentury {
+    site: sites.view(site),
+    periods: chronology.periods_of(assemblage).filter_map(period => period.overlap(during)),
+    weight: chronology.weight_in(assemblage, century),
+  })
 
   Page { items, next: page.next }
 }

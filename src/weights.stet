@@ -32,13 +32,14 @@ fn share_of_one(span: Span, century: CenturyPosition) -> Int {
   weight_before(span, century + 1) - weight_before(span, century)
 }
 
+pub fn weight_in(lots: [Lot], century: Century) -> Weight {
+  Weight.units(lots.sum(lot => lot.finds * share_of_one(lot.span, years.position_of(century))))
+}
+
 // Returns the weight in each century, from the first that a lot reaches to the last.
 pub fn spread(lots: [Lot]) -> List<Share> {
   claim result.sum(share => share.weight.units) == one_find * lots.sum(lot => lot.finds)
-  claim every share in result {
-    share.weight.units
-      == lots.sum(lot => lot.finds * share_of_one(lot.span, years.position_of(share.century)))
-  }
+  claim every share in result { share.weight == weight_in(lots, share.century) }
 
   var earliest = (lots.first() else return []).span.first, latest = earliest
   for lot in lots {
@@ -53,12 +54,16 @@ pub fn spread(lots: [Lot]) -> List<Share> {
     == one_find * lots.sum(lot => lot.finds)
 
   var shares = List<Share>()
-  for century in start..end {
+  for position in start..end {
     invariant shares.sum(share => share.weight.units)
-      == lots.sum(lot => lot.finds * weight_before(lot.span, century))
+      == lots.sum(lot => lot.finds * weight_before(lot.span, position))
 
-    units = lots.sum(lot => lot.finds * share_of_one(lot.span, century))
-    shares.push(Share { century: years.century_at(century), weight: Weight.units(units) })
+    century = years.century_at(position)
+    weight = weight_in(lots, century)
+    prove weight.units == lots.sum(lot => lot.finds * share_of_one(lot.span, position))
+    prove weight.units + lots.sum(lot => lot.finds * weight_before(lot.span, position))
+      == lots.sum(lot => lot.finds * weight_before(lot.span, position + 1))
+    shares.push(Share { century, weight })
   }
 
   shares

@@ -1,0 +1,126 @@
+#!/usr/bin/env python3
+"""Sends the built server its largest comparisons, from a survey entered by several workers at once.
+
+There are 20 chronologies of 200 styles. Each puts them in its own order, with a gap after every
+one, and a full page of neighbors has every style. The answers are checked against sets of years.
+"""
+import http.client
+import json
+import os
+import random
+import subprocess
+import threading
+import time
+from concurrent.futures import ThreadPoolExecutor
+from decimal import Decimal
+
+ADMIN_TOKEN = "the admin's token for this script"
+STYLES, CHRONOLOGIES, SITES, WORKERS = 200, 20, 51, 8
+per_thread = threading.local()
+
+
+def call(method, path, body=None, token=None):
+    if not hasattr(per_thread, "connection"):
+        per_thread.connection = http.client.HTTPConnection("127.0.0.1", int(os.environ["PORT"]))
+    headers = {"content-type": "application/json"}
+    if token:
+        headers["authorization"] = f"Bearer {token}"
+    per_thread.connection.request(method, path, body and json.dumps(body), headers)
+    response = per_thread.connection.getresponse()
+    text = response.read()
+    assert response.status in (200, 201), (method, path, response.status, text)
+    return json.loads(text, parse_float=Decimal)
+
+
+def timed_get(path):
+    began = time.monotonic()
+    reply = call("GET", path)
+    print(f"{time.monotonic() - began:.2f} s  {path}")
+    return reply
+
+
+def wait_until_serving(server):
+    for _ in range(600):
+        assert server.poll() is None, "the server stopped"
+        try:
+            return call("GET", "/styles")
+        except ConnectionError:
+            del per_thread.connection
+            time.sleep(0.1)
+    raise AssertionError("the server didn't start")
+
+
+def add_member(role):
+    account = call("POST", "/accounts", {"name": role, "role": role}, ADMIN_TOKEN)
+    return call("POST", f"/accounts/{account['id']}/token", token=ADMIN_TOKEN)["token"]
+
+
+def years_in(spans):
+    return {year for span in spans for year in range(span["first"], span["last"] + 1)} - {0}
+
+
+def enter_survey():
+    """Returns the sites' ids, and each chronology's spans by its id."""
+    author, workers = add_member("researcher"), [add_member("field_worker") for _ in range(WORKERS)]
+    styles = [call("POST", "/styles", {"name": f"Style {n}"}, author)["id"] for n in range(STYLES)]
+
+    rng, spans_by_chronology = random.Random(1), {}
+    for n in range(CHRONOLOGIES):
+        starts = rng.sample(range(-19_950, 20_000, 200), STYLES)
+        spans = [{"first": start, "last": start + rng.randrange(1, 50)} for start in starts]
+        spans[starts.index(-150)]["last"] = 20  # This one crosses the turn of the era.
+        dated = [{"style_id": style, "years": span} for style, span in zip(styles, spans)]
+        published = call("POST", "/chronologies", {"name": f"Rival {n}", "styles": dated}, author)
+        spans_by_chronology[published["id"]] = spans
+
+    def survey_site(n):
+        worker, location = workers[n % WORKERS], {"latitude": -8.13, "longitude": -78.99}
+        new_site = {"name": f"Site {n}", "location": location, "notes": "\U0001f3fa" * 5000}
+        site = call("POST", "/sites", new_site, worker)["id"]
+        for style in styles:
+            call("POST", f"/sites/{site}/finds", {"style_id": style}, worker)
+        return site
+
+    with ThreadPoolExecutor(WORKERS) as pool:
+        return list(pool.map(survey_site, range(SITES))), spans_by_chronology
+
+
+def check_answers(sites, spans_by_chronology):
+    inhabited = {id: years_in(spans) for id, spans in spans_by_chronology.items()}
+    first = min(inhabited)
+
+    summary = timed_get(f"/chronologies/{first}/centuries")
+    assert summary["finds"] == SITES * STYLES
+    assert sum(century["weight"] for century in summary["centuries"]) == SITES * STYLES
+
+    dated = timed_get(f"/chronologies/{first}/sites/{sites[0]}")
+    assert years_in(dated["periods"]) == inhabited[first]
+    assert sum(century["weight"] for century in dated["centuries"]) == STYLES
+    assert len(timed_get(f"/chronologies/{first}/centuries/-1")["items"]) == SITES
+    assert len(timed_get(f"/chronologies/{first}/years/1")["items"]) == SITES
+
+    neighbors = timed_get(f"/sites/{sites[0]}/neighbors")["items"]
+    assert [neighbor["verdict"] for neighbor in neighbors] == ["agreed"] * (SITES - 1)
+    shared = {one["chronology_id"]: years_in(one["years"]) for one in neighbors[0]["readings"]}
+    assert shared == inhabited
+
+    abandonments = timed_get(f"/sites/{sites[0]}/abandonments")["abandonments"]
+    abandoned = {id: set() for id in inhabited}
+    for abandonment in abandonments:
+        for reading in abandonment["readings"]:
+            abandoned[reading["chronology_id"]] |= years_in(reading["years"])
+    for id, years in inhabited.items():
+        assert abandoned[id] == years_in([{"first": min(years), "last": max(years)}]) - years
+
+
+with open("server.log", "w") as log:
+    settings = {**os.environ, "ADMIN_TOKEN": ADMIN_TOKEN}
+    server = subprocess.Popen([os.environ["PROGRAM"]], env=settings, stderr=log)
+    try:
+        wait_until_serving(server)
+        survey = enter_survey()
+        del per_thread.connection  # It has been idle, so the server may have closed it.
+        check_answers(*survey)
+    finally:
+        server.terminate()
+        server.wait()
