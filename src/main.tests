@@ -291,6 +291,16 @@ test "the valley's centuries hold the weight of every dated find" {
   })
 }
 
+test "one address can't ask for the valley's summary without end" {
+  with_survey(() => {
+    for _ in 0..30 {
+      expect anonymous().get("/chronologies/1/centuries").status() == 200
+    }
+
+    expect anonymous().get("/chronologies/1/centuries").status() == 429
+  })
+}
+
 test "a site that's inhabited twice in a century is counted in it once" {
   with_survey(() => {
     _ = publish(researcher("luis"), "Brief", [(2, 501, 520), (3, 581, 600)])

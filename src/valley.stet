@@ -21,7 +21,7 @@ pub fn add_routes(edit router: http.Router<Text>) {
 
 // A summary reads every find, so one address can't ask for it without end.
 type Summaries {}
-Summaries is http.Limit { rate = rate.Rate { name: "summaries", n: 120, per: 1m } }
+Summaries is http.Limit { rate = rate.Rate { name: "summaries", n: 30, per: 1m } }
 
 data CenturySummary is Json { century: Century, years: Span, sites: Int, weight: Weight }
 data Summary is Json { finds: Int, undated_finds: Int, centuries: List<CenturySummary> }
