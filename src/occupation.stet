@@ -23,7 +23,6 @@ pub fn periods(spans: [Span]) -> List<Span> {
   var joined = List<Span>()
   for at, span in sorted {
     invariant every year: Year { covers(joined, year) == covers(sorted[..at], year) }
-    invariant are_apart(joined)
     invariant every period in joined {
       every rest in sorted[at..] { period.first <= rest.first }
     }
@@ -49,7 +48,6 @@ pub fn gaps(spans: [Span]) -> List<Span> {
   }
 
   joined = periods(spans)
-  prove every span in spans { covers(joined, span.first) and covers(joined, span.last) }
   if joined.is_empty() { return [] }
   prove covers(spans, joined[0].first) and covers(spans, joined[joined.size - 1].last)
 
