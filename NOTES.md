@@ -13,3 +13,18 @@
 5. A site is never shown as abandoned in a year that one of its finds could date from, and nothing is shown as agreed while a compared chronology doesn't support it.
 6. A chronology that I cite never changes.
 7. Only field workers enter the evidence, and only researchers publish chronologies.
+
+## Other rules
+- A find is one entry of one style, and weighs one however many sherds it has. Its weight is spread evenly over its span's years, and is given to six places.
+- Undated finds add nothing to a site's periods, so a gap is only as sure as the site's `undated_finds` is small.
+- An abandonment is a gap of at least one year between two of a site's periods. The years before the first period and after the last aren't one.
+- Across chronologies, an abandonment is known by the styles before and after it. A rival says yes if it dates them all and has a gap between the two groups. It says no if it dates some of each group and has no such gap.
+- A chronology says no to an overlap only if it dates something at both sites, and dates every style there that any compared chronology does.
+- A summary runs from the first century that a find reaches to the last, including the empty ones between.
+- A revision of a chronology is published under a new name. A withdrawn one can still be read and chosen, and can't be restored.
+- Names of styles, sites and chronologies are unique whatever their case. A style can't be renamed or removed.
+- Any field worker may correct or remove any site or find, but a site can't be removed while it has finds. `PUT` replaces a site's notes too.
+- A correction that moves a site into another cell shows in public, which hints that it's near that cell's edge.
+- Years run from -20000 to 20000. A location is in degrees, with up to six places. Neighbors aren't found across longitude 180.
+- A chronology has up to 200 styles, and a comparison up to 20 chronologies. If more than 20 are current, the reader has to choose.
+- A name has up to 200 characters, a source 2,000 and notes 5,000. One address gets 30 valley summaries a minute.

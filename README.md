@@ -1,3 +1,105 @@
 # Which Villages Existed Together
 
-An HTTP service, on Postgres, that dates archaeological sites by their pottery under rival chronologies.
+An HTTP service, on Postgres, for a pottery survey whose specialists disagree about dates. Field workers enter sites and finds, and researchers publish chronologies that give each style a span of years. Anyone can then read when each site may have been inhabited, how settlement changed by century, and which abandonments and overlaps depend on the chronology. The public sees a site's area, about 5.5 km a side, and never its exact location.
+
+## Running it
+Build it with `stet build`. It needs Postgres 14 or later, and creates its own tables. This runs it at http://127.0.0.1:8080, on a development database unless DATABASE_URL names one:
+
+    export ADMIN_TOKEN=$(openssl rand -hex 16)
+    kit/bin/with-database tmp/main
+
+HOST and PORT say where it listens, and HOSTS lists the names that it answers to.
+
+## An example
+In a shell that has the same ADMIN_TOKEN, on an empty database:
+
+    api=127.0.0.1:8080
+    post() { curl -s "$api$2" -H "Authorization: Bearer $1" --json "$3"; echo; }
+    token() { post "$ADMIN_TOKEN" "/accounts/$1/token" '' | cut -d'"' -f4; }
+
+    post "$ADMIN_TOKEN" /accounts '{"name": "Ana", "role": "field_worker"}'
+    post "$ADMIN_TOKEN" /accounts '{"name": "Rosa", "role": "researcher"}'
+    ana=$(token 2) rosa=$(token 3)
+
+    post "$ana" /styles '{"name": "Moche"}'
+    post "$ana" /styles '{"name": "Wari"}'
+    post "$ana" /sites '{"name": "Pampa", "location": {"latitude": -8.1349, "longitude": -78.9908}}'
+    post "$ana" /sites '{"name": "Cerro", "location": {"latitude": -8.0912, "longitude": -78.9631}}'
+    post "$ana" /sites/1/finds '{"style_id": 1}'
+    post "$ana" /sites/2/finds '{"style_id": 2}'
+
+    post "$rosa" /chronologies '{"name": "Long", "styles": [
+      {"style_id": 1, "years": {"first": 101, "last": 800}},
+      {"style_id": 2, "years": {"first": 751, "last": 950}}]}'
+    post "$rosa" /chronologies '{"name": "Short", "styles": [
+      {"style_id": 1, "years": {"first": 201, "last": 600}},
+      {"style_id": 2, "years": {"first": 701, "last": 900}}]}'
+
+    curl -s $api/sites/1/overlap/2
+
+Pampa and Cerro could have existed together under the long chronology, but not under the short one:
+
+    {"site":{"id":2,"name":"Cerro","area":{"south":-8.10,"west":-79.00,"north":-8.05,"east":-78.95}},
+     "verdict":"disputed",
+     "readings":[{"chronology_id":1,"answer":"yes","years":[{"first":751,"last":800}]},
+                 {"chronology_id":2,"answer":"no","years":[]}]}
+
+## The API
+Year -1 is 1 BCE, year 1 is 1 CE, and there is no year 0. A span includes its `first` and `last` years. Century 1 is the years 1 to 100, and century -1 is -100 to -1.
+
+A list comes in pages of `items`. Pass its `next` as `?after=` for the following page, and `?limit=` for shorter ones. Send a write with an `Idempotency-Key` header if you might retry it, so that a find isn't entered twice.
+
+| Anyone may GET | For |
+|-|-|
+| `/styles`, `/sites`, `/sites/:id`, `/sites/:id/finds` | The evidence, without locations or notes |
+| `/chronologies`, `/chronologies/:id` | What's been published. The second has the spans |
+| `/chronologies/:id/finds/:find` | A find's span, and its weight in each century |
+| `/chronologies/:id/sites/:site` | A site's possible periods, the gaps between them, and its weight in each century |
+| `/chronologies/:id/centuries` | The valley's summary: each century's number of sites, and its weight of finds |
+| `/chronologies/:id/centuries/:century` | That century's sites, with their years and weights in it. They needn't share a year |
+| `/chronologies/:id/years/:year` | The sites that could all have been inhabited in that year |
+| `/sites/:id/overlap/:other` | Whether two sites are possible contemporaries, under each chronology |
+| `/sites/:id/neighbors` | The same for each site within one cell of the grid, or `?within=N` cells |
+| `/sites/:id/abandonments` | A site's apparent abandonments, under each chronology |
+
+The last three compare all chronologies that haven't been withdrawn, or those in `?chronology=1&chronology=2`. Each gives a reading, whose answer is `yes`, `no`, or `unknown` if it doesn't date enough of the styles to say. The verdict sums them up:
+
+| Verdict | The chronologies' answers |
+|-|-|
+| `agreed` | All say yes, though maybe for different years |
+| `disputed` | Some say yes and some no, so it depends on the chronology |
+| `unopposed` | Some say yes, and the rest can't say |
+| `rejected` | All say no |
+| `unknown` | None says yes, and some can't say, or there are no chronologies |
+
+The other routes take `Authorization: Bearer TOKEN`. A field with `?` may be left out.
+
+| Who | Route | Body |
+|-|-|-|
+| Any member | `GET /sites/:id/record`, `GET /finds/:id/record`, which have locations and notes | |
+| Any member | `POST /styles` | `name` |
+| Field worker | `POST /sites`, `PUT /sites/:id` | `name`, `location`, `notes?` |
+| Field worker | `POST /sites/:id/finds` | `style_id`, `notes?` |
+| Field worker | `DELETE /finds/:id`, `DELETE /sites/:id` | |
+| Researcher | `POST /chronologies` | `name`, `source?`, `styles` |
+| Its author, or an admin | `POST /chronologies/:id/withdraw` | |
+| Admin | `GET /accounts`, `POST /accounts` | `name`, `role` (`field_worker`, `researcher` or `admin`) |
+| Admin | `POST /accounts/:id/token`, `DELETE /accounts/:id/token` | |
+
+## What's proved, and what's tested
+These are proved of the calculations, for any chronologies and finds that they're given:
+- A chronology says yes to two sites exactly if it alone allows them both some year, and it lists exactly those years.
+- The weights in all centuries, plus the undated finds, add up to exactly the number of finds. A find's share of a century is within a millionth of its exact fraction, and is zero exactly if its span misses that century.
+- A site's periods are exactly the years that its dated finds allow. No gap or abandonment has one of those years.
+- A span's length and the years next to it skip year zero, and each year is in one century of 100 years.
+- A verdict is `agreed`, `disputed` or `rejected` exactly as the table says.
+- A site's area contains it, is 0.05° a side, and would be the same wherever in that area the site was.
+
+These are only tested:
+- Reading the right rows for those calculations, and putting their results in replies. That includes the valley's totals, and the lists of sites by century, year and neighborhood.
+- The choice between `no` and `unknown`, matching an abandonment across chronologies, and that none is left out.
+- That no public route depends on an exact location or a note, and that each role is held to its own work.
+
+The database checks on every write that no span names year zero, and that a published chronology doesn't change.
+
+With 10,000 sites and a million finds, the valley's summary took about a second on four cores, and the other public routes that date or compare sites took under half a second.
