@@ -59,6 +59,11 @@ pub fn Chronology.weight_in(self, assemblage: [StyleCount], century: Century) ->
 fn Chronology.lots_of(self, assemblage: [StyleCount]) -> List<Lot> {
   claim result.sum(lot => lot.finds)
     == assemblage.sum(count => if @spans.has(count.style_id) { count.finds } else { 0 })
+  claim every lot in result {
+    any count in assemblage {
+      @spans.get(count.style_id) == lot.span and count.finds == lot.finds
+    }
+  }
 
   var lots = List<Lot>()
   for count in assemblage {
