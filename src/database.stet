@@ -98,5 +98,16 @@ pub Migrations is db.Schema {
     ),
     db_rules.on_update("span_is_never_changed", "style_span", "false"),
     db_rules.on_delete("span_is_never_deleted", "style_span", "false"),
+
+    // A site's public cell is the one that its location is in, with 20 cells to a degree as in
+    // grid.stet. Older builds already keep to that.
+    db.step(
+      "tie_cell_to_location",
+      """
+        alter table site add constraint cell_has_location
+          check (cell_row = floor(latitude * 20) and cell_column = floor(longitude * 20)) not valid
+        """,
+    ).ignorable(),
+    db.step("validate_cells", "alter table site validate constraint cell_has_location").ignorable(),
   ]
 }

@@ -7,7 +7,7 @@ import server/db { Schema }
 import server/scenarios { Reply, anonymous }
 import server/test_db
 import server/two_worlds
-import ./grid { Longitude }
+import ./grid { Latitude, Longitude }
 import ./scenes {
   add_site, add_style, admin, admin_token, enter_survey, field_worker, post_find, publish,
   researcher, site_body,
@@ -21,6 +21,14 @@ with Keys, KeyChecks =
   FakeKeys.with_keys([("DATABASE_URL", "".bytes), ("ADMIN_TOKEN", admin_token.bytes)])
 
 fn with_server(scene: fn()) { test_db.run(main, database.Migrations.steps, scene) }
+
+fn is_refused(statement: sql.Statement) -> Bool {
+  with db.Pool = db.new_pool(), db.Db = test_db.of_scene() {
+    db.transaction(tx => tx.execute(statement)) catch _ { return true }
+  }
+
+  false
+}
 
 // ## Accounts and styles
 
@@ -86,7 +94,8 @@ test "a field worker corrects a site, and its area follows" {
     moved = site_body("Huaca Baja", -8.01, -78.5)
     expect researcher("rosa").put("/sites/{id}", moved).status() == 403
     expect ana.put("/sites/{id}", moved).status() == 200
-    expect anonymous().get("/sites/{id}").json_at("area.south") == "-8.05"
+    expect anonymous().get("/sites/{id}").json_at("area")
+      == `{"south":-8.05,"west":-78.50,"north":-8.00,"east":-78.45}`
 
     expect ana.put("/sites/{other_id}", moved).status() == 409
     expect ana.post("/sites", moved).status() == 409
@@ -95,6 +104,45 @@ test "a field worker corrects a site, and its area follows" {
 
     expect ana.delete("/sites/{other_id}").status() == 204
     expect anonymous().get("/sites/{other_id}").status() == 404
+  })
+}
+
+test "the database refuses a site whose cell isn't the one that its location is in" {
+  with_server(() => {
+    _ = add_site(field_worker("ana"), "Huaca", -8.13, -78.99)
+    expect is_refused("update site set latitude = -8.1")
+    expect is_refused("update site set longitude = -79.000001")
+    expect is_refused("update site set cell_row = cell_row + 1")
+    expect is_refused("update site set cell_column = cell_column - 1")
+    expect not is_refused("update site set latitude = -8.100001, longitude = -79")
+  })
+}
+
+test "the server and the database agree on the cell at its edges, and at the ends of the earth" {
+  with_server(() => {
+    ana = field_worker("ana")
+    id = add_site(ana, "Huaca")
+    corners: [(Latitude, Longitude)] = [
+      (-90, -180),
+      (89.999999, 179.999999),
+      (0, 0),
+      (-0.000001, -0.000001),
+      (0.049999, 0.05),
+      (-8.15, -78.950001),
+    ]
+
+    for (latitude, longitude) in corners {
+      expect ana.put("/sites/{id}", site_body("Huaca", latitude, longitude)).status() == 200
+    }
+  })
+}
+
+test "sites that were stored before cells were checked are kept" {
+  unchecked = database.Migrations.steps[..11]
+  site: Sql = "insert into site values (1, 'Huaca', -163, -1580, -8.134912, -78.990817, '')"
+  test_db.run(main, unchecked, inserts: [site], () => {
+    expect anonymous().get("/sites/1").json_at("area.west") == "-79.00"
+    expect is_refused("update site set longitude = -78.5")
   })
 }
 
@@ -200,14 +248,6 @@ test "its author or an admin withdraws a chronology, which can still be read" {
       expect shown.json_at("is_withdrawn") == "true" and shown.int_at("styles.size") == 1
     }
   })
-}
-
-fn is_refused(statement: sql.Statement) -> Bool {
-  with db.Pool = db.new_pool(), db.Db = test_db.of_scene() {
-    db.transaction(tx => tx.execute(statement)) catch _ { return true }
-  }
-
-  false
 }
 
 test "the database refuses any change to a published chronology" {
