@@ -37,14 +37,44 @@ pub fn Chronology.gaps_of(self, assemblage: [StyleCount]) -> List<Span> {
   occupation.gaps(@spans_of(assemblage))
 }
 
+// The millionths that these finds put in a century: each one's share, by its own style's span.
+pub spec fn Chronology.shares_in(self, assemblage: [StyleCount], century: Century) -> Int {
+  assemblage.sum(count => count.finds * @share_of_style(count.style_id, century))
+}
+
+pub spec fn Chronology.share_of_style(self, style_id: Int, century: Century) -> Int {
+  if @spans.get(style_id) is some(span) { weights.share_of_one(span, century) } else { 0 }
+}
+
+pub spec fn Chronology.undated_in(self, assemblage: [StyleCount]) -> Int {
+  assemblage.sum(count => if @spans.has(count.style_id) { 0 } else { count.finds })
+}
+
+// One of the finds could have been made in one of the years from `first` to `last`.
+pub spec fn Chronology.reaches(self, assemblage: [StyleCount], first: Int, last: Int) -> Bool {
+  any count in assemblage {
+    @spans.get(count.style_id) is some(span) and span.first <= last and first <= span.last
+  }
+}
+
 // A find whose style the chronology doesn't date has all of its weight in `undated_finds`.
 pub data Weighing { centuries: List<Share>, undated_finds: Size }
 
 pub fn Chronology.weigh(self, assemblage: [StyleCount]) -> Weighing {
   claim result.centuries.sum(share => share.weight.units) + result.undated_finds * 1_000_000
     == assemblage.sum(count => count.finds) * 1_000_000
-  claim result.undated_finds
-    == assemblage.sum(count => if @spans.has(count.style_id) { 0 } else { count.finds })
+  claim result.undated_finds == @undated_in(assemblage)
+  claim every share in result.centuries {
+    share.weight.units == @shares_in(assemblage, share.century)
+  }
+
+  // They run from the first century that a find reaches to the last.
+  claim weights.are_consecutive(result.centuries)
+  claim every century: Century {
+    (any share in result.centuries { share.century == century })
+      == (@reaches(assemblage, -20_000, years.years_of(century).last)
+        and @reaches(assemblage, years.years_of(century).first, 20_000))
+  }
 
   undated_finds =
     assemblage.filter(count => not @spans.has(count.style_id)).sum(count => count.finds)
@@ -53,6 +83,12 @@ pub fn Chronology.weigh(self, assemblage: [StyleCount]) -> Weighing {
 
 // The same as one century of `weigh`, without the work of the others.
 pub fn Chronology.weight_in(self, assemblage: [StyleCount], century: Century) -> Weight {
+  spec during = years.years_of(century)
+  claim result.units == @shares_in(assemblage, century)
+
+  // No weight is put in a century that none of the styles reaches.
+  claim result == 0 or @reaches(assemblage, during.first, during.last)
+
   weights.weight_in(@lots_of(assemblage), century)
 }
 
@@ -65,8 +101,24 @@ fn Chronology.lots_of(self, assemblage: [StyleCount]) -> List<Lot> {
     }
   }
 
+  claim every count in assemblage {
+    if @spans.get(count.style_id) is some(span) {
+      any lot in result { lot.span == span }
+    }
+  }
+
+  claim every century: Century {
+    result.sum(lot => lot.finds * weights.share_of_one(lot.span, century))
+      == @shares_in(assemblage, century)
+  }
+
   var lots = List<Lot>()
-  for count in assemblage {
+  for at, count in assemblage {
+    invariant every century: Century {
+      lots.sum(lot => lot.finds * weights.share_of_one(lot.span, century))
+        == @shares_in(assemblage[..at], century)
+    }
+
     if @spans.get(count.style_id) is some(span) { lots.push(Lot { span, finds: count.finds }) }
   }
 

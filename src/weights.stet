@@ -15,13 +15,15 @@ pub data Share is Json { century: Century, weight: Weight }
 // not each century's share, is what makes the shares add up: no remainder is dropped.
 fn weight_before(span: Span, century_position: Int) -> Int {
   require -200 <= century_position <= 200
+  claim if century_position <= years.century_position_of(span.first) { result == 0 }
+  claim if century_position > years.century_position_of(span.last) { result == one_find }
 
   years_before = (century_position * 100 - years.position_of(span.first)).clamp(0, span.length())
   one_find * years_before / span.length()
 }
 
 // The millionths of one find that fall in a century.
-fn share_of_one(span: Span, century: Century) -> Int {
+pub fn share_of_one(span: Span, century: Century) -> Int {
   spec shared_years = span.overlap(years.years_of(century))?.length() else 0
 
   // It's less than a millionth from the exact fraction, and is zero only outside the span.
@@ -39,18 +41,31 @@ pub fn weight_in(lots: [Lot], century: Century) -> Weight {
   Weight.units(lots.sum(lot => lot.finds * share_of_one(lot.span, century)))
 }
 
+// Each century comes directly after the one before it, so none is skipped or repeated.
+pub spec fn are_consecutive(shares: [Share]) -> Bool {
+  every i in 1..shares.size {
+    shares[i].century == if shares[i - 1].century == -1 { 1 } else { shares[i - 1].century + 1 }
+  }
+}
+
 // Returns the weight in each century, from the first that a lot reaches to the last.
 pub fn spread(lots: [Lot]) -> List<Share> {
   claim result.sum(share => share.weight.units) == one_find * lots.sum(lot => lot.finds)
-  claim every share in result { share.weight == weight_in(lots, share.century) }
-
-  var earliest = (lots.first() else return []).span.first, latest = earliest
-  for lot in lots {
-    earliest = min(earliest, lot.span.first)
-    latest = max(latest, lot.span.last)
+  claim every share in result {
+    share.weight.units == lots.sum(lot => lot.finds * share_of_one(lot.span, share.century))
   }
 
-  (start, end) = (years.century_position_of(earliest), years.century_position_of(latest) + 1)
+  claim are_consecutive(result)
+  claim every century: Century {
+    (any share in result { share.century == century })
+      == ((any lot in lots { lot.span.first <= years.years_of(century).last })
+        and (any lot in lots { lot.span.last >= years.years_of(century).first }))
+  }
+
+  if lots.is_empty() { return [] }
+  extent = extent_of(lots)
+  start = years.century_position_of(extent.first)
+  end = years.century_position_of(extent.last) + 1
   prove every lot in lots { weight_before(lot.span, start) == 0 }
   prove every lot in lots { weight_before(lot.span, end) == one_find }
   prove lots.sum(lot => lot.finds * weight_before(lot.span, end))
@@ -60,6 +75,8 @@ pub fn spread(lots: [Lot]) -> List<Share> {
   for position in start..end {
     invariant shares.sum(share => share.weight.units)
       == lots.sum(lot => lot.finds * weight_before(lot.span, position))
+    invariant shares.size == position - start
+    invariant every i, share in shares { years.position_of(share.century) == start + i }
 
     century = years.century_at(position)
     weight = weight_in(lots, century)
@@ -73,5 +90,45 @@ pub fn spread(lots: [Lot]) -> List<Share> {
     shares.push(Share { century, weight })
   }
 
+  prove every century: Century {
+    if start <= years.position_of(century) < end {
+      shares[years.position_of(century) - start].century == century
+    }
+  }
+
+  prove every century: Century {
+    (any share in shares { share.century == century })
+      == (extent.first <= years.years_of(century).last
+        and extent.last >= years.years_of(century).first)
+  }
+
   shares
+}
+
+// From the first year of any lot to the last.
+fn extent_of(lots: [Lot]) -> Span {
+  require not lots.is_empty()
+  claim every lot in lots {
+    result.first <= lot.span.first and lot.span.last <= result.last
+  }
+
+  claim any lot in lots { lot.span.first == result.first }
+  claim any lot in lots { lot.span.last == result.last }
+
+  var extent = lots[0].span
+  for at, lot in lots {
+    invariant every done in lots[..at] {
+      extent.first <= done.span.first and done.span.last <= extent.last
+    }
+
+    invariant any one in lots { one.span.first == extent.first }
+    invariant any one in lots { one.span.last == extent.last }
+
+    extent = Span {
+      first: min(extent.first, lot.span.first),
+      last: max(extent.last, lot.span.last),
+    }
+  }
+
+  extent
 }

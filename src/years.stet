@@ -54,6 +54,9 @@ pub fn century_at(position: CenturyPosition) -> Century {
 
 pub fn years_of(century: Century) -> Span {
   claim result.length() == 100
+  claim every year: Year {
+    result.has(year) == (century == year.sign() * year.abs().ceil_div(100))
+  }
 
   if century > 0 {
     Span { first: century * 100 - 99, last: century * 100 }
