@@ -25,6 +25,7 @@ pub fn Chronology.spans_of(self, assemblage: [StyleCount]) -> List<Span> {
 
 pub fn Chronology.periods_of(self, assemblage: [StyleCount]) -> List<Span> {
   claim every year: Year { covers(result, year) == @allows(assemblage, year) }
+  claim occupation.are_apart(result)
 
   occupation.periods(@spans_of(assemblage))
 }
@@ -57,6 +58,12 @@ pub spec fn Chronology.reaches(self, assemblage: [StyleCount], first: Int, last:
   }
 }
 
+// A find reaches that century or an earlier one, and a find reaches it or a later one.
+pub spec fn Chronology.is_within_extent(self, assemblage: [StyleCount], century: Century) -> Bool {
+  during = years.years_of(century)
+  @reaches(assemblage, -20_000, during.last) and @reaches(assemblage, during.first, 20_000)
+}
+
 // A find whose style the chronology doesn't date has all of its weight in `undated_finds`.
 pub data Weighing { centuries: List<Share>, undated_finds: Size }
 
@@ -72,8 +79,7 @@ pub fn Chronology.weigh(self, assemblage: [StyleCount]) -> Weighing {
   claim weights.are_consecutive(result.centuries)
   claim every century: Century {
     (any share in result.centuries { share.century == century })
-      == (@reaches(assemblage, -20_000, years.years_of(century).last)
-        and @reaches(assemblage, years.years_of(century).first, 20_000))
+      == @is_within_extent(assemblage, century)
   }
 
   undated_finds =

@@ -7,8 +7,9 @@ import server/rate
 import server/verbs { Verbs }
 import ./access { PublicSite }
 import ./chronologies
-import ./dating { Chronology, StyleCount }
+import ./dating { Chronology }
 import ./finds
+import ./settlement { Summary }
 import ./sites { SiteView }
 import ./weights { Weight }
 import ./years { Century, Span, Year }
@@ -23,54 +24,12 @@ pub fn add_routes(edit router: http.Router<Text>) {
 type Summaries {}
 Summaries is http.Limit { rate = rate.Rate { name: "summaries", n: 30, per: 1m } }
 
-data CenturySummary is Json { century: Century, years: Span, sites: Int, weight: Weight }
-data Summary is Json { finds: Int, undated_finds: Int, centuries: List<CenturySummary> }
-
 fn summarize_centuries(_: Anyone<Summaries>, request: http.Request, chronology_id: Int) -> Summary {
   (chronology, assemblages) = db.snapshot(tx => {
     (chronologies.load(edit tx, chronology_id), finds.all_assemblages(edit tx))
   })
 
-  request.compute(() => summarize(chronology, assemblages))
-}
-
-fn summarize(chronology: Chronology, assemblages: [List<StyleCount>]) -> Summary {
-  var finds_by_style = Map<Int, Size>(), sites_by_century = Map<Int, Int>()
-  for assemblage in assemblages {
-    for count in assemblage {
-      finds_by_style.get_or_insert(count.style_id, 0) += count.finds
-    }
-
-    for century in centuries_reached(chronology.periods_of(assemblage)) {
-      sites_by_century.increment(century)
-    }
-  }
-
-  pooled = finds_by_style.map((style_id, count) => StyleCount { style_id, finds: count })
-  weighing = chronology.weigh(pooled)
-  Summary {
-    finds: pooled.sum(count => count.finds),
-    undated_finds: weighing.undated_finds,
-    centuries: weighing.centuries.map(share => CenturySummary {
-      century: share.century,
-      years: years.years_of(share.century),
-      sites: sites_by_century.get(share.century) else 0,
-      weight: share.weight,
-    }),
-  }
-}
-
-// The periods are in order. A century that two of them reach is listed once.
-fn centuries_reached(periods: [Span]) -> List<Century> {
-  var reached = List<Century>()
-  for period in periods {
-    for at in years.century_position_of(period.first)..=years.century_position_of(period.last) {
-      reached.push(years.century_at(at))
-    }
-  }
-
-  reached.dedup()
-  reached
+  request.compute(() => settlement.summarize(chronology, assemblages))
 }
 
 type Paging = owned.Wanted<100>

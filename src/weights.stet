@@ -43,9 +43,7 @@ pub fn weight_in(lots: [Lot], century: Century) -> Weight {
 
 // Each century comes directly after the one before it, so none is skipped or repeated.
 pub spec fn are_consecutive(shares: [Share]) -> Bool {
-  every i in 1..shares.size {
-    shares[i].century == if shares[i - 1].century == -1 { 1 } else { shares[i - 1].century + 1 }
-  }
+  every i in 1..shares.size { shares[i].century == years.after(shares[i - 1].century) }
 }
 
 // Returns the weight in each century, from the first that a lot reaches to the last.

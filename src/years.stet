@@ -32,6 +32,11 @@ pub fn year_at(position: Position) -> Year {
   if position >= 0 { position + 1 } else { position }
 }
 
+// The number of the next year, or of the next century.
+pub spec fn after(number: Int) -> Int {
+  if number == -1 { 1 } else { number + 1 }
+}
+
 pub fn year_after(year: Year) -> Year {
   require year < 20_000
   claim result == if year == -1 { 1 } else { year + 1 }
