@@ -30,10 +30,20 @@ pub fn Chronology.periods_of(self, assemblage: [StyleCount]) -> List<Span> {
   occupation.periods(@spans_of(assemblage))
 }
 
+// None of the finds could have been made in that year, but one is earlier and one is later.
+pub spec fn Chronology.is_in_gap(self, assemblage: [StyleCount], year: Int) -> Bool {
+  not @allows(assemblage, year)
+    and (any count in assemblage {
+      @spans.get(count.style_id) is some(span) and span.last < year
+    })
+    and (any count in assemblage {
+      @spans.get(count.style_id) is some(span) and span.first > year
+    })
+}
+
 pub fn Chronology.gaps_of(self, assemblage: [StyleCount]) -> List<Span> {
-  claim every year: Year {
-    if covers(result, year) { not @allows(assemblage, year) }
-  }
+  claim every year: Year { covers(result, year) == @is_in_gap(assemblage, year) }
+  claim occupation.are_apart(result)
 
   occupation.gaps(@spans_of(assemblage))
 }

@@ -47,6 +47,8 @@ pub fn gaps(spans: [Span]) -> List<Span> {
         and (any span in spans { span.first > year }))
   }
 
+  claim are_apart(result)
+
   joined = periods(spans)
   if joined.is_empty() { return [] }
   prove covers(spans, joined[0].first) and covers(spans, joined[joined.size - 1].last)
@@ -57,6 +59,9 @@ pub fn gaps(spans: [Span]) -> List<Span> {
       covers(between, year)
         == (joined[0].first <= year <= joined[at - 1].last and not covers(joined, year))
     }
+
+    invariant are_apart(between)
+    invariant every gap in between { gap.last < joined[at - 1].first }
 
     between.push(Span {
       first: years.year_after(joined[at - 1].last),

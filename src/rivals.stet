@@ -31,6 +31,11 @@ pub fn verdict(readings: [Reading]) -> Verdict {
     any other in readings { one.answer == :yes and other.answer == :no }
   }
 
+  claim (result == :unopposed)
+    == ((any reading in readings { reading.answer == :yes })
+      and (any reading in readings { reading.answer == :unknown })
+      and every reading in readings { reading.answer != :no })
+
   verdict_given(
     readings.any(reading => reading.answer == :yes),
     readings.any(reading => reading.answer == :no),
@@ -44,6 +49,12 @@ pub fn verdict(readings: [Reading]) -> Verdict {
 pub fn overlaps(rivals: [Chronology], ours: [StyleCount], theirs: [StyleCount]) -> List<Reading> {
   claim result.size == rivals.size
   claim every i in 0..rivals.size { is_overlap_under(rivals[i], ours, theirs, result[i]) }
+  claim every i in 0..rivals.size {
+    (result[i].answer == :no)
+      == (result[i].years.size == 0
+        and dates_enough(rivals[i], rivals, ours)
+        and dates_enough(rivals[i], rivals, theirs))
+  }
 
   (our_datable, their_datable) = (datable(rivals, ours), datable(rivals, theirs))
   rivals.map(chronology => {
@@ -68,6 +79,18 @@ spec fn is_overlap_under(
     }
 }
 
+// It dates something at the site, and every style there that any rival does.
+spec fn dates_enough(
+  chronology: Chronology,
+  rivals: [Chronology],
+  assemblage: [StyleCount],
+) -> Bool {
+  (any count in assemblage { chronology.spans.has(count.style_id) }) and every count in assemblage {
+    chronology.spans.has(count.style_id)
+      or every rival in rivals { not rival.spans.has(count.style_id) }
+  }
+}
+
 fn overlap_under(
   chronology: Chronology,
   ours: [StyleCount],
@@ -75,6 +98,7 @@ fn overlap_under(
   can_rule_out: Bool,
 ) -> Reading {
   claim is_overlap_under(chronology, ours, theirs, result)
+  claim (result.answer == :no) == (result.years.size == 0 and can_rule_out)
 
   shared = occupation.shared_periods(chronology.spans_of(ours), chronology.spans_of(theirs))
   answer: Answer = if not shared.is_empty() { :yes } else if can_rule_out { :no } else { :unknown }
@@ -84,6 +108,12 @@ fn overlap_under(
 // The styles that any rival dates. A plain ware that none of them does isn't held against each, or
 // no overlap could ever be ruled out.
 fn datable(rivals: [Chronology], assemblage: [StyleCount]) -> List<Int> {
+  claim every id: Int {
+    result.has(id)
+      == ((any count in assemblage { count.style_id == id })
+        and any rival in rivals { rival.spans.has(id) })
+  }
+
   assemblage.map(count => count.style_id).filter(id => rivals.any(rival => rival.spans.has(id)))
 }
 
