@@ -1,5 +1,7 @@
 // Puts one question to several chronologies, and says whether the answer depends on which is
 // chosen. Each answers from its own spans alone, and only the answers are compared.
+part proofs/rivals
+
 import json { Json }
 import ./dating { Chronology, StyleCount }
 import ./occupation { covers }
@@ -132,22 +134,91 @@ pub data Abandonment is Json { between: Break, verdict: Verdict, readings: List<
 
 // Returns each break that any rival shows, with a reading for each rival, in order.
 pub fn abandonments(rivals: [Chronology], assemblage: [StyleCount]) -> List<Abandonment> {
+  claim every abandonment in result { has_each_answer(rivals, assemblage, abandonment) }
+
+  // None is made up, listed twice or left out.
+  claim every abandonment in result { is_shown(rivals, assemblage, abandonment.between) }
+  claim every i in 0..result.size {
+    every j in i + 1..result.size { result[i].between != result[j].between }
+  }
+
+  claim every i in 0..rivals.size {
+    every year: Year {
+      if rivals[i].is_in_gap(assemblage, year) {
+        any abandonment in result {
+          is_break_at(rivals[i], assemblage, year, abandonment.between)
+            and covers(abandonment.readings[i].years, year)
+        }
+      }
+    }
+  }
+
+  // Nobody is cited as agreeing unless their own dates leave a year between all of those styles.
   claim every abandonment in result {
-    abandonment.readings.size == rivals.size
-      and abandonment.verdict == verdict(abandonment.readings)
-      and every i in 0..rivals.size { is_gap_under(rivals[i], assemblage, abandonment.readings[i]) }
+    abandonment.verdict != :agreed
+      or every rival in rivals { leaves_a_year_in(rival, abandonment.between) }
   }
 
   gaps = rivals.map(chronology => chronology.gaps_of(assemblage))
-  var breaks = Set<Break>()
-  for i, chronology in rivals {
-    for gap in gaps[i] { breaks.add(break_at(chronology, assemblage, gap)) }
+  breaks = breaks_among(rivals, assemblage, gaps)
+  var listed = List<Abandonment>()
+  for at, between in breaks {
+    invariant listed.size == at
+    invariant every k in 0..at { listed[k].between == breaks[k] }
+    invariant every abandonment in listed { has_each_answer(rivals, assemblage, abandonment) }
+    invariant every abandonment in listed {
+      abandonment.verdict != :agreed
+        or every rival in rivals { leaves_a_year_in(rival, abandonment.between) }
+    }
+
+    listed.push(abandonment_at(rivals, assemblage, gaps, between))
   }
 
-  breaks.keys().map(between => {
-    readings = List.filled_by(rivals.size, i => break_under(rivals[i], gaps[i], between))
-    Abandonment { between, verdict: verdict(readings), readings }
-  })
+  prove every i in 0..rivals.size {
+    every year: Year {
+      if rivals[i].is_in_gap(assemblage, year) {
+        any abandonment in listed {
+          is_break_at(rivals[i], assemblage, year, abandonment.between)
+            and covers(abandonment.readings[i].years, year)
+        }
+      }
+    }
+  } by {
+    prove every k in 0..breaks.size {
+      if rivals[i].is_in_gap(assemblage, year)
+          and is_break_at(rivals[i], assemblage, year, breaks[k]) {
+        covers(listed[k].readings[i].years, year)
+      }
+    } by {
+      own_break_is_confirmed(rivals[i], assemblage, year, breaks[k], listed[k].readings[i])
+    }
+  }
+
+  listed
+}
+
+// It has each rival's own reading, in order, and their verdict.
+spec fn has_each_answer(
+  rivals: [Chronology],
+  assemblage: [StyleCount],
+  abandonment: Abandonment,
+) -> Bool {
+  abandonment.readings.size == rivals.size
+    and abandonment.verdict == verdict(abandonment.readings)
+    and every i in 0..rivals.size {
+      is_gap_under(rivals[i], assemblage, abandonment.readings[i])
+        and is_break_under(rivals[i], assemblage, abandonment.between, abandonment.readings[i])
+    }
+}
+
+spec fn leaves_a_year_in(chronology: Chronology, between: Break) -> Bool {
+  every earlier in between.earlier_styles {
+    every later in between.later_styles {
+      chronology.spans.get(earlier) is some(before)
+        and chronology.spans.get(later) is some(after)
+        and years.after(before.last) < after.first
+    }
+  }
 }
 
 // This one chronology allows none of the reading's years, and it's a yes exactly if there are any.
@@ -159,9 +230,155 @@ spec fn is_gap_under(chronology: Chronology, assemblage: [StyleCount], reading: 
     }
 }
 
+// A yes needs all of the break's styles to be dated, and has just the years of the site's gaps that
+// part them. A no needs some of each group to be dated, and no such year.
+spec fn is_break_under(
+  chronology: Chronology,
+  assemblage: [StyleCount],
+  between: Break,
+  reading: Reading,
+) -> Bool {
+  (every year: Year {
+    covers(reading.years, year)
+      == (dates_all_of(chronology, between)
+        and chronology.is_in_gap(assemblage, year)
+        and parts(chronology, between, year, year))
+  })
+    and (reading.answer == :no)
+      == (dates_each_side(chronology, between) and every year: Year {
+        not (chronology.is_in_gap(assemblage, year) and parts(chronology, between, year, year))
+      })
+}
+
+// The earlier styles that it dates all end before `first`, and the later ones begin after `last`.
+spec fn parts(chronology: Chronology, between: Break, first: Int, last: Int) -> Bool {
+  (every id in between.earlier_styles {
+    if chronology.spans.get(id) is some(span) { span.last < first }
+  })
+    and every id in between.later_styles {
+      if chronology.spans.get(id) is some(span) { last < span.first }
+    }
+}
+
+spec fn dates_each_side(chronology: Chronology, between: Break) -> Bool {
+  (any id in between.earlier_styles { chronology.spans.has(id) })
+    and any id in between.later_styles { chronology.spans.has(id) }
+}
+
+spec fn dates_all_of(chronology: Chronology, between: Break) -> Bool {
+  dates_each_side(chronology, between)
+    and (every id in between.earlier_styles { chronology.spans.has(id) })
+    and every id in between.later_styles { chronology.spans.has(id) }
+}
+
+// Its groups are exactly the site's styles that this chronology puts before and after that year.
+spec fn is_break_at(
+  chronology: Chronology,
+  assemblage: [StyleCount],
+  year: Int,
+  between: Break,
+) -> Bool {
+  every id: Int {
+    between.earlier_styles.has(id)
+        == (has_style(assemblage, id)
+          and chronology.spans.get(id) is some(span)
+          and span.last < year)
+      and between.later_styles.has(id)
+        == (has_style(assemblage, id)
+          and chronology.spans.get(id) is some(span)
+          and span.first > year)
+  }
+}
+
+spec fn has_style(assemblage: [StyleCount], id: Int) -> Bool {
+  any count in assemblage { count.style_id == id }
+}
+
+// It's the break at a gap that one of the rivals has.
+spec fn is_shown(rivals: [Chronology], assemblage: [StyleCount], between: Break) -> Bool {
+  any rival in rivals {
+    any year: Year {
+      rival.is_in_gap(assemblage, year) and is_break_at(rival, assemblage, year, between)
+    }
+  }
+}
+
+spec fn are_gaps_of(chronology: Chronology, assemblage: [StyleCount], gaps: [Span]) -> Bool {
+  every year: Year { covers(gaps, year) == chronology.is_in_gap(assemblage, year) }
+}
+
+// Returns the break at each gap, once. `gaps` has the site's under each rival.
+fn breaks_among(rivals: [Chronology], assemblage: [StyleCount], gaps: [List<Span>]) -> List<Break> {
+  proved require gaps.size == rivals.size
+  proved require every i in 0..rivals.size { are_gaps_of(rivals[i], assemblage, gaps[i]) }
+  claim every between in result { is_shown(rivals, assemblage, between) }
+  claim every i in 0..result.size {
+    every j in i + 1..result.size { result[i] != result[j] }
+  }
+
+  claim every i in 0..rivals.size {
+    every year: Year {
+      if covers(gaps[i], year) {
+        any between in result { is_break_at(rivals[i], assemblage, year, between) }
+      }
+    }
+  }
+
+  var breaks = Set<Break>()
+  for i, chronology in rivals {
+    invariant every between in breaks { is_shown(rivals, assemblage, between) }
+    invariant every done in 0..i { lists_each(breaks, rivals[done], assemblage, gaps[done]) }
+
+    for j, gap in gaps[i] {
+      invariant every between in breaks { is_shown(rivals, assemblage, between) }
+      invariant every done in 0..i { lists_each(breaks, rivals[done], assemblage, gaps[done]) }
+      invariant lists_each(breaks, chronology, assemblage, gaps[i][..j])
+
+      prove every year: Year {
+        if gap.first <= year <= gap.last { covers(gaps[i], year) }
+      }
+
+      prove chronology.is_in_gap(assemblage, gap.first)
+      between = break_at(chronology, assemblage, gap)
+      prove is_break_at(chronology, assemblage, gap.first, between)
+      prove is_shown(rivals, assemblage, between)
+      breaks.add(between)
+    }
+  }
+
+  breaks.keys()
+}
+
+// The break at each of these gaps is among them.
+spec fn lists_each(
+  breaks: Set<Break>,
+  chronology: Chronology,
+  assemblage: [StyleCount],
+  gaps: [Span],
+) -> Bool {
+  every year: Year {
+    if covers(gaps, year) {
+      any between in breaks { is_break_at(chronology, assemblage, year, between) }
+    }
+  }
+}
+
 fn break_at(chronology: Chronology, assemblage: [StyleCount], gap: Span) -> Break {
+  proved require every year: Year {
+    if gap.first <= year <= gap.last { not chronology.allows(assemblage, year) }
+  }
+
+  claim every year: Year {
+    if gap.first <= year <= gap.last { is_break_at(chronology, assemblage, year, result) }
+  }
+
+  proof styles_keep_clear(chronology, assemblage, gap)
   var between = Break { earlier_styles: [], later_styles: [] }
-  for count in assemblage {
+  for at, count in assemblage {
+    invariant every year: Year {
+      if gap.first <= year <= gap.last { is_break_at(chronology, assemblage[..at], year, between) }
+    }
+
     span = chronology.spans.get(count.style_id) else continue
     edit side = if span.last < gap.first { between.earlier_styles } else { between.later_styles }
     side.push(count.style_id)
@@ -170,12 +387,58 @@ fn break_at(chronology: Chronology, assemblage: [StyleCount], gap: Span) -> Brea
   between
 }
 
+fn abandonment_at(
+  rivals: [Chronology],
+  assemblage: [StyleCount],
+  gaps: [List<Span>],
+  between: Break,
+) -> Abandonment {
+  proved require gaps.size == rivals.size
+  proved require every i in 0..rivals.size { are_gaps_of(rivals[i], assemblage, gaps[i]) }
+  proved require is_shown(rivals, assemblage, between)
+  claim result.between == between
+  claim has_each_answer(rivals, assemblage, result)
+  claim result.verdict != :agreed or every rival in rivals { leaves_a_year_in(rival, between) }
+
+  readings = List.filled_by(rivals.size, i => break_under(rivals[i], gaps[i], between))
+  prove every i in 0..rivals.size {
+    is_break_under(rivals[i], assemblage, between, readings[i])
+  } by {
+    whole_gaps_part_styles(rivals[i], assemblage, gaps[i], between, readings[i])
+  }
+
+  prove every i in 0..rivals.size {
+    readings[i].answer != :yes or leaves_a_year_in(rivals[i], between)
+  }
+
+  Abandonment { between, verdict: verdict(readings), readings }
+}
+
+// What `is_break_under` says of years, said of whole gaps.
+spec fn picks_from(chronology: Chronology, gaps: [Span], between: Break, reading: Reading) -> Bool {
+  (every gap in reading.years {
+    gaps.has(gap)
+      and dates_all_of(chronology, between)
+      and parts(chronology, between, gap.first, gap.last)
+  })
+    and (every gap in gaps {
+      if dates_all_of(chronology, between) and parts(chronology, between, gap.first, gap.last) {
+        reading.years.has(gap)
+      }
+    })
+    and (reading.answer == :no)
+      == (dates_each_side(chronology, between)
+        and every gap in gaps { not parts(chronology, between, gap.first, gap.last) })
+}
+
 // `gaps` are the site's under this chronology. The answer is yes if one of them comes after all of
 // the earlier styles and before all of the later ones.
 fn break_under(chronology: Chronology, gaps: [Span], between: Break) -> Reading {
   claim result.chronology_id == chronology.id
   claim (result.answer == :yes) == (result.years.size > 0)
   claim every gap in result.years { gaps.has(gap) }
+  claim picks_from(chronology, gaps, between, result)
+  claim result.answer != :yes or leaves_a_year_in(chronology, between)
 
   undecided = Reading { chronology_id: chronology.id, answer: :unknown }
   ends = between.earlier_styles.filter_map(id => chronology.spans.get(id)?.last)
@@ -183,9 +446,29 @@ fn break_under(chronology: Chronology, gaps: [Span], between: Break) -> Reading 
   last_before = ends.max() else return undecided
   first_after = starts.min() else return undecided
 
+  prove dates_each_side(chronology, between)
+  prove every first: Int {
+    (last_before < first) == every id in between.earlier_styles {
+      if chronology.spans.get(id) is some(span) { span.last < first }
+    }
+  }
+
+  prove every last: Int {
+    (last < first_after) == every id in between.later_styles {
+      if chronology.spans.get(id) is some(span) { last < span.first }
+    }
+  }
+
+  prove every gap in gaps {
+    parts(chronology, between, gap.first, gap.last)
+      == (last_before < gap.first and gap.last < first_after)
+  }
+
   // Dating more styles could close a gap but never open one, so only a yes needs them all.
   separating = gaps.filter(gap => last_before < gap.first and gap.last < first_after)
   if separating.is_empty() { return Reading { chronology_id: chronology.id, answer: :no } }
+  prove gaps.has(separating[0])
+    and parts(chronology, between, separating[0].first, separating[0].last)
   if ends.size < between.earlier_styles.size or starts.size < between.later_styles.size {
     return undecided
   }

@@ -97,6 +97,14 @@ test "a rival that leaves out one of the styles can deny an abandonment, but can
   expect answers(listed[0].readings) == [:yes, :unknown, :no, :unknown]
 }
 
+test "a rival that leaves out one of the earlier styles can't confirm an abandonment either" {
+  full = chronology(1, [(1, 100, 200), (2, 150, 250), (3, 401, 500)])
+  partial = chronology(2, [(1, 100, 200), (3, 401, 500)])
+  listed = abandonments([full, partial], found([1, 2, 3]))
+  expect listed[0].between == Break { earlier_styles: [1, 2], later_styles: [3] }
+  expect answers(listed[0].readings) == [:yes, :unknown] and listed[0].verdict == :unopposed
+}
+
 test "every gap under every rival is listed, and each listed break has a rival that shows it" (
   drawn: List<Drawn>,
   styles: List<FewStyles>,

@@ -1,0 +1,73 @@
+// Lemmas for the claims about abandonments.
+part of rivals
+
+// A style's span is wholly on one side of a gap.
+proof fn styles_keep_clear(chronology: Chronology, assemblage: [StyleCount], gap: Span) {
+  require every year: Year {
+    if gap.first <= year <= gap.last { not chronology.allows(assemblage, year) }
+  }
+
+  claim every count in assemblage {
+    if chronology.spans.get(count.style_id) is some(span) {
+      span.last < gap.first or gap.last < span.first
+    }
+  }
+
+  prove every count in assemblage {
+    if chronology.spans.get(count.style_id) is some(span)
+        and span.last >= gap.first
+        and gap.last >= span.first {
+      chronology.allows(assemblage, max(span.first, gap.first))
+    }
+  }
+}
+
+// So if one year of a gap comes between two groups of the site's styles, all of its years do.
+proof fn whole_gaps_part_styles(
+  chronology: Chronology,
+  assemblage: [StyleCount],
+  gaps: [Span],
+  between: Break,
+  reading: Reading,
+) {
+  require are_gaps_of(chronology, assemblage, gaps)
+  require every id in between.earlier_styles { has_style(assemblage, id) }
+  require every id in between.later_styles { has_style(assemblage, id) }
+  require picks_from(chronology, gaps, between, reading)
+  claim is_break_under(chronology, assemblage, between, reading)
+
+  prove every gap in gaps {
+    every year: Year {
+      if gap.first <= year <= gap.last {
+        parts(chronology, between, year, year) == parts(chronology, between, gap.first, gap.last)
+      }
+    }
+  } by {
+    prove every one: Year {
+      if gap.first <= one <= gap.last { covers(gaps, one) }
+    }
+
+    styles_keep_clear(chronology, assemblage, gap)
+  }
+
+  prove every gap in gaps {
+    covers(gaps, gap.first)
+      and parts(chronology, between, gap.first, gap.first)
+        == parts(chronology, between, gap.first, gap.last)
+  }
+}
+
+// A chronology says yes to a break that it shows itself.
+proof fn own_break_is_confirmed(
+  chronology: Chronology,
+  assemblage: [StyleCount],
+  year: Year,
+  between: Break,
+  reading: Reading,
+) {
+  require is_break_under(chronology, assemblage, between, reading)
+  claim if chronology.is_in_gap(assemblage, year)
+      and is_break_at(chronology, assemblage, year, between) {
+    covers(reading.years, year)
+  }
+}
