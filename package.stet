@@ -9,4 +9,6 @@ limits src/main.stet
   only src/access may use server/tables
   only src/sites may use src/access.sites_for_member, src/access.sites_for_field_worker
   only src/finds may use src/access.finds_for_member, src/access.finds_for_field_worker
+  only src/access may use owned.Whole.shared
   nobody may use db.unchecked
+  nobody may use other opt-outs

@@ -9,7 +9,7 @@ import server/http { MaybeStaff, SignedIn, Staff }
 import server/row_ids
 import server/tables
 import server/verbs
-import ./grid { Cell }
+import ./grid { Cell, Location }
 
 // ## Callers
 
@@ -106,6 +106,19 @@ pub Sites is row_ids.Table {
   fn column() -> row_ids.Column { Sites.whole().ids_in("id") }
 }
 
+// The public columns would be the same wherever in its area a site was, and whatever its notes
+// said. So this is no longer proved if another column is made public.
+pub proof fn public_columns_hide_where_a_site_is(
+  site: Sites.Public,
+  moved: Sites.Public,
+  actual: Location,
+  elsewhere: Location,
+) {
+  require site.id == moved.id and site.name == moved.name
+  require site.cell == actual.cell() and moved.cell == elsewhere.cell()
+  claim if site.cell.area().has(elsewhere) { site == moved }
+}
+
 pub fn sites() -> sql.Rows<PublicSite> { Sites.readable() }
 
 // With their exact locations and their notes.
@@ -129,6 +142,14 @@ Finds is tables.Unowned {
 pub Finds is row_ids.Table {
   Key = Int
   fn column() -> row_ids.Column { Finds.whole().ids_in("id") }
+}
+
+// A find's notes may say where its site is.
+pub proof fn public_columns_hide_a_finds_notes(find: Finds.Public, edited: Finds.Public) {
+  require find.id == edited.id
+    and find.site_id == edited.site_id
+    and find.style_id == edited.style_id
+  claim find == edited
 }
 
 pub fn finds() -> sql.Rows<PublicFind> { Finds.readable() }

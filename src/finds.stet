@@ -16,6 +16,12 @@ import ./styles
 
 pub fn add_routes(edit router: http.Router<Text>) {
   router.query("GET /sites/:site_id/finds", list_finds)
+}
+
+// Only these may reach a find's notes.
+pub fn add_member_routes(edit router: http.Router<Text>) {
+  claim before http.Router.adds(_, route, _) { route.entry is :credential }
+
   router.query("GET /finds/:id/record", show_record)
   router.change("POST /sites/:site_id/finds", add_find)
   router.change("DELETE /finds/:id", remove_find)

@@ -41,7 +41,7 @@ fn edge(cells: Int) -> Edge {
   Edge.units(cells * cell_size / 10_000)
 }
 
-spec fn Area.has(self, location: Location) -> Bool {
+pub spec fn Area.has(self, location: Location) -> Bool {
   @south.units * 10_000 <= location.latitude.units < @north.units * 10_000
     and @west.units * 10_000 <= location.longitude.units < @east.units * 10_000
 }

@@ -7,6 +7,7 @@ import system
 import server/config
 import server/db { Db }
 import server/http
+import server/tables
 import ./access { Role }
 import ./database
 import ./comparisons
@@ -18,11 +19,17 @@ import ./sites
 import ./accounts
 import ./styles
 
+// Sites and finds have public columns, and `whole` is the way to the others: locations and notes.
+// Only these two functions' routes take it, and each claims that its routes need a member's token.
+claim never uses tables.Unowned.whole except [sites.add_member_routes, finds.add_member_routes]
+
 fn add_routes(edit router: http.Router<Text>) {
   styles.add_routes(edit router)
   accounts.add_routes(edit router)
   sites.add_routes(edit router)
+  sites.add_member_routes(edit router)
   finds.add_routes(edit router)
+  finds.add_member_routes(edit router)
   chronologies.add_routes(edit router)
   summaries.add_routes(edit router)
   valley.add_routes(edit router)

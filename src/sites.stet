@@ -15,6 +15,12 @@ import ./names { Name, Notes }
 pub fn add_routes(edit router: http.Router<Text>) {
   router.read("GET /sites", list_sites)
   router.query("GET /sites/:id", show_site)
+}
+
+// Only these may reach a site's location or its notes.
+pub fn add_member_routes(edit router: http.Router<Text>) {
+  claim before http.Router.adds(_, route, _) { route.entry is :credential }
+
   router.query("GET /sites/:id/record", show_record)
   router.change("POST /sites", add_site)
   router.change("PUT /sites/:id", correct_site)
