@@ -7,6 +7,7 @@ import server/db { Schema }
 import server/scenarios { Reply, anonymous }
 import server/test_db
 import server/two_worlds
+import ./fieldwork
 import ./grid { Latitude, Longitude }
 import ./scenes {
   add_site, add_style, admin, admin_token, enter_survey, field_worker, post_find, publish,
@@ -453,6 +454,20 @@ test "a site's abandonments are listed with whether they depend on the chronolog
     expect anonymous().get("/sites/1/abandonments?chronology=1").int_at("abandonments.size") == 1
     expect anonymous().get("/sites/2/abandonments").int_at("abandonments.size") == 0
     expect anonymous().get("/sites/99/abandonments").status() == 404
+  })
+}
+
+// ## Against a model
+
+test "as a survey changes, the public routes give a plain model's answers" (seed: u64) {
+  set_time_limit(5m)
+  with_server(() => {
+    var work = fieldwork.begin(seed)
+    for _ in 0..3 {
+      work.carry_on()
+      work.check_evidence()
+      work.check_dating()
+    }
   })
 }
 

@@ -1,0 +1,163 @@
+// Does random fieldwork on both the running server and the model, and compares their answers.
+import json { Json }
+import random { Rng }
+import server/scenarios { TestClient, anonymous }
+import ./grid { Degrees }
+import ./model { Chronology, Find, Site, Survey, Years }
+import ./scenes { add_style, field_worker, post_find, publish, researcher, site_body }
+
+// These are few and close together, so that styles are shared, spans touch and sites lie on edges.
+const style_count = 6
+
+const edge_years = [
+  -250, -201, -200, -101, -100, -37, -2, -1, 1, 2, 63, 100, 101, 102, 200, 201, 250,
+]
+
+const offsets = [-50_001, -50_000, -1, 0, 49_999, 50_000]
+
+type Step = add_site | move_site | remove_site | add_find | remove_find | publish | withdraw
+
+pub type Fieldwork {
+  worker: TestClient,
+  author: TestClient,
+  rng: Rng,
+  survey: Survey = Survey {},
+  steps_taken: Int = 0,
+}
+
+// It begins with enough sites, finds and chronologies for the answers to be worth comparing.
+pub fn begin(seed: u64) -> Fieldwork {
+  var work = Fieldwork {
+    worker: field_worker("ana"),
+    author: researcher("rosa"),
+    rng: random.new(seed),
+  }
+
+  for id in 1..=style_count { expect add_style(work.worker, "Style {id}") == id }
+  for _ in 0..4 { work.take_step(:add_site) }
+  for _ in 0..16 { work.take_step(:add_find) }
+  for _ in 0..3 { work.take_step(:publish) }
+  work
+}
+
+// Takes each kind of step once, in any order.
+pub fn Fieldwork.carry_on(edit self) {
+  for step in @rng.sample(Step.all, Step.all.size) { @take_step(step) }
+}
+
+fn one_of(edit rng: Rng, choices: [Int]) -> Int { choices[rng.below(choices.size)] }
+
+fn Fieldwork.take_step(edit self, step: Step) {
+  @steps_taken += 1
+  match step {
+    :add_site => {
+      site = @draw_site(0)
+      @survey.sites.push(Site { ..site, id: @worker.post("/sites", body_of(site)).int_at("id") })
+    }
+    :move_site => {
+      at = @rng.below(@survey.sites.size)
+      site = @draw_site(@survey.sites[at].id)
+      expect @worker.put("/sites/{site.id}", body_of(site)).status() == 200
+      @survey.sites[at] = site
+    }
+    :remove_site => {
+      at = @rng.below(@survey.sites.size)
+      is_empty = @survey.finds_at(@survey.sites[at]).is_empty()
+      expect @worker.delete("/sites/{@survey.sites[at].id}").status()
+        == if is_empty { 204 } else { 409 }
+      if is_empty { @survey.sites.remove(at) }
+    }
+    :add_find => {
+      site_id = one_of(edit @rng, @survey.sites.map(site => site.id))
+      style_id = @rng.between(1, style_count)
+      id = post_find(@worker, site_id, style_id).int_at("id")
+      @survey.finds.push(Find { id, site_id, style_id })
+    }
+    :remove_find => {
+      find = @survey.finds.remove(@rng.below(@survey.finds.size))
+      expect @worker.delete("/finds/{find.id}").status() == 204
+    }
+    :publish => {
+      spans = @draw_spans()
+      styles = spans.map((id, span) => (id, span.first, span.last))
+      id = publish(@author, "Chronology {@steps_taken}", styles).int_at("id")
+      @survey.chronologies.push(Chronology { id, spans })
+    }
+    :withdraw => {
+      at = @rng.below(@survey.chronologies.size)
+      expect @author.post("/chronologies/{@survey.chronologies[at].id}/withdraw", "").status()
+        == 204
+      @survey.chronologies[at].is_withdrawn = true
+    }
+  }
+}
+
+fn Fieldwork.draw_site(edit self, id: Int) -> Site {
+  latitude = -8_100_000 + one_of(edit @rng, offsets)
+  longitude = -79_000_000 + one_of(edit @rng, offsets)
+  Site { id, name: "Site {@steps_taken}", latitude, longitude }
+}
+
+fn body_of(site: Site) -> Text {
+  site_body(site.name, Degrees.units(site.latitude), Degrees.units(site.longitude))
+}
+
+// Rivals put the styles in roughly the same order, as real ones do, and each leaves some undated.
+fn Fieldwork.draw_spans(edit self) -> Map<Int, Years> {
+  var spans = Map<Int, Years>()
+  for id in @rng.sample(List.filled_by(style_count, i => i + 1), @rng.between(3, style_count)) {
+    first = min(2 * (id - 1) + @rng.below(5), edge_years.size - 1)
+    last = min(first + @rng.below(5), edge_years.size - 1)
+    spans[id] = Years { first: edge_years[first], last: edge_years[last] }
+  }
+
+  spans
+}
+
+// ## Comparing the answers
+
+fn expect_reply<T: Json>(path: Str, expected: T) {
+  expect anonymous().get(path).body == json.encode(expected)
+}
+
+// It reads two items at a time, so that most lists take several pages.
+fn expect_list<T: Json>(path: Str, expected: [T], query: Str = "") {
+  var items = List<Text>(), after = ""
+  loop {
+    page = anonymous().get("{path}?limit=2&after={after}{query}")
+    for i in 0..page.int_at("items.size") { items.push(page.json_at("items.{i}")) }
+    after = json.parse(page.body).at("next").opt_text() else break
+  }
+
+  expect items == expected.map(item => json.encode(item))
+}
+
+pub fn Fieldwork.check_evidence(self) {
+  expect_list("/sites", @survey.sites.map(site => site.view()))
+  for site in @survey.sites {
+    expect_reply("/sites/{site.id}", site.view())
+    expect_list("/sites/{site.id}/finds", @survey.finds_at(site))
+  }
+}
+
+// Checks the routes of one chronology, which may have been withdrawn.
+pub fn Fieldwork.check_dating(edit self) {
+  chronology = @survey.chronologies[@rng.below(@survey.chronologies.size)]
+  under = "/chronologies/{chronology.id}"
+  expect_reply("{under}/centuries", @survey.summary(chronology))
+  for site in @survey.sites {
+    expect_reply("{under}/sites/{site.id}", @survey.date_site(chronology, site))
+  }
+
+  for find in @rng.sample(@survey.finds, 4) {
+    expect_reply("{under}/finds/{find.id}", chronology.date_find(find))
+  }
+
+  for century in model.all_centuries() {
+    expect_list("{under}/centuries/{century}", @survey.sites_in_century(chronology, century))
+  }
+
+  for year in @rng.sample(edge_years, 6) {
+    expect_list("{under}/years/{year}", @survey.sites_in_year(chronology, year))
+  }
+}

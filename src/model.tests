@@ -1,0 +1,179 @@
+// A slow, plain survey to check the server against. It's written from README.md and NOTES.md, tries
+// years one by one, and shares no code or types with the server, so keep it that way.
+import json { Json }
+
+// It has no year beyond these, nor a century.
+const last_year = 300
+const last_century = 3
+
+pub data Years is Json { first: Int, last: Int }
+
+// Its latitude and longitude are in millionths of a degree.
+pub data Site { id: Int, name: Text, latitude: Int, longitude: Int }
+pub data Find is Json { id: Int, site_id: Int, style_id: Int }
+pub data Chronology { id: Int, spans: Map<Int, Years>, is_withdrawn: Bool = false }
+
+// Each list is in order of id.
+pub data Survey {
+  sites: List<Site> = [],
+  finds: List<Find> = [],
+  chronologies: List<Chronology> = [],
+}
+
+// ## Years
+
+fn from_to(first: Int, last: Int) -> List<Int> {
+  List.filled_by(last - first + 1, i => first + i).filter(number => number != 0)
+}
+
+pub fn all_centuries() -> List<Int> { from_to(-last_century, last_century) }
+fn all_years() -> List<Int> { from_to(-last_year, last_year) }
+fn century_of(year: Int) -> Int { year.sign() * year.abs().ceil_div(100) }
+fn years_in(century: Int) -> List<Int> { all_years().filter(year => century_of(year) == century) }
+
+// Each unbroken run of the years that pass a test.
+fn runs(is_in: fn(Int) -> Bool) -> List<Years> {
+  var found = List<Years>(), was_in = false
+  for year in all_years() {
+    is_now_in = is_in(year)
+    if is_now_in and was_in { found[found.size - 1].last = year }
+    if is_now_in and not was_in { found.push(Years { first: year, last: year }) }
+    was_in = is_now_in
+  }
+
+  found
+}
+
+// ## Sites
+
+type Hundredths = Decimal(2)
+data Area is Json { south: Hundredths, west: Hundredths, north: Hundredths, east: Hundredths }
+pub data SiteView is Json { id: Int, name: Text, area: Area }
+
+fn Site.row(self) -> Int { @latitude.floor_div(50_000) }
+fn Site.column(self) -> Int { @longitude.floor_div(50_000) }
+
+pub fn Site.view(self) -> SiteView {
+  (south, west) = (Hundredths.units(@row() * 5), Hundredths.units(@column() * 5))
+  SiteView {
+    id: @id,
+    name: @name,
+    area: Area { south, west, north: south + 0.05, east: west + 0.05 },
+  }
+}
+
+pub fn Survey.finds_at(self, site: Site) -> List<Find> {
+  @finds.filter(find => find.site_id == site.id)
+}
+
+fn styles_of(finds: [Find]) -> List<Int> {
+  Set.of(finds.map(find => find.style_id)).keys().sorted()
+}
+
+// ## Under one chronology
+
+fn Chronology.allows(self, finds: [Find], year: Int) -> Bool {
+  finds.any(find => @spans.get(find.style_id) is some(span) and span.first <= year <= span.last)
+}
+
+fn Chronology.reaches(self, finds: [Find], century: Int) -> Bool {
+  years_in(century).any(year => @allows(finds, year))
+}
+
+fn Chronology.gaps(self, finds: [Find]) -> List<Years> {
+  runs(year => not @allows(finds, year))
+    .filter(run => run.first != -last_year and run.last != last_year)
+}
+
+fn Chronology.undated(self, finds: [Find]) -> Int {
+  finds.count(find => not @spans.has(find.style_id))
+}
+
+type Weight = Decimal(6)
+
+// A find's weight up to the end of each century is rounded down to a millionth.
+fn Chronology.weight(self, finds: [Find], century: Int) -> Weight {
+  Weight.units(finds.sum(find => {
+    span = @spans.get(find.style_id) else return 0
+    years = from_to(span.first, span.last)
+    1_000_000 * years.count(year => century_of(year) <= century) / years.size
+      - 1_000_000 * years.count(year => century_of(year) < century) / years.size
+  }))
+}
+
+data Share is Json { century: Int, weight: Weight }
+
+fn Chronology.shares(self, finds: [Find]) -> List<Share> {
+  reached = all_centuries().filter(century => @reaches(finds, century))
+  from_to(reached.first() else return [], reached[reached.size - 1])
+    .map(century => Share { century, weight: @weight(finds, century) })
+}
+
+pub data DatedFind { id: Int, site_id: Int, style_id: Int, years: Years?, centuries: List<Share> }
+pub DatedFind is Json { writes_null = true }
+
+pub fn Chronology.date_find(self, find: Find) -> DatedFind {
+  Find { id, site_id, style_id } = find
+  DatedFind { id, site_id, style_id, years: @spans.get(style_id), centuries: @shares([find]) }
+}
+
+data DatedStyle { style_id: Int, finds: Int, years: Years? }
+DatedStyle is Json { writes_null = true }
+
+pub data DatedSite is Json {
+  site: SiteView,
+  finds: Int,
+  undated_finds: Int,
+  styles: List<DatedStyle>,
+  periods: List<Years>,
+  gaps: List<Years>,
+  centuries: List<Share>,
+}
+
+pub fn Survey.date_site(self, chronology: Chronology, site: Site) -> DatedSite {
+  finds = @finds_at(site)
+  DatedSite {
+    site: site.view(),
+    finds: finds.size,
+    undated_finds: chronology.undated(finds),
+    styles: styles_of(finds).map(style_id => DatedStyle {
+      style_id,
+      finds: finds.count(find => find.style_id == style_id),
+      years: chronology.spans.get(style_id),
+    }),
+    periods: runs(year => chronology.allows(finds, year)),
+    gaps: chronology.gaps(finds),
+    centuries: chronology.shares(finds),
+  }
+}
+
+data CenturySummary is Json { century: Int, years: Years, sites: Int, weight: Weight }
+pub data Summary is Json { finds: Int, undated_finds: Int, centuries: List<CenturySummary> }
+
+pub fn Survey.summary(self, chronology: Chronology) -> Summary {
+  centuries = chronology.shares(@finds).map(share => CenturySummary {
+    century: share.century,
+    years: runs(year => century_of(year) == share.century)[0],
+    sites: @sites_in_century(chronology, share.century).size,
+    weight: share.weight,
+  })
+
+  Summary { finds: @finds.size, undated_finds: chronology.undated(@finds), centuries }
+}
+
+pub data SiteInCentury is Json { site: SiteView, periods: List<Years>, weight: Weight }
+
+pub fn Survey.sites_in_century(self, chronology: Chronology, century: Int) -> List<SiteInCentury> {
+  @sites.filter(site => chronology.reaches(@finds_at(site), century)).map(site => {
+    finds = @finds_at(site)
+    SiteInCentury {
+      site: site.view(),
+      periods: runs(year => century_of(year) == century and chronology.allows(finds, year)),
+      weight: chronology.weight(finds, century),
+    }
+  })
+}
+
+pub fn Survey.sites_in_year(self, chronology: Chronology, year: Int) -> List<SiteView> {
+  @sites.filter(site => chronology.allows(@finds_at(site), year)).map(site => site.view())
+}
