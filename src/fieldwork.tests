@@ -161,3 +161,24 @@ pub fn Fieldwork.check_dating(edit self) {
     expect_list("{under}/years/{year}", @survey.sites_in_year(chronology, year))
   }
 }
+
+// Checks each site under the current chronologies, and under a choice of any, in any order.
+pub fn Fieldwork.check_comparisons(edit self) {
+  ids = @survey.chronologies.map(chronology => chronology.id)
+  for chosen in [List<Int>(), @rng.sample(ids, @rng.between(1, 3))] {
+    rivals = @survey.compared(chosen)
+    query = chosen.map(id => "&chronology={id}").join("")
+    for site in @survey.sites {
+      from = "/sites/{site.id}"
+      expect_reply("{from}/abandonments?{query}", @survey.abandonments(rivals, site))
+
+      cells = @rng.below(3)
+      reach = if cells == 1 { "" } else { "&within={cells}" }
+      expect_list("{from}/neighbors", @survey.neighbors(rivals, site, cells), "{query}{reach}")
+
+      if @rng.choice(@survey.sites.filter(one => one.id != site.id)) is some(other) {
+        expect_reply("{from}/overlap/{other.id}?{query}", @survey.overlap(rivals, site, other))
+      }
+    }
+  }
+}

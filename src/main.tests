@@ -401,6 +401,16 @@ test "neighbors are listed with whether their overlap depends on the chronology"
   })
 }
 
+test "neighbors are compared under just the chronologies that are chosen" {
+  with_survey(() => {
+    long = anonymous().get("/sites/2/neighbors?chronology=1")
+    expect column(long, "items", "verdict") == [`"agreed"`, `"agreed"`, `"rejected"`]
+    short = anonymous().get("/sites/2/neighbors?chronology=2")
+    expect column(short, "items", "verdict") == [`"agreed"`, `"rejected"`, `"rejected"`]
+    expect anonymous().get("/sites/2/neighbors?chronology=9").status() == 404
+  })
+}
+
 test "a site that's far to the east or west isn't a neighbor" {
   with_server(() => {
     ana = field_worker("ana")
@@ -467,6 +477,7 @@ test "as a survey changes, the public routes give a plain model's answers" (seed
       work.carry_on()
       work.check_evidence()
       work.check_dating()
+      work.check_comparisons()
     }
   })
 }

@@ -177,3 +177,97 @@ pub fn Survey.sites_in_century(self, chronology: Chronology, century: Int) -> Li
 pub fn Survey.sites_in_year(self, chronology: Chronology, year: Int) -> List<SiteView> {
   @sites.filter(site => chronology.allows(@finds_at(site), year)).map(site => site.view())
 }
+
+// ## Comparing chronologies
+
+data Reading is Json { chronology_id: Int, answer: Text, years: List<Years> }
+
+fn verdict(readings: [Reading]) -> Text {
+  match Set.of(readings.map(reading => reading.answer)).keys().sorted().join(" ") {
+    "yes" => "agreed"
+    "no yes" | "no unknown yes" => "disputed"
+    "unknown yes" => "unopposed"
+    "no" => "rejected"
+    else => "unknown"
+  }
+}
+
+pub fn Survey.compared(self, chosen: [Int]) -> List<Chronology> {
+  @chronologies.filter(one => if chosen.is_empty() {
+    not one.is_withdrawn
+  } else {
+    chosen.has(one.id)
+  })
+}
+
+fn Chronology.dated(self, styles: [Int]) -> List<Int> { styles.filter(id => @spans.has(id)) }
+
+pub data Overlap is Json { site: SiteView, verdict: Text, readings: List<Reading> }
+
+pub fn Survey.overlap(self, rivals: [Chronology], site: Site, other: Site) -> Overlap {
+  (ours, theirs) = (@finds_at(site), @finds_at(other))
+  readings = rivals.map(rival => {
+    years = runs(year => rival.allows(ours, year) and rival.allows(theirs, year))
+    dates_enough = [styles_of(ours), styles_of(theirs)].all(styles => {
+      dated = rival.dated(styles)
+      not dated.is_empty() and rivals.all(one => one.dated(styles).all(id => dated.has(id)))
+    })
+
+    answer = if not years.is_empty() { "yes" } else if dates_enough { "no" } else { "unknown" }
+    Reading { chronology_id: rival.id, answer, years }
+  })
+
+  Overlap { site: other.view(), verdict: verdict(readings), readings }
+}
+
+pub fn Survey.neighbors(self, rivals: [Chronology], site: Site, cells: Int) -> List<Overlap> {
+  @sites
+    .filter(other => other.id != site.id)
+    .filter(other => (other.row() - site.row()).abs() <= cells)
+    .filter(other => (other.column() - site.column()).abs() <= cells)
+    .map(other => @overlap(rivals, site, other))
+}
+
+data Break is Json { earlier_styles: List<Int>, later_styles: List<Int> }
+data Abandonment is Json { between: Break, verdict: Text, readings: List<Reading> }
+pub data Abandonments is Json { site: SiteView, abandonments: List<Abandonment> }
+
+fn Chronology.break_at(self, finds: [Find], gap: Years) -> Break {
+  dated = @dated(styles_of(finds))
+  Break {
+    earlier_styles: dated.filter(id => @spans[id].last < gap.first),
+    later_styles: dated.filter(id => @spans[id].first > gap.last),
+  }
+}
+
+fn Chronology.reading_of(self, finds: [Find], between: Break) -> Reading {
+  (earlier, later) = (@dated(between.earlier_styles), @dated(between.later_styles))
+  parting = @gaps(finds).filter(gap => {
+    own = @break_at(finds, gap)
+    earlier.all(id => own.earlier_styles.has(id)) and later.all(id => own.later_styles.has(id))
+  })
+
+  if earlier == between.earlier_styles
+      and later == between.later_styles
+      and not parting.is_empty() {
+    return Reading { chronology_id: @id, answer: "yes", years: parting }
+  }
+
+  denies = not earlier.is_empty() and not later.is_empty() and parting.is_empty()
+  Reading { chronology_id: @id, answer: if denies { "no" } else { "unknown" }, years: [] }
+}
+
+pub fn Survey.abandonments(self, rivals: [Chronology], site: Site) -> Abandonments {
+  finds = @finds_at(site)
+  var breaks = List<Break>()
+  for rival in rivals {
+    for gap in rival.gaps(finds) { breaks.push_unique(rival.break_at(finds, gap)) }
+  }
+
+  abandonments = breaks.map(between => {
+    readings = rivals.map(rival => rival.reading_of(finds, between))
+    Abandonment { between, verdict: verdict(readings), readings }
+  })
+
+  Abandonments { site: site.view(), abandonments }
+}
