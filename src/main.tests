@@ -100,11 +100,24 @@ test "a field worker corrects a site, and its area follows" {
 
     expect ana.put("/sites/{other_id}", moved).status() == 409
     expect ana.post("/sites", moved).status() == 409
+    expect ana.post("/sites", moved.replace("Baja", "BAJA")).status() == 409
     expect ana.put("/sites/99", moved).status() == 404
     expect ana.post("/sites", moved.replace("-8.01", "-98.01")).status() == 400
 
     expect ana.delete("/sites/{other_id}").status() == 204
     expect anonymous().get("/sites/{other_id}").status() == 404
+  })
+}
+
+test "a correction replaces a site's name, location and notes, and no other site's" {
+  with_server(() => {
+    ana = field_worker("ana")
+    _ = ana.post("/sites", site_body("Huaca", -8.13, -78.99, "Behind the school"))
+    other = ana.post("/sites", site_body("Pampa", -8.14, -78.98, "By the road"))
+    expect ana.put("/sites/1", site_body("Cerro", -8.12, -78.97)).status() == 200
+    expect ana.get("/sites/1/record").body
+      == `{"id":1,"name":"Cerro","location":{"latitude":-8.120000,"longitude":-78.970000},"notes":""}`
+    expect ana.get("/sites/2/record").body == other.body
   })
 }
 
@@ -205,10 +218,11 @@ test "only a researcher publishes a chronology, and anyone can read it" {
     (ana, rosa) = (field_worker("ana"), researcher("rosa"))
     styles = [(add_style(rosa, "Salinar"), -200, 100)]
     for other in [ana, admin()] { expect publish(other, "Long", styles).status() == 403 }
-    expect publish(rosa, "Long", styles).status() == 201
+    expect publish(rosa, "Long", styles, "Larco 1948").status() == 201
     expect publish(rosa, "long", styles).status() == 409
 
     expect anonymous().get("/chronologies").text_at("items.0.name") == "Long"
+    expect anonymous().get("/chronologies/1").text_at("source") == "Larco 1948"
     expect anonymous().get("/chronologies/1").json_at("styles")
       == `[{"style_id":1,"years":{"first":-200,"last":100}}]`
   })
@@ -261,8 +275,67 @@ test "the database refuses any change to a published chronology" {
     expect is_refused("delete from style_span")
     expect is_refused("insert into style_span values (1, {moche}, 100, 800)")
     expect is_refused("update chronology set name = 'Short', is_withdrawn = true")
+    expect is_refused("update chronology set source = 'Elsewhere', is_withdrawn = true")
+    expect is_refused("update chronology set published_by = 1, is_withdrawn = true")
+    expect is_refused("update chronology set published_at = '2020-01-01', is_withdrawn = true")
+    expect is_refused("update chronology set id = 2, is_withdrawn = true")
     expect is_refused("delete from chronology")
     expect not is_refused("update chronology set is_withdrawn = true")
+    expect is_refused("update chronology set is_withdrawn = false")
+  })
+}
+
+// It adds a whole chronology, so that only its years can be at fault.
+fn is_span_refused(first: Int, last: Int) -> Bool {
+  is_refused("""
+    with added as (
+      insert into chronology (name, source, style_count, published_by) values ('Imported', '', 1, 1)
+      returning id)
+    insert into style_span select id, 1, {first}, {last} from added
+    """)
+}
+
+test "the database refuses a span that names year zero, runs backward or is out of range" {
+  with_server(() => {
+    _ = add_style(admin(), "Salinar")
+    for (first, last) in [(0, 9), (-9, 0), (9, 8), (-20_001, 9), (9, 20_001)] {
+      expect is_span_refused(first, last)
+    }
+
+    expect not is_span_refused(-20_000, 20_000)
+  })
+}
+
+test "when two researchers publish one name at once, a reader sees one whole chronology or none" {
+  with_server(() => {
+    authors = [researcher("rosa"), researcher("luis")]
+    (salinar, moche) = (add_style(admin(), "Salinar"), add_style(admin(), "Moche"))
+    replies = simulate(only: [], () => tasks.map_index(3, i => {
+      if i == 2 { return anonymous().get("/chronologies/1") }
+      publish(authors[i], "Long", [(salinar, -200, 100 + i), (moche, 200 + i, 800)])
+    }))
+
+    statuses = replies[..2].map(reply => reply.status())
+    expect statuses.sorted() == [201, 409]
+    winner = if statuses[0] == 201 { 0 } else { 1 }
+    shown = anonymous().get("/chronologies/{replies[winner].int_at("id")}")
+    expect shown.int_at("styles.0.years.last") == 100 + winner
+    expect shown.int_at("styles.1.years.first") == 200 + winner
+    expect replies[2].status() == 404 or replies[2].body == shown.body
+  })
+}
+
+test "names, notes, sources and lists of styles are accepted up to their limits, and no further" {
+  with_server(() => {
+    (ana, rosa) = (field_worker("ana"), researcher("rosa"))
+    styles = List.filled_by(201, i => (add_style(ana, "Style {i}"), 1, 9))
+    site = add_site(ana, "Pampa")
+    for (over, status) in [(1, 400), (0, 201)] {
+      expect ana.post("/sites", site_body("ñ".repeat(200 + over), 0, 0)).status() == status
+      expect post_find(ana, site, 1, "ñ".repeat(5000 + over)).status() == status
+      expect publish(rosa, "Wide", styles[..200 + over]).status() == status
+      expect publish(rosa, "Cited", styles[..1], "ñ".repeat(2000 + over)).status() == status
+    }
   })
 }
 

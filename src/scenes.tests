@@ -48,10 +48,16 @@ data Years is Json { first: Int, last: Int }
 data StyleYears is Json { style_id: Int, years: Years }
 
 // Each style is its id, its first year and its last.
-pub fn publish(author: TestClient, name: Str, styles: [(Int, Int, Int)]) -> Reply {
+pub fn publish(
+  author: TestClient,
+  name: Str,
+  styles: [(Int, Int, Int)],
+  source: Str = "",
+) -> Reply {
   dated =
     styles.map(((style_id, first, last)) => StyleYears { style_id, years: Years { first, last } })
-  author.post("/chronologies", json.object().put("name", name).put("styles", dated).finish())
+  body = json.object().put("name", name).put("source", source).put("styles", dated).finish()
+  author.post("/chronologies", body)
 }
 
 // Enters a small survey, in which everything is numbered from 1 in the order that it's given here.
