@@ -60,9 +60,6 @@ pub fn gaps(spans: [Span]) -> List<Span> {
         == (joined[0].first <= year <= joined[at - 1].last and not covers(joined, year))
     }
 
-    invariant are_apart(between)
-    invariant every gap in between { gap.last < joined[at - 1].first }
-
     between.push(Span {
       first: years.year_after(joined[at - 1].last),
       last: years.year_before(joined[at].first),

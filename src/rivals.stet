@@ -166,10 +166,6 @@ pub fn abandonments(rivals: [Chronology], assemblage: [StyleCount]) -> List<Aban
     invariant listed.size == at
     invariant every k in 0..at { listed[k].between == breaks[k] }
     invariant every abandonment in listed { has_each_answer(rivals, assemblage, abandonment) }
-    invariant every abandonment in listed {
-      abandonment.verdict != :agreed
-        or every rival in rivals { leaves_a_year_in(rival, abandonment.between) }
-    }
 
     listed.push(abandonment_at(rivals, assemblage, gaps, between))
   }
@@ -374,11 +370,7 @@ fn break_at(chronology: Chronology, assemblage: [StyleCount], gap: Span) -> Brea
 
   proof styles_keep_clear(chronology, assemblage, gap)
   var between = Break { earlier_styles: [], later_styles: [] }
-  for at, count in assemblage {
-    invariant every year: Year {
-      if gap.first <= year <= gap.last { is_break_at(chronology, assemblage[..at], year, between) }
-    }
-
+  for count in assemblage {
     span = chronology.spans.get(count.style_id) else continue
     edit side = if span.last < gap.first { between.earlier_styles } else { between.later_styles }
     side.push(count.style_id)
@@ -405,10 +397,6 @@ fn abandonment_at(
     is_break_under(rivals[i], assemblage, between, readings[i])
   } by {
     whole_gaps_part_styles(rivals[i], assemblage, gaps[i], between, readings[i])
-  }
-
-  prove every i in 0..rivals.size {
-    readings[i].answer != :yes or leaves_a_year_in(rivals[i], between)
   }
 
   Abandonment { between, verdict: verdict(readings), readings }

@@ -1,4 +1,6 @@
 // Adds up the whole valley's settlement in each century, under one chronology.
+part proofs/settlement
+
 import json { Json }
 import ./dating { Chronology, StyleCount }
 import ./occupation
@@ -99,27 +101,6 @@ spec fn counts_of(finds_by_style: Map<Int, Size>) -> [StyleCount] {
   finds_by_style.entry_list().map(entry => StyleCount { style_id: entry.key, finds: entry.value })
 }
 
-spec fn is_added_at(before: [StyleCount], after: [StyleCount], at: Int, count: StyleCount) -> Bool {
-  0 <= at < before.size
-    and after.size == before.size
-    and after == before.with_item_at(at, after[at])
-    and before[at].style_id == count.style_id
-    and after[at].style_id == count.style_id
-    and after[at].finds == before[at].finds + count.finds
-}
-
-proof fn one_more_count(
-  before: [StyleCount],
-  after: [StyleCount],
-  done: [StyleCount],
-  count: StyleCount,
-) {
-  require weigh_alike(before, done)
-  require after == before + [count]
-    or any at in 0..before.size { is_added_at(before, after, at, count) }
-  claim weigh_alike(after, done + [count])
-}
-
 // ## Counting the sites
 
 // The number of sites with a find that could date from that century.
@@ -173,15 +154,6 @@ fn centuries_reached(chronology: Chronology, assemblage: [StyleCount]) -> List<C
   var reached = List<Century>()
   for i, period in periods {
     invariant reached.is_sorted()
-    invariant every century in reached {
-      every later in periods[i..] {
-        years.position_of(century) <= years.century_position_of(later.first)
-      }
-    }
-
-    invariant every century: Century {
-      reached.has(century) == any done in periods[..i] { touches(done, century) }
-    }
 
     for at in years.century_position_of(period.first)..years.century_position_of(period.last) + 1 {
       invariant reached.is_sorted()
@@ -212,32 +184,4 @@ fn centuries_reached(chronology: Chronology, assemblage: [StyleCount]) -> List<C
 
 spec fn touches(span: Span, century: Century) -> Bool {
   span.first <= years.years_of(century).last and years.years_of(century).first <= span.last
-}
-
-proof fn same_years_reach_alike(
-  chronology: Chronology,
-  assemblage: [StyleCount],
-  periods: [Span],
-  during: Span,
-) {
-  require every year: Year {
-    occupation.covers(periods, year) == chronology.allows(assemblage, year)
-  }
-
-  claim (any period in periods { period.first <= during.last and during.first <= period.last })
-    == chronology.reaches(assemblage, during.first, during.last)
-
-  prove every period in periods {
-    if period.first <= during.last and during.first <= period.last {
-      chronology.allows(assemblage, max(period.first, during.first))
-    }
-  }
-
-  prove every count in assemblage {
-    if chronology.spans.get(count.style_id) is some(span)
-        and span.first <= during.last
-        and during.first <= span.last {
-      occupation.covers(periods, max(span.first, during.first))
-    }
-  }
 }

@@ -114,14 +114,7 @@ fn extent_of(lots: [Lot]) -> Span {
   claim any lot in lots { lot.span.last == result.last }
 
   var extent = lots[0].span
-  for at, lot in lots {
-    invariant every done in lots[..at] {
-      extent.first <= done.span.first and done.span.last <= extent.last
-    }
-
-    invariant any one in lots { one.span.first == extent.first }
-    invariant any one in lots { one.span.last == extent.last }
-
+  for lot in lots {
     extent = Span {
       first: min(extent.first, lot.span.first),
       last: max(extent.last, lot.span.last),

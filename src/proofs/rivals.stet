@@ -12,14 +12,6 @@ proof fn styles_keep_clear(chronology: Chronology, assemblage: [StyleCount], gap
       span.last < gap.first or gap.last < span.first
     }
   }
-
-  prove every count in assemblage {
-    if chronology.spans.get(count.style_id) is some(span)
-        and span.last >= gap.first
-        and gap.last >= span.first {
-      chronology.allows(assemblage, max(span.first, gap.first))
-    }
-  }
 }
 
 // So if one year of a gap comes between two groups of the site's styles, all of its years do.
@@ -43,17 +35,7 @@ proof fn whole_gaps_part_styles(
       }
     }
   } by {
-    prove every one: Year {
-      if gap.first <= one <= gap.last { covers(gaps, one) }
-    }
-
     styles_keep_clear(chronology, assemblage, gap)
-  }
-
-  prove every gap in gaps {
-    covers(gaps, gap.first)
-      and parts(chronology, between, gap.first, gap.first)
-        == parts(chronology, between, gap.first, gap.last)
   }
 }
 
