@@ -15,7 +15,7 @@
 7. Only field workers enter the evidence, and only researchers publish chronologies.
 
 ## Other rules
-- A find is one entry of one style, and weighs one however many sherds it has. Its weight is spread evenly over its span's years, and is given to six places.
+- A find is one entry of one style, and weighs one however many sherds it has. Its weight is spread evenly over its span's years, and is given to six places. Its running total is rounded down at the end of each century, so thirds are 0.333333, 0.333333 and 0.333334.
 - Undated finds add nothing to a site's periods, so a gap is only as sure as the site's `undated_finds` is small.
 - An abandonment is a gap of at least one year between two of a site's periods. The years before the first period and after the last aren't one.
 - Across chronologies, an abandonment is known by the styles before and after it. A rival says yes if it dates them all and has a gap between the two groups. It says no if it dates some of each group and has no such gap.

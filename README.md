@@ -88,18 +88,31 @@ The other routes take `Authorization: Bearer TOKEN`. A field with `?` may be lef
 
 ## What's proved, and what's tested
 These are proved of the calculations, for any chronologies and finds that they're given:
-- A chronology says yes to two sites exactly if it alone allows them both some year, and it lists exactly those years.
-- The weights in all centuries, plus the undated finds, add up to exactly the number of finds. A find's share of a century is within a millionth of its exact fraction, and is zero exactly if its span misses that century.
-- A site's periods are exactly the years that its dated finds allow. No gap or abandonment has one of those years.
+- A chronology says yes to two sites exactly if it alone allows them both some year, and it lists exactly those years. Otherwise it says no exactly if it dates something at both sites, and every style there that a compared chronology does.
+- For a find, a site and the whole valley, the weights in all centuries, plus the undated finds, add up to exactly the number of finds. The centuries run from the first that a find reaches to the last, with none skipped or repeated.
+- A century's weight is the sum of each find's share of it. That share is within a millionth of its exact fraction, and is zero exactly if the find's span misses that century.
+- The valley's summary counts a site in a century once if one of its finds could date from then, and otherwise not at all.
+- A site's periods are exactly the years that its dated finds allow, and its gaps are exactly the years between those.
+- Every gap under every compared chronology is in an abandonment, and every abandonment is a gap under one of them. A chronology says yes to one exactly if it dates all of its styles and has a gap between the two groups, and no exactly if it dates some of each group and has no such gap.
 - A span's length and the years next to it skip year zero, and each year is in one century of 100 years.
-- A verdict is `agreed`, `disputed` or `rejected` exactly as the table says.
+- Each verdict is given exactly as the table says.
 - A site's area contains it, is 0.05° a side, and would be the same wherever in that area the site was.
 
-These are only tested:
-- Reading the right rows for those calculations, and putting their results in replies. That includes the valley's totals, and the lists of sites by century, year and neighborhood.
-- The choice between `no` and `unknown`, matching an abandonment across chronologies, and that none is left out.
-- That no public route depends on an exact location or a note, and that each role is held to its own work.
+Those proofs start from rows that have been read, and end before the reply is put together. They cover the calls that return.
 
-The database checks on every write that no span names year zero, and that a published chronology doesn't change.
+This is proved of every route, including any that's added later:
+- Only a route that needs a token can reach a location or a note. Any other can read only the id, name and area of a site, and the id, site and style of a find, so neither its replies nor its refusals can tell more.
+
+That relies on the server library to check the token, and to hold a statement to the columns that it was given, which `stet test` checks against the schema. It doesn't cover what a member's route writes into the public columns, or how long a reply takes.
+
+The database checks these on every write, so they hold at run time and aren't proved:
+- A site's stored area is the one that its location is in.
+- No span names year zero, or ends before it begins.
+- A published chronology doesn't change, except to be withdrawn.
+
+These are only tested:
+- Reading the right rows for the calculations, choosing the chronologies to compare, and putting the results in replies. That includes the lists of sites by century, year and neighborhood. The public routes that show, date or compare sites are checked against a plain model (src/model.tests), on random surveys that change as the test runs.
+- That no public reply changes when a field worker moves a site within its area or writes other notes.
+- That a token signs in the right member, and that each role is held to its own work.
 
 With 10,000 sites and a million finds, the valley's summary took about a second on four cores, and the other public routes that date or compare sites took under half a second.
