@@ -4,55 +4,12 @@
 There are 20 chronologies of 200 styles. Each puts them in its own order, with a gap after every
 one, and a full page of neighbors has every style. The answers are checked against sets of years.
 """
-import http.client
-import json
-import os
 import random
-import subprocess
-import threading
-import time
 from concurrent.futures import ThreadPoolExecutor
-from decimal import Decimal
 
-ADMIN_TOKEN = "the admin's token for this script"
+from client import add_member, call, reconnect, serving, timed_get
+
 STYLES, CHRONOLOGIES, SITES, WORKERS = 200, 20, 51, 8
-per_thread = threading.local()
-
-
-def call(method, path, body=None, token=None):
-    if not hasattr(per_thread, "connection"):
-        per_thread.connection = http.client.HTTPConnection("127.0.0.1", int(os.environ["PORT"]))
-    headers = {"content-type": "application/json"}
-    if token:
-        headers["authorization"] = f"Bearer {token}"
-    per_thread.connection.request(method, path, body and json.dumps(body), headers)
-    response = per_thread.connection.getresponse()
-    text = response.read()
-    assert response.status in (200, 201), (method, path, response.status, text)
-    return json.loads(text, parse_float=Decimal)
-
-
-def timed_get(path):
-    began = time.monotonic()
-    reply = call("GET", path)
-    print(f"{time.monotonic() - began:.2f} s  {path}")
-    return reply
-
-
-def wait_until_serving(server):
-    for _ in range(600):
-        assert server.poll() is None, "the server stopped"
-        try:
-            return call("GET", "/styles")
-        except ConnectionError:
-            del per_thread.connection
-            time.sleep(0.1)
-    raise AssertionError("the server didn't start")
-
-
-def add_member(role):
-    account = call("POST", "/accounts", {"name": role, "role": role}, ADMIN_TOKEN)
-    return call("POST", f"/accounts/{account['id']}/token", token=ADMIN_TOKEN)["token"]
 
 
 def years_in(spans):
@@ -113,14 +70,7 @@ def check_answers(sites, spans_by_chronology):
         assert abandoned[id] == years_in([{"first": min(years), "last": max(years)}]) - years
 
 
-with open("server.log", "w") as log:
-    settings = {**os.environ, "ADMIN_TOKEN": ADMIN_TOKEN}
-    server = subprocess.Popen([os.environ["PROGRAM"]], env=settings, stderr=log)
-    try:
-        wait_until_serving(server)
-        survey = enter_survey()
-        del per_thread.connection  # It has been idle, so the server may have closed it.
-        check_answers(*survey)
-    finally:
-        server.terminate()
-        server.wait()
+with serving():
+    survey = enter_survey()
+    reconnect()
+    check_answers(*survey)
