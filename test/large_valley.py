@@ -4,11 +4,14 @@
 Each site has a find of each of 200 styles. That's too many to enter through the API, so psql does.
 """
 import os
+import re
 import subprocess
+from concurrent.futures import ThreadPoolExecutor
+from pathlib import Path
 
 from client import add_member, call, reconnect, serving, timed_get
 
-STYLES, SITES = 200, 10_000
+STYLES, SITES, READERS = 200, 10_000, 4
 FINDS = SITES * STYLES
 
 
@@ -43,6 +46,27 @@ def check_summary():
     ]
 
 
+def public_paths():
+    """Finds each public route by itself, including any that's added later."""
+    routes = []
+    for module in sorted(Path(__file__).parent.parent.glob("src/*.stet")):
+        code = module.read_text()
+        for route, handler in re.findall(r'"GET (/\S+)", (\w+)', code):
+            if re.search(rf"fn {handler}\(\s*\w+: Anyone", code):
+                routes.append(route)
+    assert len(routes) >= 14, routes
+    return [re.sub(r":\w+", "1", route.replace(":other_id", "2")) for route in routes]
+
+
+def check_every_route():
+    """However much a route has to read, it answers, and gives readers who ask at once the same."""
+    for path in public_paths():
+        with ThreadPoolExecutor(READERS) as pool:
+            replies = list(pool.map(lambda _: call("GET", path), range(READERS)))
+        assert replies == [replies[0]] * READERS, path
+
+
 with serving():
     enter_survey()
     check_summary()
+    check_every_route()
