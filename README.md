@@ -115,4 +115,4 @@ These are only tested:
 - That no public reply changes when a field worker moves a site within its area or writes other notes.
 - That a token signs in the right member, and that each role is held to its own work.
 
-With 10,000 sites and a million finds, the valley's summary took about a second on four cores, and the other public routes that date or compare sites took under half a second.
+With 10,000 sites and a million finds, the valley's summary took under a second on four cores, and the other public routes that date or compare sites took under half a second. The summary's cost grows with the number of different styles at each site, added up over the sites. At 7 million it took 6 seconds, and at 8 million it was refused with 507, for lack of memory.

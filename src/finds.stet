@@ -64,18 +64,25 @@ fn remove_find(worker: FieldWorker, edit tx: Tx, id: Int) {
 
 data SiteCount is Row { site_id: Int, count: StyleCount }
 
-// They're keyed by site, and each is in order of style.
-fn assemblages_among(edit tx: Tx, finds: sql.Rows<PublicFind>) -> Map<Int, List<StyleCount>> {
-  counts = tx.all<SiteCount>("""
+fn counts_among(finds: sql.Rows<PublicFind>) -> sql.Statement<SiteCount> {
+  """
     select site_id, style_id, count(*) as finds from {finds}
     group by site_id, style_id order by site_id, style_id
-    """)
+    """
+}
 
-  var by_site = Map<Int, List<StyleCount>>()
+// They're keyed by site, and each is in order of style.
+type Assemblages = Map<Int, List<StyleCount>>
+
+fn add_counts(edit by_site: Assemblages, counts: [SiteCount]) {
   for counted in counts {
     by_site.get_or_insert(counted.site_id, []).push(counted.count)
   }
+}
 
+fn assemblages_among(edit tx: Tx, finds: sql.Rows<PublicFind>) -> Assemblages {
+  var by_site = Assemblages()
+  add_counts(edit by_site, tx.all<SiteCount>(counts_among(finds)))
   by_site
 }
 
@@ -89,7 +96,10 @@ pub fn with_assemblages(edit tx: Tx, listed: [PublicSite]) -> List<(PublicSite, 
   listed.map(site => (site, by_site.swap_remove(site.id) else []))
 }
 
-// There's one for each site that has any finds.
-pub fn all_assemblages(edit tx: Tx) -> List<List<StyleCount>> {
-  assemblages_among(edit tx, access.finds()).values()
+// There's one for each site that has any finds. They're read from one snapshot, in batches, so that
+// other requests get their turns.
+pub fn all_assemblages() -> List<List<StyleCount>> {
+  var by_site = Assemblages()
+  db.each_batch<SiteCount>(counts_among(access.finds()), batch => add_counts(edit by_site, batch))
+  by_site.values()
 }

@@ -15,7 +15,11 @@ import ./weights { Weight }
 import ./years { Century, Span, Year }
 
 pub fn add_routes(edit router: http.Router<Text>) {
-  router.read("GET /chronologies/:chronology_id/centuries", summarize_centuries)
+  // A summary can't be asked for in pages, and a large valley's needs more than the usual 250 ms.
+  router.with(http.Options { cpu: 10s }, group => {
+    group.read("GET /chronologies/:chronology_id/centuries", summarize_centuries)
+  })
+
   router.query("GET /chronologies/:chronology_id/centuries/:century", list_sites_in_century)
   router.query("GET /chronologies/:chronology_id/years/:year", list_sites_in_year)
 }
@@ -25,10 +29,9 @@ type Summaries {}
 Summaries is http.Limit { rate = rate.Rate { name: "summaries", n: 30, per: 1m } }
 
 fn summarize_centuries(_: Anyone<Summaries>, request: http.Request, chronology_id: Int) -> Summary {
-  (chronology, assemblages) = db.snapshot(tx => {
-    (chronologies.load(edit tx, chronology_id), finds.all_assemblages(edit tx))
-  })
-
+  // A chronology's spans never change, so they needn't be read in the same snapshot as the finds.
+  chronology = db.snapshot(tx => chronologies.load(edit tx, chronology_id))
+  assemblages = finds.all_assemblages()
   request.compute(() => settlement.summarize(chronology, assemblages))
 }
 
