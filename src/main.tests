@@ -1,4 +1,5 @@
 // These tests run the real server beside an empty database, on a simulated network and clock.
+import json
 import keys { FakeKeys }
 import sql
 import tasks
@@ -336,6 +337,34 @@ test "names, notes, sources and lists of styles are accepted up to their limits,
       expect publish(rosa, "Wide", styles[..200 + over]).status() == status
       expect publish(rosa, "Cited", styles[..1], "ñ".repeat(2000 + over)).status() == status
     }
+  })
+}
+
+// ## Names
+
+fn post_style(name: Str) -> Reply {
+  admin().post("/styles", json.object().put("name", name).finish())
+}
+
+test "a style isn't named again with its accent typed apart, or with a no-break space" {
+  with_server(() => {
+    expect post_style("Virú").status() == 201
+    expect post_style("Viru\u{301}").status() == 409
+    expect post_style("Virú\u{a0}").status() == 400
+    expect post_style("Viru").status() == 201
+  })
+}
+
+// In the C locale, Postgres knows the case of ASCII letters alone.
+const in_c_locale: [Sql] = [
+  `alter table style alter name type text collate "C"`,
+  `alter table site alter name type text collate "C"`,
+]
+
+test "a style isn't named again in capitals, whatever the database's locale" {
+  test_db.run(main, database.Migrations.steps, inserts: in_c_locale, () => {
+    expect post_style("Chimú").status() == 201
+    expect post_style("CHIMÚ").status() == 409
   })
 }
 
