@@ -1,8 +1,10 @@
 // These tests run the real server beside an empty database, on a simulated network and clock.
 import json
 import keys { FakeKeys }
+import random { Rng }
 import sql
 import tasks
+import unicode
 import server/access_test { Customer }
 import server/db { Schema }
 import server/scenarios { Reply, anonymous }
@@ -365,6 +367,73 @@ test "a style isn't named again in capitals, whatever the database's locale" {
   test_db.run(main, database.Migrations.steps, inserts: in_c_locale, () => {
     expect post_style("Chimú").status() == 201
     expect post_style("CHIMÚ").status() == 409
+  })
+}
+
+// A reader would tell each of these from the others.
+const different_names: [Str] = ["Ñawin Pukio", "Nawin Pukio", "ÑawinPukio", "Chavín de Huántar"]
+
+// A reader would take any of these for the same name.
+fn respell(edit rng: Rng, name: Str) -> Text {
+  spaces: [Str] = [" ", "  ", "\u{a0}", "\t", " \u{200b}"]
+  var spelled = ""
+  for letter in name.chars {
+    if letter == ' ' {
+      spelled.add(spaces[rng.below(spaces.size)])
+      continue
+    }
+
+    cased = if rng.below(2) == 0 { unicode.upper("{letter}") } else { unicode.lower("{letter}") }
+    spelled.add(if rng.below(2) == 0 { unicode.nfd(cased) } else { cased })
+    if rng.below(20) == 0 { spelled.add("\u{ad}") }  // A soft hyphen, as pasted from a paper.
+  }
+
+  spelled
+}
+
+type Naming = style | chronology | site | rename_site | remove_site | restart
+
+test "a name is refused exactly if another of its kind has it, however each is spelled" (
+  seed: u64,
+) {
+  set_time_limit(5m)
+  test_db.run(main, database.Migrations.steps, inserts: in_c_locale, () => {
+    (ana, rosa, plain) = (field_worker("ana"), researcher("rosa"), add_style(admin(), "Plain"))
+    var rng = random.new(seed), styles = Set<Text>(), chronologies = Set<Text>()
+    var sites = Map<Int, Text>()
+    for _ in 0..30 {
+      name = different_names[rng.below(different_names.size)]
+      spelled = respell(edit rng, name)
+      holder = sites.keys().first_where(id => sites[id] == name).map(id => id)
+      match Naming.all[rng.below(Naming.all.size)] {
+        :style => expect post_style(spelled).status() == if styles.add(name) { 201 } else { 409 }
+        :chronology => {
+          expect publish(rosa, spelled, [(plain, 1, 9)]).status()
+            == if chronologies.add(name) { 201 } else { 409 }
+        }
+        :site => {
+          reply = ana.post("/sites", site_body(spelled, 0, 0))
+          expect reply.status() == if holder is none { 201 } else { 409 }
+          if holder is none { sites[reply.int_at("id")] = name }
+        }
+        :rename_site => {
+          id = rng.choice(sites.keys()) else continue
+          is_free = holder is none or holder == id
+          expect ana.put("/sites/{id}", site_body(spelled, 0, 0)).status()
+            == if is_free { 200 } else { 409 }
+          if is_free { sites[id] = name }
+        }
+        :remove_site => {
+          id = holder else continue
+          expect ana.delete("/sites/{id}").status() == 204
+          _ = sites.swap_remove(id)
+        }
+        :restart => {
+          scenarios.kill()
+          scenarios.start([])
+        }
+      }
+    }
   })
 }
 
