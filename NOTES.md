@@ -22,7 +22,7 @@
 - A chronology says no to an overlap only if it dates something at both sites, and dates every style there that any compared chronology does.
 - A summary runs from the first century that a find reaches to the last, including the empty ones between.
 - A revision of a chronology is published under a new name. A withdrawn one can still be read and chosen, and can't be restored.
-- Names of styles, sites and chronologies are unique whatever their case. A style can't be renamed or removed.
+- Names of styles, sites and chronologies are unique whatever their case, their kind of spaces, any invisible characters and how their accents were typed. An accent itself counts, so "Virú" and "Viru" are two names. Twins that an older build or an import stored are kept. A style can't be renamed or removed.
 - Any field worker may correct or remove any site or find, but a site can't be removed while it has finds. `PUT` replaces a site's notes too.
 - A correction that moves a site into another cell shows in public, which hints that it's near that cell's edge.
 - Years run from -20000 to 20000. A location is in degrees, with up to six places. Neighbors aren't found across longitude 180.

@@ -113,6 +113,7 @@ The database checks these on every write, so they hold at run time and aren't pr
 These are only tested:
 - Reading the right rows for the calculations, choosing the chronologies to compare, and putting the results in replies. That includes the lists of sites by century, year and neighborhood. The public routes that show, date or compare sites are checked against a plain model (src/model.tests), on random surveys that change as the test runs.
 - That no public reply changes when a field worker moves a site within its area or writes other notes.
+- That two styles, sites or chronologies don't get the same name.
 - That a token signs in the right member, and that each role is held to its own work.
 
 With 10,000 sites and a million finds, the valley's summary took under a second on four cores, and the other public routes that date or compare sites took under half a second. The summary's cost grows with the number of different styles at each site, added up over the sites. At 7 million it took 6 seconds, and at 8 million it was refused with 507, for lack of memory.

@@ -74,6 +74,14 @@ pub fn accounts_for_admin(_: Staff<Text>) -> sql.Writable<Accounts, sql.Everyone
   Accounts.rows()
 }
 
+// ## Names
+
+pub type TakenNames {}
+TakenNames is tables.Shared { name = "taken_name" }
+
+// They tell no more than the names themselves, which are public.
+pub fn taken_names() -> sql.Writable<TakenNames, sql.Everyone> { TakenNames.rows() }
+
 // ## Styles
 
 pub type Styles {}

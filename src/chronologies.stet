@@ -94,8 +94,8 @@ fn publish(author: Researcher, edit tx: Tx, new: NewChronology) -> Created<Publi
   }
 
   styles.check_known(edit tx, style_ids)
+  names.reserve(edit tx, :chronology, new.name)
 
-  // If the name is taken, a unique index refuses the row, and the reply is a 409.
   published = row.required(tx.execute_one<Publication>("""
     insert into {access.chronologies_for_researcher(author)} (name, source, style_count, published_by)
     values ({new.name}, {new.source}, {new.styles.size}, {author.id})

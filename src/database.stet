@@ -109,5 +109,17 @@ pub Migrations is db.Schema {
         """,
     ).ignorable(),
     db.step("validate_cells", "alter table site validate constraint cell_has_location").ignorable(),
+
+    // names.stet fills this at each start.
+    db.step(
+      "create_taken_name",
+      """
+        create table taken_name (
+          kind text not null,
+          key text not null,
+          holders integer not null,
+          primary key (kind, key))
+        """,
+    ).ignorable(),
   ]
 }

@@ -18,6 +18,7 @@ import ./finds
 import ./sites
 import ./accounts
 import ./styles
+import ./names
 
 // Sites and finds have public columns, and `whole` is the way to the others: locations and notes.
 // Only these two functions' routes take it, and each claims that its routes need a member's token.
@@ -56,6 +57,7 @@ fn main() {
   // handler has checked is still true when it commits.
   var opened = db.open_from_settings(db.all_serializable())
   opened.migrate<database.Migrations>()
+  with Db = opened { db.transaction(tx => names.reserve_stored(edit tx)) }
 
   cores.each(config.core_count(port), _ => {
     with Db = opened {

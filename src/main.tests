@@ -370,6 +370,43 @@ test "a style isn't named again in capitals, whatever the database's locale" {
   })
 }
 
+test "names that were stored earlier are taken, and twins among them are kept" {
+  stored: [Sql] = [
+    "insert into style (name) values ('Virú'), ('Viru\u{301}')",
+    "insert into site values (1, 'Virú', 0, 0, 0, 0, ''), (2, 'Viru\u{301}', 0, 0, 0, 0, '')",
+  ]
+
+  test_db.run(main, database.Migrations.steps[..13], inserts: stored, () => {
+    ana = field_worker("ana")
+    expect anonymous().get("/styles").int_at("items.size") == 2
+    expect post_style("Vi\u{ad}rú").text_at("code") == "name_taken"
+    expect ana.post("/sites", site_body("Vi\u{ad}rú", 0, 0)).text_at("code") == "name_taken"
+    expect ana.put("/sites/2", site_body("Viru\u{301}", 1, 1)).status() == 200
+    expect ana.put("/sites/2", site_body("Virú Viejo", 1, 1)).status() == 200
+    expect ana.post("/sites", site_body("Vi\u{ad}rú", 0, 0)).status() == 409
+  })
+}
+
+test "when two field workers give sites one name at once, in two spellings, just one gets it" {
+  with_server(() => {
+    (ana, ben) = (field_worker("ana"), field_worker("ben"))
+    id = add_site(ana, "Pampa")
+    statuses = simulate(only: [], () => tasks.map_index(2, i => {
+      if i == 0 {
+        ana.put("/sites/{id}", site_body("Virú", 0, 0)).status()
+      } else {
+        ben.post("/sites", site_body("Viru\u{301}", 0, 0)).status()
+      }
+    }))
+
+    expect statuses == [200, 409] or statuses == [409, 201]
+  })
+}
+
+test "a name whose key is as long as any is accepted" {
+  with_server(() => expect post_style("\u{1d160}".repeat(200)).status() == 201)
+}
+
 // A reader would tell each of these from the others.
 const different_names: [Str] = ["Ñawin Pukio", "Nawin Pukio", "ÑawinPukio", "Chavín de Huántar"]
 

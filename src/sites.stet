@@ -53,8 +53,8 @@ fn show_record(member: SignedIn<Text>, edit tx: Tx, id: Int) -> Record {
 
 data NewSite is Json { name: Name, location: Location, notes: Notes = "" }
 
-// If the name is taken, a unique index refuses the row, and the reply is a 409.
 fn add_site(worker: FieldWorker, edit tx: Tx, new: NewSite) -> Created<Record> {
+  names.reserve(edit tx, :site, new.name)
   (location, cell) = (new.location, new.location.cell())
   Created(row.required(tx.execute_one<Record>("""
     insert into {access.sites_for_field_worker(worker)}
@@ -66,6 +66,7 @@ fn add_site(worker: FieldWorker, edit tx: Tx, new: NewSite) -> Created<Record> {
 }
 
 fn correct_site(worker: FieldWorker, edit tx: Tx, id: Int, new: NewSite) -> Record {
+  names.rename(edit tx, :site, from: find(edit tx, id).name, to: new.name)
   (location, cell) = (new.location, new.location.cell())
   error.found(tx.execute_one<Record>("""
     update {access.sites_for_field_worker(worker)}
@@ -82,5 +83,6 @@ fn remove_site(worker: FieldWorker, edit tx: Tx, id: Int) {
     fail error.conflict("Remove this site's finds first.", code: "has_finds")
   }
 
+  names.release(edit tx, :site, find(edit tx, id).name)
   tx.must_change("delete from {access.sites_for_field_worker(worker)} where id = {id}")
 }

@@ -5,6 +5,7 @@ import sql { Row }
 import server/db { Page, Tx }
 import server/http { Anyone, Created, SignedIn }
 import server/owned
+import server/row
 import server/row_ids { Id }
 import server/verbs { Verbs }
 import ./access { Styles }
@@ -24,13 +25,10 @@ fn list_styles(_: Anyone, paging: owned.Wanted<200>) -> Page<Style> {
 data NewStyle is Json { name: Name }
 
 fn add_style(member: SignedIn<Text>, edit tx: Tx, new: NewStyle) -> Created<Style> {
-  style = tx.execute_one<Style>("""
-    insert into {access.styles_for_member(member)} (name) values ({new.name})
-    on conflict do nothing returning *
-    """)
-    else fail error.conflict("A style already has that name.", code: "name_taken")
-
-  Created(style)
+  names.reserve(edit tx, :style, new.name)
+  Created(row.required(tx.execute_one<Style>("""
+    insert into {access.styles_for_member(member)} (name) values ({new.name}) returning *
+    """)))
 }
 
 // Fails with 400 unless each of these names a style.
