@@ -51,6 +51,14 @@ test "only an admin hands out tokens, and one that's replaced or revoked stops w
   })
 }
 
+test "the first admin isn't told that ADMIN_TOKEN was revoked or replaced, when it still works" {
+  with_server(() => {
+    expect admin().delete("/accounts/1/token").status() == 409
+    expect admin().post("/accounts/1/token", "").status() == 409
+    expect admin().get("/accounts").status() == 200
+  })
+}
+
 test "members name styles, and anyone can list them" {
   with_server(() => {
     _ = add_style(field_worker("ana"), "Moche")
