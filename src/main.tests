@@ -14,7 +14,7 @@ import ./fieldwork
 import ./grid { Latitude, Longitude }
 import ./scenes {
   add_site, add_style, admin, admin_token, enter_survey, field_worker, post_find, publish,
-  researcher, site_body,
+  researcher, site_body, with_token,
 }
 import ./weights { Weight }
 
@@ -56,6 +56,39 @@ test "the first admin isn't told that ADMIN_TOKEN was revoked or replaced, when 
     expect admin().delete("/accounts/1/token").status() == 409
     expect admin().post("/accounts/1/token", "").status() == 409
     expect admin().get("/accounts").status() == 200
+  })
+}
+
+// There's no such find, so a member gets 404 and anyone else 401.
+fn signs_in(token: Str) -> Bool {
+  with_token("holder", token).get("/finds/1/record").status() == 404
+}
+
+test "once any account's token is said to be replaced or revoked, no earlier one works" (
+  seed: u64,
+) {
+  with_server(() => {
+    for role in Role.all {
+      _ = admin().post("/accounts", json.object().put("name", "Ana").put("role", role).finish())
+    }
+
+    // Each token that there has been, with its account and whether it should work.
+    var rng = random.new(seed), tokens: List<(Text, Int, Bool)> = [(admin_token, 1, true)]
+    for _ in 0..8 {
+      id = rng.between(1, 1 + Role.all.size)
+      path = "/accounts/{id}/token"
+      reply = if rng.below(2) == 0 { admin().post(path, "") } else { admin().delete(path) }
+      if reply.status() is 201 | 204 {
+        for edit token in tokens {
+          if token.1 == id { token.2 = false }
+        }
+      } else {
+        expect id == 1
+      }
+
+      if reply.status() == 201 { tokens.push((reply.text_at("token"), id, true)) }
+      for (token, _, should_work) in tokens { expect signs_in(token) == should_work }
+    }
   })
 }
 
