@@ -86,6 +86,8 @@ The other routes take `Authorization: Bearer TOKEN`. A field with `?` may be lef
 | Admin | `GET /accounts`, `POST /accounts` | `name`, `role` (`field_worker`, `researcher` or `admin`) |
 | Admin | `POST /accounts/:id/token`, `DELETE /accounts/:id/token` | |
 
+Account 1's token is ADMIN_TOKEN, so those last two refuse it with 409. To end that token, change the setting and restart.
+
 ## What's proved, and what's tested
 These are proved of the calculations, for any chronologies and finds that they're given:
 - A chronology says yes to two sites exactly if it alone allows them both some year, and it lists exactly those years. Otherwise it says no exactly if it dates something at both sites, and every style there that a compared chronology does.
@@ -114,6 +116,6 @@ These are only tested:
 - Reading the right rows for the calculations, choosing the chronologies to compare, and putting the results in replies. That includes the lists of sites by century, year and neighborhood. The public routes that show, date or compare sites are checked against a plain model (src/model.tests), on random surveys that change as the test runs.
 - That no public reply changes when a field worker moves a site within its area or writes other notes.
 - That two styles, sites or chronologies don't get the same name.
-- That a token signs in the right member, and that each role is held to its own work.
+- That a token signs in the right member until it's replaced or revoked, and that each role is held to its own work.
 
 With 10,000 sites and a million finds, the valley's summary took under a second on four cores, and the other public routes that date or compare sites took under half a second. The summary's cost grows with the number of different styles at each site, added up over the sites. At 7 million it took 6 seconds, and at 8 million it was refused with 507, for lack of memory.

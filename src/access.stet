@@ -74,6 +74,16 @@ pub fn accounts_for_admin(_: Staff<Text>) -> sql.Writable<Accounts, sql.Everyone
   Accounts.rows()
 }
 
+// Fails with 409 for the first admin, whose token no request can end.
+pub fn check_token_is_stored(id: Int) {
+  if "{id}" == admin_id {
+    fail error.conflict(
+      "This account's token is ADMIN_TOKEN. Change that setting, and restart the server.",
+      code: "token_is_a_setting",
+    )
+  }
+}
+
 // ## Names
 
 pub type TakenNames {}

@@ -37,6 +37,7 @@ fn add_account(admin: Staff<Text>, edit tx: Tx, new: NewAccount) -> Created<Adde
 
 // The account's last token stops working.
 fn replace_token(admin: Staff<Text>, edit tx: Tx, id: Int) -> http.Response {
+  access.check_token_is_stored(id)
   token = auth.new_token()
   tx.must_change(
     "update {access.accounts_for_admin(admin)} set token_hash = {token.hash} where id = {id}"
@@ -45,5 +46,6 @@ fn replace_token(admin: Staff<Text>, edit tx: Tx, id: Int) -> http.Response {
 }
 
 fn revoke_token(admin: Staff<Text>, edit tx: Tx, id: Int) {
+  access.check_token_is_stored(id)
   tx.must_change("update {access.accounts_for_admin(admin)} set token_hash = null where id = {id}")
 }

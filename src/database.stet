@@ -121,5 +121,14 @@ pub Migrations is db.Schema {
           primary key (kind, key))
         """,
     ).ignorable(),
+
+    // So changing ADMIN_TOKEN ends every way to sign in as that account.
+    db.step(
+      "first_admin_has_no_stored_token",
+      """
+        update account set token_hash = null where id = 1;
+        alter table account add constraint token_is_a_setting check (id <> 1 or token_hash is null)
+        """,
+    ).ignorable(),
   ]
 }

@@ -59,6 +59,18 @@ test "the first admin isn't told that ADMIN_TOKEN was revoked or replaced, when 
   })
 }
 
+test "a token that was handed out for the first admin stops working, and no other does" {
+  stored: [Sql] = [
+    "insert into account (name, role) values ('Ana', 'admin')",
+    "update account set token_hash = sha256(name::bytea)",
+  ]
+
+  test_db.run(main, database.Migrations.steps[..14], inserts: stored, () => {
+    expect test_db.rows("select id from account where token_hash is not null") == [["2"]]
+    expect is_refused("update account set token_hash = 'x' where id = 1")
+  })
+}
+
 // There's no such find, so a member gets 404 and anyone else 401.
 fn signs_in(token: Str) -> Bool {
   with_token("holder", token).get("/finds/1/record").status() == 404
