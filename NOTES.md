@@ -1,9 +1,12 @@
 # Notes
 
 ## Open questions
-- **How coarse is a public location?** The spec only says that it's not exact. The public gets a cell of 0.05°, about 5.5 km a side. A site's name is public, and a name such as "Cerro Blanco summit" can give its place away, which the service can't detect.
+- **When do two chronologies show the same abandonment?** Here it's when the same styles lie on each side of it. So if both have a site empty from 201 to 400, but one leaves a later style undated, that gap is listed twice, as `unopposed` and as `agreed`. If they put one style on opposite sides of it, it's listed twice as `disputed`, though the years are the same. Matching gaps by their years would list it once, but would dispute a break that rivals merely date differently.
+- **Should undated finds weaken a verdict?** Here a style that no compared chronology dates is ignored, and the reply doesn't say so. Two sites that share such a ware can be `rejected`, and an abandonment can be `agreed` though most of the site's finds are undated. The reply could count those finds, or the answer could be `unknown`, but one plain ware would then leave a site's questions open for good.
+- **How coarse is a public location?** The spec only says that it's not exact. The public gets a cell of 0.05°, about 5.5 km a side. A site's name is public, and a name such as "Cerro Blanco summit" can give its place away, which the service can't detect. Nor does it hide a correction that moves a site into the next cell, which hints that the site is near that edge. It could keep showing the first cell, which would then not contain the site.
 - **What is a neighbor?** Here it's a site in the same cell or one that touches it. A distance in kilometers would be more natural, but a reader could work out exact locations from it.
 - **Must a chronology date every style?** Here it needn't, since styles are named after chronologies are published, and plain wares may have no date at all. Such finds are reported as undated.
+- **Can a style be corrected?** Here it can't be renamed, merged or removed, since a published chronology refers to it. So finds under a misspelled style stay undated until each is removed and entered again.
 
 ## Rules that must always hold
 1. Two sites are never called possible contemporaries unless one chronology, by itself, has them both in the same year.
@@ -24,7 +27,6 @@
 - A revision of a chronology is published under a new name. A withdrawn one can still be read and chosen, and can't be restored.
 - Names of styles, sites and chronologies are unique whatever their case, their kind of spaces, any invisible characters and how their accents were typed. An accent itself counts, so "Virú" and "Viru" are two names. Twins that an older build or an import stored are kept. A style can't be renamed or removed.
 - Any field worker may correct or remove any site or find, but a site can't be removed while it has finds. `PUT` replaces a site's notes too.
-- A correction that moves a site into another cell shows in public, which hints that it's near that cell's edge.
 - Years run from -20000 to 20000. A location is in degrees, with up to six places. Neighbors aren't found across longitude 180.
 - A chronology has up to 200 styles, and a comparison up to 20 chronologies. If more than 20 are current, the reader has to choose.
 - A name has up to 200 characters, a source 2,000 and notes 5,000. One address gets 30 valley summaries a minute.

@@ -47,7 +47,7 @@ Pampa and Cerro could have existed together under the long chronology, but not u
 ## The API
 Year -1 is 1 BCE, year 1 is 1 CE, and there is no year 0. A span includes its `first` and `last` years. Century 1 is the years 1 to 100, and century -1 is -100 to -1.
 
-A list comes in pages of `items`. Pass its `next` as `?after=` for the following page, and `?limit=` for shorter ones. Send a write with an `Idempotency-Key` header if you might retry it, so that a find isn't entered twice.
+A list comes in pages of `items`. Pass its `next` as `?after=` for the following page, and `?limit=` for shorter ones. Send a write with an `Idempotency-Key` header if you might retry it, so that a find isn't entered twice. A key is remembered for a day.
 
 | Anyone may GET | For |
 |-|-|
@@ -72,6 +72,8 @@ The last three compare all chronologies that haven't been withdrawn, or those in
 | `rejected` | All say no |
 | `unknown` | None says yes, and some can't say, or there are no chronologies |
 
+An abandonment is known by the styles before and after it. So one gap is listed more than once, maybe with different verdicts, if the chronologies put different styles around it. Finds that none of them dates count for nothing in a verdict, so check the site's `undated_finds`.
+
 The other routes take `Authorization: Bearer TOKEN`. A field with `?` may be left out.
 
 | Who | Route | Body |
@@ -95,7 +97,7 @@ These are proved of the calculations, for any chronologies and finds that they'r
 - A century's weight is the sum of each find's share of it. That share is within a millionth of its exact fraction, and is zero exactly if the find's span misses that century.
 - The valley's summary counts a site in a century once if one of its finds could date from then, and otherwise not at all.
 - A site's periods are exactly the years that its dated finds allow, and its gaps are exactly the years between those.
-- Every gap under every compared chronology is in an abandonment, and every abandonment is a gap under one of them. A chronology says yes to one exactly if it dates all of its styles and has a gap between the two groups, and no exactly if it dates some of each group and has no such gap.
+- Every gap under every compared chronology is in an abandonment, and every abandonment is a gap under one of them. One gap may be in several. A chronology says yes to one exactly if it dates all of its styles and has a gap between the two groups, and no exactly if it dates some of each group and has no such gap.
 - A span's length and the years next to it skip year zero, and each year is in one century of 100 years.
 - Each verdict is given exactly as the table says.
 - A site's area contains it, is 0.05° a side, and would be the same wherever in that area the site was.
