@@ -72,7 +72,13 @@ The last three compare all chronologies that haven't been withdrawn, or those in
 | `rejected` | All say no |
 | `unknown` | None says yes, and some can't say, or there are no chronologies |
 
-An abandonment is known by the styles before and after it. So one gap is listed more than once, maybe with different verdicts, if the chronologies put different styles around it. Finds that none of them dates count for nothing in a verdict, so check the site's `undated_finds`.
+An abandonment is known by the styles before and after it, and is left out if another entry covers it. One entry covers another if both of these are true:
+- Every gap that the other lists is in this one too, under the same chronology.
+- Every chronology that says yes or no to the other says yes or no to this one, though maybe not the same.
+
+A gap may still be in two entries when neither covers the other. For example, two chronologies that put a style on opposite sides of the same empty years give two `disputed` entries.
+
+Finds that none of them dates count for nothing in a verdict, so check the site's `undated_finds`.
 
 The other routes take `Authorization: Bearer TOKEN`. A field with `?` may be left out.
 

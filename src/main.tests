@@ -13,8 +13,8 @@ import server/two_worlds
 import ./fieldwork
 import ./grid { Latitude, Longitude }
 import ./scenes {
-  add_site, add_style, admin, admin_token, enter_survey, field_worker, post_find, publish,
-  researcher, site_body, with_token,
+  add_site, add_style, admin, admin_token, enter_pampa, enter_survey, field_worker, post_find,
+  publish, publish_a_to_g, researcher, site_body, with_token,
 }
 import ./weights { Weight }
 
@@ -726,6 +726,70 @@ test "a site's abandonments are listed with whether they depend on the chronolog
     expect anonymous().get("/sites/2/abandonments").int_at("abandonments.size") == 0
     expect anonymous().get("/sites/99/abandonments").status() == 404
   })
+}
+
+// ## Pampa under chronologies A to G
+
+fn with_pampa(scene: fn()) {
+  with_server(() => {
+    enter_pampa()
+    publish_a_to_g()
+    scene()
+  })
+}
+
+// `letters` names the chronologies to compare, as in "AB".
+fn get_under(letters: Str, path: Str) -> Reply {
+  query = letters.bytes.map(letter => "chronology={letter - 'A' + 1}").join("&")
+  anonymous().get("{path}?{query}")
+}
+
+fn pampa_under(letters: Str) -> Reply { get_under(letters, "/sites/1/abandonments") }
+
+// Each abandonment in a line: its earlier styles, its later ones, its verdict and its answers.
+fn entries(reply: Reply) -> List<Text> {
+  List.filled_by(reply.int_at("abandonments.size"), i => {
+    earlier = reply.json_at("abandonments.{i}.between.earlier_styles")
+    later = reply.json_at("abandonments.{i}.between.later_styles")
+    verdict = reply.text_at("abandonments.{i}.verdict")
+    answers = column(reply, "abandonments.{i}.readings", "answer").join(" ").replace(`"`, "")
+    "{earlier} {later} {verdict}: {answers}"
+  })
+}
+
+test "a gap isn't listed again because one chronology leaves a style undated" {
+  with_pampa(() => {
+    pampa = pampa_under("AB")
+    expect entries(pampa) == ["[1] [2] agreed: yes yes"]
+    expect column(pampa, "abandonments.0.readings", "years")
+      == [`[{"first":201,"last":400}]`, `[{"first":201,"last":400}]`]
+  })
+}
+
+test "a gap is in two entries if neither covers the other" {
+  with_pampa(() => {
+    expect entries(pampa_under("AC"))
+      == ["[1] [2,3] disputed: yes no", "[1,3] [2] disputed: no yes"]
+    expect entries(pampa_under("ABD"))
+      == ["[1] [2,3] disputed: yes unknown no", "[1] [2] unopposed: yes yes unknown"]
+  })
+}
+
+test "a break that's dated differently is one entry, with each chronology's years" {
+  with_pampa(() => {
+    (apart, nested) = (pampa_under("AE"), pampa_under("FG"))
+    expect entries(apart) == ["[1] [2,3] agreed: yes yes"]
+    expect column(apart, "abandonments.0.readings", "years")
+      == [`[{"first":201,"last":400}]`, `[{"first":451,"last":550}]`]
+    expect entries(nested) == ["[1] [2] agreed: yes yes"]
+    expect column(nested, "abandonments.0.readings", "years")
+      == [`[{"first":-50,"last":100}]`, `[{"first":-1,"last":1}]`]
+  })
+}
+
+// NOTES.md asks the owner about this.
+test "a chronology that leaves out the disputed style gives an entry that covers the dispute" {
+  with_pampa(() => expect entries(pampa_under("ABC")) == ["[1] [2] agreed: yes yes yes"])
 }
 
 // ## Against a model

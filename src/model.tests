@@ -257,6 +257,20 @@ fn Chronology.reading_of(self, finds: [Find], between: Break) -> Reading {
   Reading { chronology_id: @id, answer: if denies { "no" } else { "unknown" }, years: [] }
 }
 
+// Each gap that it lists, with its chronology's id.
+fn Abandonment.gaps(self) -> List<(Int, Years)> {
+  @readings.flat_map(reading => reading.years.map(gap => (reading.chronology_id, gap)))
+}
+
+fn Abandonment.answered_by(self) -> List<Int> {
+  @readings.filter(reading => reading.answer is "yes" | "no").map(reading => reading.chronology_id)
+}
+
+fn Abandonment.covers(self, other: Abandonment) -> Bool {
+  other.gaps().all(gap => @gaps().has(gap))
+    and other.answered_by().all(id => @answered_by().has(id))
+}
+
 pub fn Survey.abandonments(self, rivals: [Chronology], site: Site) -> Abandonments {
   finds = @finds_at(site)
   var breaks = List<Break>()
@@ -264,10 +278,11 @@ pub fn Survey.abandonments(self, rivals: [Chronology], site: Site) -> Abandonmen
     for gap in rival.gaps(finds) { breaks.push_unique(rival.break_at(finds, gap)) }
   }
 
-  abandonments = breaks.map(between => {
+  entries = breaks.map(between => {
     readings = rivals.map(rival => rival.reading_of(finds, between))
     Abandonment { between, verdict: verdict(readings), readings }
   })
 
+  abandonments = entries.filter(one => not entries.any(other => other != one and other.covers(one)))
   Abandonments { site: site.view(), abandonments }
 }

@@ -132,8 +132,102 @@ pub data Break { earlier_styles: List<Int>, later_styles: List<Int> }
 
 pub data Abandonment is Json { between: Break, verdict: Verdict, readings: List<Reading> }
 
-// Returns each break that any rival shows, with a reading for each rival, in order.
+// Returns the breaks that the rivals show, apart from any that another of them covers.
 pub fn abandonments(rivals: [Chronology], assemblage: [StyleCount]) -> List<Abandonment> {
+  claim every abandonment in result { has_each_answer(rivals, assemblage, abandonment) }
+
+  // None is made up or repeated, and one is only left out if a listed one covers it.
+  claim every abandonment in result { is_shown(rivals, assemblage, abandonment.between) }
+  claim every i in 0..result.size {
+    every j in i + 1..result.size { result[i].between != result[j].between }
+  }
+
+  claim none_covers_another(result)
+  claim every candidate in candidates(rivals, assemblage) {
+    any abandonment in result { is_covered_by(candidate, abandonment) }
+  }
+
+  // No rival's gap is lost.
+  claim every i in 0..rivals.size {
+    every year: Year {
+      if rivals[i].is_in_gap(assemblage, year) {
+        any abandonment in result { covers(abandonment.readings[i].years, year) }
+      }
+    }
+  }
+
+  // Nobody is cited as agreeing unless their own dates leave a year between all of those styles.
+  claim every abandonment in result {
+    abandonment.verdict != :agreed
+      or every rival in rivals { leaves_a_year_in(rival, abandonment.between) }
+  }
+
+  without_covered(candidates(rivals, assemblage))
+}
+
+// Under each chronology, `other` has all of this one's gaps, and is only unknown if this one is.
+spec fn is_covered_by(one: Abandonment, other: Abandonment) -> Bool {
+  one.readings.size == other.readings.size and every i in 0..one.readings.size {
+    (every gap in one.readings[i].years { other.readings[i].years.has(gap) })
+      and (one.readings[i].answer == :unknown or other.readings[i].answer != :unknown)
+  }
+}
+
+spec fn none_covers_another(listed: [Abandonment]) -> Bool {
+  every i in 0..listed.size {
+    every j in 0..listed.size { i == j or not is_covered_by(listed[i], listed[j]) }
+  }
+}
+
+spec fn are_picked_in_order(picked: [Abandonment], all: [Abandonment]) -> Bool {
+  picked == all.filter(one => picked.has(one))
+}
+
+fn Abandonment.covers(self, other: Abandonment) -> Bool {
+  require @readings.size == other.readings.size
+  claim result == is_covered_by(other, self)
+
+  for i, theirs in other.readings {
+    ours = @readings[i]
+    if ours.answer == :unknown and theirs.answer != :unknown { return false }
+    if not theirs.years.all(gap => ours.years.has(gap)) { return false }
+  }
+
+  true
+}
+
+fn is_covered_by_another(listed: [Abandonment], at: Int) -> Bool {
+  require 0 <= at < listed.size
+  claim result == any i in 0..listed.size { i != at and is_covered_by(listed[at], listed[i]) }
+
+  // There can be thousands of entries, and looking for just one gap rules out nearly all of them.
+  one = listed[at]
+  rival = one.readings.find_where(reading => reading.answer == :yes) else panic("a rival shows it")
+  gap = one.readings[rival].years[0]
+  for i, other in listed {
+    if i != at and other.readings[rival].years.has(gap) and other.covers(one) { return true }
+  }
+
+  false
+}
+
+fn without_covered(take all: List<Abandonment>) -> List<Abandonment> {
+  claim are_picked_in_order(result, old all)
+  claim none_covers_another(result)
+  claim every one in old all {
+    any other in result { is_covered_by(one, other) }
+  }
+
+  var at = 0
+  while at < all.size {
+    if is_covered_by_another(all, at) { _ = all.remove(at) } else { at += 1 }
+  }
+
+  all
+}
+
+// Returns each break that any rival shows, with a reading for each rival, in order.
+fn candidates(rivals: [Chronology], assemblage: [StyleCount]) -> List<Abandonment> {
   claim every abandonment in result { has_each_answer(rivals, assemblage, abandonment) }
 
   // None is made up, listed twice or left out.

@@ -1,3 +1,5 @@
+import random
+
 // Each style is its id, its first year and its last.
 fn chronology(id: Int, styles: [(Int, Year, Year)]) -> Chronology {
   Chronology {
@@ -93,16 +95,67 @@ test "a rival that leaves out one of the styles can deny an abandonment, but can
   one_side = chronology(2, [(2, 301, 400), (3, 350, 450)])
   closed = chronology(3, [(1, 100, 320), (2, 301, 400)])
   open = chronology(4, [(1, 100, 200), (2, 301, 400)])
-  listed = abandonments([full, one_side, closed, open], found([1, 2, 3]))
-  expect answers(listed[0].readings) == [:yes, :unknown, :no, :unknown]
+  rivals = [full, one_side, closed, open]
+  shown = candidates(rivals, found([1, 2, 3]))
+  expect answers(shown[0].readings) == [:yes, :unknown, :no, :unknown]
+
+  // The last rival's own break covers that one, and is still denied.
+  expect abandonments(rivals, found([1, 2, 3])) == [shown[1]]
+  expect answers(shown[1].readings) == [:yes, :unknown, :no, :yes]
 }
 
 test "a rival that leaves out one of the earlier styles can't confirm an abandonment either" {
   full = chronology(1, [(1, 100, 200), (2, 150, 250), (3, 401, 500)])
   partial = chronology(2, [(1, 100, 200), (3, 401, 500)])
-  listed = abandonments([full, partial], found([1, 2, 3]))
-  expect listed[0].between == Break { earlier_styles: [1, 2], later_styles: [3] }
-  expect answers(listed[0].readings) == [:yes, :unknown] and listed[0].verdict == :unopposed
+  shown = candidates([full, partial], found([1, 2, 3]))
+  expect shown[0].between == Break { earlier_styles: [1, 2], later_styles: [3] }
+  expect answers(shown[0].readings) == [:yes, :unknown] and shown[0].verdict == :unopposed
+
+  // The rival's own break covers that one.
+  expect abandonments([full, partial], found([1, 2, 3])) == [shown[1]]
+}
+
+test "one entry covers two if it has both of their gaps, whichever rival comes first" {
+  full = chronology(1, [(1, 100, 200), (2, 301, 400), (3, 501, 600)])
+  partial = chronology(2, [(1, 100, 200), (3, 501, 600)])
+  (rivals, full_at) = each(([full, partial], 0), ([partial, full], 1))
+  listed = abandonments(rivals, found([1, 2, 3]))
+  expect verdicts(listed) == [:agreed]
+  expect listed[0].readings[full_at].years
+    == [Span { first: 201, last: 300 }, Span { first: 401, last: 500 }]
+}
+
+// NOTES.md asks the owner about this.
+test "a gap that one rival closes is covered if another joins it to a gap that they all have" {
+  full = chronology(1, [(1, 100, 200), (2, 301, 400), (3, 501, 600)])
+  closed = chronology(2, [(1, 100, 300), (2, 301, 400), (3, 501, 600)])
+  partial = chronology(3, [(1, 100, 200), (3, 501, 600)])
+  expect verdicts(abandonments([full, closed], found([1, 2, 3]))) == [:disputed, :agreed]
+  expect verdicts(abandonments([full, closed, partial], found([1, 2, 3]))) == [:agreed]
+}
+
+test "the same years under another chronology don't cover a gap" {
+  one = chronology(1, [(1, 100, 200), (2, 301, 400)])
+  reversed = chronology(2, [(2, 100, 200), (1, 301, 400)])
+  expect verdicts(abandonments([one, reversed], found([1, 2]))) == [:disputed, :disputed]
+}
+
+// Their spans are short and in much the same order, so that they often share a gap.
+fn similar_rivals(seed: u64) -> List<Chronology> {
+  var rng = random.new(seed)
+  List.filled_by(rng.between(1, 4), id => {
+    chronology(id, rng.sample([1, 2, 3, 4, 5], rng.between(2, 5)).map(style_id => {
+      first = 3 * style_id - 12 + rng.below(5)
+      (style_id, years.year_at(first), years.year_at(first + rng.below(2)))
+    }))
+  })
+}
+
+test "the entries that no other covers are listed, unchanged and in order" (seed: u64) {
+  (rivals, assemblage) = (similar_rivals(seed), found([1, 2, 3, 4, 5]))
+  shown = candidates(rivals, assemblage)
+  expect abandonments(rivals, assemblage)
+    == shown.filter(one => not shown.any(other => other != one and other.covers(one)))
 }
 
 test "every gap under every rival is listed, and each listed break has a rival that shows it" (
@@ -110,11 +163,12 @@ test "every gap under every rival is listed, and each listed break has a rival t
   styles: List<FewStyles>,
 ) {
   (rivals, assemblage) = (rivals_from(drawn), assemblage_from(styles))
-  listed = abandonments(rivals, assemblage)
+  (shown, listed) = (candidates(rivals, assemblage), abandonments(rivals, assemblage))
   expect listed.all(one => answers(one.readings).has(:yes))
   for i, rival in rivals {
     for gap in rival.gaps_of(assemblage) {
-      expect listed.any(one => one.readings[i].years == [gap])
+      expect shown.any(one => one.readings[i].years == [gap])
+      expect listed.any(one => one.readings[i].years.has(gap))
     }
   }
 }

@@ -43,6 +43,14 @@ pub fn post_find(worker: TestClient, site_id: Int, style_id: Int, notes: Str = "
   worker.post("/sites/{site_id}/finds", body)
 }
 
+// Each site is its name, its latitude and the style of each of its finds.
+fn add_sites_with_finds(worker: TestClient, sites: [(Text, Latitude, List<Int>)]) {
+  for (name, latitude, styles) in sites {
+    site = add_site(worker, name, latitude)
+    for style in styles { expect post_find(worker, site, style).status() == 201 }
+  }
+}
+
 // These aren't the server's own types, so that a test can send years that it refuses.
 data Years is Json { first: Int, last: Int }
 data StyleYears is Json { style_id: Int, years: Years }
@@ -60,6 +68,38 @@ pub fn publish(
   author.post("/chronologies", body)
 }
 
+// Enters Pampa as site 1, with a find each of Gallinazo, Moche and Wari, and three of Plain. Those
+// are styles 1 to 4. Cerro, Huaca and Loma are sites 2 to 4, and only Loma is near Pampa.
+pub fn enter_pampa() {
+  ana = field_worker("ana")
+  [gallinazo, moche, wari, plain] = ["Gallinazo", "Moche", "Wari", "Plain"].map(
+    name => add_style(ana, name)
+  ) else panic("there are four")
+
+  add_sites_with_finds(ana, [
+    ("Pampa", -8.13, [gallinazo, moche, wari, plain, plain, plain]),
+    ("Cerro", -8.51, [gallinazo, plain, plain]),
+    ("Huaca", -8.52, [moche, plain]),
+    ("Loma", -8.14, [wari, plain]),
+  ])
+}
+
+// Publishes chronologies A to G of Pampa's styles, as 1 to 7. None dates Plain.
+pub fn publish_a_to_g() {
+  (rosa, gallinazo, moche, wari) = (researcher("rosa"), 1, 2, 3)
+  chronologies: List<(Text, List<(Int, Int, Int)>)> = [
+    ("A", [(gallinazo, 1, 200), (moche, 401, 600), (wari, 601, 700)]),
+    ("B", [(gallinazo, 1, 200), (moche, 401, 600)]),
+    ("C", [(gallinazo, 1, 200), (moche, 401, 600), (wari, 101, 200)]),
+    ("D", [(gallinazo, 1, 300), (wari, 301, 500)]),
+    ("E", [(gallinazo, 1, 450), (moche, 551, 700), (wari, 701, 800)]),
+    ("F", [(gallinazo, -300, -51), (moche, 101, 300)]),
+    ("G", [(gallinazo, -300, -2), (moche, 2, 300)]),
+  ]
+
+  for (name, styles) in chronologies { expect publish(rosa, name, styles).status() == 201 }
+}
+
 // Enters a small survey, in which everything is numbered from 1 in the order that it's given here.
 // The chronologies disagree about whether Moche lasted until Wari began. Neither dates Plain.
 pub fn enter_survey() {
@@ -68,18 +108,13 @@ pub fn enter_survey() {
     name => add_style(ana, name)
   ) else panic("there are five")
 
-  sites: List<(Text, Latitude, List<Int>)> = [
+  add_sites_with_finds(ana, [
     ("Huaca", -8.13, [moche, moche, wari, chimu, plain]),
     ("Pampa", -8.14, [moche]),
     ("Cerro", -8.09, [wari]),
     ("Playa", -8.16, [salinar]),
     ("Sierra", -8.01, [moche]),
-  ]
-
-  for (name, latitude, styles) in sites {
-    site = add_site(ana, name, latitude)
-    for style in styles { expect post_find(ana, site, style).status() == 201 }
-  }
+  ])
 
   long = [(salinar, -200, 100), (moche, 101, 800), (wari, 751, 950), (chimu, 1001, 1400)]
   short = [(salinar, -100, 100), (moche, 201, 600), (wari, 701, 900), (chimu, 1101, 1400)]
