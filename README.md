@@ -76,7 +76,7 @@ An abandonment is known by the styles before and after it, and is left out if an
 - Every gap that the other lists is in this one too, under the same chronology.
 - Every chronology that says yes or no to the other says yes or no to this one, though maybe not the same.
 
-A gap may still be in two entries when neither covers the other. For example, two chronologies that put a style on opposite sides of the same empty years give two `disputed` entries.
+A gap may still be in two entries when neither covers the other. For example, two chronologies that put a style on opposite sides of the same empty years give two `disputed` entries. The years themselves aren't in dispute, so the reply also has `empty_under_all`, which is the years that are in one of the site's gaps under every compared chronology. It's a list of spans, earliest first and each as long as it can be. It's `[]` if there are no such years, or no chronologies to compare.
 
 Finds that none of them dates count for nothing in a verdict, so check the site's `undated_finds`.
 

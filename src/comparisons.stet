@@ -11,6 +11,7 @@ import ./dating { Chronology, StyleCount }
 import ./finds
 import ./rivals { Abandonment, Reading, Verdict }
 import ./sites { SiteView }
+import ./years { Span }
 
 pub fn add_routes(edit router: http.Router<Text>) {
   router.read("GET /sites/:id/overlap/:other_id", compare_pair)
@@ -83,7 +84,11 @@ fn compare_neighbors(
   Page { items, next }
 }
 
-data Abandonments is Json { site: SiteView, abandonments: List<Abandonment> }
+data Abandonments is Json {
+  site: SiteView,
+  abandonments: List<Abandonment>,
+  empty_under_all: List<Span>,
+}
 
 fn compare_abandonments(_: Anyone, request: http.Request, id: Int, chosen: Chosen) -> Abandonments {
   (site, assemblage, compared) = db.snapshot(tx => {
@@ -94,6 +99,9 @@ fn compare_abandonments(_: Anyone, request: http.Request, id: Int, chosen: Chose
     )
   })
 
-  abandonments = request.compute(() => rivals.abandonments(compared, assemblage))
-  Abandonments { site: sites.view(site), abandonments }
+  request.compute(() => Abandonments {
+    site: sites.view(site),
+    abandonments: rivals.abandonments(compared, assemblage),
+    empty_under_all: rivals.empty_under_all(compared, assemblage),
+  })
 }

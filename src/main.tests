@@ -792,6 +792,28 @@ test "a chronology that leaves out the disputed style gives an entry that covers
   with_pampa(() => expect entries(pampa_under("ABC")) == ["[1] [2] agreed: yes yes yes"])
 }
 
+test "the reader is told which years are empty under all of the compared chronologies" {
+  with_pampa(() => {
+    for letters in ["AB", "AC"] {
+      expect pampa_under(letters).json_at("empty_under_all") == `[{"first":201,"last":400}]`
+    }
+
+    for letters in ["ABD", "AE"] {
+      expect pampa_under(letters).json_at("empty_under_all") == "[]"
+    }
+
+    expect pampa_under("FG").json_at("empty_under_all") == `[{"first":-1,"last":1}]`
+  })
+}
+
+test "before any chronology is published, a site has no abandonments and no empty years" {
+  with_server(() => {
+    enter_pampa()
+    pampa = anonymous().get("/sites/1/abandonments")
+    expect pampa.json_at("abandonments") == "[]" and pampa.json_at("empty_under_all") == "[]"
+  })
+}
+
 // ## Against a model
 
 test "as a survey changes, the public routes give a plain model's answers" (seed: u64) {

@@ -230,7 +230,12 @@ pub fn Survey.neighbors(self, rivals: [Chronology], site: Site, cells: Int) -> L
 
 data Break is Json { earlier_styles: List<Int>, later_styles: List<Int> }
 data Abandonment is Json { between: Break, verdict: Text, readings: List<Reading> }
-pub data Abandonments is Json { site: SiteView, abandonments: List<Abandonment> }
+
+pub data Abandonments is Json {
+  site: SiteView,
+  abandonments: List<Abandonment>,
+  empty_under_all: List<Years>,
+}
 
 fn Chronology.break_at(self, finds: [Find], gap: Years) -> Break {
   dated = @dated(styles_of(finds))
@@ -284,5 +289,10 @@ pub fn Survey.abandonments(self, rivals: [Chronology], site: Site) -> Abandonmen
   })
 
   abandonments = entries.filter(one => not entries.any(other => other != one and other.covers(one)))
-  Abandonments { site: site.view(), abandonments }
+  gaps = rivals.map(rival => rival.gaps(finds))
+  empty_under_all = runs(year => {
+    not rivals.is_empty() and gaps.all(own => own.any(gap => gap.first <= year <= gap.last))
+  })
+
+  Abandonments { site: site.view(), abandonments, empty_under_all }
 }

@@ -69,11 +69,13 @@ pub fn gaps(spans: [Span]) -> List<Span> {
   between
 }
 
-// The periods in which both sites may have been inhabited.
+// The years that both lists cover, such as those in which two sites may both have been inhabited.
 pub fn shared_periods(ours: [Span], theirs: [Span]) -> List<Span> {
   claim every year: Year {
     covers(result, year) == (covers(ours, year) and covers(theirs, year))
   }
+
+  claim are_apart(result)
 
   their_periods = periods(theirs)
   periods(ours).flat_map(our => their_periods.filter_map(their => our.overlap(their)))

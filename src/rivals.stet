@@ -557,3 +557,28 @@ fn break_under(chronology: Chronology, gaps: [Span], between: Break) -> Reading 
 
   Reading { chronology_id: chronology.id, answer: :yes, years: separating }
 }
+
+// ## The years that nobody disputes
+
+// The years that every rival has in one of the site's gaps, whichever styles it puts around them.
+pub fn empty_under_all(rivals: [Chronology], assemblage: [StyleCount]) -> List<Span> {
+  claim every year: Year {
+    covers(result, year)
+      == (rivals.size > 0 and every rival in rivals { rival.is_in_gap(assemblage, year) })
+  }
+
+  claim occupation.are_apart(result)
+
+  // The site isn't called empty in a year that anyone could date one of its finds to.
+  claim every span in result {
+    every rival in rivals { not rival.reaches(assemblage, span.first, span.last) }
+  }
+
+  if rivals.is_empty() { return [] }
+  var empty = rivals[0].gaps_of(assemblage)
+  for at in 1..rivals.size {
+    empty = occupation.shared_periods(empty, rivals[at].gaps_of(assemblage))
+  }
+
+  empty
+}
