@@ -78,7 +78,7 @@ An abandonment is known by the styles before and after it, and is left out if an
 
 A gap may still be in two entries when neither covers the other. For example, two chronologies that put a style on opposite sides of the same empty years give two `disputed` entries. The years themselves aren't in dispute, so the reply also has `empty_under_all`, which is the years that are in one of the site's gaps under every compared chronology. It's a list of spans, earliest first and each as long as it can be. It's `[]` if there are no such years, or no chronologies to compare.
 
-Finds that none of them dates count for nothing in a verdict, so check the site's `undated_finds`.
+Finds whose style no compared chronology dates count for nothing in a verdict. `ignored_finds`, beside `abandonments` or `verdict`, says how many there are, even if that's 0. For an overlap or a neighbor, it counts both sites' finds together.
 
 The other routes take `Authorization: Bearer TOKEN`. A field with `?` may be left out.
 

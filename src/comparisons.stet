@@ -23,7 +23,12 @@ pub fn add_routes(edit router: http.Router<Text>) {
 data Chosen is http.Query { chronology: List<Int> = [] }
 
 // Whether `site` is a possible contemporary of the one that was asked about.
-data Overlap is Json { site: SiteView, verdict: Verdict, readings: List<Reading> }
+data Overlap is Json {
+  site: SiteView,
+  verdict: Verdict,
+  ignored_finds: Int,
+  readings: List<Reading>,
+}
 
 fn overlap_with(
   site: PublicSite,
@@ -32,7 +37,8 @@ fn overlap_with(
   compared: [Chronology],
 ) -> Overlap {
   readings = rivals.overlaps(compared, ours, theirs)
-  Overlap { site: sites.view(site), verdict: rivals.verdict(readings), readings }
+  ignored_finds = rivals.ignored_finds(compared, ours) + rivals.ignored_finds(compared, theirs)
+  Overlap { site: sites.view(site), verdict: rivals.verdict(readings), ignored_finds, readings }
 }
 
 fn compare_pair(_: Anyone, id: Int, other_id: Int, chosen: Chosen) -> Overlap {
@@ -87,6 +93,7 @@ fn compare_neighbors(
 data Abandonments is Json {
   site: SiteView,
   abandonments: List<Abandonment>,
+  ignored_finds: Int,
   empty_under_all: List<Span>,
 }
 
@@ -102,6 +109,7 @@ fn compare_abandonments(_: Anyone, request: http.Request, id: Int, chosen: Chose
   request.compute(() => Abandonments {
     site: sites.view(site),
     abandonments: rivals.abandonments(compared, assemblage),
+    ignored_finds: rivals.ignored_finds(compared, assemblage),
     empty_under_all: rivals.empty_under_all(compared, assemblage),
   })
 }

@@ -728,6 +728,15 @@ test "a site's abandonments are listed with whether they depend on the chronolog
   })
 }
 
+test "a reply says so when it ignores no finds" {
+  with_survey(() => {
+    expect anonymous().get("/sites/2/abandonments").int_at("ignored_finds") == 0
+    expect pampa_and_cerro("").int_at("ignored_finds") == 0
+    expect column(anonymous().get("/sites/2/neighbors"), "items", "ignored_finds")
+      == ["1", "0", "0"]
+  })
+}
+
 // ## Pampa under chronologies A to G
 
 fn with_pampa(scene: fn()) {
@@ -806,11 +815,35 @@ test "the reader is told which years are empty under all of the compared chronol
   })
 }
 
-test "before any chronology is published, a site has no abandonments and no empty years" {
+test "before any chronology is published, a site has no gaps, and all of its finds are ignored" {
   with_server(() => {
     enter_pampa()
     pampa = anonymous().get("/sites/1/abandonments")
     expect pampa.json_at("abandonments") == "[]" and pampa.json_at("empty_under_all") == "[]"
+    expect pampa.int_at("ignored_finds") == 6
+    expect anonymous().get("/sites/2/overlap/3").int_at("ignored_finds") == 5
+    expect column(anonymous().get("/sites/1/neighbors"), "items", "ignored_finds") == ["8"]
+  })
+}
+
+test "a site's abandonments say how many finds no compared chronology dates" {
+  with_pampa(() => {
+    expect pampa_under("AB").int_at("ignored_finds") == 3
+    expect pampa_under("FG").int_at("ignored_finds") == 4
+  })
+}
+
+test "an overlap or a neighbor counts the ignored finds of both sites, and keeps its verdict" {
+  with_pampa(() => {
+    pair = get_under("AB", "/sites/2/overlap/3")
+    expect pair.text_at("verdict") == "rejected" and pair.int_at("ignored_finds") == 3
+
+    for (letters, verdict, ignored) in [("AB", "unopposed", 4), ("B", "unknown", 6)] {
+      neighbors = get_under(letters, "/sites/1/neighbors")
+      expect column(neighbors, "items", "site.name") == [`"Loma"`]
+      expect neighbors.text_at("items.0.verdict") == verdict
+      expect neighbors.int_at("items.0.ignored_finds") == ignored
+    }
   })
 }
 

@@ -202,7 +202,16 @@ pub fn Survey.compared(self, chosen: [Int]) -> List<Chronology> {
 
 fn Chronology.dated(self, styles: [Int]) -> List<Int> { styles.filter(id => @spans.has(id)) }
 
-pub data Overlap is Json { site: SiteView, verdict: Text, readings: List<Reading> }
+fn ignored(rivals: [Chronology], finds: [Find]) -> Int {
+  finds.count(find => rivals.all(rival => not rival.spans.has(find.style_id)))
+}
+
+pub data Overlap is Json {
+  site: SiteView,
+  verdict: Text,
+  ignored_finds: Int,
+  readings: List<Reading>,
+}
 
 pub fn Survey.overlap(self, rivals: [Chronology], site: Site, other: Site) -> Overlap {
   (ours, theirs) = (@finds_at(site), @finds_at(other))
@@ -217,7 +226,8 @@ pub fn Survey.overlap(self, rivals: [Chronology], site: Site, other: Site) -> Ov
     Reading { chronology_id: rival.id, answer, years }
   })
 
-  Overlap { site: other.view(), verdict: verdict(readings), readings }
+  ignored_finds = ignored(rivals, ours + theirs)
+  Overlap { site: other.view(), verdict: verdict(readings), ignored_finds, readings }
 }
 
 pub fn Survey.neighbors(self, rivals: [Chronology], site: Site, cells: Int) -> List<Overlap> {
@@ -234,6 +244,7 @@ data Abandonment is Json { between: Break, verdict: Text, readings: List<Reading
 pub data Abandonments is Json {
   site: SiteView,
   abandonments: List<Abandonment>,
+  ignored_finds: Int,
   empty_under_all: List<Years>,
 }
 
@@ -294,5 +305,10 @@ pub fn Survey.abandonments(self, rivals: [Chronology], site: Site) -> Abandonmen
     not rivals.is_empty() and gaps.all(own => own.any(gap => gap.first <= year <= gap.last))
   })
 
-  Abandonments { site: site.view(), abandonments, empty_under_all }
+  Abandonments {
+    site: site.view(),
+    abandonments,
+    ignored_finds: ignored(rivals, finds),
+    empty_under_all,
+  }
 }

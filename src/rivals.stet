@@ -45,6 +45,22 @@ pub fn verdict(readings: [Reading]) -> Verdict {
   )
 }
 
+// The finds that no rival dates, and that so have no part in any answer.
+pub fn ignored_finds(rivals: [Chronology], assemblage: [StyleCount]) -> Int {
+  claim result == assemblage.sum(count => {
+    if any rival in rivals { rival.spans.has(count.style_id) } { 0 } else { count.finds }
+  })
+
+  // It's never more than any one rival leaves undated.
+  claim every rival in rivals { result <= rival.undated_in(assemblage) }
+
+  assemblage.filter(count => not is_dated_by_any(rivals, count.style_id)).sum(count => count.finds)
+}
+
+fn is_dated_by_any(rivals: [Chronology], style_id: Int) -> Bool {
+  rivals.any(rival => rival.spans.has(style_id))
+}
+
 // ## Contemporaries
 
 // Could two sites have been inhabited at once? There's a reading for each rival, in order.
@@ -116,7 +132,7 @@ fn datable(rivals: [Chronology], assemblage: [StyleCount]) -> List<Int> {
         and any rival in rivals { rival.spans.has(id) })
   }
 
-  assemblage.map(count => count.style_id).filter(id => rivals.any(rival => rival.spans.has(id)))
+  assemblage.map(count => count.style_id).filter(id => is_dated_by_any(rivals, id))
 }
 
 // It's false if there are none, since there's then no evidence to go by.

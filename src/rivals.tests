@@ -186,3 +186,14 @@ test "a rival's style splits another's gap, and the years after its last style a
   expect empty_under_all(each([wide, split], [split, wide]), found([1, 2, 3]))
     == [Span { first: -100, last: -2 }, Span { first: 1, last: 500 }]
 }
+
+// ## Ignored finds
+
+test "finds that nobody dates are counted, and change no answer" (seed: u64, plain_finds: u16) {
+  (rivals, ours, theirs) = (similar_rivals(seed), found([1, 3, 5]), found([2, 4]))
+  plain: List<StyleCount> = [StyleCount { style_id: 9, finds: plain_finds }]
+  expect ignored_finds(rivals, ours + plain) == ignored_finds(rivals, ours) + plain_finds
+  expect overlaps(rivals, ours + plain, theirs + plain) == overlaps(rivals, ours, theirs)
+  expect abandonments(rivals, ours + plain) == abandonments(rivals, ours)
+  expect empty_under_all(rivals, ours + plain) == empty_under_all(rivals, ours)
+}
