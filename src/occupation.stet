@@ -77,6 +77,30 @@ pub fn shared_periods(ours: [Span], theirs: [Span]) -> List<Span> {
 
   claim are_apart(result)
 
-  their_periods = periods(theirs)
-  periods(ours).flat_map(our => their_periods.filter_map(their => our.overlap(their)))
+  (our_periods, their_periods) = (periods(ours), periods(theirs))
+  var shared = List<Span>()
+  for at, our in our_periods {
+    invariant every year: Year {
+      covers(shared, year) == (covers(our_periods[..at], year) and covers(their_periods, year))
+    }
+
+    invariant are_apart(shared)
+    invariant every period in shared { at > 0 and period.last <= our_periods[at - 1].last }
+
+    shared.append(parts_within(their_periods, our))
+  }
+
+  shared
+}
+
+fn parts_within(periods: [Span], during: Span) -> List<Span> {
+  proved require are_apart(periods)
+  claim every year: Year {
+    covers(result, year) == (covers(periods, year) and during.has(year))
+  }
+
+  claim every span in result { during.first <= span.first and span.last <= during.last }
+  claim are_apart(result)
+
+  periods.filter_map(period => during.overlap(period))
 }

@@ -158,6 +158,7 @@ pub fn abandonments(rivals: [Chronology], assemblage: [StyleCount]) -> List<Aban
     every j in i + 1..result.size { result[i].between != result[j].between }
   }
 
+  claim are_picked_in_order(result, candidates(rivals, assemblage))
   claim none_covers_another(result)
   claim every candidate in candidates(rivals, assemblage) {
     any abandonment in result { is_covered_by(candidate, abandonment) }
@@ -178,7 +179,11 @@ pub fn abandonments(rivals: [Chronology], assemblage: [StyleCount]) -> List<Aban
       or every rival in rivals { leaves_a_year_in(rival, abandonment.between) }
   }
 
-  without_covered(candidates(rivals, assemblage))
+  shown = candidates(rivals, assemblage)
+  spec all = shown
+  listed = without_covered(shown)
+  proof covering_loses_no_gap(rivals, assemblage, all, listed)
+  listed
 }
 
 // Under each chronology, `other` has all of this one's gaps, and is only unknown if this one is.
@@ -196,7 +201,15 @@ spec fn none_covers_another(listed: [Abandonment]) -> Bool {
 }
 
 spec fn are_picked_in_order(picked: [Abandonment], all: [Abandonment]) -> Bool {
-  picked == all.filter(one => picked.has(one))
+  (every one in picked { all.has(one) }) and every i in 0..picked.size {
+    every j in i + 1..picked.size { comes_before(all, picked[i], picked[j]) }
+  }
+}
+
+spec fn comes_before(all: [Abandonment], one: Abandonment, other: Abandonment) -> Bool {
+  any i in 0..all.size {
+    any j in i + 1..all.size { all[i] == one and all[j] == other }
+  }
 }
 
 fn Abandonment.covers(self, other: Abandonment) -> Bool {
@@ -236,6 +249,17 @@ fn without_covered(take all: List<Abandonment>) -> List<Abandonment> {
 
   var at = 0
   while at < all.size {
+    invariant 0 <= at <= all.size
+    invariant are_picked_in_order(all, old all)
+    invariant every done in 0..at {
+      every i in 0..all.size { i == done or not is_covered_by(all[done], all[i]) }
+    }
+
+    // Whatever covers a removed entry also covers those that it did.
+    invariant every one in old all {
+      any other in all { is_covered_by(one, other) }
+    }
+
     if is_covered_by_another(all, at) { _ = all.remove(at) } else { at += 1 }
   }
 
@@ -593,7 +617,17 @@ pub fn empty_under_all(rivals: [Chronology], assemblage: [StyleCount]) -> List<S
   if rivals.is_empty() { return [] }
   var empty = rivals[0].gaps_of(assemblage)
   for at in 1..rivals.size {
+    invariant every year: Year {
+      covers(empty, year) == every rival in rivals[..at] { rival.is_in_gap(assemblage, year) }
+    }
+
     empty = occupation.shared_periods(empty, rivals[at].gaps_of(assemblage))
+  }
+
+  prove every span in empty {
+    every rival in rivals { not rival.reaches(assemblage, span.first, span.last) }
+  } by {
+    styles_keep_clear(rival, assemblage, span)
   }
 
   empty

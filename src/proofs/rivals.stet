@@ -53,3 +53,33 @@ proof fn own_break_is_confirmed(
     covers(reading.years, year)
   }
 }
+
+spec fn has_every_gap(
+  rivals: [Chronology],
+  assemblage: [StyleCount],
+  listed: [Abandonment],
+) -> Bool {
+  every i in 0..rivals.size {
+    every year: Year {
+      if rivals[i].is_in_gap(assemblage, year) {
+        any one in listed {
+          i < one.readings.size and covers(one.readings[i].years, year)
+        }
+      }
+    }
+  }
+}
+
+proof fn covering_loses_no_gap(
+  rivals: [Chronology],
+  assemblage: [StyleCount],
+  all: [Abandonment],
+  listed: [Abandonment],
+) {
+  require has_every_gap(rivals, assemblage, all)
+  require every one in all {
+    any other in listed { is_covered_by(one, other) }
+  }
+
+  claim has_every_gap(rivals, assemblage, listed)
+}
