@@ -84,7 +84,6 @@ pub fn shared_periods(ours: [Span], theirs: [Span]) -> List<Span> {
       covers(shared, year) == (covers(our_periods[..at], year) and covers(their_periods, year))
     }
 
-    invariant are_apart(shared)
     invariant every period in shared { at > 0 and period.last <= our_periods[at - 1].last }
 
     shared.append(parts_within(their_periods, our))

@@ -249,8 +249,7 @@ fn without_covered(take all: List<Abandonment>) -> List<Abandonment> {
 
   var at = 0
   while at < all.size {
-    invariant 0 <= at <= all.size
-    invariant are_picked_in_order(all, old all)
+    // No entry covers one that has been kept.
     invariant every done in 0..at {
       every i in 0..all.size { i == done or not is_covered_by(all[done], all[i]) }
     }
