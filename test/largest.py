@@ -61,16 +61,44 @@ def check_answers(sites, spans_by_chronology):
     shared = {one["chronology_id"]: years_in(one["years"]) for one in neighbors[0]["readings"]}
     assert shared == inhabited
 
-    abandonments = timed_get(f"/sites/{sites[0]}/abandonments")["abandonments"]
+    compared = timed_get(f"/sites/{sites[0]}/abandonments")
     abandoned = {id: set() for id in inhabited}
-    for abandonment in abandonments:
+    for abandonment in compared["abandonments"]:
         for reading in abandonment["readings"]:
             abandoned[reading["chronology_id"]] |= years_in(reading["years"])
     for id, years in inhabited.items():
         assert abandoned[id] == years_in([{"first": min(years), "last": max(years)}]) - years
+    assert years_in(compared["empty_under_all"]) == set.intersection(*abandoned.values()) != set()
+
+
+def check_partial_rivals(sites):
+    """These agree on the years, but each dates one style fewer, so the last covers the others."""
+    author = add_member("researcher")
+    styles = [style["id"] for style in call("GET", "/styles")["items"]]
+    dated = [
+        {"style_id": style, "years": {"first": n * 100 + 1, "last": n * 100 + 50}}
+        for n, style in enumerate(styles)
+    ]
+    ids = [
+        call("POST", "/chronologies", {"name": f"Partial {n}", "styles": dated[:-n]}, author)["id"]
+        for n in range(1, CHRONOLOGIES + 1)
+    ]
+    chosen = "&".join(f"chronology={id}" for id in ids)
+
+    compared = timed_get(f"/sites/{sites[0]}/abandonments?{chosen}")
+    gaps = [{"first": n * 100 + 51, "last": n * 100 + 100} for n in range(STYLES - 2)]
+    listed = [gap for one in compared["abandonments"] for gap in one["readings"][0]["years"]]
+    assert sorted(listed, key=lambda gap: gap["first"]) == gaps
+    assert compared["empty_under_all"] == gaps[: STYLES - CHRONOLOGIES - 1]
+    assert compared["ignored_finds"] == 1
+
+    neighbors = timed_get(f"/sites/{sites[0]}/neighbors?{chosen}")["items"]
+    assert [neighbor["ignored_finds"] for neighbor in neighbors] == [2] * (SITES - 1)
 
 
 with serving():
-    survey = enter_survey()
+    sites, spans_by_chronology = enter_survey()
     reconnect()
-    check_answers(*survey)
+    check_answers(sites, spans_by_chronology)
+    reconnect()
+    check_partial_rivals(sites)
