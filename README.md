@@ -41,6 +41,7 @@ Pampa and Cerro could have existed together under the long chronology, but not u
 
     {"site":{"id":2,"name":"Cerro","area":{"south":-8.10,"west":-79.00,"north":-8.05,"east":-78.95}},
      "verdict":"disputed",
+     "ignored_finds":0,
      "readings":[{"chronology_id":1,"answer":"yes","years":[{"first":751,"last":800}]},
                  {"chronology_id":2,"answer":"no","years":[]}]}
 
@@ -76,7 +77,7 @@ An abandonment is known by the styles before and after it, and is left out if an
 - Every gap that the other lists is in this one too, under the same chronology.
 - Every chronology that says yes or no to the other says yes or no to this one, though maybe not the same.
 
-A gap may still be in two entries when neither covers the other. For example, two chronologies that put a style on opposite sides of the same empty years give two `disputed` entries. The years themselves aren't in dispute, so the reply also has `empty_under_all`, which is the years that are in one of the site's gaps under every compared chronology. It's a list of spans, earliest first and each as long as it can be. It's `[]` if there are no such years, or no chronologies to compare.
+So an entry can have several gaps under one chronology, and an `agreed` entry can cover a `disputed` one that names more styles. A gap may still be in two entries when neither covers the other. For example, two chronologies that put a style on opposite sides of the same empty years give two `disputed` entries. The years themselves aren't in dispute, so the reply also has `empty_under_all`, which is the years that are in one of the site's gaps under every compared chronology. It's a list of spans, earliest first and each as long as it can be. It's `[]` if there are no such years, or no chronologies to compare.
 
 Finds whose style no compared chronology dates count for nothing in a verdict. `ignored_finds`, beside `abandonments` or `verdict`, says how many there are, even if that's 0. For an overlap or a neighbor, it counts both sites' finds together.
 
@@ -94,6 +95,8 @@ The other routes take `Authorization: Bearer TOKEN`. A field with `?` may be lef
 | Admin | `GET /accounts`, `POST /accounts` | `name`, `role` (`field_worker`, `researcher` or `admin`) |
 | Admin | `POST /accounts/:id/token`, `DELETE /accounts/:id/token` | |
 
+**Field workers: a site's name is public, and can give its place away.** The service can't detect a name such as "Cerro Blanco summit", so keep landmarks and directions in the site's notes.
+
 Account 1's token is ADMIN_TOKEN, so those last two refuse it with 409. To end that token, change the setting and restart.
 
 ## What's proved, and what's tested
@@ -103,7 +106,10 @@ These are proved of the calculations, for any chronologies and finds that they'r
 - A century's weight is the sum of each find's share of it. That share is within a millionth of its exact fraction, and is zero exactly if the find's span misses that century.
 - The valley's summary counts a site in a century once if one of its finds could date from then, and otherwise not at all.
 - A site's periods are exactly the years that its dated finds allow, and its gaps are exactly the years between those.
-- Every gap under every compared chronology is in an abandonment, and every abandonment is a gap under one of them. One gap may be in several. A chronology says yes to one exactly if it dates all of its styles and has a gap between the two groups, and no exactly if it dates some of each group and has no such gap.
+- Every gap under every compared chronology is in a listed abandonment, and every abandonment is a gap under one of them. One gap may be in several. A chronology says yes to one exactly if it dates all of its styles and has a gap between the two groups, and no exactly if it dates some of each group and has no such gap.
+- No listed abandonment covers another, and one is only left out if a listed one covers it. Those that stay are unchanged and keep their order.
+- A year is in `empty_under_all` exactly if there's a chronology to compare and each has the site in a gap that year. Its spans are in order, with at least a year between them.
+- A site's ignored finds are exactly those that no compared chronology dates.
 - A span's length and the years next to it skip year zero, and each year is in one century of 100 years.
 - Each verdict is given exactly as the table says.
 - A site's area contains it, is 0.05° a side, and would be the same wherever in that area the site was.
@@ -122,6 +128,7 @@ The database checks these on every write, so they hold at run time and aren't pr
 
 These are only tested:
 - Reading the right rows for the calculations, choosing the chronologies to compare, and putting the results in replies. That includes the lists of sites by century, year and neighborhood. The public routes that show, date or compare sites are checked against a plain model (src/model.tests), on random surveys that change as the test runs.
+- That `ignored_finds` adds up both sites of an overlap, and that entering such finds changes no answer or verdict.
 - That no public reply changes when a field worker moves a site within its area or writes other notes.
 - That two styles, sites or chronologies don't get the same name.
 - That a token signs in the right member until it's replaced or revoked, and that each role is held to its own work.
