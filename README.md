@@ -73,11 +73,12 @@ The last three compare all chronologies that haven't been withdrawn, or those in
 | `rejected` | All say no |
 | `unknown` | None says yes, and some can't say, or there are no chronologies |
 
-An abandonment is known by the styles before and after it, and is left out if another entry covers it. One entry covers another if both of these are true:
+An abandonment is known by the styles before and after it, and is left out if another entry covers it. One entry covers another if all of these are true:
 - Every gap that the other lists is in this one too, under the same chronology.
-- Every chronology that says yes or no to the other says yes or no to this one, though maybe not the same.
+- Every chronology that says yes or no to the other says yes or no to this one.
+- Every chronology that says no to the other says no to this one.
 
-So an entry can have several gaps under one chronology, and an `agreed` entry can cover a `disputed` one that names more styles. A gap may still be in two entries when neither covers the other. For example, two chronologies that put a style on opposite sides of the same empty years give two `disputed` entries. The years themselves aren't in dispute, so the reply also has `empty_under_all`, which is the years that are in one of the site's gaps under every compared chronology. It's a list of spans, earliest first and each as long as it can be. It's `[]` if there are no such years, or no chronologies to compare.
+So an entry can have several gaps under one chronology, and only a `disputed` entry can cover a `disputed` one. A gap may still be in two entries when neither covers the other. For example, two chronologies that put a style on opposite sides of the same empty years give two `disputed` entries. The years themselves aren't in dispute, so the reply also has `empty_under_all`, which is the years that are in one of the site's gaps under every compared chronology. It's a list of spans, earliest first and each as long as it can be. It's `[]` if there are no such years, or no chronologies to compare.
 
 Finds whose style no compared chronology dates count for nothing in a verdict. `ignored_finds`, beside `abandonments` or `verdict`, says how many there are, even if that's 0. For an overlap or a neighbor, it counts both sites' finds together.
 

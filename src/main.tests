@@ -796,9 +796,14 @@ test "a break that's dated differently is one entry, with each chronology's year
   })
 }
 
-// NOTES.md asks the owner about this.
-test "a chronology that leaves out the disputed style gives an entry that covers the dispute" {
-  with_pampa(() => expect entries(pampa_under("ABC")) == ["[1] [2] agreed: yes yes yes"])
+test "a chronology that leaves out the disputed style doesn't hide the dispute" {
+  with_pampa(() => {
+    expect entries(pampa_under("ABC")) == [
+      "[1] [2,3] disputed: yes unknown no",
+      "[1] [2] agreed: yes yes yes",
+      "[1,3] [2] disputed: no unknown yes",
+    ]
+  })
 }
 
 test "the reader is told which years are empty under all of the compared chronologies" {

@@ -282,9 +282,14 @@ fn Abandonment.answered_by(self) -> List<Int> {
   @readings.filter(reading => reading.answer is "yes" | "no").map(reading => reading.chronology_id)
 }
 
+fn Abandonment.denied_by(self) -> List<Int> {
+  @readings.filter(reading => reading.answer == "no").map(reading => reading.chronology_id)
+}
+
 fn Abandonment.covers(self, other: Abandonment) -> Bool {
   other.gaps().all(gap => @gaps().has(gap))
     and other.answered_by().all(id => @answered_by().has(id))
+    and other.denied_by().all(id => @denied_by().has(id))
 }
 
 pub fn Survey.abandonments(self, rivals: [Chronology], site: Site) -> Abandonments {

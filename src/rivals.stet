@@ -186,11 +186,13 @@ pub fn abandonments(rivals: [Chronology], assemblage: [StyleCount]) -> List<Aban
   listed
 }
 
-// Under each chronology, `other` has all of this one's gaps, and is only unknown if this one is.
+// Under each chronology, `other` has all of this one's gaps, is only unknown if this one is, and is
+// a no if this one is.
 spec fn is_covered_by(one: Abandonment, other: Abandonment) -> Bool {
   one.readings.size == other.readings.size and every i in 0..one.readings.size {
     (every gap in one.readings[i].years { other.readings[i].years.has(gap) })
       and (one.readings[i].answer == :unknown or other.readings[i].answer != :unknown)
+      and (one.readings[i].answer != :no or other.readings[i].answer == :no)
   }
 }
 
@@ -219,6 +221,7 @@ fn Abandonment.covers(self, other: Abandonment) -> Bool {
   for i, theirs in other.readings {
     ours = @readings[i]
     if ours.answer == :unknown and theirs.answer != :unknown { return false }
+    if theirs.answer == :no and ours.answer != :no { return false }
     if not theirs.years.all(gap => ours.years.has(gap)) { return false }
   }
 

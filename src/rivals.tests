@@ -125,13 +125,12 @@ test "one entry covers two if it has both of their gaps, whichever rival comes f
     == [Span { first: 201, last: 300 }, Span { first: 401, last: 500 }]
 }
 
-// NOTES.md asks the owner about this.
-test "a gap that one rival closes is covered if another joins it to a gap that they all have" {
+test "a gap that one rival closes stays disputed if another joins it to a gap that they all have" {
   full = chronology(1, [(1, 100, 200), (2, 301, 400), (3, 501, 600)])
   closed = chronology(2, [(1, 100, 300), (2, 301, 400), (3, 501, 600)])
   partial = chronology(3, [(1, 100, 200), (3, 501, 600)])
   expect verdicts(abandonments([full, closed], found([1, 2, 3]))) == [:disputed, :agreed]
-  expect verdicts(abandonments([full, closed, partial], found([1, 2, 3]))) == [:agreed]
+  expect verdicts(abandonments([full, closed, partial], found([1, 2, 3]))) == [:disputed, :agreed]
 }
 
 test "the same years under another chronology don't cover a gap" {
@@ -156,6 +155,13 @@ test "the entries that no other covers are listed, unchanged and in order" (seed
   shown = candidates(rivals, assemblage)
   expect abandonments(rivals, assemblage)
     == shown.filter(one => not shown.any(other => other != one and other.covers(one)))
+}
+
+test "a site that has a disputed abandonment still has one when a rival is added" (seed: u64) {
+  (rivals, assemblage) = (similar_rivals(seed), found([1, 2, 3, 4, 5]))
+  if verdicts(abandonments(rivals[1..], assemblage)).has(:disputed) {
+    expect verdicts(abandonments(rivals, assemblage)).has(:disputed)
+  }
 }
 
 test "every gap under every rival is listed, and each listed break has a rival that shows it" (
