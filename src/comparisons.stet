@@ -10,6 +10,7 @@ import ./chronologies
 import ./dating { Chronology, StyleCount }
 import ./finds
 import ./rivals { Abandonment, Reading, Verdict }
+import ./site_search
 import ./sites { SiteView }
 import ./years { Span }
 
@@ -17,6 +18,12 @@ pub fn add_routes(edit router: http.Router<Text>) {
   router.read("GET /sites/:id/overlap/:other_id", compare_pair)
   router.read("GET /sites/:id/neighbors", compare_neighbors)
   router.read("GET /sites/:id/abandonments", compare_abandonments)
+
+  // To fill a page, these may have to go through every site, which needs more than the usual 250
+  // ms.
+  router.with(http.Options { cpu: 10s }, group => {
+    group.read("GET /valley/abandonments", list_abandonments)
+  })
 }
 
 // This reads ?chronology=1&chronology=2.
@@ -97,6 +104,19 @@ data Abandonments is Json {
   empty_under_all: List<Span>,
 }
 
+fn abandonments_at(
+  site: PublicSite,
+  assemblage: [StyleCount],
+  compared: [Chronology],
+) -> Abandonments {
+  Abandonments {
+    site: sites.view(site),
+    abandonments: rivals.abandonments(compared, assemblage),
+    ignored_finds: rivals.ignored_finds(compared, assemblage),
+    empty_under_all: rivals.empty_under_all(compared, assemblage),
+  }
+}
+
 fn compare_abandonments(_: Anyone, request: http.Request, id: Int, chosen: Chosen) -> Abandonments {
   (site, assemblage, compared) = db.snapshot(tx => {
     (
@@ -106,10 +126,31 @@ fn compare_abandonments(_: Anyone, request: http.Request, id: Int, chosen: Chose
     )
   })
 
-  request.compute(() => Abandonments {
-    site: sites.view(site),
-    abandonments: rivals.abandonments(compared, assemblage),
-    ignored_finds: rivals.ignored_finds(compared, assemblage),
-    empty_under_all: rivals.empty_under_all(compared, assemblage),
+  request.compute(() => abandonments_at(site, assemblage, compared))
+}
+
+// ## The whole valley
+
+// A chronology's spans never change, so they needn't be read in the same snapshot as the finds.
+fn Chosen.load(self) -> List<Chronology> {
+  db.snapshot(tx => chronologies.load_rivals(edit tx, @chronology))
+}
+
+// This reads ?verdict=agreed&verdict=unknown.
+data Verdicts is http.Query { verdict: List<Verdict> = [] }
+
+fn Verdicts.keeps(self, verdict: Verdict) -> Bool { @verdict.is_empty() or @verdict.has(verdict) }
+
+fn list_abandonments(
+  _: Anyone,
+  request: http.Request,
+  chosen: Chosen,
+  wanted: Verdicts,
+  paging: owned.Wanted<100>,
+) -> Page<Abandonments> {
+  compared = chosen.load()
+  site_search.page(request, paging.page(), (site, assemblage) => {
+    item = abandonments_at(site, assemblage, compared)
+    if item.abandonments.any(entry => wanted.keeps(entry.verdict)) { item } else { none }
   })
 }

@@ -127,6 +127,7 @@ fn expect_list<T: Json>(path: Str, expected: [T], query: Str = "") {
     page = anonymous().get("{path}?limit=2&after={after}{query}")
     for i in 0..page.int_at("items.size") { items.push(page.json_at("items.{i}")) }
     after = json.parse(page.body).at("next").opt_text() else break
+    expect page.int_at("items.size") == 2 and items.size < expected.size
   }
 
   expect items == expected.map(item => json.encode(item))
@@ -180,5 +181,27 @@ pub fn Fieldwork.check_comparisons(edit self) {
         expect_reply("{from}/overlap/{other.id}?{query}", @survey.overlap(rivals, site, other))
       }
     }
+  }
+}
+
+// Returns the verdicts that a list should keep, and the query that asks for them.
+fn Fieldwork.draw_verdicts(edit self) -> (List<Text>, Text) {
+  asked = @rng.sample(model.verdict_names, @rng.below(4))
+  query = asked.map(verdict => "&verdict={verdict}").join("")
+  (if asked.is_empty() { model.verdict_names } else { asked }, query)
+}
+
+// Checks the whole valley under the current chronologies, and under a choice of any, in any order.
+pub fn Fieldwork.check_valley(edit self) {
+  ids = @survey.chronologies.map(chronology => chronology.id)
+  for chosen in [List<Int>(), @rng.sample(ids, @rng.between(1, 3))] {
+    rivals = @survey.compared(chosen)
+    query = chosen.map(id => "&chronology={id}").join("")
+    (verdicts, filter) = @draw_verdicts()
+    expect_list(
+      "/valley/abandonments",
+      @survey.abandoned_sites(rivals, verdicts),
+      "{query}{filter}",
+    )
   }
 }

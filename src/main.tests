@@ -13,8 +13,8 @@ import server/two_worlds
 import ./fieldwork
 import ./grid { Latitude, Longitude }
 import ./scenes {
-  add_site, add_style, admin, admin_token, enter_pampa, enter_survey, field_worker, post_find,
-  publish, publish_a_to_g, researcher, site_body, with_token,
+  add_site, add_style, admin, admin_token, enter_pampa, enter_survey, enter_valley, field_worker,
+  post_find, publish, publish_a_to_c, publish_a_to_g, researcher, site_body, with_token,
 }
 import ./weights { Weight }
 
@@ -748,9 +748,9 @@ fn with_pampa(scene: fn()) {
 }
 
 // `letters` names the chronologies to compare, as in "AB".
-fn get_under(letters: Str, path: Str) -> Reply {
-  query = letters.bytes.map(letter => "chronology={letter - 'A' + 1}").join("&")
-  anonymous().get("{path}?{query}")
+fn get_under(letters: Str, path: Str, query: Str = "") -> Reply {
+  chosen = letters.bytes.map(letter => "chronology={letter - 'A' + 1}").join("&")
+  anonymous().get("{path}?{chosen}&{query}")
 }
 
 fn pampa_under(letters: Str) -> Reply { get_under(letters, "/sites/1/abandonments") }
@@ -852,6 +852,104 @@ test "an overlap or a neighbor counts the ignored finds of both sites, and keeps
   })
 }
 
+// ## The whole valley under chronologies A to C
+
+fn with_valley(scene: fn()) {
+  with_server(() => {
+    enter_valley()
+    publish_a_to_c()
+    scene()
+  })
+}
+
+fn site_names(page: Reply) -> Text {
+  column(page, "items", "site.name").join(" ").replace(`"`, "")
+}
+
+fn next_of(page: Reply) -> Text? { json.parse(page.body).at("next").opt_text() }
+
+test "the valley's abandonments are those of each site that has any" {
+  with_valley(() => {
+    listed = get_under("AB", "/valley/abandonments")
+    expect site_names(listed) == "Pampa Cerro"
+    (pampa, cerro) =
+      (get_under("AB", "/sites/1/abandonments"), get_under("AB", "/sites/2/abandonments"))
+    expect listed.json_at("items") == "[{pampa.body},{cerro.body}]"
+
+    expect entries(pampa) == ["[1] [2] agreed: yes yes"]
+    expect pampa.json_at("empty_under_all") == `[{"first":51,"last":200}]`
+    expect entries(cerro) == ["[3] [4] disputed: yes no"]
+    expect cerro.json_at("abandonments.0.readings.0.years") == `[{"first":500,"last":600}]`
+
+    expect site_names(get_under("AB", "/valley/abandonments", "verdict=disputed")) == "Cerro"
+    expect site_names(get_under("AB", "/valley/abandonments", "verdict=rejected")) == ""
+  })
+}
+
+test "a site that's kept for one abandonment's verdict is shown with all of them" {
+  with_pampa(() => {
+    listed = get_under("ABC", "/valley/abandonments", "verdict=disputed")
+    expect listed.json_at("items") == "[{pampa_under("ABC").body}]"
+    expect listed.int_at("items.0.abandonments.size") == 3
+  })
+}
+
+test "before any chronology is published, nothing is known of the valley" {
+  with_server(() => {
+    enter_valley()
+    expect anonymous().get("/valley/abandonments").json_at("items") == "[]"
+  })
+}
+
+const valley_paths: [Str] = ["/valley/abandonments"]
+
+test "the valley's routes choose chronologies as the other comparisons do" {
+  with_valley(() => {
+    expect admin().post("/chronologies/2/withdraw", "").status() == 204
+    for path in valley_paths {
+      expect anonymous().get(path).body == get_under("AC", path).body
+      expect get_under("BAB", path).body == get_under("AB", path).body
+      expect get_under("AB", path).body != get_under("A", path).body
+      expect get_under("AD", path).status() == 404
+      expect get_under("ABCDEFGHIJKLMNOPQRSTU", path).text_at("code") == "too_many_chronologies"
+    }
+  })
+}
+
+test "the valley's lists refuse a bad verdict or page" {
+  with_valley(() => {
+    for query in ["verdict=maybe", "verdict=agreed&verdict=", "after=2", "limit=0"] {
+      expect anonymous().get("/valley/abandonments?{query}").status() == 400
+    }
+  })
+}
+
+test "a page is full, however far apart the sites that it keeps are" {
+  with_valley(() => {
+    // Those that get Cerro's styles are on each side of where a batch of sites ends.
+    expect not is_refused("""
+      insert into site select n, 'Site ' || n, 0, 0, 0, 0, '' from generate_series(6, 900) n
+      """)
+
+    ana = field_worker("ben")
+    for site in [200, 201, 601, 602, 700] {
+      for style in [3, 4] { expect post_find(ana, site, style).status() == 201 }
+    }
+
+    first = get_under("AB", "/valley/abandonments", "verdict=disputed&limit=2")
+    expect column(first, "items", "site.id") == ["2", "200"]
+    rest = "verdict=disputed&after={first.text_at("next")}"
+    second = get_under("AB", "/valley/abandonments", "{rest}&limit=3")
+    expect column(second, "items", "site.id") == ["201", "601", "602"]
+      and next_of(second) is not none
+
+    // No empty page follows a last one that's full.
+    last = get_under("AB", "/valley/abandonments", "{rest}&limit=4")
+    expect column(last, "items", "site.id") == ["201", "601", "602", "700"]
+      and next_of(last) is none
+  })
+}
+
 // ## Against a model
 
 test "as a survey changes, the public routes give a plain model's answers" (seed: u64) {
@@ -863,6 +961,17 @@ test "as a survey changes, the public routes give a plain model's answers" (seed
       work.check_evidence()
       work.check_dating()
       work.check_comparisons()
+    }
+  })
+}
+
+test "as a survey changes, the whole valley's routes give a plain model's answers" (seed: u64) {
+  set_time_limit(5m)
+  with_server(() => {
+    var work = fieldwork.begin(seed)
+    for _ in 0..2 {
+      work.carry_on()
+      work.check_valley()
     }
   })
 }
@@ -945,6 +1054,7 @@ test "no route lets a member do another role's work" {
     :shared_reply("GET /sites/:id/neighbors"),
     :shared_reply("GET /sites/:id/overlap/:other_id"),
     :shared_reply("GET /sites/:id/abandonments"),
+    :shared_reply("GET /valley/abandonments"),
     :shared_reply("GET /chronologies"),
     :shared_reply("GET /chronologies/:id"),
     :shared_reply("GET /chronologies/:chronology_id/sites/:id"),

@@ -317,3 +317,13 @@ pub fn Survey.abandonments(self, rivals: [Chronology], site: Site) -> Abandonmen
     empty_under_all,
   }
 }
+
+// ## The whole valley
+
+pub const verdict_names: List<Text> = ["agreed", "disputed", "unopposed", "rejected", "unknown"]
+
+pub fn Survey.abandoned_sites(self, rivals: [Chronology], verdicts: [Text]) -> List<Abandonments> {
+  @sites
+    .map(site => @abandonments(rivals, site))
+    .filter(item => item.abandonments.any(entry => verdicts.has(entry.verdict)))
+}

@@ -100,6 +100,35 @@ pub fn publish_a_to_g() {
   for (name, styles) in chronologies { expect publish(rosa, name, styles).status() == 201 }
 }
 
+// Enters Pampa, Cerro, Huaca, Loma and Alto as sites 1 to 5. Salinar, Gallinazo, Moche, Wari and
+// Plain are styles 1 to 5.
+pub fn enter_valley() {
+  ana = field_worker("ana")
+  names = ["Salinar", "Gallinazo", "Moche", "Wari", "Plain"]
+  [salinar, gallinazo, moche, wari, plain] =
+    names.map(name => add_style(ana, name)) else panic("there are five")
+
+  add_sites_with_finds(ana, [
+    ("Pampa", -8.13, [salinar, gallinazo, plain]),
+    ("Cerro", -8.14, [moche, moche, wari]),
+    ("Huaca", -8.15, [wari]),
+    ("Loma", -8.16, [moche]),
+    ("Alto", -8.17, []),
+  ])
+}
+
+// Publishes chronologies A to C of the valley's styles, as 1 to 3. None dates Plain.
+pub fn publish_a_to_c() {
+  (rosa, salinar, gallinazo, moche, wari) = (researcher("rosa"), 1, 2, 3, 4)
+  chronologies: List<(Text, List<(Int, Int, Int)>)> = [
+    ("A", [(salinar, -50, 50), (gallinazo, 201, 300), (moche, 300, 499), (wari, 601, 700)]),
+    ("B", [(salinar, -100, -1), (gallinazo, 201, 250), (moche, 351, 450), (wari, 431, 530)]),
+    ("C", [(gallinazo, 201, 300), (moche, 301, 400)]),
+  ]
+
+  for (name, styles) in chronologies { expect publish(rosa, name, styles).status() == 201 }
+}
+
 // Enters a small survey, in which everything is numbered from 1 in the order that it's given here.
 // The chronologies disagree about whether Moche lasted until Wari began. Neither dates Plain.
 pub fn enter_survey() {
