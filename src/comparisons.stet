@@ -9,10 +9,11 @@ import ./access { PublicSite }
 import ./chronologies
 import ./dating { Chronology, StyleCount }
 import ./finds
+import ./presence { MinYears }
 import ./rivals { Abandonment, Reading, Verdict }
 import ./site_search
 import ./sites { SiteView }
-import ./years { Span }
+import ./years { Century, Span }
 
 pub fn add_routes(edit router: http.Router<Text>) {
   router.read("GET /sites/:id/overlap/:other_id", compare_pair)
@@ -22,6 +23,7 @@ pub fn add_routes(edit router: http.Router<Text>) {
   // To fill a page, these may have to go through every site, which needs more than the usual 250
   // ms.
   router.with(http.Options { cpu: 10s }, group => {
+    group.read("GET /valley/centuries/:century", list_century)
     group.read("GET /valley/abandonments", list_abandonments)
   })
 }
@@ -140,6 +142,39 @@ fn Chosen.load(self) -> List<Chronology> {
 data Verdicts is http.Query { verdict: List<Verdict> = [] }
 
 fn Verdicts.keeps(self, verdict: Verdict) -> Bool { @verdict.is_empty() or @verdict.has(verdict) }
+
+data Threshold is http.Query { min_years: MinYears = 1 }
+
+data SiteInCentury is Json {
+  site: SiteView,
+  verdict: Verdict,
+  ignored_finds: Int,
+  readings: List<Reading>,
+  styles_at_issue: List<Int>,
+}
+
+fn list_century(
+  _: Anyone,
+  request: http.Request,
+  century: Century,
+  chosen: Chosen,
+  threshold: Threshold,
+  wanted: Verdicts,
+  paging: owned.Wanted<100>,
+) -> Page<SiteInCentury> {
+  compared = chosen.load()
+  site_search.page(request, paging.page(), (site, assemblage) => {
+    found = presence.date(compared, assemblage).in_century(century, threshold.min_years)
+    if not wanted.keeps(found.verdict) { return none }
+    SiteInCentury {
+      site: sites.view(site),
+      verdict: found.verdict,
+      ignored_finds: rivals.ignored_finds(compared, assemblage),
+      readings: found.readings,
+      styles_at_issue: found.styles_at_issue,
+    }
+  })
+}
 
 fn list_abandonments(
   _: Anyone,

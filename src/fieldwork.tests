@@ -13,6 +13,9 @@ const edge_years = [
   -250, -201, -200, -101, -100, -37, -2, -1, 1, 2, 63, 100, 101, 102, 200, 201, 250,
 ]
 
+// A site often has just this many years in a century, or one fewer.
+const edge_counts = [1, 1, 2, 3, 37, 38, 63, 64, 99, 100]
+
 const offsets = [-50_001, -50_000, -1, 0, 49_999, 50_000]
 
 type Step = add_site | move_site | remove_site | add_find | remove_find | publish | withdraw
@@ -198,10 +201,18 @@ pub fn Fieldwork.check_valley(edit self) {
     rivals = @survey.compared(chosen)
     query = chosen.map(id => "&chronology={id}").join("")
     (verdicts, filter) = @draw_verdicts()
-    expect_list(
-      "/valley/abandonments",
-      @survey.abandoned_sites(rivals, verdicts),
-      "{query}{filter}",
-    )
+    abandoned = @survey.abandoned_sites(rivals, verdicts)
+    expect_list("/valley/abandonments", abandoned, "{query}{filter}")
+
+    min_years = one_of(edit @rng, edge_counts)
+    @check_centuries(rivals, min_years, "{query}&min_years={min_years}")
+  }
+}
+
+fn Fieldwork.check_centuries(edit self, rivals: [Chronology], min_years: Int, query: Str) {
+  for century in model.all_centuries() {
+    (verdicts, filter) = @draw_verdicts()
+    kept = @survey.presences(rivals, century, min_years).filter(one => verdicts.has(one.verdict))
+    expect_list("/valley/centuries/{century}", kept, "{query}{filter}")
   }
 }

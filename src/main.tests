@@ -894,14 +894,86 @@ test "a site that's kept for one abandonment's verdict is shown with all of them
   })
 }
 
+// Each site in a line: its name, its verdict, its answers and its styles at issue.
+fn presences(page: Reply) -> List<Text> {
+  List.filled_by(page.int_at("items.size"), i => {
+    (name, verdict) = (page.text_at("items.{i}.site.name"), page.text_at("items.{i}.verdict"))
+    answers = column(page, "items.{i}.readings", "answer").join(" ").replace(`"`, "")
+    "{name} {verdict}: {answers} {page.json_at("items.{i}.styles_at_issue")}"
+  })
+}
+
+test "a century's sites are kept by verdict, and one boundary year can put a site in dispute" {
+  with_valley(() => {
+    first = get_under("AB", "/valley/centuries/3", "verdict=disputed&limit=1")
+    after = first.text_at("next")
+    second = get_under("AB", "/valley/centuries/3", "verdict=disputed&limit=1&after={after}")
+    expect presences(first) == ["Cerro disputed: yes no [3]"]
+    expect presences(second) == ["Loma disputed: yes no [3]"] and next_of(second) is none
+    for page in [first, second] {
+      expect column(page, "items.0.readings", "years") == [`[{"first":300,"last":300}]`, "[]"]
+    }
+
+    others = get_under("AB", "/valley/centuries/3", "verdict=agreed&verdict=unknown")
+    expect site_names(others) == "Pampa Alto"
+    expect column(others, "items", "ignored_finds") == ["1", "0"]
+  })
+}
+
+test "a chronology only says yes to a century if it gives the site enough of its years" {
+  with_valley(() => {
+    most = get_under("AB", "/valley/centuries/5", "min_years=99")
+    expect presences(most)[1..4]
+      == ["Cerro agreed: yes yes []", "Huaca rejected: no no []", "Loma disputed: yes no [3]"]
+    expect column(most, "items.1.readings", "years")
+      == [`[{"first":401,"last":499}]`, `[{"first":401,"last":500}]`]
+    expect column(most, "items.2.readings", "years") == ["[]", "[]"]
+
+    expect presences(get_under("AB", "/valley/centuries/5", "min_years=100"))[1..4]
+      == ["Cerro disputed: no yes [4]", "Huaca rejected: no no []", "Loma rejected: no no []"]
+  })
+}
+
+test "a chronology that leaves a site's style undated can't rule it out of a century" {
+  with_valley(() => {
+    expect presences(get_under("ABC", "/valley/centuries/5")) == [
+      "Pampa unknown: no no unknown []",
+      "Cerro unopposed: yes yes unknown []",
+      "Huaca disputed: no yes unknown [4]",
+      "Loma disputed: yes yes no [3]",
+      "Alto unknown: unknown unknown unknown []",
+    ]
+  })
+}
+
+test "a century that no find reaches still lists every site, but there's no century zero" {
+  with_valley(() => {
+    expect site_names(get_under("AB", "/valley/centuries/200")) == "Pampa Cerro Huaca Loma Alto"
+    for century in [0, 201] {
+      expect get_under("AB", "/valley/centuries/{century}").status() == 404
+    }
+  })
+}
+
+test "min_years is from 1 to 100" {
+  with_valley(() => {
+    for bad in ["0", "101", "-1", "1.5", "many", ""] {
+      expect anonymous().get("/valley/centuries/5?min_years={bad}").status() == 400
+    }
+  })
+}
+
 test "before any chronology is published, nothing is known of the valley" {
   with_server(() => {
     enter_valley()
+    third = anonymous().get("/valley/centuries/3")
+    expect column(third, "items", "verdict") == List.filled(5, `"unknown"`)
+    expect column(third, "items", "readings") == List.filled(5, "[]")
     expect anonymous().get("/valley/abandonments").json_at("items") == "[]"
   })
 }
 
-const valley_paths: [Str] = ["/valley/abandonments"]
+const valley_paths: [Str] = ["/valley/centuries/3", "/valley/abandonments"]
 
 test "the valley's routes choose chronologies as the other comparisons do" {
   with_valley(() => {
@@ -919,6 +991,7 @@ test "the valley's routes choose chronologies as the other comparisons do" {
 test "the valley's lists refuse a bad verdict or page" {
   with_valley(() => {
     for query in ["verdict=maybe", "verdict=agreed&verdict=", "after=2", "limit=0"] {
+      expect anonymous().get("/valley/centuries/3?{query}").status() == 400
       expect anonymous().get("/valley/abandonments?{query}").status() == 400
     }
   })
@@ -1006,6 +1079,7 @@ test "the public can't tell which corner of its cell a site is in, or what its n
       "/sites/{huaca}/overlap/{pampa}",
       "/chronologies/1/centuries/2",
       "/chronologies/1/years/150",
+      "/valley/centuries/2",
     ])
   })
 }
@@ -1024,6 +1098,7 @@ fn set_up_team(name: Str) -> Customer {
     "/sites/{site}/overlap/{neighbor}",
     "/chronologies/{id}/centuries/1",
     "/chronologies/{id}/years/1",
+    "/valley/centuries/1",
   ] {
     _ = worker.get(path)
   }
@@ -1054,6 +1129,7 @@ test "no route lets a member do another role's work" {
     :shared_reply("GET /sites/:id/neighbors"),
     :shared_reply("GET /sites/:id/overlap/:other_id"),
     :shared_reply("GET /sites/:id/abandonments"),
+    :shared_reply("GET /valley/centuries/:century"),
     :shared_reply("GET /valley/abandonments"),
     :shared_reply("GET /chronologies"),
     :shared_reply("GET /chronologies/:id"),

@@ -202,6 +202,12 @@ pub fn Survey.compared(self, chosen: [Int]) -> List<Chronology> {
 
 fn Chronology.dated(self, styles: [Int]) -> List<Int> { styles.filter(id => @spans.has(id)) }
 
+// It dates something among these finds, and every style of theirs that any rival does.
+fn Chronology.dates_enough(self, rivals: [Chronology], finds: [Find]) -> Bool {
+  dated = @dated(styles_of(finds))
+  not dated.is_empty() and rivals.all(one => one.dated(styles_of(finds)).all(id => dated.has(id)))
+}
+
 fn ignored(rivals: [Chronology], finds: [Find]) -> Int {
   finds.count(find => rivals.all(rival => not rival.spans.has(find.style_id)))
 }
@@ -217,11 +223,7 @@ pub fn Survey.overlap(self, rivals: [Chronology], site: Site, other: Site) -> Ov
   (ours, theirs) = (@finds_at(site), @finds_at(other))
   readings = rivals.map(rival => {
     years = runs(year => rival.allows(ours, year) and rival.allows(theirs, year))
-    dates_enough = [styles_of(ours), styles_of(theirs)].all(styles => {
-      dated = rival.dated(styles)
-      not dated.is_empty() and rivals.all(one => one.dated(styles).all(id => dated.has(id)))
-    })
-
+    dates_enough = rival.dates_enough(rivals, ours) and rival.dates_enough(rivals, theirs)
     answer = if not years.is_empty() { "yes" } else if dates_enough { "no" } else { "unknown" }
     Reading { chronology_id: rival.id, answer, years }
   })
@@ -326,4 +328,52 @@ pub fn Survey.abandoned_sites(self, rivals: [Chronology], verdicts: [Text]) -> L
   @sites
     .map(site => @abandonments(rivals, site))
     .filter(item => item.abandonments.any(entry => verdicts.has(entry.verdict)))
+}
+
+pub data Presence is Json {
+  site: SiteView,
+  verdict: Text,
+  ignored_finds: Int,
+  readings: List<Reading>,
+  styles_at_issue: List<Int>,
+}
+
+// There's one for every site.
+pub fn Survey.presences(
+  self,
+  rivals: [Chronology],
+  century: Int,
+  min_years: Int,
+) -> List<Presence> {
+  during = years_in(century)
+  @sites.map(site => {
+    finds = @finds_at(site)
+    ayes = rivals.filter(rival => during.count(year => rival.allows(finds, year)) >= min_years)
+    noes = rivals.filter(rival => not ayes.has(rival) and rival.dates_enough(rivals, finds))
+    readings = rivals.map(rival => {
+      if not ayes.has(rival) {
+        answer = if noes.has(rival) { "no" } else { "unknown" }
+        return Reading { chronology_id: rival.id, answer, years: [] }
+      }
+
+      years = runs(year => century_of(year) == century and rival.allows(finds, year))
+      Reading { chronology_id: rival.id, answer: "yes", years }
+    })
+
+    styles_at_issue = styles_of(finds).filter(id => {
+      of_style = finds.filter(find => find.style_id == id)
+      during.any(year => {
+        ayes.any(rival => rival.allows(of_style, year))
+          and noes.any(rival => not rival.allows(of_style, year))
+      })
+    })
+
+    Presence {
+      site: site.view(),
+      verdict: verdict(readings),
+      ignored_finds: ignored(rivals, finds),
+      readings,
+      styles_at_issue,
+    }
+  })
 }

@@ -92,7 +92,7 @@ pub fn shared_periods(ours: [Span], theirs: [Span]) -> List<Span> {
   shared
 }
 
-fn parts_within(periods: [Span], during: Span) -> List<Span> {
+pub fn parts_within(periods: [Span], during: Span) -> List<Span> {
   proved require are_apart(periods)
   claim every year: Year {
     covers(result, year) == (covers(periods, year) and during.has(year))

@@ -125,7 +125,7 @@ fn overlap_under(
 
 // The styles that any rival dates. A plain ware that none of them does isn't held against each, or
 // no overlap could ever be ruled out.
-fn datable(rivals: [Chronology], assemblage: [StyleCount]) -> List<Int> {
+pub fn datable(rivals: [Chronology], assemblage: [StyleCount]) -> List<Int> {
   claim every id: Int {
     result.has(id)
       == ((any count in assemblage { count.style_id == id })
@@ -136,7 +136,7 @@ fn datable(rivals: [Chronology], assemblage: [StyleCount]) -> List<Int> {
 }
 
 // It's false if there are none, since there's then no evidence to go by.
-fn dates_all(chronology: Chronology, style_ids: [Int]) -> Bool {
+pub fn dates_all(chronology: Chronology, style_ids: [Int]) -> Bool {
   not style_ids.is_empty() and style_ids.all(id => chronology.spans.has(id))
 }
 
