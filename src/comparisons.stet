@@ -6,6 +6,7 @@ import server/http { Anyone }
 import server/owned
 import server/verbs { Verbs }
 import ./access { PublicSite }
+import ./census { Census }
 import ./chronologies
 import ./dating { Chronology, StyleCount }
 import ./finds
@@ -13,6 +14,7 @@ import ./presence { MinYears }
 import ./rivals { Abandonment, Reading, Verdict }
 import ./site_search
 import ./sites { SiteView }
+import ./valley { Summaries }
 import ./years { Century, Span }
 
 pub fn add_routes(edit router: http.Router<Text>) {
@@ -20,9 +22,10 @@ pub fn add_routes(edit router: http.Router<Text>) {
   router.read("GET /sites/:id/neighbors", compare_neighbors)
   router.read("GET /sites/:id/abandonments", compare_abandonments)
 
-  // To fill a page, these may have to go through every site, which needs more than the usual 250
+  // Even to fill a page, these may go through every site, which needs more than the usual 250
   // ms.
   router.with(http.Options { cpu: 10s }, group => {
+    group.read("GET /valley/centuries", compare_centuries)
     group.read("GET /valley/centuries/:century", list_century)
     group.read("GET /valley/abandonments", list_abandonments)
   })
@@ -144,6 +147,17 @@ data Verdicts is http.Query { verdict: List<Verdict> = [] }
 fn Verdicts.keeps(self, verdict: Verdict) -> Bool { @verdict.is_empty() or @verdict.has(verdict) }
 
 data Threshold is http.Query { min_years: MinYears = 1 }
+
+fn compare_centuries(
+  _: Anyone<Summaries>,
+  request: http.Request,
+  chosen: Chosen,
+  threshold: Threshold,
+) -> Census {
+  compared = chosen.load()
+  assemblages = finds.all_assemblages()
+  request.compute(() => census.count(compared, assemblages, threshold.min_years))
+}
 
 data SiteInCentury is Json {
   site: SiteView,

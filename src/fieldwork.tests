@@ -210,6 +210,7 @@ pub fn Fieldwork.check_valley(edit self) {
 }
 
 fn Fieldwork.check_centuries(edit self, rivals: [Chronology], min_years: Int, query: Str) {
+  expect_reply("/valley/centuries?{query}", @survey.census(rivals, min_years))
   for century in model.all_centuries() {
     (verdicts, filter) = @draw_verdicts()
     kept = @survey.presences(rivals, century, min_years).filter(one => verdicts.has(one.verdict))

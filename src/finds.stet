@@ -96,10 +96,28 @@ pub fn with_assemblages(edit tx: Tx, listed: [PublicSite]) -> List<(PublicSite, 
   listed.map(site => (site, by_site.swap_remove(site.id) else []))
 }
 
-// There's one for each site that has any finds. They're read from one snapshot, in batches, so that
-// other requests get their turns.
+// Both are null for a site that has no finds.
+data AnyCount is Row { site_id: Int, style_id: Int?, finds: Size? }
+
+// There's one for each site, even if it's empty. They're read from one snapshot, in batches, so
+// that other requests get their turns.
 pub fn all_assemblages() -> List<List<StyleCount>> {
+  counts: sql.Statement<AnyCount> = """
+    select site_id, style_id, count(*) as finds from {access.finds()} group by site_id, style_id
+    union all
+    select id, null, null from {access.sites()}
+    where not exists (select 1 from {access.finds()} where find.site_id = site.id)
+    """
+
   var by_site = Assemblages()
-  db.each_batch<SiteCount>(counts_among(access.finds()), batch => add_counts(edit by_site, batch))
+  db.each_batch<AnyCount>(counts, batch => {
+    for counted in batch {
+      edit assemblage = by_site.get_or_insert(counted.site_id, [])
+      if counted.style_id is some(style_id) and counted.finds is some(finds) {
+        assemblage.push(StyleCount { style_id, finds })
+      }
+    }
+  })
+
   by_site.values()
 }

@@ -12,6 +12,7 @@ import server/test_db
 import server/two_worlds
 import ./fieldwork
 import ./grid { Latitude, Longitude }
+import ./model
 import ./scenes {
   add_site, add_style, admin, admin_token, enter_pampa, enter_survey, enter_valley, field_worker,
   post_find, publish, publish_a_to_c, publish_a_to_g, researcher, site_body, with_token,
@@ -955,9 +956,94 @@ test "a century that no find reaches still lists every site, but there's no cent
   })
 }
 
+// Each century in a line: its sites under each verdict, each chronology's sites and weight, and
+// each style at issue with its sites.
+fn census_lines(reply: Reply) -> List<Text> {
+  List.filled_by(reply.int_at("centuries.size"), i => {
+    at = "centuries.{i}"
+    counts = model.verdict_names.map(name => reply.json_at("{at}.verdicts.{name}")).join(" ")
+    readings = pairs(reply, "{at}.readings", "sites", "weight")
+    styles = pairs(reply, "{at}.styles_at_issue", "style_id", "sites")
+    "{reply.int_at("{at}.century")}: {counts} | {readings} | {styles}".trim()
+  })
+}
+
+fn pairs(reply: Reply, list: Str, first: Str, second: Str) -> Text {
+  (firsts, seconds) = (column(reply, list, first), column(reply, list, second))
+  List.filled_by(firsts.size, i => "{firsts[i]} {seconds[i]}").join(", ")
+}
+
+const centuries_under_a_and_b: List<Text> = [
+  "-1: 1 0 0 3 1 | 1 0.500000, 1 1.000000 |",
+  "1: 0 1 0 3 1 | 1 0.500000, 0 0.000000 | 1 1",
+  "2: 0 0 0 4 1 | 0 0.000000, 0 0.000000 |",
+  "3: 1 2 0 1 1 | 3 1.015000, 1 1.000000 | 3 2",
+  "4: 2 0 0 2 1 | 2 1.500000, 2 1.500000 |",
+  "5: 2 1 0 1 1 | 2 1.485000, 3 2.900000 | 4 1",
+  "6: 0 2 0 2 1 | 0 0.000000, 2 0.600000 | 4 2",
+  "7: 0 2 0 2 1 | 2 2.000000, 0 0.000000 | 4 2",
+]
+
+test "each century counts the valley's sites by verdict, and names the styles at issue" {
+  with_valley(() => {
+    counted = get_under("AB", "/valley/centuries")
+    expect counted.int_at("finds") == 8 and counted.int_at("ignored_finds") == 1
+    expect census_lines(counted) == centuries_under_a_and_b
+    expect counted.json_at("centuries.1")
+      == `{"century":1,"years":{"first":1,"last":100},`
+        + `"verdicts":{"agreed":0,"disputed":1,"unopposed":0,"rejected":3,"unknown":1},`
+        + `"readings":[{"chronology_id":1,"sites":1,"weight":0.500000},`
+        + `{"chronology_id":2,"sites":0,"weight":0.000000}],`
+        + `"styles_at_issue":[{"style_id":1,"sites":1}]}`
+
+    expect census_lines(get_under("ABC", "/valley/centuries"))[5]
+      == "5: 0 2 1 0 2 | 2 1.485000, 3 2.900000, 0 0.000000 | 3 1, 4 1"
+  })
+}
+
+test "asking for two years ends the disputes over a boundary year, and changes no weight" {
+  with_valley(() => {
+    var expected = copy centuries_under_a_and_b
+    expected[3] = "3: 1 0 0 3 1 | 1 1.015000, 1 1.000000 |"
+    expect census_lines(get_under("AB", "/valley/centuries", "min_years=2")) == expected
+  })
+}
+
+test "the valley's comparison and each chronology's summary share their 30 calls a minute" {
+  with_valley(() => {
+    paths = ["/valley/centuries", "/chronologies/1/centuries"]
+    for i in 0..30 { expect anonymous().get(paths[i % 2]).status() == 200 }
+    for path in paths { expect anonymous().get(path).status() == 429 }
+    for path in ["/valley/centuries/3", "/valley/abandonments"] {
+      expect anonymous().get(path).status() == 200
+    }
+  })
+}
+
+test "while a site gets its first find and another is removed, the valley is read as it once was" {
+  with_valley(() => {
+    ben = field_worker("ben")
+    removed = add_site(ben, "Bajo")
+    replies = simulate(only: [], () => tasks.map_index(4, i => match i {
+      0 => post_find(ben, 5, 3)
+      1 => ben.delete("/sites/{removed}")
+      2 => get_under("AB", "/valley/centuries")
+      else => get_under("AB", "/valley/centuries/4", "limit=5")
+    }))
+
+    // Alto is agreed in century 4 once it has its find, and Bajo is unknown while it's there.
+    (counted, listed) = (replies[2], replies[3])
+    added = counted.int_at("finds") - 8
+    expect counted.int_at("centuries.4.verdicts.agreed") == 2 + added
+    expect counted.int_at("centuries.4.verdicts.unknown") + added is 1 | 2
+    expect site_names(listed) == "Pampa Cerro Huaca Loma Alto"
+  })
+}
+
 test "min_years is from 1 to 100" {
   with_valley(() => {
     for bad in ["0", "101", "-1", "1.5", "many", ""] {
+      expect anonymous().get("/valley/centuries?min_years={bad}").status() == 400
       expect anonymous().get("/valley/centuries/5?min_years={bad}").status() == 400
     }
   })
@@ -966,6 +1052,8 @@ test "min_years is from 1 to 100" {
 test "before any chronology is published, nothing is known of the valley" {
   with_server(() => {
     enter_valley()
+    expect anonymous().get("/valley/centuries").body
+      == `{"finds":8,"ignored_finds":8,"centuries":[]}`
     third = anonymous().get("/valley/centuries/3")
     expect column(third, "items", "verdict") == List.filled(5, `"unknown"`)
     expect column(third, "items", "readings") == List.filled(5, "[]")
@@ -973,7 +1061,7 @@ test "before any chronology is published, nothing is known of the valley" {
   })
 }
 
-const valley_paths: [Str] = ["/valley/centuries/3", "/valley/abandonments"]
+const valley_paths: [Str] = ["/valley/centuries", "/valley/centuries/3", "/valley/abandonments"]
 
 test "the valley's routes choose chronologies as the other comparisons do" {
   with_valley(() => {

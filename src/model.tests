@@ -377,3 +377,55 @@ pub fn Survey.presences(
     }
   })
 }
+
+data CountedReading is Json { chronology_id: Int, sites: Int, weight: Weight }
+data StyleAtIssue is Json { style_id: Int, sites: Int }
+
+data CountedCentury is Json {
+  century: Int,
+  years: Years,
+  verdicts: Map<Text, Int>,
+  readings: List<CountedReading>,
+  styles_at_issue: List<StyleAtIssue>,
+}
+
+pub data Census is Json { finds: Int, ignored_finds: Int, centuries: List<CountedCentury> }
+
+fn Survey.count_century(
+  self,
+  rivals: [Chronology],
+  century: Int,
+  min_years: Int,
+) -> CountedCentury {
+  listed = @presences(rivals, century, min_years)
+  readings = listed.flat_map(one => one.readings)
+  at_issue = listed.flat_map(one => one.styles_at_issue)
+  var styles_at_issue = List<StyleAtIssue>()
+  for sites in reverse 1..listed.size + 1 {
+    for style_id in styles_of(@finds) {
+      if at_issue.count(id => id == style_id) == sites {
+        styles_at_issue.push(StyleAtIssue { style_id, sites })
+      }
+    }
+  }
+
+  CountedCentury {
+    century,
+    years: runs(year => century_of(year) == century)[0],
+    verdicts: Map.of(verdict_names, name => (name, listed.count(one => one.verdict == name))),
+    readings: rivals.map(rival => CountedReading {
+      chronology_id: rival.id,
+      sites: readings.count(one => one.chronology_id == rival.id and one.answer == "yes"),
+      weight: rival.weight(@finds, century),
+    }),
+    styles_at_issue,
+  }
+}
+
+pub fn Survey.census(self, rivals: [Chronology], min_years: Int) -> Census {
+  reached = all_centuries().filter(century => rivals.any(rival => rival.reaches(@finds, century)))
+  centuries = all_centuries()
+    .filter(century => reached.any(one => one <= century) and reached.any(one => one >= century))
+    .map(century => @count_century(rivals, century, min_years))
+  Census { finds: @finds.size, ignored_finds: ignored(rivals, @finds), centuries }
+}

@@ -73,7 +73,7 @@ spec fn weigh_alike(ours: [StyleCount], theirs: [StyleCount]) -> Bool {
 }
 
 // Returns one count for each style, so that weighing takes no longer when there are more sites.
-fn pool(assemblages: [List<StyleCount>]) -> List<StyleCount> {
+pub fn pool(assemblages: [List<StyleCount>]) -> List<StyleCount> {
   claim weigh_alike(result, joined(assemblages))
 
   var finds_by_style = Map<Int, Size>()

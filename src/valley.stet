@@ -25,8 +25,8 @@ pub fn add_routes(edit router: http.Router<Text>) {
 }
 
 // A summary reads every find, so one address can't ask for it without end.
-type Summaries {}
-Summaries is http.Limit { rate = rate.Rate { name: "summaries", n: 30, per: 1m } }
+pub type Summaries {}
+pub Summaries is http.Limit { rate = rate.Rate { name: "summaries", n: 30, per: 1m } }
 
 fn summarize_centuries(_: Anyone<Summaries>, request: http.Request, chronology_id: Int) -> Summary {
   // A chronology's spans never change, so they needn't be read in the same snapshot as the finds.
