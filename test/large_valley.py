@@ -54,7 +54,7 @@ def public_paths():
         for route, handler in re.findall(r'"GET (/\S+)", (\w+)', code):
             if re.search(rf"fn {handler}\(\s*\w+: Anyone", code):
                 routes.append(route)
-    assert len(routes) >= 14, routes
+    assert len(routes) >= 17, routes
     return [re.sub(r":\w+", "1", route.replace(":other_id", "2")) for route in routes]
 
 

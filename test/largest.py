@@ -70,6 +70,22 @@ def check_answers(sites, spans_by_chronology):
         assert abandoned[id] == years_in([{"first": min(years), "last": max(years)}]) - years
     assert years_in(compared["empty_under_all"]) == set.intersection(*abandoned.values()) != set()
 
+    # Each of these items is several megabytes.
+    listed = timed_get("/valley/abandonments?limit=2")["items"]
+    assert len(listed) == 2 and listed[0] == call("GET", f"/sites/{min(sites)}/abandonments")
+
+
+def check_centuries(spans_by_chronology):
+    inhabited = [years_in(spans) for spans in spans_by_chronology.values()]
+    for century in timed_get("/valley/centuries?min_years=25")["centuries"]:
+        during = years_in([century["years"]])
+        assert [reading["sites"] for reading in century["readings"]] == [
+            SITES if len(years & during) >= 25 else 0 for years in inhabited
+        ]
+
+    listed = timed_get("/valley/centuries/1?min_years=20")["items"]
+    assert [site["verdict"] for site in listed] == ["agreed"] * SITES
+
 
 def check_partial_rivals(sites):
     """These agree on the years, but each dates one style fewer, so the last covers the others."""
@@ -100,5 +116,6 @@ with serving():
     sites, spans_by_chronology = enter_survey()
     reconnect()
     check_answers(sites, spans_by_chronology)
+    check_centuries(spans_by_chronology)
     reconnect()
     check_partial_rivals(sites)
