@@ -98,7 +98,7 @@ spec fn is_overlap_under(
 }
 
 // It dates something at the site, and every style there that any rival does.
-spec fn dates_enough(
+pub spec fn dates_enough(
   chronology: Chronology,
   rivals: [Chronology],
   assemblage: [StyleCount],
@@ -164,6 +164,15 @@ pub fn abandonments(rivals: [Chronology], assemblage: [StyleCount]) -> List<Aban
     any abandonment in result { is_covered_by(candidate, abandonment) }
   }
 
+  // No dispute is hidden.
+  claim every candidate in candidates(rivals, assemblage) {
+    every abandonment in result {
+      if candidate.verdict == :disputed and is_covered_by(candidate, abandonment) {
+        abandonment.verdict == :disputed
+      }
+    }
+  }
+
   // No rival's gap is lost.
   claim every i in 0..rivals.size {
     every year: Year {
@@ -183,6 +192,16 @@ pub fn abandonments(rivals: [Chronology], assemblage: [StyleCount]) -> List<Aban
   spec all = shown
   listed = without_covered(shown)
   proof covering_loses_no_gap(rivals, assemblage, all, listed)
+  prove every candidate in all {
+    every abandonment in listed {
+      if candidate.verdict == :disputed and is_covered_by(candidate, abandonment) {
+        abandonment.verdict == :disputed
+      }
+    }
+  } by {
+    only_a_dispute_covers_one(rivals, assemblage, candidate, abandonment)
+  }
+
   listed
 }
 

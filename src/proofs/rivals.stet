@@ -83,3 +83,20 @@ proof fn covering_loses_no_gap(
 
   claim has_every_gap(rivals, assemblage, listed)
 }
+
+// A yes has a gap, which the other entry must have too, and a no stays a no.
+proof fn only_a_dispute_covers_one(
+  rivals: [Chronology],
+  assemblage: [StyleCount],
+  one: Abandonment,
+  other: Abandonment,
+) {
+  require has_each_answer(rivals, assemblage, one), has_each_answer(rivals, assemblage, other)
+  claim if one.verdict == :disputed and is_covered_by(one, other) { other.verdict == :disputed }
+
+  prove every i in 0..rivals.size {
+    if is_covered_by(one, other) and one.readings[i].answer == :yes {
+      other.readings[i].years.has(one.readings[i].years[0]) and other.readings[i].answer == :yes
+    }
+  }
+}
