@@ -50,7 +50,7 @@ pub fn summarize(chronology: Chronology, assemblages: [List<StyleCount>]) -> Sum
   }
 }
 
-spec fn joined(assemblages: [List<StyleCount>]) -> [StyleCount] {
+pub spec fn joined(assemblages: [List<StyleCount>]) -> [StyleCount] {
   assemblages.flat_map(assemblage => assemblage)
 }
 
