@@ -101,8 +101,6 @@ pub fn count(
 
   prove every century: Century {
     is_within_extent(compared, pooled, century) == is_within_extent(compared, all_finds, century)
-  } by {
-    same_styles_have_one_extent(compared, pooled, all_finds, century)
   }
 
   Census {
@@ -209,10 +207,6 @@ fn centuries_across(spans: [Span]) -> List<Century> {
     }
   }
 
-  prove every century: Century {
-    is_among(spans, century) == (start <= years.position_of(century) < end)
-  }
-
   centuries
 }
 
@@ -255,7 +249,6 @@ fn tally_sites(
 
     site = presence.date(compared, assemblage)
     for now, century in centuries {
-      invariant tallies.size == centuries.size
       invariant every k in 0..now {
         tallies[k].is_of(
           Question { compared, century: centuries[k], min_years },
@@ -263,6 +256,7 @@ fn tally_sites(
         )
       }
 
+      // The later centuries have yet to count this site.
       invariant every k in now..centuries.size {
         tallies[k].is_of(Question { compared, century: centuries[k], min_years }, assemblages[..at])
       }
@@ -290,10 +284,6 @@ fn Tally.add(edit self, site: Presence) {
 
   @verdicts.add(site.verdict)
   for i, reading in site.readings {
-    invariant @yeses.size == site.readings.size and every k in 0..@yeses.size {
-      @yeses[k] == (old @yeses)[k] + Int(k < i and site.readings[k].answer == :yes)
-    }
-
     if reading.answer == :yes { @yeses[i] += 1 }
   }
 

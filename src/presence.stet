@@ -217,7 +217,6 @@ pub fn DatedSite.in_century(self, century: Century, min_years: MinYears) -> Pres
     issues_match(self, question, readings, id)
   }
 
-  prove if not styles_at_issue.is_empty() { styles_at_issue.has(styles_at_issue[0]) }
   Presence { verdict, readings, styles_at_issue }
 }
 

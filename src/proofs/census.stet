@@ -91,7 +91,6 @@ proof fn one_year_reaches(chronology: Chronology, site: [StyleCount], century: C
     == chronology.reaches(site, during.first, during.last)
 
   listed = range_list(during.first, during.last + 1)
-  count_range(listed, year => chronology.allows(site, year))
   prove every count in site {
     if chronology.spans.get(count.style_id) is some(span)
         and span.first <= during.last
@@ -99,23 +98,6 @@ proof fn one_year_reaches(chronology: Chronology, site: [StyleCount], century: C
       chronology.allows(site, listed[max(span.first, during.first) - during.first])
     }
   }
-}
-
-proof fn same_styles_have_one_extent(
-  compared: [Chronology],
-  ours: [StyleCount],
-  theirs: [StyleCount],
-  century: Century,
-) {
-  require every our in ours {
-    any their in theirs { our.style_id == their.style_id }
-  }
-
-  require every their in theirs {
-    any our in ours { our.style_id == their.style_id }
-  }
-
-  claim is_within_extent(compared, ours, century) == is_within_extent(compared, theirs, century)
 }
 
 spec fn is_among(spans: [Span], century: Century) -> Bool {

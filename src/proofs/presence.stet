@@ -16,12 +16,6 @@ proof fn datable_styles_are_enough(
 
   claim rivals.dates_enough(compared[i], compared, assemblage)
     == (style_ids.size > 0 and every id in style_ids { compared[i].spans.has(id) })
-
-  prove if style_ids.size > 0 { style_ids.has(style_ids[0]) }
-  prove every id in style_ids { style_ids.has(id) }
-  prove every count in assemblage {
-    style_ids.has(count.style_id) == any rival in compared { rival.spans.has(count.style_id) }
-  }
 }
 
 // ## Counting years
@@ -41,11 +35,7 @@ proof fn one_more_span(spans: [Span], span: Span, first: Int, last: Int) {
   claim years_covered(spans + [span], first, last)
     == years_covered(spans, first, last) + shared_years(span, first, last)
 
-  if first <= last {
-    one_more_span(spans, span, first, last - 1)
-    prove range_list(first, last + 1) == range_list(first, last) + [last]
-    prove covers(spans + [span], last) == (covers(spans, last) or span.first <= last <= span.last)
-  }
+  if first <= last { one_more_span(spans, span, first, last - 1) }
 }
 
 proof fn no_year_is_counted_twice(spans: [Span], during: Span) {
@@ -58,7 +48,6 @@ proof fn no_year_is_counted_twice(spans: [Span], during: Span) {
     earlier = spans[..spans.size - 1]
     no_year_is_counted_twice(earlier, during)
     one_more_span(earlier, latest, during.first, during.last)
-    prove earlier + [latest] == spans
   }
 }
 
@@ -72,11 +61,6 @@ proof fn lengths_count_years(periods: [Span], during: Span, within: [Span]) {
   claim within.sum(span => span.length()) == years_covered(periods, during.first, during.last)
 
   no_year_is_counted_twice(within, during)
-  count_same(
-    range_list(during.first, during.last + 1),
-    year => covers(within, year),
-    year => covers(periods, year),
-  )
 }
 
 // ## Styles at issue
