@@ -45,6 +45,34 @@ Pampa and Cerro could have existed together under the long chronology, but not u
      "readings":[{"chronology_id":1,"answer":"yes","years":[{"first":751,"last":800}]},
                  {"chronology_id":2,"answer":"no","years":[]}]}
 
+To see what depends on the chronology across the whole valley, start with its centuries:
+
+    curl -s $api/valley/centuries
+
+They run from 2 to 10. In century 8, one site is agreed, and one is disputed because of Moche's dates:
+
+    {"century":8,"years":{"first":701,"last":800},
+     "verdicts":{"agreed":1,"disputed":1,"unopposed":0,"rejected":0,"unknown":0},
+     "readings":[{"chronology_id":1,"sites":2,"weight":0.392858},
+                 {"chronology_id":2,"sites":1,"weight":0.500000}],
+     "styles_at_issue":[{"style_id":1,"sites":1}]}
+
+Then ask which site that is:
+
+    curl -s "$api/valley/centuries/8?verdict=disputed"
+
+    {"items":[{"site":{"id":1,"name":"Pampa","area":{"south":-8.15,"west":-79.00,"north":-8.10,"east":-78.95}},
+               "verdict":"disputed",
+               "ignored_finds":0,
+               "readings":[{"chronology_id":1,"answer":"yes","years":[{"first":701,"last":800}]},
+                           {"chronology_id":2,"answer":"no","years":[]}],
+               "styles_at_issue":[1]}]}
+
+If Wari is found at Pampa too, only the short chronology has it abandoned, from 601 to 700. So this lists it:
+
+    post "$ana" /sites/1/finds '{"style_id": 2}'
+    curl -s "$api/valley/abandonments?verdict=disputed"
+
 ## The API
 Year -1 is 1 BCE, year 1 is 1 CE, and there is no year 0. A span includes its `first` and `last` years. Century 1 is the years 1 to 100, and century -1 is -100 to -1.
 
@@ -62,8 +90,11 @@ A list comes in pages of `items`. Pass its `next` as `?after=` for the following
 | `/sites/:id/overlap/:other` | Whether two sites are possible contemporaries, under each chronology |
 | `/sites/:id/neighbors` | The same for each site within one cell of the grid, or `?within=N` cells |
 | `/sites/:id/abandonments` | A site's apparent abandonments, under each chronology |
+| `/valley/centuries` | Each century's number of sites under each verdict, and the styles at issue |
+| `/valley/centuries/:century` | Whether each site was inhabited in that century, under each chronology |
+| `/valley/abandonments` | The sites that have an abandonment, each as `/sites/:id/abandonments` gives it |
 
-The last three compare all chronologies that haven't been withdrawn, or those in `?chronology=1&chronology=2`. Each gives a reading, whose answer is `yes`, `no`, or `unknown` if it doesn't date enough of the styles to say. The verdict sums them up:
+The last six compare all chronologies that haven't been withdrawn, or those in `?chronology=1&chronology=2`. Each gives a reading, whose answer is `yes`, `no`, or `unknown` if it doesn't date enough of the styles to say. The verdict sums them up:
 
 | Verdict | The chronologies' answers |
 |-|-|
@@ -81,6 +112,17 @@ An abandonment is known by the styles before and after it, and is left out if an
 So an entry can have several gaps under one chronology, and only a `disputed` entry can cover a `disputed` one. A gap may still be in two entries when neither covers the other. For example, two chronologies that put a style on opposite sides of the same empty years give two `disputed` entries. The years themselves aren't in dispute, so the reply also has `empty_under_all`, which is the years that are in one of the site's gaps under every compared chronology. It's a list of spans, earliest first and each as long as it can be. It's `[]` if there are no such years, or no chronologies to compare.
 
 Finds whose style no compared chronology dates count for nothing in a verdict. `ignored_finds`, beside `abandonments` or `verdict`, says how many there are, even if that's 0. For an overlap or a neighbor, it counts both sites' finds together.
+
+Both of the valley's century routes take `?min_years=`, from 1 (the default) to 100. So `min_years=2` keeps a style that begins in 300 from putting a site in century 3. Of a site in a century, a chronology says:
+- `yes` if the site's periods have at least that many different years in the century, consecutive or not. Its reading has those `years`, and the others have `[]`.
+- Otherwise `no`, if it dates something at the site, and every style there that any compared chronology dates.
+- Otherwise `unknown`.
+
+One of the site's styles is *at issue* if a chronology that says yes gives it a year of that century which one that says no doesn't give it. Those are the styles that need better dates, and a site has one exactly if it's `disputed`.
+
+`/valley/centuries` has the valley's `finds` and `ignored_finds`, and the `centuries` from the first that a find reaches under any compared chronology to the last. A reading's `sites` are that chronology's yeses, and its `weight` is that of its own summary, or 0 outside it, whatever `min_years` is. The styles that are at issue at most sites come first, and then the lowest ids. It counts toward the same 30 calls a minute as a chronology's summary.
+
+The valley's two lists are in order of site, in pages of up to 100, and every page but the last is full. `?verdict=`, which may be repeated, keeps just the sites with one of those verdicts. For abandonments it keeps the sites with such an entry, and still shows all of their entries.
 
 The other routes take `Authorization: Bearer TOKEN`. A field with `?` may be left out.
 
@@ -108,7 +150,10 @@ These are proved of the calculations, for any chronologies and finds that they'r
 - The valley's summary counts a site in a century once if one of its finds could date from then, and otherwise not at all.
 - A site's periods are exactly the years that its dated finds allow, and its gaps are exactly the years between those.
 - Every gap under every compared chronology is in a listed abandonment, and every abandonment is a gap under one of them. One gap may be in several. A chronology says yes to one exactly if it dates all of its styles and has a gap between the two groups, and no exactly if it dates some of each group and has no such gap.
-- No listed abandonment covers another, and one is only left out if a listed one covers it. Those that stay are unchanged and keep their order.
+- No listed abandonment covers another, and one is only left out if a listed one covers it. Those that stay are unchanged and keep their order. Only a `disputed` one covers a `disputed` one.
+- A site's answers in a century, their years, its verdict and its styles at issue are exactly as described above. A yes goes by that chronology's dates alone, and a site has a style at issue exactly if it's disputed.
+- In each century of `/valley/centuries`, every site is counted under exactly one verdict. The counts of verdicts, yeses and styles at issue are exactly those of the sites' own answers, and the styles are in the order given above. The centuries have the range given above, with none skipped or repeated.
+- A chronology's weight there is that of its own summary, and with `min_years` 1, so is its number of sites.
 - A year is in `empty_under_all` exactly if there's a chronology to compare and each has the site in a gap that year. Its spans are in order, with at least a year between them.
 - A site's ignored finds are exactly those that no compared chronology dates.
 - A span's length and the years next to it skip year zero, and each year is in one century of 100 years.
@@ -129,9 +174,12 @@ The database checks these on every write, so they hold at run time and aren't pr
 
 These are only tested:
 - Reading the right rows for the calculations, choosing the chronologies to compare, and putting the results in replies. That includes the lists of sites by century, year and neighborhood. The public routes that show, date or compare sites are checked against a plain model (src/model.tests), on random surveys that change as the test runs.
-- That `ignored_finds` adds up both sites of an overlap, and that entering such finds changes no answer or verdict.
+- That the valley's lists keep the right sites and fill their pages, and so have as many sites as `/valley/centuries` counts. A list is read in batches of sites, so during fieldwork it may show each site as it was at a slightly different moment.
+- That `ignored_finds` adds up both sites of an overlap, or all of the valley's, and that entering such finds changes no answer or verdict.
 - That no public reply changes when a field worker moves a site within its area or writes other notes.
 - That two styles, sites or chronologies don't get the same name.
 - That a token signs in the right member until it's replaced or revoked, and that each role is held to its own work.
 
-With 10,000 sites and a million finds, the valley's summary took under a second on four cores, and the other public routes that date or compare sites took under half a second. The summary's cost grows with the number of different styles at each site, added up over the sites. At 7 million it took 6 seconds, and at 8 million it was refused with 507, for lack of memory.
+With 10,000 sites and a million finds, the valley's summary took under a second on four cores, and the routes for one site, century or year under `/sites` and `/chronologies` took under half a second. The summary's cost grows with the number of different styles at each site, added up over the sites. At 7 million it took 6 seconds, and at 8 million it was refused with 507, for lack of memory.
+
+With 10,000 sites of 20 styles each, and five chronologies that span all 400 centuries, each `/valley` route took at most a second and a half. For a list, that's when `?verdict=` keeps so few sites that it has to go through them all. With 20 chronologies, the slowest took 13 seconds. With 200 styles at every site, a full page of abandonments can be refused with 507, and needs a smaller `?limit=`. A search through all of those sites' abandonments gets 504 after 30 seconds.
