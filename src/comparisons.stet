@@ -22,8 +22,7 @@ pub fn add_routes(edit router: http.Router<Text>) {
   router.read("GET /sites/:id/neighbors", compare_neighbors)
   router.read("GET /sites/:id/abandonments", compare_abandonments)
 
-  // Even to fill a page, these may go through every site, which needs more than the usual 250
-  // ms.
+  // Each of these may go through every site, which needs more than the usual 250 ms.
   router.with(http.Options { cpu: 10s }, group => {
     group.read("GET /valley/centuries", compare_centuries)
     group.read("GET /valley/centuries/:century", list_century)

@@ -64,25 +64,21 @@ fn remove_find(worker: FieldWorker, edit tx: Tx, id: Int) {
 
 data SiteCount is Row { site_id: Int, count: StyleCount }
 
-fn counts_among(finds: sql.Rows<PublicFind>) -> sql.Statement<SiteCount> {
-  """
-    select site_id, style_id, count(*) as finds from {finds}
-    group by site_id, style_id order by site_id, style_id
-    """
-}
-
-// They're keyed by site, and each is in order of style.
+// They're keyed by site.
 type Assemblages = Map<Int, List<StyleCount>>
 
-fn add_counts(edit by_site: Assemblages, counts: [SiteCount]) {
+// Each is in order of style.
+fn assemblages_among(edit tx: Tx, finds: sql.Rows<PublicFind>) -> Assemblages {
+  counts = tx.all<SiteCount>("""
+    select site_id, style_id, count(*) as finds from {finds}
+    group by site_id, style_id order by site_id, style_id
+    """)
+
+  var by_site = Assemblages()
   for counted in counts {
     by_site.get_or_insert(counted.site_id, []).push(counted.count)
   }
-}
 
-fn assemblages_among(edit tx: Tx, finds: sql.Rows<PublicFind>) -> Assemblages {
-  var by_site = Assemblages()
-  add_counts(edit by_site, tx.all<SiteCount>(counts_among(finds)))
   by_site
 }
 
