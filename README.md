@@ -180,6 +180,6 @@ These are only tested:
 - That two styles, sites or chronologies don't get the same name.
 - That a token signs in the right member until it's replaced or revoked, and that each role is held to its own work.
 
-With 10,000 sites and a million finds, the valley's summary took under a second on four cores, and the routes for one site, century or year under `/sites` and `/chronologies` took under half a second. The summary's cost grows with the number of different styles at each site, added up over the sites. At 7 million it took 6 seconds, and at 8 million it was refused with 507, for lack of memory.
+With 10,000 sites and a million finds, the valley's summary took under a second on four cores, and the routes for one site, century or year under `/sites` and `/chronologies` took under half a second. The summary's cost grows with the number of different styles at each site, added up over the sites. With 10,000 sites, at 5 million it took 2 seconds, and at 7 million it was refused with 507, for lack of memory.
 
 With 10,000 sites of 20 styles each, and five chronologies that span all 400 centuries, each `/valley` route took at most a second and a half. For a list, that's when `?verdict=` keeps so few sites that it has to go through them all. With 20 chronologies, the slowest took 13 seconds. With 200 styles at every site, a full page of abandonments can be refused with 507, and needs a smaller `?limit=`. A search through all of those sites' abandonments gets 504 after 30 seconds.
