@@ -113,6 +113,8 @@ So an entry can have several gaps under one chronology, and only a `disputed` en
 
 Finds whose style no compared chronology dates count for nothing in a verdict. `ignored_finds`, beside `abandonments` or `verdict`, says how many there are, even if that's 0. For an overlap or a neighbor, it counts both sites' finds together.
 
+**A chronology that dates a plain ware can turn `disputed` into `unopposed`.** Once a compared chronology dates a ware, one that leaves it undated can't rule out a site that has it, in a century or an overlap. So if A says yes and B no, adding a third that dates the site's plain ware makes B's answer `unknown`. Choose just the other chronologies, with `?chronology=`, to see the dispute again.
+
 Both of the valley's century routes take `?min_years=`, from 1 (the default) to 100. So `min_years=2` keeps a style that begins in 300 from putting a site in century 3. Of a site in a century, a chronology says:
 - `yes` if the site's periods have at least that many different years in the century, consecutive or not. Its reading has those `years`, and the others have `[]`.
 - Otherwise `no`, if it dates something at the site, and every style there that any compared chronology dates.

@@ -947,6 +947,15 @@ test "a chronology that leaves a site's style undated can't rule it out of a cen
   })
 }
 
+test "a chronology that dates a plain ware can end a dispute, which the others alone still show" {
+  with_valley(() => {
+    expect publish(researcher("luis"), "D", [(5, 601, 700)]).status() == 201
+    expect presences(get_under("ABD", "/valley/centuries/1"))[0]
+      == "Pampa unopposed: yes unknown unknown []"
+    expect presences(get_under("AB", "/valley/centuries/1"))[0] == "Pampa disputed: yes no [1]"
+  })
+}
+
 test "a century that no find reaches still lists every site, but there's no century zero" {
   with_valley(() => {
     expect site_names(get_under("AB", "/valley/centuries/200")) == "Pampa Cerro Huaca Loma Alto"
