@@ -8,7 +8,7 @@ import server/verbs { Verbs }
 import ./access { PublicSite }
 import ./census { Census }
 import ./chronologies
-import ./dating { Chronology, StyleCount }
+import ./dating { Chronology, Sifted, StyleCount }
 import ./finds
 import ./presence { MinYears }
 import ./rivals { Abandonment, Reading, Verdict }
@@ -115,9 +115,9 @@ fn abandonments_at(
 ) -> Abandonments {
   Abandonments {
     site: sites.view(site),
-    abandonments: rivals.abandonments(compared, assemblage),
+    abandonments: rivals.abandonments(compared, Sifted { assemblage }),
     ignored_finds: rivals.ignored_finds(compared, assemblage),
-    empty_under_all: rivals.empty_under_all(compared, assemblage),
+    empty_under_all: rivals.empty_under_all(compared, Sifted { assemblage }),
   }
 }
 

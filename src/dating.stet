@@ -10,6 +10,20 @@ pub data Chronology { id: Int, spans: Map<Int, Span> }
 // A list of these, such as all that was found at one site, is an assemblage.
 pub data StyleCount is Row { style_id: Int, finds: Size }
 
+// A style with fewer finds than this at a site is a stray there.
+pub type MinFinds = Int where 1 <= it <= 1000
+
+// All that was found at a site, for a reader who may be setting its strays aside.
+pub data Sifted { assemblage: [StyleCount], min_finds: MinFinds = 1 }
+
+pub fn Sifted.without_strays(self) -> List<StyleCount> {
+  @assemblage.filter(count => count.finds >= @min_finds)
+}
+
+pub fn Sifted.stray_finds(self) -> Int {
+  @assemblage.filter(count => count.finds < @min_finds).sum(count => count.finds)
+}
+
 // One of the finds could have been made in that year.
 pub spec fn Chronology.allows(self, assemblage: [StyleCount], year: Int) -> Bool {
   any count in assemblage {
@@ -30,22 +44,33 @@ pub fn Chronology.periods_of(self, assemblage: [StyleCount]) -> List<Span> {
   occupation.periods(@spans_of(assemblage))
 }
 
-// None of the finds could have been made in that year, but one is earlier and one is later.
-pub spec fn Chronology.is_in_gap(self, assemblage: [StyleCount], year: Int) -> Bool {
-  not @allows(assemblage, year)
-    and (any count in assemblage {
-      @spans.get(count.style_id) is some(span) and span.last < year
+// None of the finds could have been made in that year, not even a stray. Of those that aren't
+// strays, one is earlier and one is later.
+pub spec fn Chronology.is_in_gap(self, sifted: Sifted, year: Int) -> Bool {
+  not @allows(sifted.assemblage, year)
+    and (any count in sifted.assemblage {
+      count.finds >= sifted.min_finds
+        and @spans.get(count.style_id) is some(span)
+        and span.last < year
     })
-    and (any count in assemblage {
-      @spans.get(count.style_id) is some(span) and span.first > year
+    and (any count in sifted.assemblage {
+      count.finds >= sifted.min_finds
+        and @spans.get(count.style_id) is some(span)
+        and span.first > year
     })
 }
 
-pub fn Chronology.gaps_of(self, assemblage: [StyleCount]) -> List<Span> {
-  claim every year: Year { covers(result, year) == @is_in_gap(assemblage, year) }
+// A stray is still a find, so the site is never called abandoned in its years. But it doesn't show
+// that the site was inhabited before a gap, or after one.
+pub fn Chronology.gaps_of(self, sifted: Sifted) -> List<Span> {
+  claim every year: Year { covers(result, year) == @is_in_gap(sifted, year) }
   claim occupation.are_apart(result)
 
-  occupation.gaps(@spans_of(assemblage))
+  counted = @spans_of(sifted.without_strays())
+  first_end = counted.map(span => span.last).min() else return []
+  last_start = counted.map(span => span.first).max() else return []
+  occupation.gaps(@spans_of(sifted.assemblage))
+    .filter(gap => first_end < gap.first and gap.last < last_start)
 }
 
 // The millionths that these finds put in a century: each one's share, by its own style's span.

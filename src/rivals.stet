@@ -3,7 +3,7 @@
 part proofs/rivals
 
 import json { Json }
-import ./dating { Chronology, StyleCount }
+import ./dating { Chronology, Sifted, StyleCount }
 import ./occupation { covers }
 import ./years { Span, Year }
 
@@ -149,23 +149,23 @@ pub data Break { earlier_styles: List<Int>, later_styles: List<Int> }
 pub data Abandonment is Json { between: Break, verdict: Verdict, readings: List<Reading> }
 
 // Returns the breaks that the rivals show, apart from any that another of them covers.
-pub fn abandonments(rivals: [Chronology], assemblage: [StyleCount]) -> List<Abandonment> {
-  claim every abandonment in result { has_each_answer(rivals, assemblage, abandonment) }
+pub fn abandonments(rivals: [Chronology], sifted: Sifted) -> List<Abandonment> {
+  claim every abandonment in result { has_each_answer(rivals, sifted, abandonment) }
 
   // None is made up or repeated, and one is only left out if a listed one covers it.
-  claim every abandonment in result { is_shown(rivals, assemblage, abandonment.between) }
+  claim every abandonment in result { is_shown(rivals, sifted, abandonment.between) }
   claim every i in 0..result.size {
     every j in i + 1..result.size { result[i].between != result[j].between }
   }
 
-  claim are_picked_in_order(result, candidates(rivals, assemblage))
+  claim are_picked_in_order(result, candidates(rivals, sifted))
   claim none_covers_another(result)
-  claim every candidate in candidates(rivals, assemblage) {
+  claim every candidate in candidates(rivals, sifted) {
     any abandonment in result { is_covered_by(candidate, abandonment) }
   }
 
   // No dispute is hidden.
-  claim every candidate in candidates(rivals, assemblage) {
+  claim every candidate in candidates(rivals, sifted) {
     every abandonment in result {
       if candidate.verdict == :disputed and is_covered_by(candidate, abandonment) {
         abandonment.verdict == :disputed
@@ -176,7 +176,7 @@ pub fn abandonments(rivals: [Chronology], assemblage: [StyleCount]) -> List<Aban
   // No rival's gap is lost.
   claim every i in 0..rivals.size {
     every year: Year {
-      if rivals[i].is_in_gap(assemblage, year) {
+      if rivals[i].is_in_gap(sifted, year) {
         any abandonment in result { covers(abandonment.readings[i].years, year) }
       }
     }
@@ -188,10 +188,10 @@ pub fn abandonments(rivals: [Chronology], assemblage: [StyleCount]) -> List<Aban
       or every rival in rivals { leaves_a_year_in(rival, abandonment.between) }
   }
 
-  shown = candidates(rivals, assemblage)
+  shown = candidates(rivals, sifted)
   spec all = shown
   listed = without_covered(shown)
-  proof covering_loses_no_gap(rivals, assemblage, all, listed)
+  proof covering_loses_no_gap(rivals, sifted, all, listed)
   prove every candidate in all {
     every abandonment in listed {
       if candidate.verdict == :disputed and is_covered_by(candidate, abandonment) {
@@ -199,7 +199,7 @@ pub fn abandonments(rivals: [Chronology], assemblage: [StyleCount]) -> List<Aban
       }
     }
   } by {
-    only_a_dispute_covers_one(rivals, assemblage, candidate, abandonment)
+    only_a_dispute_covers_one(rivals, sifted, candidate, abandonment)
   }
 
   listed
@@ -288,20 +288,20 @@ fn without_covered(take all: List<Abandonment>) -> List<Abandonment> {
 }
 
 // Returns each break that any rival shows, with a reading for each rival, in order.
-fn candidates(rivals: [Chronology], assemblage: [StyleCount]) -> List<Abandonment> {
-  claim every abandonment in result { has_each_answer(rivals, assemblage, abandonment) }
+fn candidates(rivals: [Chronology], sifted: Sifted) -> List<Abandonment> {
+  claim every abandonment in result { has_each_answer(rivals, sifted, abandonment) }
 
   // None is made up, listed twice or left out.
-  claim every abandonment in result { is_shown(rivals, assemblage, abandonment.between) }
+  claim every abandonment in result { is_shown(rivals, sifted, abandonment.between) }
   claim every i in 0..result.size {
     every j in i + 1..result.size { result[i].between != result[j].between }
   }
 
   claim every i in 0..rivals.size {
     every year: Year {
-      if rivals[i].is_in_gap(assemblage, year) {
+      if rivals[i].is_in_gap(sifted, year) {
         any abandonment in result {
-          is_break_at(rivals[i], assemblage, year, abandonment.between)
+          is_break_at(rivals[i], sifted, year, abandonment.between)
             and covers(abandonment.readings[i].years, year)
         }
       }
@@ -314,34 +314,33 @@ fn candidates(rivals: [Chronology], assemblage: [StyleCount]) -> List<Abandonmen
       or every rival in rivals { leaves_a_year_in(rival, abandonment.between) }
   }
 
-  gaps = rivals.map(chronology => chronology.gaps_of(assemblage))
-  breaks = breaks_among(rivals, assemblage, gaps)
+  gaps = rivals.map(chronology => chronology.gaps_of(sifted))
+  breaks = breaks_among(rivals, sifted, gaps)
   var listed = List<Abandonment>()
   for at, between in breaks {
     invariant listed.size == at
     invariant every k in 0..at { listed[k].between == breaks[k] }
-    invariant every abandonment in listed { has_each_answer(rivals, assemblage, abandonment) }
+    invariant every abandonment in listed { has_each_answer(rivals, sifted, abandonment) }
 
-    listed.push(abandonment_at(rivals, assemblage, gaps, between))
+    listed.push(abandonment_at(rivals, sifted, gaps, between))
   }
 
   prove every i in 0..rivals.size {
     every year: Year {
-      if rivals[i].is_in_gap(assemblage, year) {
+      if rivals[i].is_in_gap(sifted, year) {
         any abandonment in listed {
-          is_break_at(rivals[i], assemblage, year, abandonment.between)
+          is_break_at(rivals[i], sifted, year, abandonment.between)
             and covers(abandonment.readings[i].years, year)
         }
       }
     }
   } by {
     prove every k in 0..breaks.size {
-      if rivals[i].is_in_gap(assemblage, year)
-          and is_break_at(rivals[i], assemblage, year, breaks[k]) {
+      if rivals[i].is_in_gap(sifted, year) and is_break_at(rivals[i], sifted, year, breaks[k]) {
         covers(listed[k].readings[i].years, year)
       }
     } by {
-      own_break_is_confirmed(rivals[i], assemblage, year, breaks[k], listed[k].readings[i])
+      own_break_is_confirmed(rivals[i], sifted, year, breaks[k], listed[k].readings[i])
     }
   }
 
@@ -349,16 +348,12 @@ fn candidates(rivals: [Chronology], assemblage: [StyleCount]) -> List<Abandonmen
 }
 
 // It has each rival's own reading, in order, and their verdict.
-spec fn has_each_answer(
-  rivals: [Chronology],
-  assemblage: [StyleCount],
-  abandonment: Abandonment,
-) -> Bool {
+spec fn has_each_answer(rivals: [Chronology], sifted: Sifted, abandonment: Abandonment) -> Bool {
   abandonment.readings.size == rivals.size
     and abandonment.verdict == verdict(abandonment.readings)
     and every i in 0..rivals.size {
-      is_gap_under(rivals[i], assemblage, abandonment.readings[i])
-        and is_break_under(rivals[i], assemblage, abandonment.between, abandonment.readings[i])
+      is_gap_under(rivals[i], sifted, abandonment.readings[i])
+        and is_break_under(rivals[i], sifted, abandonment.between, abandonment.readings[i])
     }
 }
 
@@ -373,11 +368,11 @@ spec fn leaves_a_year_in(chronology: Chronology, between: Break) -> Bool {
 }
 
 // This one chronology allows none of the reading's years, and it's a yes exactly if there are any.
-spec fn is_gap_under(chronology: Chronology, assemblage: [StyleCount], reading: Reading) -> Bool {
+spec fn is_gap_under(chronology: Chronology, sifted: Sifted, reading: Reading) -> Bool {
   reading.chronology_id == chronology.id
     and (reading.answer == :yes) == (reading.years.size > 0)
     and every year: Year {
-      if covers(reading.years, year) { not chronology.allows(assemblage, year) }
+      if covers(reading.years, year) { not chronology.allows(sifted.assemblage, year) }
     }
 }
 
@@ -385,19 +380,19 @@ spec fn is_gap_under(chronology: Chronology, assemblage: [StyleCount], reading: 
 // part them. A no needs some of each group to be dated, and no such year.
 spec fn is_break_under(
   chronology: Chronology,
-  assemblage: [StyleCount],
+  sifted: Sifted,
   between: Break,
   reading: Reading,
 ) -> Bool {
   (every year: Year {
     covers(reading.years, year)
       == (dates_all_of(chronology, between)
-        and chronology.is_in_gap(assemblage, year)
+        and chronology.is_in_gap(sifted, year)
         and parts(chronology, between, year, year))
   })
     and (reading.answer == :no)
       == (dates_each_side(chronology, between) and every year: Year {
-        not (chronology.is_in_gap(assemblage, year) and parts(chronology, between, year, year))
+        not (chronology.is_in_gap(sifted, year) and parts(chronology, between, year, year))
       })
 }
 
@@ -422,47 +417,40 @@ spec fn dates_all_of(chronology: Chronology, between: Break) -> Bool {
     and every id in between.later_styles { chronology.spans.has(id) }
 }
 
-// Its groups are exactly the site's styles that this chronology puts before and after that year.
-spec fn is_break_at(
-  chronology: Chronology,
-  assemblage: [StyleCount],
-  year: Int,
-  between: Break,
-) -> Bool {
+// Its groups are exactly the site's styles that this chronology puts before and after that year,
+// apart from strays.
+spec fn is_break_at(chronology: Chronology, sifted: Sifted, year: Int, between: Break) -> Bool {
   every id: Int {
     between.earlier_styles.has(id)
-        == (has_style(assemblage, id)
-          and chronology.spans.get(id) is some(span)
-          and span.last < year)
+        == (has_style(sifted, id) and chronology.spans.get(id) is some(span) and span.last < year)
       and between.later_styles.has(id)
-        == (has_style(assemblage, id)
-          and chronology.spans.get(id) is some(span)
-          and span.first > year)
+        == (has_style(sifted, id) and chronology.spans.get(id) is some(span) and span.first > year)
   }
 }
 
-spec fn has_style(assemblage: [StyleCount], id: Int) -> Bool {
-  any count in assemblage { count.style_id == id }
+// The site has that style, and it isn't a stray.
+spec fn has_style(sifted: Sifted, id: Int) -> Bool {
+  any count in sifted.assemblage { count.style_id == id and count.finds >= sifted.min_finds }
 }
 
 // It's the break at a gap that one of the rivals has.
-spec fn is_shown(rivals: [Chronology], assemblage: [StyleCount], between: Break) -> Bool {
+spec fn is_shown(rivals: [Chronology], sifted: Sifted, between: Break) -> Bool {
   any rival in rivals {
     any year: Year {
-      rival.is_in_gap(assemblage, year) and is_break_at(rival, assemblage, year, between)
+      rival.is_in_gap(sifted, year) and is_break_at(rival, sifted, year, between)
     }
   }
 }
 
-spec fn are_gaps_of(chronology: Chronology, assemblage: [StyleCount], gaps: [Span]) -> Bool {
-  every year: Year { covers(gaps, year) == chronology.is_in_gap(assemblage, year) }
+spec fn are_gaps_of(chronology: Chronology, sifted: Sifted, gaps: [Span]) -> Bool {
+  every year: Year { covers(gaps, year) == chronology.is_in_gap(sifted, year) }
 }
 
 // Returns the break at each gap, once. `gaps` has the site's under each rival.
-fn breaks_among(rivals: [Chronology], assemblage: [StyleCount], gaps: [List<Span>]) -> List<Break> {
+fn breaks_among(rivals: [Chronology], sifted: Sifted, gaps: [List<Span>]) -> List<Break> {
   proved require gaps.size == rivals.size
-  proved require every i in 0..rivals.size { are_gaps_of(rivals[i], assemblage, gaps[i]) }
-  claim every between in result { is_shown(rivals, assemblage, between) }
+  proved require every i in 0..rivals.size { are_gaps_of(rivals[i], sifted, gaps[i]) }
+  claim every between in result { is_shown(rivals, sifted, between) }
   claim every i in 0..result.size {
     every j in i + 1..result.size { result[i] != result[j] }
   }
@@ -470,29 +458,29 @@ fn breaks_among(rivals: [Chronology], assemblage: [StyleCount], gaps: [List<Span
   claim every i in 0..rivals.size {
     every year: Year {
       if covers(gaps[i], year) {
-        any between in result { is_break_at(rivals[i], assemblage, year, between) }
+        any between in result { is_break_at(rivals[i], sifted, year, between) }
       }
     }
   }
 
   var breaks = Set<Break>()
   for i, chronology in rivals {
-    invariant every between in breaks { is_shown(rivals, assemblage, between) }
-    invariant every done in 0..i { lists_each(breaks, rivals[done], assemblage, gaps[done]) }
+    invariant every between in breaks { is_shown(rivals, sifted, between) }
+    invariant every done in 0..i { lists_each(breaks, rivals[done], sifted, gaps[done]) }
 
     for j, gap in gaps[i] {
-      invariant every between in breaks { is_shown(rivals, assemblage, between) }
-      invariant every done in 0..i { lists_each(breaks, rivals[done], assemblage, gaps[done]) }
-      invariant lists_each(breaks, chronology, assemblage, gaps[i][..j])
+      invariant every between in breaks { is_shown(rivals, sifted, between) }
+      invariant every done in 0..i { lists_each(breaks, rivals[done], sifted, gaps[done]) }
+      invariant lists_each(breaks, chronology, sifted, gaps[i][..j])
 
       prove every year: Year {
         if gap.first <= year <= gap.last { covers(gaps[i], year) }
       }
 
-      prove chronology.is_in_gap(assemblage, gap.first)
-      between = break_at(chronology, assemblage, gap)
-      prove is_break_at(chronology, assemblage, gap.first, between)
-      prove is_shown(rivals, assemblage, between)
+      prove chronology.is_in_gap(sifted, gap.first)
+      between = break_at(chronology, sifted, gap)
+      prove is_break_at(chronology, sifted, gap.first, between)
+      prove is_shown(rivals, sifted, between)
       breaks.add(between)
     }
   }
@@ -504,28 +492,28 @@ fn breaks_among(rivals: [Chronology], assemblage: [StyleCount], gaps: [List<Span
 spec fn lists_each(
   breaks: Set<Break>,
   chronology: Chronology,
-  assemblage: [StyleCount],
+  sifted: Sifted,
   gaps: [Span],
 ) -> Bool {
   every year: Year {
     if covers(gaps, year) {
-      any between in breaks { is_break_at(chronology, assemblage, year, between) }
+      any between in breaks { is_break_at(chronology, sifted, year, between) }
     }
   }
 }
 
-fn break_at(chronology: Chronology, assemblage: [StyleCount], gap: Span) -> Break {
+fn break_at(chronology: Chronology, sifted: Sifted, gap: Span) -> Break {
   proved require every year: Year {
-    if gap.first <= year <= gap.last { not chronology.allows(assemblage, year) }
+    if gap.first <= year <= gap.last { not chronology.allows(sifted.assemblage, year) }
   }
 
   claim every year: Year {
-    if gap.first <= year <= gap.last { is_break_at(chronology, assemblage, year, result) }
+    if gap.first <= year <= gap.last { is_break_at(chronology, sifted, year, result) }
   }
 
-  proof styles_keep_clear(chronology, assemblage, gap)
+  proof styles_keep_clear(chronology, sifted.assemblage, gap)
   var between = Break { earlier_styles: [], later_styles: [] }
-  for count in assemblage {
+  for count in sifted.without_strays() {
     span = chronology.spans.get(count.style_id) else continue
     edit side = if span.last < gap.first { between.earlier_styles } else { between.later_styles }
     side.push(count.style_id)
@@ -536,22 +524,20 @@ fn break_at(chronology: Chronology, assemblage: [StyleCount], gap: Span) -> Brea
 
 fn abandonment_at(
   rivals: [Chronology],
-  assemblage: [StyleCount],
+  sifted: Sifted,
   gaps: [List<Span>],
   between: Break,
 ) -> Abandonment {
   proved require gaps.size == rivals.size
-  proved require every i in 0..rivals.size { are_gaps_of(rivals[i], assemblage, gaps[i]) }
-  proved require is_shown(rivals, assemblage, between)
+  proved require every i in 0..rivals.size { are_gaps_of(rivals[i], sifted, gaps[i]) }
+  proved require is_shown(rivals, sifted, between)
   claim result.between == between
-  claim has_each_answer(rivals, assemblage, result)
+  claim has_each_answer(rivals, sifted, result)
   claim result.verdict != :agreed or every rival in rivals { leaves_a_year_in(rival, between) }
 
   readings = List.filled_by(rivals.size, i => break_under(rivals[i], gaps[i], between))
-  prove every i in 0..rivals.size {
-    is_break_under(rivals[i], assemblage, between, readings[i])
-  } by {
-    whole_gaps_part_styles(rivals[i], assemblage, gaps[i], between, readings[i])
+  prove every i in 0..rivals.size { is_break_under(rivals[i], sifted, between, readings[i]) } by {
+    whole_gaps_part_styles(rivals[i], sifted, gaps[i], between, readings[i])
   }
 
   Abandonment { between, verdict: verdict(readings), readings }
@@ -622,33 +608,33 @@ fn break_under(chronology: Chronology, gaps: [Span], between: Break) -> Reading 
 // ## The years that nobody disputes
 
 // The years that every rival has in one of the site's gaps, whichever styles it puts around them.
-pub fn empty_under_all(rivals: [Chronology], assemblage: [StyleCount]) -> List<Span> {
+pub fn empty_under_all(rivals: [Chronology], sifted: Sifted) -> List<Span> {
   claim every year: Year {
     covers(result, year)
-      == (rivals.size > 0 and every rival in rivals { rival.is_in_gap(assemblage, year) })
+      == (rivals.size > 0 and every rival in rivals { rival.is_in_gap(sifted, year) })
   }
 
   claim occupation.are_apart(result)
 
   // The site isn't called empty in a year that anyone could date one of its finds to.
   claim every span in result {
-    every rival in rivals { not rival.reaches(assemblage, span.first, span.last) }
+    every rival in rivals { not rival.reaches(sifted.assemblage, span.first, span.last) }
   }
 
   if rivals.is_empty() { return [] }
-  var empty = rivals[0].gaps_of(assemblage)
+  var empty = rivals[0].gaps_of(sifted)
   for at in 1..rivals.size {
     invariant every year: Year {
-      covers(empty, year) == every rival in rivals[..at] { rival.is_in_gap(assemblage, year) }
+      covers(empty, year) == every rival in rivals[..at] { rival.is_in_gap(sifted, year) }
     }
 
-    empty = occupation.shared_periods(empty, rivals[at].gaps_of(assemblage))
+    empty = occupation.shared_periods(empty, rivals[at].gaps_of(sifted))
   }
 
   prove every span in empty {
-    every rival in rivals { not rival.reaches(assemblage, span.first, span.last) }
+    every rival in rivals { not rival.reaches(sifted.assemblage, span.first, span.last) }
   } by {
-    styles_keep_clear(rival, assemblage, span)
+    styles_keep_clear(rival, sifted.assemblage, span)
   }
 
   empty

@@ -68,12 +68,14 @@ test "it doesn't matter which of two sites is asked about" (
 
 // ## Abandonments
 
+fn whole(assemblage: [StyleCount]) -> Sifted { Sifted { assemblage } }
+
 fn verdicts(listed: [Abandonment]) -> List<Verdict> { listed.map(one => one.verdict) }
 
 test "chronologies agree on an abandonment that they put in different centuries" {
   early = chronology(1, [(1, 100, 200), (2, 301, 400)])
   late = chronology(2, [(1, 500, 600), (2, 701, 800)])
-  listed = abandonments([early, late], found([1, 2, 9]))
+  listed = abandonments([early, late], whole(found([1, 2, 9])))
   expect verdicts(listed) == [:agreed]
   expect listed[0].between == Break { earlier_styles: [1], later_styles: [2] }
   expect listed[0].readings[1].years == [Span { first: 601, last: 700 }]
@@ -86,7 +88,8 @@ test "an abandonment is disputed if a rival closes the gap, fills it or reverses
     chronology(2, [(2, 100, 200), (1, 301, 400)]),
   )
 
-  listed = abandonments([chronology(1, [(1, 100, 200), (2, 301, 400)]), rival], found([1, 2, 3]))
+  listed =
+    abandonments([chronology(1, [(1, 100, 200), (2, 301, 400)]), rival], whole(found([1, 2, 3])))
   expect answers(listed[0].readings) == [:yes, :no] and listed[0].verdict == :disputed
 }
 
@@ -96,30 +99,30 @@ test "a rival that leaves out one of the styles can deny an abandonment, but can
   closed = chronology(3, [(1, 100, 320), (2, 301, 400)])
   open = chronology(4, [(1, 100, 200), (2, 301, 400)])
   rivals = [full, one_side, closed, open]
-  shown = candidates(rivals, found([1, 2, 3]))
+  shown = candidates(rivals, whole(found([1, 2, 3])))
   expect answers(shown[0].readings) == [:yes, :unknown, :no, :unknown]
 
   // The last rival's own break covers that one, and is still denied.
-  expect abandonments(rivals, found([1, 2, 3])) == [shown[1]]
+  expect abandonments(rivals, whole(found([1, 2, 3]))) == [shown[1]]
   expect answers(shown[1].readings) == [:yes, :unknown, :no, :yes]
 }
 
 test "a rival that leaves out one of the earlier styles can't confirm an abandonment either" {
   full = chronology(1, [(1, 100, 200), (2, 150, 250), (3, 401, 500)])
   partial = chronology(2, [(1, 100, 200), (3, 401, 500)])
-  shown = candidates([full, partial], found([1, 2, 3]))
+  shown = candidates([full, partial], whole(found([1, 2, 3])))
   expect shown[0].between == Break { earlier_styles: [1, 2], later_styles: [3] }
   expect answers(shown[0].readings) == [:yes, :unknown] and shown[0].verdict == :unopposed
 
   // The rival's own break covers that one.
-  expect abandonments([full, partial], found([1, 2, 3])) == [shown[1]]
+  expect abandonments([full, partial], whole(found([1, 2, 3]))) == [shown[1]]
 }
 
 test "one entry covers two if it has both of their gaps, whichever rival comes first" {
   full = chronology(1, [(1, 100, 200), (2, 301, 400), (3, 501, 600)])
   partial = chronology(2, [(1, 100, 200), (3, 501, 600)])
   (rivals, full_at) = each(([full, partial], 0), ([partial, full], 1))
-  listed = abandonments(rivals, found([1, 2, 3]))
+  listed = abandonments(rivals, whole(found([1, 2, 3])))
   expect verdicts(listed) == [:agreed]
   expect listed[0].readings[full_at].years
     == [Span { first: 201, last: 300 }, Span { first: 401, last: 500 }]
@@ -129,14 +132,15 @@ test "a gap that one rival closes stays disputed if another joins it to a gap th
   full = chronology(1, [(1, 100, 200), (2, 301, 400), (3, 501, 600)])
   closed = chronology(2, [(1, 100, 300), (2, 301, 400), (3, 501, 600)])
   partial = chronology(3, [(1, 100, 200), (3, 501, 600)])
-  expect verdicts(abandonments([full, closed], found([1, 2, 3]))) == [:disputed, :agreed]
-  expect verdicts(abandonments([full, closed, partial], found([1, 2, 3]))) == [:disputed, :agreed]
+  expect verdicts(abandonments([full, closed], whole(found([1, 2, 3])))) == [:disputed, :agreed]
+  expect verdicts(abandonments([full, closed, partial], whole(found([1, 2, 3]))))
+    == [:disputed, :agreed]
 }
 
 test "the same years under another chronology don't cover a gap" {
   one = chronology(1, [(1, 100, 200), (2, 301, 400)])
   reversed = chronology(2, [(2, 100, 200), (1, 301, 400)])
-  expect verdicts(abandonments([one, reversed], found([1, 2]))) == [:disputed, :disputed]
+  expect verdicts(abandonments([one, reversed], whole(found([1, 2])))) == [:disputed, :disputed]
 }
 
 // Their spans are short and in much the same order, so that they often share a gap.
@@ -152,15 +156,15 @@ fn similar_rivals(seed: u64) -> List<Chronology> {
 
 test "the entries that no other covers are listed, unchanged and in order" (seed: u64) {
   (rivals, assemblage) = (similar_rivals(seed), found([1, 2, 3, 4, 5]))
-  shown = candidates(rivals, assemblage)
-  expect abandonments(rivals, assemblage)
+  shown = candidates(rivals, whole(assemblage))
+  expect abandonments(rivals, whole(assemblage))
     == shown.filter(one => not shown.any(other => other != one and other.covers(one)))
 }
 
 test "a site that has a disputed abandonment still has one when a rival is added" (seed: u64) {
   (rivals, assemblage) = (similar_rivals(seed), found([1, 2, 3, 4, 5]))
-  if verdicts(abandonments(rivals[1..], assemblage)).has(:disputed) {
-    expect verdicts(abandonments(rivals, assemblage)).has(:disputed)
+  if verdicts(abandonments(rivals[1..], whole(assemblage))).has(:disputed) {
+    expect verdicts(abandonments(rivals, whole(assemblage))).has(:disputed)
   }
 }
 
@@ -169,10 +173,10 @@ test "every gap under every rival is listed, and each listed break has a rival t
   styles: List<FewStyles>,
 ) {
   (rivals, assemblage) = (rivals_from(drawn), assemblage_from(styles))
-  (shown, listed) = (candidates(rivals, assemblage), abandonments(rivals, assemblage))
+  (shown, listed) = (candidates(rivals, whole(assemblage)), abandonments(rivals, whole(assemblage)))
   expect listed.all(one => answers(one.readings).has(:yes))
   for i, rival in rivals {
-    for gap in rival.gaps_of(assemblage) {
+    for gap in rival.gaps_of(whole(assemblage)) {
       expect shown.any(one => one.readings[i].years == [gap])
       expect listed.any(one => one.readings[i].years.has(gap))
     }
@@ -180,7 +184,7 @@ test "every gap under every rival is listed, and each listed break has a rival t
 }
 
 test "a chronology never disputes a copy of itself" (drawn: Drawn, styles: List<FewStyles>) {
-  listed = abandonments(rivals_from([drawn, drawn]), assemblage_from(styles))
+  listed = abandonments(rivals_from([drawn, drawn]), whole(assemblage_from(styles)))
   expect listed.all(one => one.verdict == :agreed)
 }
 
@@ -189,7 +193,7 @@ test "a chronology never disputes a copy of itself" (drawn: Drawn, styles: List<
 test "a rival's style splits another's gap, and the years after its last style aren't a gap" {
   wide = chronology(1, [(1, -20_000, -101), (2, 901, 20_000)])
   split = chronology(2, [(1, -300, -201), (3, -1, -1), (2, 501, 600)])
-  expect empty_under_all(each([wide, split], [split, wide]), found([1, 2, 3]))
+  expect empty_under_all(each([wide, split], [split, wide]), whole(found([1, 2, 3])))
     == [Span { first: -100, last: -2 }, Span { first: 1, last: 500 }]
 }
 
@@ -200,6 +204,57 @@ test "finds that nobody dates are counted, and change no answer" (seed: u64, pla
   plain: List<StyleCount> = [StyleCount { style_id: 9, finds: plain_finds }]
   expect ignored_finds(rivals, ours + plain) == ignored_finds(rivals, ours) + plain_finds
   expect overlaps(rivals, ours + plain, theirs + plain) == overlaps(rivals, ours, theirs)
-  expect abandonments(rivals, ours + plain) == abandonments(rivals, ours)
-  expect empty_under_all(rivals, ours + plain) == empty_under_all(rivals, ours)
+  expect abandonments(rivals, whole(ours + plain)) == abandonments(rivals, whole(ours))
+  expect empty_under_all(rivals, whole(ours + plain)) == empty_under_all(rivals, whole(ours))
+}
+
+// ## Stray finds
+
+// Styles are numbered from 1, and each has that many finds.
+fn counted(finds: [Size]) -> List<StyleCount> {
+  List.filled_by(finds.size, i => StyleCount { style_id: i + 1, finds: finds[i] })
+}
+
+test "a stray is on neither side of an abandonment, and has none before or after it" {
+  rivals = [chronology(1, [(1, 1, 100), (2, 201, 300), (3, 401, 500), (4, 601, 700)])]
+  assemblage = counted([1, 2, 2, 1])
+  listed = abandonments(rivals, Sifted { assemblage, min_finds: 2 })
+  expect listed.map(one => one.between) == [Break { earlier_styles: [2], later_styles: [3] }]
+  expect listed[0].readings[0].years == [Span { first: 301, last: 400 }]
+  expect abandonments(rivals, Sifted { assemblage, min_finds: 3 }).is_empty()
+}
+
+test "a site isn't called abandoned in a stray's years, whether they split a gap, shorten it or fill it" {
+  rivals = [(-1, 1), (-150, 50), (-100, 100)].map(((first, last)) => {
+    chronology(last, [(1, -200, -101), (2, first, last), (3, 101, 200)])
+  })
+
+  assemblage = counted([2, 1, 2])
+  listed = abandonments(rivals, Sifted { assemblage, min_finds: 2 })
+  expect listed.map(one => one.between) == [Break { earlier_styles: [1], later_styles: [3] }]
+  expect answers(listed[0].readings) == [:yes, :yes, :no]
+  expect listed[0].readings[0].years
+    == [Span { first: -100, last: -2 }, Span { first: 2, last: 100 }]
+  expect listed[0].readings[1].years == [Span { first: 51, last: 100 }]
+  expect empty_under_all(rivals[..2], Sifted { assemblage, min_finds: 2 })
+    == [Span { first: 51, last: 100 }]
+}
+
+type FewFinds = Int where 1 <= it <= 3
+
+test "strays that overlap no gap leave the abandonments that the site would have without them" (
+  seed: u64,
+  finds: [FewFinds; 5],
+) {
+  (rivals, assemblage) = (similar_rivals(seed), counted(finds.map(n => Size(n))))
+  sifted = Sifted { assemblage, min_finds: 2 }
+  (rest, strays) = (sifted.without_strays(), assemblage.filter(count => count.finds == 1))
+  is_clear = rivals.all(rival => {
+    occupation.shared_periods(rival.gaps_of(whole(rest)), rival.spans_of(strays)).is_empty()
+  })
+
+  if is_clear {
+    expect abandonments(rivals, sifted) == abandonments(rivals, whole(rest))
+    expect empty_under_all(rivals, sifted) == empty_under_all(rivals, whole(rest))
+  }
 }

@@ -6,7 +6,7 @@ import server/http { Anyone }
 import server/verbs { Verbs }
 import ./access { PublicFind }
 import ./chronologies
-import ./dating { StyleCount }
+import ./dating { Sifted, StyleCount }
 import ./finds
 import ./sites { SiteView }
 import ./weights { Share }
@@ -60,7 +60,7 @@ fn date_site(_: Anyone, edit tx: Tx, chronology_id: Int, id: Int) -> DatedSite {
       years: chronology.spans.get(count.style_id),
     }),
     periods: chronology.periods_of(assemblage),
-    gaps: chronology.gaps_of(assemblage),
+    gaps: chronology.gaps_of(Sifted { assemblage }),
     centuries: weighing.centuries,
   }
 }

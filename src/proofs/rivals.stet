@@ -17,16 +17,16 @@ proof fn styles_keep_clear(chronology: Chronology, assemblage: [StyleCount], gap
 // So if one year of a gap comes between two groups of the site's styles, all of its years do.
 proof fn whole_gaps_part_styles(
   chronology: Chronology,
-  assemblage: [StyleCount],
+  sifted: Sifted,
   gaps: [Span],
   between: Break,
   reading: Reading,
 ) {
-  require are_gaps_of(chronology, assemblage, gaps)
-  require every id in between.earlier_styles { has_style(assemblage, id) }
-  require every id in between.later_styles { has_style(assemblage, id) }
+  require are_gaps_of(chronology, sifted, gaps)
+  require every id in between.earlier_styles { has_style(sifted, id) }
+  require every id in between.later_styles { has_style(sifted, id) }
   require picks_from(chronology, gaps, between, reading)
-  claim is_break_under(chronology, assemblage, between, reading)
+  claim is_break_under(chronology, sifted, between, reading)
 
   prove every gap in gaps {
     every year: Year {
@@ -35,33 +35,28 @@ proof fn whole_gaps_part_styles(
       }
     }
   } by {
-    styles_keep_clear(chronology, assemblage, gap)
+    styles_keep_clear(chronology, sifted.assemblage, gap)
   }
 }
 
 // A chronology says yes to a break that it shows itself.
 proof fn own_break_is_confirmed(
   chronology: Chronology,
-  assemblage: [StyleCount],
+  sifted: Sifted,
   year: Year,
   between: Break,
   reading: Reading,
 ) {
-  require is_break_under(chronology, assemblage, between, reading)
-  claim if chronology.is_in_gap(assemblage, year)
-      and is_break_at(chronology, assemblage, year, between) {
+  require is_break_under(chronology, sifted, between, reading)
+  claim if chronology.is_in_gap(sifted, year) and is_break_at(chronology, sifted, year, between) {
     covers(reading.years, year)
   }
 }
 
-spec fn has_every_gap(
-  rivals: [Chronology],
-  assemblage: [StyleCount],
-  listed: [Abandonment],
-) -> Bool {
+spec fn has_every_gap(rivals: [Chronology], sifted: Sifted, listed: [Abandonment]) -> Bool {
   every i in 0..rivals.size {
     every year: Year {
-      if rivals[i].is_in_gap(assemblage, year) {
+      if rivals[i].is_in_gap(sifted, year) {
         any one in listed {
           i < one.readings.size and covers(one.readings[i].years, year)
         }
@@ -72,26 +67,26 @@ spec fn has_every_gap(
 
 proof fn covering_loses_no_gap(
   rivals: [Chronology],
-  assemblage: [StyleCount],
+  sifted: Sifted,
   all: [Abandonment],
   listed: [Abandonment],
 ) {
-  require has_every_gap(rivals, assemblage, all)
+  require has_every_gap(rivals, sifted, all)
   require every one in all {
     any other in listed { is_covered_by(one, other) }
   }
 
-  claim has_every_gap(rivals, assemblage, listed)
+  claim has_every_gap(rivals, sifted, listed)
 }
 
 // A yes has a gap, which the other entry must have too, and a no stays a no.
 proof fn only_a_dispute_covers_one(
   rivals: [Chronology],
-  assemblage: [StyleCount],
+  sifted: Sifted,
   one: Abandonment,
   other: Abandonment,
 ) {
-  require has_each_answer(rivals, assemblage, one), has_each_answer(rivals, assemblage, other)
+  require has_each_answer(rivals, sifted, one), has_each_answer(rivals, sifted, other)
   claim if one.verdict == :disputed and is_covered_by(one, other) { other.verdict == :disputed }
 
   prove every i in 0..rivals.size {
