@@ -16,6 +16,9 @@ const edge_years = [
 // A site often has just this many years in a century, or one fewer.
 const edge_counts = [1, 1, 2, 3, 37, 38, 63, 64, 99, 100]
 
+// Each is a `min_finds`, and the query that asks for it.
+const stray_options: List<(Int, Text)> = [(1, ""), (2, "&min_finds=2"), (3, "&min_finds=3")]
+
 const offsets = [-50_001, -50_000, -1, 0, 49_999, 50_000]
 
 type Step = add_site | move_site | remove_site | add_find | remove_find | publish | withdraw
@@ -150,7 +153,10 @@ pub fn Fieldwork.check_dating(edit self) {
   under = "/chronologies/{chronology.id}"
   expect_reply("{under}/centuries", @survey.summary(chronology))
   for site in @survey.sites {
-    expect_reply("{under}/sites/{site.id}", @survey.date_site(chronology, site))
+    for (min_finds, option) in stray_options {
+      dated = @survey.date_site(chronology, site, min_finds)
+      expect_reply("{under}/sites/{site.id}?{option}", dated)
+    }
   }
 
   for find in @rng.sample(@survey.finds, 4) {

@@ -14,8 +14,9 @@ import ./fieldwork
 import ./grid { Latitude, Longitude }
 import ./model
 import ./scenes {
-  add_site, add_style, admin, admin_token, enter_pampa, enter_survey, enter_valley, field_worker,
-  post_find, publish, publish_a_to_c, publish_a_to_g, researcher, site_body, with_token,
+  add_site, add_style, admin, admin_token, enter_pampa, enter_strays, enter_survey, enter_valley,
+  field_worker, post_find, publish, publish_a_to_c, publish_a_to_g, researcher, site_body,
+  with_token,
 }
 import ./weights { Weight }
 
@@ -1117,6 +1118,74 @@ test "a page is full, however far apart the sites that it keeps are" {
     last = get_under("AB", "/valley/abandonments", "{rest}&limit=4")
     expect column(last, "items", "site.id") == ["201", "601", "602", "700"]
       and next_of(last) is none
+  })
+}
+
+// ## Stray finds
+
+fn with_strays(scene: fn()) {
+  with_server(() => {
+    enter_strays()
+    publish_a_to_c()
+    scene()
+  })
+}
+
+fn pampa_under_a(query: Str) -> Reply { anonymous().get("/chronologies/1/sites/1?{query}") }
+
+// A dated site in a line: its periods, its gaps and its stray finds.
+fn timeline(site: Reply) -> Text {
+  (periods, gaps) = (pairs(site, "periods", "first", "last"), pairs(site, "gaps", "first", "last"))
+  "[{periods}] [{gaps}] {site.int_at("stray_finds")}"
+}
+
+test "a style with too few finds at a site adds nothing to its periods" {
+  with_strays(() => {
+    expect timeline(pampa_under_a("")) == "[-50 50, 201 300] [51 200] 0"
+    expect pampa_under_a("min_finds=1").body == pampa_under_a("").body
+    expect timeline(pampa_under_a("min_finds=2")) == "[201 300] [] 2"
+    expect timeline(pampa_under_a("min_finds=3")) == "[201 300] [] 2"
+    expect timeline(pampa_under_a("min_finds=4")) == "[] [] 5"
+  })
+}
+
+test "strays are still counted, listed and weighed" {
+  with_strays(() => {
+    for query in ["", "min_finds=2", "min_finds=3", "min_finds=4"] {
+      pampa = pampa_under_a(query)
+      expect pampa.int_at("finds") == 5 and pampa.int_at("undated_finds") == 1
+      expect pairs(pampa, "styles", "style_id", "finds") == "1 1, 2 3, 5 1"
+      expect pairs(pampa, "centuries", "century", "weight")
+        == "-1 0.500000, 1 0.500000, 2 0.000000, 3 3.000000"
+    }
+  })
+}
+
+// Enters Huaca as site 3, with one find of Gallinazo between two each of Salinar and Wari.
+fn enter_huaca() {
+  ben = field_worker("ben")
+  huaca = add_site(ben, "Huaca")
+  for style in [1, 1, 2, 4, 4] { expect post_find(ben, huaca, style).status() == 201 }
+}
+
+test "a stray's years between two periods are in neither a period nor a gap" {
+  with_strays(() => {
+    enter_huaca()
+    expect timeline(anonymous().get("/chronologies/1/sites/3?min_finds=2"))
+      == "[-50 50, 601 700] [51 200, 301 600] 1"
+  })
+}
+
+const stray_paths: [Str] = ["/chronologies/1/sites/1"]
+
+test "min_finds is from 1 to 1000" {
+  with_strays(() => {
+    for path in stray_paths {
+      expect anonymous().get("{path}?min_finds=1000").status() == 200
+      for bad in ["0", "1001", "two", "-1", "1.5", "", "2&min_finds=3"] {
+        expect anonymous().get("{path}?min_finds={bad}").status() == 400
+      }
+    }
   })
 }
 

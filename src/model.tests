@@ -70,6 +70,10 @@ fn styles_of(finds: [Find]) -> List<Int> {
   Set.of(finds.map(find => find.style_id)).keys().sorted()
 }
 
+fn without_strays(finds: [Find], min_finds: Int) -> List<Find> {
+  finds.filter(find => finds.count(other => other.style_id == find.style_id) >= min_finds)
+}
+
 // ## Under one chronology
 
 fn Chronology.allows(self, finds: [Find], year: Int) -> Bool {
@@ -80,9 +84,12 @@ fn Chronology.reaches(self, finds: [Find], century: Int) -> Bool {
   years_in(century).any(year => @allows(finds, year))
 }
 
-fn Chronology.gaps(self, finds: [Find]) -> List<Years> {
-  runs(year => not @allows(finds, year))
+// The years between the periods that are left, apart from any that a stray could date from.
+fn Chronology.gaps(self, finds: [Find], min_finds: Int = 1) -> List<Years> {
+  counted = without_strays(finds, min_finds)
+  between = runs(year => not @allows(counted, year))
     .filter(run => run.first != -last_year and run.last != last_year)
+  runs(year => between.any(run => run.first <= year <= run.last) and not @allows(finds, year))
 }
 
 fn Chronology.undated(self, finds: [Find]) -> Int {
@@ -124,25 +131,28 @@ pub data DatedSite is Json {
   site: SiteView,
   finds: Int,
   undated_finds: Int,
+  stray_finds: Int,
   styles: List<DatedStyle>,
   periods: List<Years>,
   gaps: List<Years>,
   centuries: List<Share>,
 }
 
-pub fn Survey.date_site(self, chronology: Chronology, site: Site) -> DatedSite {
+pub fn Survey.date_site(self, chronology: Chronology, site: Site, min_finds: Int) -> DatedSite {
   finds = @finds_at(site)
+  counted = without_strays(finds, min_finds)
   DatedSite {
     site: site.view(),
     finds: finds.size,
     undated_finds: chronology.undated(finds),
+    stray_finds: finds.size - counted.size,
     styles: styles_of(finds).map(style_id => DatedStyle {
       style_id,
       finds: finds.count(find => find.style_id == style_id),
       years: chronology.spans.get(style_id),
     }),
-    periods: runs(year => chronology.allows(finds, year)),
-    gaps: chronology.gaps(finds),
+    periods: runs(year => chronology.allows(counted, year)),
+    gaps: chronology.gaps(finds, min_finds),
     centuries: chronology.shares(finds),
   }
 }

@@ -6,7 +6,7 @@ import server/http { Anyone }
 import server/verbs { Verbs }
 import ./access { PublicFind }
 import ./chronologies
-import ./dating { Sifted, StyleCount }
+import ./dating { MinFinds, Sifted, StyleCount }
 import ./finds
 import ./sites { SiteView }
 import ./weights { Share }
@@ -39,28 +39,33 @@ data DatedSite is Json {
   site: SiteView,
   finds: Int,
   undated_finds: Int,
+  stray_finds: Int,
   styles: List<DatedStyle>,
   periods: List<Span>,
   gaps: List<Span>,
   centuries: List<Share>,
 }
 
-fn date_site(_: Anyone, edit tx: Tx, chronology_id: Int, id: Int) -> DatedSite {
+pub data Strays is http.Query { min_finds: MinFinds = 1 }
+
+fn date_site(_: Anyone, edit tx: Tx, chronology_id: Int, id: Int, strays: Strays) -> DatedSite {
   chronology = chronologies.load(edit tx, chronology_id)
   site = sites.find(edit tx, id)
   assemblage = finds.assemblage_of(edit tx, id)
+  sifted = Sifted { assemblage, min_finds: strays.min_finds }
   weighing = chronology.weigh(assemblage)
   DatedSite {
     site: sites.view(site),
     finds: assemblage.sum(count => count.finds),
     undated_finds: weighing.undated_finds,
+    stray_finds: sifted.stray_finds(),
     styles: assemblage.map(count => DatedStyle {
       style_id: count.style_id,
       finds: count.finds,
       years: chronology.spans.get(count.style_id),
     }),
-    periods: chronology.periods_of(assemblage),
-    gaps: chronology.gaps_of(Sifted { assemblage }),
+    periods: chronology.periods_of(sifted.without_strays()),
+    gaps: chronology.gaps_of(sifted),
     centuries: weighing.centuries,
   }
 }
