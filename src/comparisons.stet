@@ -14,6 +14,7 @@ import ./presence { MinYears }
 import ./rivals { Abandonment, Reading, Verdict }
 import ./site_search
 import ./sites { SiteView }
+import ./summaries { Strays }
 import ./valley { Summaries }
 import ./years { Century, Span }
 
@@ -105,6 +106,7 @@ data Abandonments is Json {
   site: SiteView,
   abandonments: List<Abandonment>,
   ignored_finds: Int,
+  stray_finds: Int,
   empty_under_all: List<Span>,
 }
 
@@ -112,16 +114,25 @@ fn abandonments_at(
   site: PublicSite,
   assemblage: [StyleCount],
   compared: [Chronology],
+  strays: Strays,
 ) -> Abandonments {
+  sifted = Sifted { assemblage, min_finds: strays.min_finds }
   Abandonments {
     site: sites.view(site),
-    abandonments: rivals.abandonments(compared, Sifted { assemblage }),
+    abandonments: rivals.abandonments(compared, sifted),
     ignored_finds: rivals.ignored_finds(compared, assemblage),
-    empty_under_all: rivals.empty_under_all(compared, Sifted { assemblage }),
+    stray_finds: sifted.stray_finds(),
+    empty_under_all: rivals.empty_under_all(compared, sifted),
   }
 }
 
-fn compare_abandonments(_: Anyone, request: http.Request, id: Int, chosen: Chosen) -> Abandonments {
+fn compare_abandonments(
+  _: Anyone,
+  request: http.Request,
+  id: Int,
+  chosen: Chosen,
+  strays: Strays,
+) -> Abandonments {
   (site, assemblage, compared) = db.snapshot(tx => {
     (
       sites.find(edit tx, id),
@@ -130,7 +141,7 @@ fn compare_abandonments(_: Anyone, request: http.Request, id: Int, chosen: Chose
     )
   })
 
-  request.compute(() => abandonments_at(site, assemblage, compared))
+  request.compute(() => abandonments_at(site, assemblage, compared, strays))
 }
 
 // ## The whole valley
@@ -193,12 +204,13 @@ fn list_abandonments(
   _: Anyone,
   request: http.Request,
   chosen: Chosen,
+  strays: Strays,
   wanted: Verdicts,
   paging: owned.Wanted<100>,
 ) -> Page<Abandonments> {
   compared = chosen.load()
   site_search.page(request, paging.page(), (site, assemblage) => {
-    item = abandonments_at(site, assemblage, compared)
+    item = abandonments_at(site, assemblage, compared, strays)
     if item.abandonments.any(entry => wanted.keeps(entry.verdict)) { item } else { none }
   })
 }

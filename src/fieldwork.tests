@@ -51,6 +51,11 @@ pub fn Fieldwork.carry_on(edit self) {
   for step in @rng.sample(Step.all, Step.all.size) { @take_step(step) }
 }
 
+// A site needs many finds to have an abandonment once its strays are set aside.
+pub fn Fieldwork.add_finds(edit self, finds: Int) {
+  for _ in 0..finds { @take_step(:add_find) }
+}
+
 fn one_of(edit rng: Rng, choices: [Int]) -> Int { choices[rng.below(choices.size)] }
 
 fn Fieldwork.take_step(edit self, step: Step) {
@@ -180,7 +185,7 @@ pub fn Fieldwork.check_comparisons(edit self) {
     query = chosen.map(id => "&chronology={id}").join("")
     for site in @survey.sites {
       from = "/sites/{site.id}"
-      expect_reply("{from}/abandonments?{query}", @survey.abandonments(rivals, site))
+      expect_reply("{from}/abandonments?{query}", @survey.abandonments(rivals, site, 1))
 
       cells = @rng.below(3)
       reach = if cells == 1 { "" } else { "&within={cells}" }
@@ -190,6 +195,21 @@ pub fn Fieldwork.check_comparisons(edit self) {
         expect_reply("{from}/overlap/{other.id}?{query}", @survey.overlap(rivals, site, other))
       }
     }
+  }
+}
+
+// Checks each site's abandonments and the valley's, with and without strays.
+pub fn Fieldwork.check_strays(edit self) {
+  rivals = @survey.compared([])
+  for (min_finds, option) in stray_options {
+    for site in @survey.sites {
+      expected = @survey.abandonments(rivals, site, min_finds)
+      expect_reply("/sites/{site.id}/abandonments?{option}", expected)
+    }
+
+    (verdicts, filter) = @draw_verdicts()
+    abandoned = @survey.abandoned_sites(rivals, min_finds, verdicts)
+    expect_list("/valley/abandonments", abandoned, "{option}{filter}")
   }
 }
 
@@ -207,7 +227,7 @@ pub fn Fieldwork.check_valley(edit self) {
     rivals = @survey.compared(chosen)
     query = chosen.map(id => "&chronology={id}").join("")
     (verdicts, filter) = @draw_verdicts()
-    abandoned = @survey.abandoned_sites(rivals, verdicts)
+    abandoned = @survey.abandoned_sites(rivals, 1, verdicts)
     expect_list("/valley/abandonments", abandoned, "{query}{filter}")
 
     min_years = one_of(edit @rng, edge_counts)

@@ -1176,11 +1176,91 @@ test "a stray's years between two periods are in neither a period nor a gap" {
   })
 }
 
-const stray_paths: [Str] = ["/chronologies/1/sites/1"]
+fn without_single_finds(site_id: Int) -> Reply {
+  get_under("AB", "/sites/{site_id}/abandonments", "min_finds=2")
+}
+
+test "an abandonment that rests on a stray isn't listed" {
+  with_strays(() => {
+    pampa = without_single_finds(1)
+    expect entries(pampa).is_empty() and pampa.json_at("empty_under_all") == "[]"
+    expect pampa.int_at("ignored_finds") == 1 and pampa.int_at("stray_finds") == 2
+  })
+}
+
+test "a stray is in neither group of an abandonment that's left" {
+  with_strays(() => {
+    whole = get_under("AB", "/sites/2/abandonments")
+    expect entries(whole) == ["[1] [3,4] agreed: yes yes", "[1,3] [4] disputed: yes no"]
+    expect whole.int_at("stray_finds") == 0
+    expect get_under("AB", "/sites/2/abandonments", "min_finds=1").body == whole.body
+
+    cerro = without_single_finds(2)
+    expect entries(cerro) == ["[3] [4] disputed: yes no"]
+    expect column(cerro, "abandonments.0.readings", "years") == [`[{"first":500,"last":600}]`, "[]"]
+    expect cerro.json_at("empty_under_all") == "[]"
+    expect cerro.int_at("ignored_finds") == 0 and cerro.int_at("stray_finds") == 1
+  })
+}
+
+test "the valley's list and its verdicts go by the abandonments that are left" {
+  with_strays(() => {
+    listed = get_under("AB", "/valley/abandonments", "min_finds=2")
+    expect listed.json_at("items") == "[{without_single_finds(2).body}]"
+    for query in ["min_finds=2&verdict=agreed", "min_finds=3"] {
+      expect get_under("AB", "/valley/abandonments", query).json_at("items") == "[]"
+    }
+  })
+}
+
+test "a style stops being a stray at the site where enough of it is found" {
+  with_strays(() => {
+    cerro = without_single_finds(2)
+    expect post_find(field_worker("ben"), 1, 1).status() == 201
+
+    pampa = without_single_finds(1)
+    expect entries(pampa) == ["[1] [2] agreed: yes yes"]
+    expect pampa.json_at("empty_under_all") == `[{"first":51,"last":200}]`
+    expect pampa.int_at("stray_finds") == 1
+    expect without_single_finds(2).body == cerro.body
+  })
+}
+
+test "no abandonment has a year that a stray could date from" {
+  with_strays(() => {
+    enter_huaca()
+    huaca = without_single_finds(3)
+    expect entries(huaca) == ["[1] [4] agreed: yes yes"]
+    expect pairs(huaca, "abandonments.0.readings.0.years", "first", "last") == "51 200, 301 600"
+    expect pairs(huaca, "abandonments.0.readings.1.years", "first", "last") == "1 200, 251 430"
+    expect pairs(huaca, "empty_under_all", "first", "last") == "51 200, 301 430"
+  })
+}
+
+test "no other route reads min_finds" {
+  with_strays(() => {
+    for path in [
+      "/chronologies/1/finds/1",
+      "/chronologies/1/centuries",
+      "/chronologies/1/centuries/1",
+      "/chronologies/1/years/1",
+      "/sites/1/overlap/2",
+      "/sites/1/neighbors",
+      "/valley/centuries",
+      "/valley/centuries/1",
+    ] {
+      plain = anonymous().get(path)
+      expect plain.status() == 200 and not plain.contains("stray_finds")
+      for value in ["2", "two"] {
+        expect anonymous().get("{path}?min_finds={value}").body == plain.body
+      }
+    }
+  })
+}
 
 test "min_finds is from 1 to 1000" {
   with_strays(() => {
-    for path in stray_paths {
+    for path in ["/chronologies/1/sites/1", "/sites/1/abandonments", "/valley/abandonments"] {
       expect anonymous().get("{path}?min_finds=1000").status() == 200
       for bad in ["0", "1001", "two", "-1", "1.5", "", "2&min_finds=3"] {
         expect anonymous().get("{path}?min_finds={bad}").status() == 400
@@ -1211,6 +1291,20 @@ test "as a survey changes, the whole valley's routes give a plain model's answer
     for _ in 0..2 {
       work.carry_on()
       work.check_valley()
+    }
+  })
+}
+
+test "as finds are added, the routes that set strays aside give a plain model's answers" (
+  seed: u64,
+) {
+  set_time_limit(5m)
+  with_server(() => {
+    var work = fieldwork.begin(seed)
+    for _ in 0..2 {
+      work.add_finds(14)
+      work.check_dating()
+      work.check_strays()
     }
   })
 }

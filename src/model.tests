@@ -85,7 +85,7 @@ fn Chronology.reaches(self, finds: [Find], century: Int) -> Bool {
 }
 
 // The years between the periods that are left, apart from any that a stray could date from.
-fn Chronology.gaps(self, finds: [Find], min_finds: Int = 1) -> List<Years> {
+fn Chronology.gaps(self, finds: [Find], min_finds: Int) -> List<Years> {
   counted = without_strays(finds, min_finds)
   between = runs(year => not @allows(counted, year))
     .filter(run => run.first != -last_year and run.last != last_year)
@@ -257,6 +257,7 @@ pub data Abandonments is Json {
   site: SiteView,
   abandonments: List<Abandonment>,
   ignored_finds: Int,
+  stray_finds: Int,
   empty_under_all: List<Years>,
 }
 
@@ -268,10 +269,10 @@ fn Chronology.break_at(self, finds: [Find], gap: Years) -> Break {
   }
 }
 
-fn Chronology.reading_of(self, finds: [Find], between: Break) -> Reading {
+fn Chronology.reading_of(self, finds: [Find], min_finds: Int, between: Break) -> Reading {
   (earlier, later) = (@dated(between.earlier_styles), @dated(between.later_styles))
-  parting = @gaps(finds).filter(gap => {
-    own = @break_at(finds, gap)
+  parting = @gaps(finds, min_finds).filter(gap => {
+    own = @break_at(without_strays(finds, min_finds), gap)
     earlier.all(id => own.earlier_styles.has(id)) and later.all(id => own.later_styles.has(id))
   })
 
@@ -304,20 +305,21 @@ fn Abandonment.covers(self, other: Abandonment) -> Bool {
     and other.denied_by().all(id => @denied_by().has(id))
 }
 
-pub fn Survey.abandonments(self, rivals: [Chronology], site: Site) -> Abandonments {
+pub fn Survey.abandonments(self, rivals: [Chronology], site: Site, min_finds: Int) -> Abandonments {
   finds = @finds_at(site)
+  counted = without_strays(finds, min_finds)
   var breaks = List<Break>()
   for rival in rivals {
-    for gap in rival.gaps(finds) { breaks.push_unique(rival.break_at(finds, gap)) }
+    for gap in rival.gaps(finds, min_finds) { breaks.push_unique(rival.break_at(counted, gap)) }
   }
 
   entries = breaks.map(between => {
-    readings = rivals.map(rival => rival.reading_of(finds, between))
+    readings = rivals.map(rival => rival.reading_of(finds, min_finds, between))
     Abandonment { between, verdict: verdict(readings), readings }
   })
 
   abandonments = entries.filter(one => not entries.any(other => other != one and other.covers(one)))
-  gaps = rivals.map(rival => rival.gaps(finds))
+  gaps = rivals.map(rival => rival.gaps(finds, min_finds))
   empty_under_all = runs(year => {
     not rivals.is_empty() and gaps.all(own => own.any(gap => gap.first <= year <= gap.last))
   })
@@ -326,6 +328,7 @@ pub fn Survey.abandonments(self, rivals: [Chronology], site: Site) -> Abandonmen
     site: site.view(),
     abandonments,
     ignored_finds: ignored(rivals, finds),
+    stray_finds: finds.size - counted.size,
     empty_under_all,
   }
 }
@@ -334,9 +337,14 @@ pub fn Survey.abandonments(self, rivals: [Chronology], site: Site) -> Abandonmen
 
 pub const verdict_names: List<Text> = ["agreed", "disputed", "unopposed", "rejected", "unknown"]
 
-pub fn Survey.abandoned_sites(self, rivals: [Chronology], verdicts: [Text]) -> List<Abandonments> {
+pub fn Survey.abandoned_sites(
+  self,
+  rivals: [Chronology],
+  min_finds: Int,
+  verdicts: [Text],
+) -> List<Abandonments> {
   @sites
-    .map(site => @abandonments(rivals, site))
+    .map(site => @abandonments(rivals, site, min_finds))
     .filter(item => item.abandonments.any(entry => verdicts.has(entry.verdict)))
 }
 
