@@ -17,10 +17,19 @@ pub type MinFinds = Int where 1 <= it <= 1000
 pub data Sifted { assemblage: [StyleCount], min_finds: MinFinds = 1 }
 
 pub fn Sifted.without_strays(self) -> List<StyleCount> {
+  claim every count in result { @assemblage.has(count) and count.finds >= @min_finds }
+  claim every count in @assemblage { count.finds < @min_finds or result.has(count) }
+
   @assemblage.filter(count => count.finds >= @min_finds)
 }
 
 pub fn Sifted.stray_finds(self) -> Int {
+  claim result == @assemblage.sum(count => if count.finds < @min_finds { count.finds } else { 0 })
+
+  // No find is lost or counted twice.
+  claim result + @without_strays().sum(count => count.finds)
+    == @assemblage.sum(count => count.finds)
+
   @assemblage.filter(count => count.finds < @min_finds).sum(count => count.finds)
 }
 
@@ -66,11 +75,57 @@ pub fn Chronology.gaps_of(self, sifted: Sifted) -> List<Span> {
   claim every year: Year { covers(result, year) == @is_in_gap(sifted, year) }
   claim occupation.are_apart(result)
 
-  counted = @spans_of(sifted.without_strays())
-  first_end = counted.map(span => span.last).min() else return []
-  last_start = counted.map(span => span.first).max() else return []
-  occupation.gaps(@spans_of(sifted.assemblage))
-    .filter(gap => first_end < gap.first and gap.last < last_start)
+  (all, counted) = (@spans_of(sifted.assemblage), @spans_of(sifted.without_strays()))
+  prove every year: Year {
+    (any span in counted { span.last < year }) == any count in sifted.assemblage {
+      count.finds >= sifted.min_finds
+        and @spans.get(count.style_id) is some(span)
+        and span.last < year
+    }
+  }
+
+  prove every year: Year {
+    (any span in counted { span.first > year }) == any count in sifted.assemblage {
+      count.finds >= sifted.min_finds
+        and @spans.get(count.style_id) is some(span)
+        and span.first > year
+    }
+  }
+
+  occupation.gaps_among(all, counted)
+}
+
+// Asking for more finds never adds a year to a site's periods, nor to its gaps.
+pub proof fn raising_min_finds_adds_no_year(
+  chronology: Chronology,
+  assemblage: [StyleCount],
+  lower: MinFinds,
+  higher: MinFinds,
+  year: Year,
+) {
+  require lower <= higher
+
+  spec lax = Sifted { assemblage, min_finds: lower }
+  spec strict = Sifted { assemblage, min_finds: higher }
+  claim if covers(chronology.periods_of(strict.without_strays()), year) {
+    covers(chronology.periods_of(lax.without_strays()), year)
+  }
+
+  claim if covers(chronology.gaps_of(strict), year) { covers(chronology.gaps_of(lax), year) }
+}
+
+// By default, nothing that was found is a stray, and every year between two periods is in a gap.
+pub proof fn default_sets_nothing_aside(
+  chronology: Chronology,
+  assemblage: [StyleCount],
+  year: Year,
+) {
+  require every count in assemblage { count.finds > 0 }
+
+  spec whole = Sifted { assemblage }
+  claim whole.without_strays() == assemblage and whole.stray_finds() == 0
+  claim covers(chronology.gaps_of(whole), year)
+    == covers(occupation.gaps(chronology.spans_of(assemblage)), year)
 }
 
 // The millionths that these finds put in a century: each one's share, by its own style's span.

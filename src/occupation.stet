@@ -69,6 +69,29 @@ pub fn gaps(spans: [Span]) -> List<Span> {
   between
 }
 
+// The gaps that come after one of the `counted` spans and before another.
+pub fn gaps_among(spans: [Span], counted: [Span]) -> List<Span> {
+  proved require every span in counted { spans.has(span) }
+  claim every year: Year {
+    covers(result, year)
+      == (not covers(spans, year)
+        and (any span in counted { span.last < year })
+        and (any span in counted { span.first > year }))
+  }
+
+  claim are_apart(result)
+
+  first_end = counted.map(span => span.last).min() else return []
+  last_start = counted.map(span => span.first).max() else return []
+  all = gaps(spans)
+  prove covers(spans, first_end) and covers(spans, last_start)
+  prove every gap in all {
+    not gap.first <= first_end <= gap.last and not gap.first <= last_start <= gap.last
+  }
+
+  all.filter(gap => first_end < gap.first and gap.last < last_start)
+}
+
 // The years that both lists cover, such as those in which two sites may both have been inhabited.
 pub fn shared_periods(ours: [Span], theirs: [Span]) -> List<Span> {
   claim every year: Year {

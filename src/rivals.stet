@@ -513,7 +513,8 @@ fn break_at(chronology: Chronology, sifted: Sifted, gap: Span) -> Break {
 
   proof styles_keep_clear(chronology, sifted.assemblage, gap)
   var between = Break { earlier_styles: [], later_styles: [] }
-  for count in sifted.without_strays() {
+  for count in sifted.assemblage {
+    if count.finds < sifted.min_finds { continue }
     span = chronology.spans.get(count.style_id) else continue
     edit side = if span.last < gap.first { between.earlier_styles } else { between.later_styles }
     side.push(count.style_id)
