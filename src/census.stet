@@ -243,6 +243,7 @@ fn tally_sites(
 
   var tallies = centuries.map(century => Tally { century, yeses: List.filled(compared.size, 0) })
   for at, assemblage in assemblages {
+    // Each century's tally is that of the sites so far.
     invariant tallies.size == centuries.size and every k in 0..centuries.size {
       tallies[k].is_of(Question { compared, century: centuries[k], min_years }, assemblages[..at])
     }

@@ -83,13 +83,11 @@ pub fn gaps_among(spans: [Span], counted: [Span]) -> List<Span> {
 
   first_end = counted.map(span => span.last).min() else return []
   last_start = counted.map(span => span.first).max() else return []
-  all = gaps(spans)
-  prove covers(spans, first_end) and covers(spans, last_start)
-  prove every gap in all {
-    not gap.first <= first_end <= gap.last and not gap.first <= last_start <= gap.last
-  }
 
-  all.filter(gap => first_end < gap.first and gap.last < last_start)
+  // So each gap is wholly on one side of both.
+  prove covers(spans, first_end) and covers(spans, last_start)
+
+  gaps(spans).filter(gap => first_end < gap.first and gap.last < last_start)
 }
 
 // The years that both lists cover, such as those in which two sites may both have been inhabited.
