@@ -118,6 +118,25 @@ def check_scattered(found):
 
     # This one has to look at every abandonment of every site.
     assert timed_get(f"/valley/abandonments?{query}&verdict=unopposed")["items"] == []
+    check_strays(found, query)
+
+
+def check_strays(found, query):
+    """The styles with even ids get a second find at each of their sites, so the rest are strays."""
+    again = """
+        insert into find (site_id, style_id, recorded_by, notes)
+          select site_id, style_id, recorded_by, notes from find where style_id % 2 = 0
+        """
+    subprocess.run(["psql", "-qX", os.environ["DATABASE_URL"], "-c", again], check=True)
+    reconnect()
+
+    strict = f"{query}&min_finds=2"
+    listed = timed_get(f"/valley/abandonments?{strict}")["items"]
+    assert listed == [call("GET", f"/sites/{site}/abandonments?{strict}") for site in range(1, 101)]
+    for one in listed:
+        assert one["stray_finds"] == sum(id % 2 for id in found[one["site"]["id"]])
+
+    assert timed_get(f"/valley/abandonments?{strict}&verdict=unopposed")["items"] == []
 
 
 def check_opposed(found):

@@ -87,6 +87,26 @@ def check_centuries(spans_by_chronology):
     assert [site["verdict"] for site in listed] == ["agreed"] * SITES
 
 
+def check_strays(site, spans_by_chronology):
+    """Every other style gets a second find, so the rest are strays among the periods that are left."""
+    worker = add_member("field_worker")
+    for style in call("GET", "/styles")["items"][::2]:
+        call("POST", f"/sites/{site}/finds", {"style_id": style["id"]}, worker)
+
+    compared = timed_get(f"/sites/{site}/abandonments?min_finds=2")
+    assert compared["stray_finds"] == STYLES // 2
+    assert timed_get("/valley/abandonments?min_finds=2")["items"] == [compared]
+    assert timed_get("/valley/abandonments?min_finds=1000")["items"] == []
+
+    for n, (id, spans) in enumerate(spans_by_chronology.items()):
+        inhabited = years_in(spans[::2])
+        empty = years_in([{"first": min(inhabited), "last": max(inhabited)}]) - years_in(spans)
+        dated = call("GET", f"/chronologies/{id}/sites/{site}?min_finds=2")
+        assert (years_in(dated["periods"]), years_in(dated["gaps"])) == (inhabited, empty)
+        listed = [gap for one in compared["abandonments"] for gap in one["readings"][n]["years"]]
+        assert years_in(listed) == empty
+
+
 def check_partial_rivals(sites):
     """These agree on the years, but each dates one style fewer, so the last covers the others."""
     author = add_member("researcher")
@@ -117,5 +137,7 @@ with serving():
     reconnect()
     check_answers(sites, spans_by_chronology)
     check_centuries(spans_by_chronology)
+    reconnect()
+    check_strays(sites[-1], spans_by_chronology)
     reconnect()
     check_partial_rivals(sites)
