@@ -75,7 +75,11 @@ pub fn Chronology.gaps_of(self, sifted: Sifted) -> List<Span> {
   claim every year: Year { covers(result, year) == @is_in_gap(sifted, year) }
   claim occupation.are_apart(result)
 
-  (all, counted) = (@spans_of(sifted.assemblage), @spans_of(sifted.without_strays()))
+  // With no strays, a search of the whole valley needn't look up every span twice.
+  all = @spans_of(sifted.assemblage)
+  if sifted.assemblage.all(count => count.finds >= sifted.min_finds) { return occupation.gaps(all) }
+
+  counted = @spans_of(sifted.without_strays())
   prove every year: Year {
     (any span in counted { span.last < year }) == any count in sifted.assemblage {
       count.finds >= sifted.min_finds
