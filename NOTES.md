@@ -17,7 +17,7 @@
 11. In every century, each site is counted under exactly one verdict, and each count is the number of sites that the century's list gives for it.
 12. A chronology says yes to a site in a century by its own dates alone. With `min_years` 1, its `sites` and `weight` are exactly those of its own summary.
 13. No dispute is hidden. Only a disputed entry can cover a disputed one, and a site has a style at issue in a century exactly if it's disputed there.
-14. Without `min_finds`, or with 1, no find is a stray, and no answer differs from one that knows nothing of strays.
+14. Without `min_finds`, or with 1, no find is set aside, and `stray_finds` is 0.
 15. Raising `min_finds` never adds a year to a site's periods, and never changes a weight.
 
 ## Other rules

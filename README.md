@@ -73,6 +73,10 @@ If Wari is found at Pampa too, only the short chronology has it abandoned, from 
     post "$ana" /sites/1/finds '{"style_id": 2}'
     curl -s "$api/valley/abandonments?verdict=disputed"
 
+That abandonment rests on one find of each style. So this lists nothing:
+
+    curl -s "$api/valley/abandonments?min_finds=2"
+
 ## The API
 Year -1 is 1 BCE, year 1 is 1 CE, and there is no year 0. A span includes its `first` and `last` years. Century 1 is the years 1 to 100, and century -1 is -100 to -1.
 
@@ -115,6 +119,12 @@ Finds whose style no compared chronology dates count for nothing in a verdict. `
 
 **A chronology that dates a plain ware can turn `disputed` into `unopposed`.** Once a compared chronology dates a ware, one that leaves it undated can't rule out a site that has it, in a century or an overlap. So if A says yes and B no, adding a third that dates the site's plain ware makes B's answer `unknown`. Choose just the other chronologies, with `?chronology=`, to see the dispute again.
 
+To set stray finds aside, add `?min_finds=`, from 1 (the default) to 1000, to `/chronologies/:id/sites/:site`, `/sites/:id/abandonments` or `/valley/abandonments`. Any other value gets 400. A style with fewer than that many finds at a site is a *stray* there:
+- It adds nothing to the site's `periods`, and is in neither of an abandonment's two groups of styles. Gaps, abandonments and `empty_under_all` lie between the periods that are left, and the valley's list and its `?verdict=` go by those.
+- Its finds are counted in `stray_finds`, whether or not they're dated. Each of those replies, or each item of the list, has that number, even if it's 0.
+- They're still finds, so `finds`, `undated_finds`, `ignored_finds`, `styles` and the weights in `centuries` count them as usual.
+- A site is still never shown as abandoned in a year that one of its finds could date from. So a stray's own years are left out of any gap, which may shorten it, split it in two or close it.
+
 Both of the valley's century routes take `?min_years=`, from 1 (the default) to 100. So `min_years=2` keeps a style that begins in 300 from putting a site in century 3. Of a site in a century, a chronology says:
 - `yes` if the site's periods have at least that many different years in the century, consecutive or not. Its reading has those `years`, and the others have `[]`.
 - Otherwise `no`, if it dates something at the site, and every style there that any compared chronology dates.
@@ -150,7 +160,8 @@ These are proved of the calculations, for any chronologies and finds that they'r
 - For a find, a site and the whole valley, the weights in all centuries, plus the undated finds, add up to exactly the number of finds. The centuries run from the first that a find reaches to the last, with none skipped or repeated.
 - A century's weight is the sum of each find's share of it. That share is within a millionth of its exact fraction, and is zero exactly if the find's span misses that century.
 - The valley's summary counts a site in a century once if one of its finds could date from then, and otherwise not at all.
-- A site's periods are exactly the years that its dated finds allow, and its gaps are exactly the years between those.
+- A site's periods are exactly the years that its dated finds allow, apart from strays. Its gaps are exactly the years between those periods that none of its finds allows, not even a stray.
+- A site's stray finds are exactly those of the styles that have fewer than `min_finds`, and no stray is in either group of an abandonment. With `min_finds` 1 there are none. Raising it never adds a year to a site's periods or gaps.
 - Every gap under every compared chronology is in a listed abandonment, and every abandonment is a gap under one of them. One gap may be in several. A chronology says yes to one exactly if it dates all of its styles and has a gap between the two groups, and no exactly if it dates some of each group and has no such gap.
 - No listed abandonment covers another, and one is only left out if a listed one covers it. Those that stay are unchanged and keep their order. Only a `disputed` one covers a `disputed` one.
 - A site's answers in a century, their years, its verdict and its styles at issue are exactly as described above. A yes goes by that chronology's dates alone, and a site has a style at issue exactly if it's disputed.
@@ -178,6 +189,7 @@ These are only tested:
 - Reading the right rows for the calculations, choosing the chronologies to compare, and putting the results in replies. That includes the lists of sites by century, year and neighborhood. The public routes that show, date or compare sites are checked against a plain model (src/model.tests), on random surveys that change as the test runs.
 - That the valley's lists keep the right sites and fill their pages, and so have as many sites as `/valley/centuries` counts. A list is read in batches of sites, so during fieldwork it may show each site as it was at a slightly different moment.
 - That `ignored_finds` adds up both sites of an overlap, or all of the valley's, and that entering such finds changes no answer or verdict.
+- That `min_finds` changes no weight, no count but `stray_finds`, and no other route.
 - That no public reply changes when a field worker moves a site within its area or writes other notes.
 - That two styles, sites or chronologies don't get the same name.
 - That a token signs in the right member until it's replaced or revoked, and that each role is held to its own work.
