@@ -155,30 +155,44 @@ The other routes take `Authorization: Bearer TOKEN`. A field with `?` may be lef
 Account 1's token is ADMIN_TOKEN, so those last two refuse it with 409. To end that token, change the setting and restart.
 
 ## What's proved, and what's tested
-These are proved of the calculations, for any chronologies and finds that they're given:
-- A chronology says yes to two sites exactly if it alone allows them both some year, and it lists exactly those years. Otherwise it says no exactly if it dates something at both sites, and every style there that a compared chronology does.
-- For a find, a site and the whole valley, the weights in all centuries, plus the undated finds, add up to exactly the number of finds. The centuries run from the first that a find reaches to the last, with none skipped or repeated.
-- A century's weight is the sum of each find's share of it. That share is within a millionth of its exact fraction, and is zero exactly if the find's span misses that century.
-- The valley's summary counts a site in a century once if one of its finds could date from then, and otherwise not at all.
-- A site's periods are exactly the years that its dated finds allow, apart from strays. Its gaps are exactly the years between those periods that none of its finds allows, not even a stray.
-- A site's stray finds are exactly those of the styles that have fewer than `min_finds`, and no stray is in either group of an abandonment. With `min_finds` 1 there are none. Raising it never adds a year to a site's periods or gaps.
-- Every gap under every compared chronology is in a listed abandonment, and every abandonment is a gap under one of them. One gap may be in several. A chronology says yes to one exactly if it dates all of its styles and has a gap between the two groups, and no exactly if it dates some of each group and has no such gap.
-- No listed abandonment covers another, and one is only left out if a listed one covers it. Those that stay are unchanged and keep their order. Only a `disputed` one covers a `disputed` one.
-- A site's answers in a century, their years, its verdict and its styles at issue are exactly as described above. A yes goes by that chronology's dates alone, and a site has a style at issue exactly if it's disputed.
-- In each century of `/valley/centuries`, every site is counted under exactly one verdict. The counts of verdicts, yeses and styles at issue are exactly those of the sites' own answers, and the styles are in the order given above. The centuries have the range given above, with none skipped or repeated.
-- A chronology's weight there is that of its own summary, and with `min_years` 1, so is its number of sites.
-- A year is in `empty_under_all` exactly if there's a chronology to compare and each has the site in a gap that year. Its spans are in order, with at least a year between them.
-- A site's ignored finds are exactly those that no compared chronology dates.
+These are proved of the calculations, for any chronologies and finds that they're given.
+
+Years and areas:
 - A span's length and the years next to it skip year zero, and each year is in one century of 100 years.
-- Each verdict is given exactly as the table says.
 - A site's area contains it, is 0.05° a side, and would be the same wherever in that area the site was.
 
-Those proofs start from rows that have been read, and end before the reply is put together. They cover the calls that return.
+Under one chronology:
+- For a find, a site and the whole valley, the weights in all centuries, plus the undated finds, add up to exactly the number of finds. The centuries run from the first that a find reaches to the last, with none skipped or repeated.
+- A century's weight is the sum of each find's share of it. That share is within a millionth of its exact fraction, and is zero exactly if the find's span misses that century.
+- The valley's summary counts a site in a century once if one of its dated finds could be from then, and otherwise not at all.
+- A site's periods are exactly the years in the spans of its finds, apart from strays. Its gaps are exactly the years between those periods that are in no find's span, not even a stray's. An undated find has no span, so it can't close a gap.
+
+Strays:
+- `stray_finds` counts exactly the finds of the styles that have fewer than `min_finds` at the site. With `min_finds` 1, it's 0.
+- No stray is among the styles before or after an abandonment.
+- Raising `min_finds` never adds a year to a site's periods or gaps.
+
+Comparing chronologies:
+- Each verdict is given exactly as the table says.
+- A chronology says that two sites overlap exactly if its own dates give them a year in common, and it lists exactly those years. Otherwise it says no exactly if it dates something at both sites, and every style there that a compared chronology does.
+- Every gap under every compared chronology is in at least one listed abandonment, and every abandonment has a gap under at least one of them.
+- A chronology says yes to an abandonment exactly if it dates all of the styles before and after it, and has a gap between those two groups. It says no exactly if it dates some of each group and has no such gap.
+- No listed abandonment covers another, and one is only left out if a listed one covers it. Only a `disputed` one covers a `disputed` one.
+- A year is in `empty_under_all` exactly if there's a chronology to compare and each has the site in a gap that year. Its spans are in order, with at least a year between them.
+- A site's `ignored_finds` counts exactly the finds that no compared chronology dates.
+
+Comparing them across the valley:
+- A site's answers in a century, their years, its verdict and its styles at issue are exactly as "The API" describes. A yes goes by that chronology's dates alone, and a site has a style at issue exactly if it's disputed.
+- `/valley/centuries` runs from the first century that a find reaches under any compared chronology to the last, with none skipped or repeated.
+- In each of those centuries, every site is counted under exactly one verdict. The counts of verdicts, yeses and styles at issue are exactly those of the sites' own answers. The styles at issue at most sites come first, and then the lowest ids.
+- A chronology's weight in each is that of its own summary. With `min_years` 1, so is its number of sites.
+
+Those proofs start from rows that have been read, and end before the reply is put together. They don't promise a reply, since a very large request can run out of time or memory.
 
 This is proved of every route, including any that's added later:
 - Only a route that needs a token can reach a location or a note. Any other can read only the id, name and area of a site, and the id, site and style of a find, so neither its replies nor its refusals can tell more.
 
-That relies on the server library to check the token, and to hold a statement to the columns that it was given, which `stet test` checks against the schema. It doesn't cover what a member's route writes into the public columns, or how long a reply takes.
+That proof relies on the server library to check the token, and to keep each SQL query to the columns that it's allowed, which `stet test` checks against the schema. It doesn't cover what a member's route stores where the public can read it, such as a site's name, or what a reply's timing might tell.
 
 The database checks these on every write, so they hold at run time and aren't proved:
 - A site's stored area is the one that its location is in.
@@ -186,7 +200,8 @@ The database checks these on every write, so they hold at run time and aren't pr
 - A published chronology doesn't change, except to be withdrawn.
 
 These are only tested:
-- Reading the right rows for the calculations, choosing the chronologies to compare, and putting the results in replies. That includes the lists of sites by century, year and neighborhood. The public routes that show, date or compare sites are checked against a plain model (src/model.tests), on random surveys that change as the test runs.
+- Reading the right rows for the calculations, choosing the chronologies to compare, passing on `min_finds` and `min_years`, and putting the results in replies. That includes the lists of sites by century, year and neighborhood. The public routes that show, date or compare sites are checked against a plain model (src/model.tests), on random surveys that change as the test runs.
+- The order of a site's abandonments.
 - That the valley's lists keep the right sites and fill their pages, and so have as many sites as `/valley/centuries` counts. A list is read in batches of sites, so during fieldwork it may show each site as it was at a slightly different moment.
 - That `ignored_finds` adds up both sites of an overlap, or all of the valley's, and that entering such finds changes no answer or verdict.
 - That `min_finds` changes no weight, no count but `stray_finds`, and no other route.
