@@ -1,7 +1,7 @@
 # Notes
 
 ## Open questions
-- **May a site be shown as abandoned in years that only a stray find could date from?** Here it isn't. The ticket for `min_finds` has gaps follow from the periods that are left, but strays are still finds, and it doesn't lift rule 5. So a stray's years are in neither a period nor a gap. Take two finds of Salinar (-50 to 50), one of Gallinazo (201 to 300) and two of Wari (601 to 700). With `min_finds=2` there's one abandonment, Salinar before Wari, for 51 to 200 and 301 to 600, and not for 51 to 600. If strays fill all of the years between, that chronology has no gap there and says no. To have the whole of 51 to 600, rule 5 would have to leave strays out.
+None.
 
 ## Rules that must always hold
 1. Two sites are never called possible contemporaries unless one chronology, by itself, has them both in the same year.
@@ -23,7 +23,7 @@
 ## Other rules
 - A find is one entry of one style, and weighs one however many sherds it has. Its weight is spread evenly over its span's years, and is given to six places. Its running total is rounded down at the end of each century, so thirds are 0.333333, 0.333333 and 0.333334.
 - A chronology may leave styles undated. Their finds add nothing to a site's periods, so a gap is only as sure as the site's `undated_finds` is small.
-- A style is a stray at a site if it has fewer than `min_finds` finds there, whether or not it's dated. It adds nothing to the site's periods, and is in neither group of an abandonment. Its finds count in `stray_finds`, and still in every other count and weight.
+- A style is a stray at a site if it has fewer than `min_finds` finds there, whether or not it's dated. It adds nothing to the site's periods, and is in neither group of an abandonment. The years that only it could date from are in neither a period nor a gap, even where that leaves a dispute. Its finds count in `stray_finds`, and still in every other count and weight.
 - An abandonment is a gap of at least one year between two of a site's periods, in which none of its finds could have been made, not even a stray. The years before the first period and after the last aren't one.
 - Across chronologies, an abandonment is known by the styles before and after it. A rival says yes if it dates them all and has a gap between the two groups. It says no if it dates some of each group and has no such gap.
 - An abandonment is left out if another covers it. That one has each of its gaps under the same chronology, a yes or a no from every chronology that gives it either, and a no from every chronology that gives it a no. So some gaps are listed twice. The entries that stay are in the order of the first chronology that shows each, and then of their years.
