@@ -529,6 +529,47 @@ test "a name is refused exactly if another of its kind has it, however each is s
   })
 }
 
+// ## Coordinates in public text
+
+fn is_refused_for(reply: Reply, field: Str, why: Str) -> Bool {
+  reply.status() == 400 and reply.text_at("field") == field and reply.text_at("error").contains(why)
+}
+
+test "a name that has a coordinate is refused" {
+  with_server(() => {
+    (ana, rosa) = (field_worker("ana"), researcher("rosa"))
+    (pampa, moche) = (add_site(ana, "Pampa"), add_style(ana, "Moche"))
+    listed = anonymous().get("/sites").body
+    for reply in [
+      ana.post("/sites", site_body("Huaca -8.134900, -78.990800", 0, 0)),
+      ana.put("/sites/{pampa}", site_body("Huaca 8.1349 S", 0, 0)),
+      post_style("Ware 78.9908"),
+      publish(rosa, "Ware 78.9908", [(moche, 1, 9)]),
+    ] {
+      expect is_refused_for(reply, "name", "coordinate")
+    }
+
+    expect anonymous().get("/sites").body == listed
+    expect ana.post("/sites", site_body("PV23-1.125", 0, 0)).status() == 201
+  })
+}
+
+test "a source that has a coordinate is refused, but it may have a DOI" {
+  with_server(() => {
+    rosa = researcher("rosa")
+    styles = [(add_style(rosa, "Moche"), 1, 9)]
+    for source in [
+      "C14 from Pampa, -8.134900, -78.990800",
+      "doi:10.1017/laq.2019.1234 at -8.1349",
+    ] {
+      expect is_refused_for(publish(rosa, "Long", styles, source), "source", "coordinate")
+    }
+
+    cited = "doi:10.1017/laq.2019.1234, pp. 12-30, for 2.500 to 1.800 a.C."
+    expect publish(rosa, "Long", styles, cited).status() == 201
+  })
+}
+
 // ## Dating under one chronology
 
 fn with_survey(scene: fn()) {
