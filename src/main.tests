@@ -7,7 +7,7 @@ import tasks
 import unicode
 import server/access_test { Customer }
 import server/db { Schema }
-import server/scenarios { Reply, anonymous }
+import server/scenarios { Reply, TestClient, anonymous }
 import server/test_db
 import server/two_worlds
 import ./fieldwork
@@ -567,6 +567,77 @@ test "a source that has a coordinate is refused, but it may have a DOI" {
 
     cited = "doi:10.1017/laq.2019.1234, pp. 12-30, for 2.500 to 1.800 a.C."
     expect publish(rosa, "Long", styles, cited).status() == 201
+  })
+}
+
+// What may come just before a number. None of these leaves it inside a DOI.
+const lead_ins: [Str] = [
+  "",
+  "Huaca ",
+  "Ñ",
+  "(",
+  "lat=",
+  "1.",
+  "10./",
+  "10.1 /",
+  "10.1x/",
+  "11.5/",
+  "10,17/",
+  "10.1017/laq.2019.1234 ",
+  "https://doi.org/10.5/1.23456\u{a0}",
+  "10.1/a (10.2307/2.971234) ",
+]
+
+const endings: [Str] = ["", "°S", ".", ")", " S", " 10.1017/laq.2019.1234", ";doi:10.1017/laq"]
+
+// Sends a text as each kind of name. The replies are for a style, a chronology, a new site, and
+// then site 1, once the new one is removed. Style 1 has to exist too.
+fn send_as_each_name(worker: TestClient, author: TestClient, name: Str) -> List<Reply> {
+  added = worker.post("/sites", site_body(name, 0, 0))
+  if added.status() == 201 {
+    expect worker.delete("/sites/{added.int_at("id")}").status() == 204
+  }
+
+  renamed = worker.put("/sites/1", site_body(name, 0, 0))
+  [post_style(name), publish(author, name, [(1, 1, 9)]), added, renamed]
+}
+
+test "wherever a member writes a number, the public reads it only if it has under four places" (
+  seed: u64,
+) {
+  set_time_limit(5m)
+  with_server(() => {
+    (ana, rosa) = (field_worker("ana"), researcher("rosa"))
+    (site, style) = (add_site(ana, "Pampa"), add_style(ana, "Moche"))
+    var rng = random.new(seed)
+    for places in 1..=7 {
+      number = "{rng.between(-179, 179)}.{rng.below(Int(10).pow(places)).zero_pad(places)}"
+      text = "{lead_ins[rng.below(lead_ins.size)]}{number}{endings[rng.below(endings.size)]}"
+      for reply in send_as_each_name(ana, rosa, text) {
+        expect if places < 4 {
+          reply.status() is 200 | 201
+        } else {
+          is_refused_for(reply, "name", "coordinate")
+        }
+      }
+
+      cited = publish(rosa, "Cited {places}", [(style, 1, 9)], "10.1017/laq\n{text}")
+      expect if places < 4 {
+        cited.status() == 201
+      } else {
+        is_refused_for(cited, "source", "coordinate")
+      }
+
+      // Only members read these.
+      account = json.object().put("name", text).put("role", "admin").finish()
+      expect admin().post("/accounts", account).status() == 201
+      expect ana.post("/sites", site_body("Site {places}", 0, 0, text)).status() == 201
+      expect post_find(ana, site, style, text).status() == 201
+
+      for path in ["/styles", "/sites", "/chronologies"] {
+        expect anonymous().get(path).contains("{text}\"") == (places < 4)
+      }
+    }
   })
 }
 
