@@ -1,7 +1,7 @@
 # Notes
 
 ## Open questions
-None.
+- **Should `-10.1349/-77.9908` be refused in a name or a source?** Here it isn't, since a DOI "runs from `10.`, some digits and a slash", whatever comes before that. It only matters for sites between 10° and 11° of latitude, as some in Peru are. If a DOI couldn't follow a minus sign, that would be refused, but so would `doi-10.1017/laq`.
 
 ## Rules that must always hold
 1. Two sites are never called possible contemporaries unless one chronology, by itself, has them both in the same year.
@@ -39,6 +39,7 @@ None.
 - A summary runs from the first century that a find reaches to the last, including the empty ones between.
 - A revision of a chronology is published under a new name. A withdrawn one can still be read and chosen, and can't be restored.
 - Names of styles, sites and chronologies are unique whatever their case, their kind of spaces, any invisible characters and how their accents were typed. An accent itself counts, so "Virú" and "Viru" are two names. Twins that an older build or an import stored are kept.
+- A site whose stored name would now be refused has to be given another when it's corrected. An account's name isn't public, so only its length and the spaces at its ends are checked.
 - A style can't be renamed, merged or removed. So finds under a misspelled style stay undated until each is removed and entered again.
 - Any field worker may correct or remove any site or find, but a site can't be removed while it has finds. `PUT` replaces a site's notes too.
 - Years run from -20000 to 20000. A location is in degrees, with up to six places. Neighbors aren't found across longitude 180.

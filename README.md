@@ -150,7 +150,10 @@ The other routes take `Authorization: Bearer TOKEN`. A field with `?` may be lef
 | Admin | `GET /accounts`, `POST /accounts` | `name`, `role` (`field_worker`, `researcher` or `admin`) |
 | Admin | `POST /accounts/:id/token`, `DELETE /accounts/:id/token` | |
 
-**Field workers: a site's name is public, and can give its place away.** The service can't detect a name such as "Cerro Blanco summit", so keep landmarks and directions in the site's notes.
+**Names and sources are public, and can give a site's place away.** So a chronology's `source`, or the `name` of a site, style or chronology, gets 400 if it has a digit, a point and four digits in a row, as `-8.1349` does, outside a DOI. The reply's `field` says which. A DOI runs from `10.`, some digits and a slash, up to the next space. That rule has limits:
+- Other ways of writing a place get through, such as `8,1349`, degrees and minutes, UTM or "Cerro Blanco summit". So does `-10.1349/-77.9908`, which has the form of a DOI. Keep landmarks and directions in the site's notes.
+- Names and sources that were stored before the rule are still shown. A site can be renamed, but a style or a chronology can't be changed.
+- A small correction that changes a site's area hints that the site is near the edge.
 
 Account 1's token is ADMIN_TOKEN, so those last two refuse it with 409. To end that token, change the setting and restart.
 

@@ -11,8 +11,9 @@ import server/row
 import server/row_ids { Id }
 import server/verbs { Verbs }
 import ./access { Chronologies, Researcher }
+import ./coordinates
 import ./dating { Chronology }
-import ./names { Name }
+import ./names { PublicName }
 import ./styles
 import ./years { Span }
 
@@ -82,9 +83,13 @@ fn show_chronology(_: Anyone, edit tx: Tx, id: Int) -> WithStyles {
   WithStyles { publication: format.Flat(find(edit tx, id)), styles: spans_in(edit tx, id) }
 }
 
-type Source = Text where it.char_count() <= 2000
+type Source = Text
+  where it.char_count() <= 2000,
+    not coordinates.appear_in(it),
+    "is public, so it can't have what looks like a coordinate: a digit, a point and four digits"
+
 type StyleSpans = List<StyleSpan> where 1 <= it.size <= 200, "must have 1 to 200 styles"
-data NewChronology is Json { name: Name, source: Source = "", styles: StyleSpans }
+data NewChronology is Json { name: PublicName, source: Source = "", styles: StyleSpans }
 data SpanRow is Row { chronology_id: Id<Chronologies>, span: StyleSpan }
 
 fn publish(author: Researcher, edit tx: Tx, new: NewChronology) -> Created<Publication> {

@@ -4,10 +4,17 @@ import sql { Row }
 import unicode
 import server/db { Tx }
 import ./access
+import ./coordinates
 
 pub type Name = Text
   where 1 <= it.char_count() <= 200 and it == unicode.trim(it),
     "must be 1 to 200 characters, with no space at either end"
+
+// Anyone can read the name of a style, a site or a chronology. One that's already stored needn't
+// fit this type, so read it as a Text.
+pub type PublicName = Name
+  where not coordinates.appear_in(it),
+    "is public, so it can't have what looks like a coordinate: a digit, a point and four digits"
 
 // Notes often say how to get to a site, so only members are shown them.
 pub type Notes = Text where it.char_count() <= 5000, "must be at most 5000 characters"
@@ -29,7 +36,7 @@ pub type Kind = style | site | chronology
 pub Kind is Row
 
 // Fails with 409 if another of that kind has the name.
-pub fn reserve(edit tx: Tx, kind: Kind, name: Name) {
+pub fn reserve(edit tx: Tx, kind: Kind, name: PublicName) {
   added = tx.execute_and_count("""
     insert into {access.taken_names()} (kind, key, holders) values ({kind}, {key_of(name)}, 1)
     on conflict do nothing
@@ -46,7 +53,7 @@ pub fn release(edit tx: Tx, kind: Kind, name: Str) {
   tx.execute("delete from {taken} where holders = 0")
 }
 
-pub fn rename(edit tx: Tx, kind: Kind, from: Str, to: Name) {
+pub fn rename(edit tx: Tx, kind: Kind, from: Str, to: PublicName) {
   if key_of(from) == key_of(to) { return }
   release(edit tx, kind, from)
   reserve(edit tx, kind, to)

@@ -10,7 +10,7 @@ import server/row_ids { Id }
 import server/verbs { Verbs }
 import ./access { FieldWorker, PublicSite, Sites }
 import ./grid { Area, Location }
-import ./names { Name, Notes }
+import ./names { PublicName, Notes }
 
 pub fn add_routes(edit router: http.Router<Text>) {
   router.read("GET /sites", list_sites)
@@ -51,7 +51,7 @@ fn show_record(member: SignedIn<Text>, edit tx: Tx, id: Int) -> Record {
   error.found(tx.find<Record>(access.sites_for_member(member), id))
 }
 
-data NewSite is Json { name: Name, location: Location, notes: Notes = "" }
+data NewSite is Json { name: PublicName, location: Location, notes: Notes = "" }
 
 fn add_site(worker: FieldWorker, edit tx: Tx, new: NewSite) -> Created<Record> {
   names.reserve(edit tx, :site, new.name)

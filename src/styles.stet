@@ -9,7 +9,7 @@ import server/row
 import server/row_ids { Id }
 import server/verbs { Verbs }
 import ./access { Styles }
-import ./names { Name }
+import ./names { PublicName }
 
 pub fn add_routes(edit router: http.Router<Text>) {
   router.read("GET /styles", list_styles)
@@ -22,7 +22,7 @@ fn list_styles(_: Anyone, paging: owned.Wanted<200>) -> Page<Style> {
   db.page<Style>(access.styles(), "id", paging.page())
 }
 
-data NewStyle is Json { name: Name }
+data NewStyle is Json { name: PublicName }
 
 fn add_style(member: SignedIn<Text>, edit tx: Tx, new: NewStyle) -> Created<Style> {
   names.reserve(edit tx, :style, new.name)
