@@ -16,7 +16,7 @@ import ./model
 import ./scenes {
   add_site, add_style, admin, admin_token, enter_pampa, enter_strays, enter_survey, enter_valley,
   field_worker, post_find, publish, publish_a_to_c, publish_a_to_g, researcher, site_body,
-  with_token,
+  site_body_without_notes, with_token,
 }
 import ./weights { Weight }
 
@@ -176,6 +176,21 @@ test "a correction replaces a site's name, location and notes, and no other site
     expect ana.get("/sites/1/record").body
       == `{"id":1,"name":"Cerro","location":{"latitude":-8.120000,"longitude":-78.970000},"notes":""}`
     expect ana.get("/sites/2/record").body == other.body
+  })
+}
+
+test "a correction that leaves the notes out keeps them, and empty notes clear them" {
+  with_server(() => {
+    (ana, notes) = (field_worker("ana"), "Looted on the north side")
+    _ = ana.post("/sites", site_body("Huaca", -8.13, -78.99, notes))
+    corrected = ana.put("/sites/1", site_body_without_notes("Cerro", -8.12, -78.97))
+    expect corrected.text_at("name") == "Cerro" and corrected.text_at("notes") == notes
+    expect ana.get("/sites/1/record").body == corrected.body
+
+    cleared = site_body("Cerro", -8.12, -78.97, notes: "")
+    expect ana.put("/sites/1", cleared.replace(`""`, "null")).status() == 400
+    expect ana.put("/sites/1", cleared).text_at("notes") == ""
+    expect ana.get("/sites/1/record").text_at("notes") == ""
   })
 }
 

@@ -29,6 +29,10 @@ pub fn site_body(name: Str, latitude: Latitude, longitude: Longitude, notes: Str
   json.object().put("name", name).put("location", location).put("notes", notes).finish()
 }
 
+pub fn site_body_without_notes(name: Str, latitude: Latitude, longitude: Longitude) -> Text {
+  json.object().put("name", name).put("location", Location { latitude, longitude }).finish()
+}
+
 pub fn add_site(
   worker: TestClient,
   name: Str,
