@@ -194,6 +194,54 @@ test "a correction that leaves the notes out keeps them, and empty notes clear t
   })
 }
 
+type SiteWork = correct_with_notes | correct_without_notes | add_find
+
+test "whatever is done to two sites, each has the last notes that were accepted for it" (
+  seed: u64,
+) {
+  set_time_limit(5m)
+  with_server(() => {
+    ana = field_worker("ana")
+    style = add_style(ana, "Moche")
+    site_names: [Str] = ["Huaca", "Pampa", "Cerro"]
+    var rng = random.new(seed), notes_by_site = Map<Int, Text>()
+    notes_by_site[ana.post("/sites", site_body("Huaca", 0, 0, "Looted")).int_at("id")] = "Looted"
+    notes_by_site[ana.post("/sites", site_body_without_notes("Pampa", 0, 0)).int_at("id")] = ""
+
+    for step in 0..12 {
+      // The other site may have this name, and then a correction is refused.
+      (id, name) = (rng.between(1, 2), site_names[rng.below(site_names.size)])
+      notes = if rng.below(4) == 0 { "" } else { "Visit {step}" }
+      match SiteWork.all[rng.below(SiteWork.all.size)] {
+        :correct_with_notes => {
+          reply = ana.put("/sites/{id}", site_body(name, 1, 1, notes))
+          if reply.status() == 200 { notes_by_site[id] = notes }
+        }
+        :correct_without_notes => _ = ana.put("/sites/{id}", site_body_without_notes(name, 2, 2))
+        :add_find => _ = post_find(ana, id, style, notes)
+      }
+
+      for site, expected in notes_by_site {
+        expect ana.get("/sites/{site}/record").text_at("notes") == expected
+      }
+    }
+  })
+}
+
+test "a correction without notes doesn't undo notes that are sent at the same time" {
+  with_server(() => {
+    workers = [field_worker("ana"), field_worker("ben")]
+    _ = workers[0].post("/sites", site_body("Huaca", 0, 0, "Intact"))
+    bodies = [site_body("Huaca", 0, 0, "Looted"), site_body_without_notes("Huaca", 1, 1)]
+    statuses = simulate(
+      only: [],
+      () => tasks.map_index(2, i => workers[i].put("/sites/1", bodies[i]).status()),
+    )
+    expect statuses == [200, 200]
+    expect workers[0].get("/sites/1/record").text_at("notes") == "Looted"
+  })
+}
+
 test "the database refuses a site whose cell isn't the one that its location is in" {
   with_server(() => {
     _ = add_site(field_worker("ana"), "Huaca", -8.13, -78.99)
