@@ -19,6 +19,7 @@
 13. No dispute is hidden. Only a disputed entry can cover a disputed one, and a site has a style at issue in a century exactly if it's disputed there.
 14. Without `min_finds`, or with 1, no find is set aside, and `stray_finds` is 0.
 15. Raising `min_finds` never adds a year to a site's periods, and never changes a weight.
+16. A site's notes only change when I send notes.
 
 ## Other rules
 - A find is one entry of one style, and weighs one however many sherds it has. Its weight is spread evenly over its span's years, and is given to six places. Its running total is rounded down at the end of each century, so thirds are 0.333333, 0.333333 and 0.333334.
@@ -41,7 +42,7 @@
 - Names of styles, sites and chronologies are unique whatever their case, their kind of spaces, any invisible characters and how their accents were typed. An accent itself counts, so "Virú" and "Viru" are two names. Twins that an older build or an import stored are kept.
 - A site whose stored name would now be refused has to be given another when it's corrected. An account's name isn't public, so only its length and the spaces at its ends are checked.
 - A style can't be renamed, merged or removed. So finds under a misspelled style stay undated until each is removed and entered again.
-- Any field worker may correct or remove any site or find, but a site can't be removed while it has finds. `PUT` replaces a site's notes too.
+- Any field worker may correct or remove any site or find, but a site can't be removed while it has finds. A `notes` of `null` gets 400.
 - Years run from -20000 to 20000. A location is in degrees, with up to six places. Neighbors aren't found across longitude 180.
 - A chronology has up to 200 styles, and a comparison up to 20 chronologies. If more than 20 are current, the reader has to choose.
 - A name has up to 200 characters, a source 2,000 and notes 5,000. One address gets 30 valley summaries a minute, counting `/valley/centuries` and each chronology's own together.

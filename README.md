@@ -150,6 +150,8 @@ The other routes take `Authorization: Bearer TOKEN`. A field with `?` may be lef
 | Admin | `GET /accounts`, `POST /accounts` | `name`, `role` (`field_worker`, `researcher` or `admin`) |
 | Admin | `POST /accounts/:id/token`, `DELETE /accounts/:id/token` | |
 
+A `PUT` that leaves `notes` out keeps the site's notes, and `"notes": ""` clears them.
+
 **Names and sources are public, and can give a site's place away.** So a chronology's `source`, or the `name` of a site, style or chronology, gets 400 if it has a digit, a point and four digits in a row, as `-8.1349` does, outside a DOI. The reply's `field` says which. A DOI runs from `10.`, some digits and a slash, up to the next space. That rule has limits:
 - Other ways of writing a place get through, such as `8,1349`, degrees and minutes, UTM or "Cerro Blanco summit". So does `-10.1349/-77.9908`, which has the form of a DOI. Keep landmarks and directions in the site's notes.
 - Names and sources that were stored before the rule are still shown. A site can be renamed, but a style or a chronology can't be changed.
@@ -209,6 +211,8 @@ These are only tested:
 - That `ignored_finds` adds up both sites of an overlap, or all of the valley's, and that entering such finds changes no answer or verdict.
 - That `min_finds` changes no weight, no count but `stray_finds`, and no other route.
 - That no public reply changes when a field worker moves a site within its area or writes other notes.
+- That a site's notes only change when notes are sent.
+- That names and sources with a coordinate are refused.
 - That two styles, sites or chronologies don't get the same name.
 - That a token signs in the right member until it's replaced or revoked, and that each role is held to its own work.
 

@@ -51,16 +51,18 @@ fn show_record(member: SignedIn<Text>, edit tx: Tx, id: Int) -> Record {
   error.found(tx.find<Record>(access.sites_for_member(member), id))
 }
 
-data NewSite is Json { name: PublicName, location: Location, notes: Notes = "" }
+// If `notes` is left out, a new site has none, and a corrected one keeps its own.
+data NewSite { name: PublicName, location: Location, notes: Notes? }
+NewSite is Json { null_is_none = false }
 
 fn add_site(worker: FieldWorker, edit tx: Tx, new: NewSite) -> Created<Record> {
   names.reserve(edit tx, :site, new.name)
-  (location, cell) = (new.location, new.location.cell())
+  (location, cell, notes) = (new.location, new.location.cell(), new.notes else "")
   Created(row.required(tx.execute_one<Record>("""
     insert into {access.sites_for_field_worker(worker)}
       (name, notes, latitude, longitude, cell_row, cell_column)
     values
-      ({new.name}, {new.notes}, {location.latitude}, {location.longitude}, {cell.row}, {cell.column})
+      ({new.name}, {notes}, {location.latitude}, {location.longitude}, {cell.row}, {cell.column})
     returning *
     """)))
 }
@@ -70,7 +72,7 @@ fn correct_site(worker: FieldWorker, edit tx: Tx, id: Int, new: NewSite) -> Reco
   (location, cell) = (new.location, new.location.cell())
   error.found(tx.execute_one<Record>("""
     update {access.sites_for_field_worker(worker)}
-    set name = {new.name}, notes = {new.notes},
+    set name = {new.name}, notes = coalesce({new.notes}, notes),
       latitude = {location.latitude}, longitude = {location.longitude},
       cell_row = {cell.row}, cell_column = {cell.column}
     where id = {id}
