@@ -14,9 +14,9 @@ import ./fieldwork
 import ./grid { Latitude, Longitude }
 import ./model
 import ./scenes {
-  add_site, add_style, admin, admin_token, enter_pampa, enter_strays, enter_survey, enter_valley,
-  field_worker, post_find, publish, publish_a_to_c, publish_a_to_g, researcher, site_body,
-  site_body_without_notes, with_token,
+  add_site, add_style, admin, admin_token, enter_moche_sites, enter_pampa, enter_strays,
+  enter_survey, enter_valley, field_worker, post_find, publish, publish_a_to_c, publish_a_to_g,
+  publish_moche_rivals, researcher, site_body, site_body_without_notes, with_token,
 }
 import ./weights { Weight }
 
@@ -1441,6 +1441,50 @@ test "min_finds is from 1 to 1000" {
         expect anonymous().get("{path}?min_finds={bad}").status() == 400
       }
     }
+  })
+}
+
+// ## A rival that dates just what comes between
+
+fn with_moche_sites(scene: fn()) {
+  with_server(() => {
+    enter_moche_sites()
+    publish_moche_rivals()
+    scene()
+  })
+}
+
+test "an abandonment is disputed if a rival fills all of its years, even with a stray" {
+  with_moche_sites(() => {
+    pampa = pampa_under("AB")
+    expect entries(pampa) == ["[1] [4] disputed: yes no"]
+    expect column(pampa, "abandonments.0.readings", "years") == [`[{"first":51,"last":600}]`, "[]"]
+    expect pampa.int_at("ignored_finds") == 0 and pampa.json_at("empty_under_all") == "[]"
+    for query in ["", "min_finds=2"] {
+      expect entries(get_under("AB", "/sites/2/abandonments", query)) == entries(pampa)
+    }
+
+    expect site_names(get_under("AB", "/valley/abandonments", "verdict=disputed")) == "Pampa Cerro"
+    expect site_names(get_under("AB", "/valley/abandonments", "verdict=unopposed")) == ""
+  })
+}
+
+test "a rival that leaves one year open doesn't dispute an abandonment" {
+  with_moche_sites(() => {
+    expect entries(pampa_under("AC")) == ["[1] [4] unopposed: yes unknown"]
+    agreed = pampa_under("AD")
+    expect entries(agreed) == ["[1] [4] agreed: yes yes"]
+    expect column(agreed, "abandonments.0.readings", "years")
+      == [`[{"first":51,"last":600}]`, `[{"first":51,"last":51}]`]
+    expect entries(pampa_under("B")).is_empty()
+  })
+}
+
+test "a rival has to fill the years of every yes, so a longer gap can end its dispute" {
+  with_moche_sites(() => {
+    expect publish(researcher("luis"), "E", [(1, -50, 49), (4, 601, 700)]).status() == 201
+    expect entries(pampa_under("ABD")) == ["[1] [4] disputed: yes no yes"]
+    expect entries(pampa_under("ABE")) == ["[1] [4] unopposed: yes unknown yes"]
   })
 }
 
