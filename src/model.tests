@@ -286,6 +286,13 @@ fn Chronology.reading_of(self, finds: [Find], min_finds: Int, between: Break) ->
   Reading { chronology_id: @id, answer: if denies { "no" } else { "unknown" }, years: [] }
 }
 
+// It dates no style of one of the groups, but gives one of the finds each year that a yes has.
+fn Chronology.fills(self, finds: [Find], between: Break, readings: [Reading]) -> Bool {
+  gaps = readings.filter(reading => reading.answer == "yes").flat_map(reading => reading.years)
+  (@dated(between.earlier_styles).is_empty() or @dated(between.later_styles).is_empty())
+    and gaps.all(gap => from_to(gap.first, gap.last).all(year => @allows(finds, year)))
+}
+
 // Each gap that it lists, with its chronology's id.
 fn Abandonment.gaps(self) -> List<(Int, Years)> {
   @readings.flat_map(reading => reading.years.map(gap => (reading.chronology_id, gap)))
@@ -314,7 +321,11 @@ pub fn Survey.abandonments(self, rivals: [Chronology], site: Site, min_finds: In
   }
 
   entries = breaks.map(between => {
-    readings = rivals.map(rival => rival.reading_of(finds, min_finds, between))
+    var readings = rivals.map(rival => rival.reading_of(finds, min_finds, between))
+    for i, rival in rivals {
+      if rival.fills(finds, between, readings) { readings[i].answer = "no" }
+    }
+
     Abandonment { between, verdict: verdict(readings), readings }
   })
 

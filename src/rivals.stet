@@ -188,6 +188,16 @@ pub fn abandonments(rivals: [Chronology], sifted: Sifted) -> List<Abandonment> {
       or every rival in rivals { leaves_a_year_in(rival, abandonment.between) }
   }
 
+  // A rival that has the site inhabited all through an abandonment, and never empty, disputes it.
+  claim every abandonment in result {
+    every rival in rivals {
+      if fills(rival, sifted, abandonment.readings)
+          and every year: Year { not rival.is_in_gap(sifted, year) } {
+        abandonment.verdict == :disputed
+      }
+    }
+  }
+
   shown = candidates(rivals, sifted)
   spec all = shown
   listed = without_covered(shown)
@@ -355,6 +365,15 @@ spec fn has_each_answer(rivals: [Chronology], sifted: Sifted, abandonment: Aband
       is_gap_under(rivals[i], sifted, abandonment.readings[i])
         and is_break_under(rivals[i], sifted, abandonment.between, abandonment.readings[i])
     }
+}
+
+// By this chronology's dates, every year in the readings is in the span of a find, even a stray.
+spec fn fills(chronology: Chronology, sifted: Sifted, readings: [Reading]) -> Bool {
+  every reading in readings {
+    every year: Year {
+      if covers(reading.years, year) { chronology.allows(sifted.assemblage, year) }
+    }
+  }
 }
 
 spec fn leaves_a_year_in(chronology: Chronology, between: Break) -> Bool {
