@@ -2,6 +2,7 @@
 
 ## Open questions
 - **Should `-10.1349/-77.9908` be refused in a name or a source?** Here it isn't, since a DOI "runs from `10.`, some digits and a slash", whatever comes before that. It only matters for sites between 10° and 11° of latitude, as some in Peru are. If a DOI couldn't follow a minus sign, that would be refused, but so would `doi-10.1017/laq`.
+- **Should a rival that fills the years of just one yes say no?** Here it has to fill those of every yes, as the ticket says. So one more chronology can end a dispute. If A has Pampa abandoned from 51 to 600 and B dates just Moche to those years, the entry is `disputed`. Add one that has it abandoned from 50 to 600, and B says `unknown`, so it's `unopposed`. Rule 13 is read as being about one comparison, and so allows that.
 
 ## Rules that must always hold
 1. Two sites are never called possible contemporaries unless one chronology, by itself, has them both in the same year.
@@ -26,7 +27,7 @@
 - A chronology may leave styles undated. Their finds add nothing to a site's periods, so a gap is only as sure as the site's `undated_finds` is small.
 - A style is a stray at a site if it has fewer than `min_finds` finds there, whether or not it's dated. It adds nothing to the site's periods, and is in neither group of an abandonment. The years that only it could date from are in neither a period nor a gap, even where that leaves a dispute. Its finds count in `stray_finds`, and still in every other count and weight.
 - An abandonment is a gap of at least one year between two of a site's periods, in which none of its finds could have been made, not even a stray. The years before the first period and after the last aren't one.
-- Across chronologies, an abandonment is known by the styles before and after it. A rival says yes if it dates them all and has a gap between the two groups. It says no if it dates some of each group and has no such gap.
+- Across chronologies, an abandonment is known by the styles before and after it. A rival says yes if it dates them all and has a gap between the two groups. It says no if it dates some of each group and has no such gap. One that dates no style of one group says no if it puts every year of the entry's yeses in the span of one of the site's finds, strays included.
 - An abandonment is left out if another covers it. That one has each of its gaps under the same chronology, a yes or a no from every chronology that gives it either, and a no from every chronology that gives it a no. So some gaps are listed twice. The entries that stay are in the order of the first chronology that shows each, and then of their years.
 - The spans of `empty_under_all` come earliest first, and each is as long as it can be.
 - For an overlap or a neighbor, `ignored_finds` counts both sites' finds together. With no chronologies to compare, it counts every find.

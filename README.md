@@ -108,7 +108,13 @@ The last six compare all chronologies that haven't been withdrawn, or those in `
 | `rejected` | All say no |
 | `unknown` | None says yes, and some can't say, or there are no chronologies |
 
-An abandonment is known by the styles before and after it, and is left out if another entry covers it. One entry covers another if all of these are true:
+An abandonment is known by the styles before and after it. Of those two groups, a chronology says:
+- `yes` if it dates all of their styles, and has a gap between the groups.
+- `no` if it dates some of each group, and has no such gap.
+- `no` if it dates no style of one group, but every year in the entry's yeses is, by its own dates, in the span of one of the site's finds, strays included. So comparing one more chronology, whose yes has other years, can turn this `no` into `unknown`.
+- Otherwise `unknown`.
+
+An abandonment is left out if another entry covers it. One entry covers another if all of these are true:
 - Every gap that the other lists is in this one too, under the same chronology.
 - Every chronology that says yes or no to the other says yes or no to this one.
 - Every chronology that says no to the other says no to this one.
@@ -181,7 +187,8 @@ Comparing chronologies:
 - Each verdict is given exactly as the table says.
 - A chronology says that two sites overlap exactly if its own dates give them a year in common, and it lists exactly those years. Otherwise it says no exactly if it dates something at both sites, and every style there that a compared chronology does.
 - Every gap under every compared chronology is in at least one listed abandonment, and every abandonment has a gap under at least one of them.
-- A chronology says yes to an abandonment exactly if it dates all of the styles before and after it, and has a gap between those two groups. It says no exactly if it dates some of each group and has no such gap.
+- A chronology says yes to an abandonment exactly if it dates all of the styles before and after it, and has a gap between those two groups. It says no exactly if it dates some of each group and has no such gap, or dates no style of one group and has every year of the yeses in a find's span.
+- An abandonment is `disputed` if a chronology that has no gap at the site has every year of the yeses in a find's span.
 - No listed abandonment covers another, and one is only left out if a listed one covers it. Only a `disputed` one covers a `disputed` one.
 - A year is in `empty_under_all` exactly if there's a chronology to compare and each has the site in a gap that year. Its spans are in order, with at least a year between them.
 - A site's `ignored_finds` counts exactly the finds that no compared chronology dates.

@@ -956,9 +956,11 @@ test "a gap is in two entries if neither covers the other" {
   with_pampa(() => {
     expect entries(pampa_under("AC"))
       == ["[1] [2,3] disputed: yes no", "[1,3] [2] disputed: no yes"]
-    expect entries(pampa_under("ABD"))
-      == ["[1] [2,3] disputed: yes unknown no", "[1] [2] unopposed: yes yes unknown"]
   })
+}
+
+test "an entry that a rival denies by filling its years covers one that the rival denies outright" {
+  with_pampa(() => expect entries(pampa_under("ABD")) == ["[1] [2] disputed: yes yes no"])
 }
 
 test "a break that's dated differently is one entry, with each chronology's years" {

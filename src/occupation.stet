@@ -113,6 +113,24 @@ pub fn shared_periods(ours: [Span], theirs: [Span]) -> List<Span> {
   shared
 }
 
+pub fn has_every_year(periods: [Span], during: Span) -> Bool {
+  proved require are_apart(periods)
+  claim result == every year: Year {
+    if during.has(year) { covers(periods, year) }
+  }
+
+  // If the period that has its first year ends too soon, the year after that is in none of them.
+  prove during.has(during.first)
+  prove every period in periods {
+    if period.first <= during.first <= period.last < during.last {
+      during.has(years.year_after(period.last))
+        and not covers(periods, years.year_after(period.last))
+    }
+  }
+
+  periods.any(period => period.first <= during.first and during.last <= period.last)
+}
+
 pub fn parts_within(periods: [Span], during: Span) -> List<Span> {
   proved require are_apart(periods)
   claim every year: Year {

@@ -1,5 +1,5 @@
 // Puts one question to several chronologies, and says whether the answer depends on which is
-// chosen. Each answers from its own spans alone, and only the answers are compared.
+// chosen. Each dates the finds by its own spans alone, and only the answers are compared.
 part proofs/rivals
 
 import json { Json }
@@ -212,6 +212,17 @@ pub fn abandonments(rivals: [Chronology], sifted: Sifted) -> List<Abandonment> {
     only_a_dispute_covers_one(rivals, sifted, candidate, abandonment)
   }
 
+  prove every abandonment in listed {
+    every rival in rivals {
+      if fills(rival, sifted, abandonment.readings)
+          and every year: Year { not rival.is_in_gap(sifted, year) } {
+        abandonment.verdict == :disputed
+      }
+    }
+  } by {
+    has_a_yes(rivals, sifted, abandonment)
+  }
+
   listed
 }
 
@@ -325,6 +336,7 @@ fn candidates(rivals: [Chronology], sifted: Sifted) -> List<Abandonment> {
   }
 
   gaps = rivals.map(chronology => chronology.gaps_of(sifted))
+  periods = rivals.map(chronology => chronology.periods_of(sifted.assemblage))
   breaks = breaks_among(rivals, sifted, gaps)
   var listed = List<Abandonment>()
   for at, between in breaks {
@@ -332,7 +344,7 @@ fn candidates(rivals: [Chronology], sifted: Sifted) -> List<Abandonment> {
     invariant every k in 0..at { listed[k].between == breaks[k] }
     invariant every abandonment in listed { has_each_answer(rivals, sifted, abandonment) }
 
-    listed.push(abandonment_at(rivals, sifted, gaps, between))
+    listed.push(abandonment_at(rivals, sifted, gaps, periods, between))
   }
 
   prove every i in 0..rivals.size {
@@ -357,13 +369,17 @@ fn candidates(rivals: [Chronology], sifted: Sifted) -> List<Abandonment> {
   listed
 }
 
-// It has each rival's own reading, in order, and their verdict.
+// It has each rival's own reading, in order, and their verdict. A rival that dates no style of one
+// of the groups says no exactly if it fills the years of every yes.
 spec fn has_each_answer(rivals: [Chronology], sifted: Sifted, abandonment: Abandonment) -> Bool {
   abandonment.readings.size == rivals.size
     and abandonment.verdict == verdict(abandonment.readings)
     and every i in 0..rivals.size {
       is_gap_under(rivals[i], sifted, abandonment.readings[i])
         and is_break_under(rivals[i], sifted, abandonment.between, abandonment.readings[i])
+        and if not dates_each_side(rivals[i], abandonment.between) {
+          (abandonment.readings[i].answer == :no) == fills(rivals[i], sifted, abandonment.readings)
+        }
     }
 }
 
@@ -396,7 +412,7 @@ spec fn is_gap_under(chronology: Chronology, sifted: Sifted, reading: Reading) -
 }
 
 // A yes needs all of the break's styles to be dated, and has just the years of the site's gaps that
-// part them. A no needs some of each group to be dated, and no such year.
+// part them. If some of each group are dated, it's a no exactly if there's no such year.
 spec fn is_break_under(
   chronology: Chronology,
   sifted: Sifted,
@@ -409,10 +425,11 @@ spec fn is_break_under(
         and chronology.is_in_gap(sifted, year)
         and parts(chronology, between, year, year))
   })
-    and (reading.answer == :no)
-      == (dates_each_side(chronology, between) and every year: Year {
+    and if dates_each_side(chronology, between) {
+      (reading.answer == :no) == every year: Year {
         not (chronology.is_in_gap(sifted, year) and parts(chronology, between, year, year))
-      })
+      }
+    }
 }
 
 // The earlier styles that it dates all end before `first`, and the later ones begin after `last`.
@@ -463,6 +480,11 @@ spec fn is_shown(rivals: [Chronology], sifted: Sifted, between: Break) -> Bool {
 
 spec fn are_gaps_of(chronology: Chronology, sifted: Sifted, gaps: [Span]) -> Bool {
   every year: Year { covers(gaps, year) == chronology.is_in_gap(sifted, year) }
+}
+
+spec fn are_periods_of(chronology: Chronology, assemblage: [StyleCount], periods: [Span]) -> Bool {
+  occupation.are_apart(periods)
+    and every year: Year { covers(periods, year) == chronology.allows(assemblage, year) }
 }
 
 // Returns the break at each gap, once. `gaps` has the site's under each rival.
@@ -542,25 +564,57 @@ fn break_at(chronology: Chronology, sifted: Sifted, gap: Span) -> Break {
   between
 }
 
+// `gaps` and `periods` have the site's under each rival. The periods include its strays.
 fn abandonment_at(
   rivals: [Chronology],
   sifted: Sifted,
   gaps: [List<Span>],
+  periods: [List<Span>],
   between: Break,
 ) -> Abandonment {
   proved require gaps.size == rivals.size
   proved require every i in 0..rivals.size { are_gaps_of(rivals[i], sifted, gaps[i]) }
+  proved require periods.size == rivals.size
+  proved require every i in 0..rivals.size {
+    are_periods_of(rivals[i], sifted.assemblage, periods[i])
+  }
+
   proved require is_shown(rivals, sifted, between)
   claim result.between == between
   claim has_each_answer(rivals, sifted, result)
   claim result.verdict != :agreed or every rival in rivals { leaves_a_year_in(rival, between) }
 
-  readings = List.filled_by(rivals.size, i => break_under(rivals[i], gaps[i], between))
+  var readings = List.filled_by(rivals.size, i => break_under(rivals[i], gaps[i], between))
   prove every i in 0..rivals.size { is_break_under(rivals[i], sifted, between, readings[i]) } by {
     whole_gaps_part_styles(rivals[i], sifted, gaps[i], between, readings[i])
   }
 
+  // A rival that can't place the break can still have the site inhabited in all of its years.
+  for at, rival in rivals {
+    if readings[at].answer == :unknown
+        and fills_every_yes(periods[at], readings)
+        and not can_place(rival, between) {
+      readings[at].answer = :no
+    }
+  }
+
   Abandonment { between, verdict: verdict(readings), readings }
+}
+
+fn fills_every_yes(periods: [Span], readings: [Reading]) -> Bool {
+  proved require occupation.are_apart(periods)
+  claim result == every reading in readings {
+    every year: Year {
+      if covers(reading.years, year) { covers(periods, year) }
+    }
+  }
+
+  readings.all(reading => reading.years.all(gap => occupation.has_every_year(periods, gap)))
+}
+
+fn can_place(chronology: Chronology, between: Break) -> Bool {
+  between.earlier_styles.any(id => chronology.spans.has(id))
+    and between.later_styles.any(id => chronology.spans.has(id))
 }
 
 // What `is_break_under` says of years, said of whole gaps.

@@ -118,6 +118,21 @@ test "a rival that leaves out one of the earlier styles can't confirm an abandon
   expect abandonments([full, partial], whole(found([1, 2, 3]))) == [shown[1]]
 }
 
+test "a rival fills a gap with several styles across the turn of the era, unless it skips a year" {
+  (first, answer) = each((1, Answer.no), (2, Answer.unknown))
+  filling = chronology(2, [(1, -200, -51), (2, -50, -1), (3, first, 100)])
+  shown = candidates([chronology(1, [(1, -200, -101), (4, 101, 200)]), filling], whole(found([
+    1, 2, 3, 4,
+  ])))
+  expect answers(shown[0].readings) == [:yes, answer]
+}
+
+test "a rival that has its own gap between the groups doesn't deny it by filling another's" {
+  full = chronology(1, [(1, 100, 200), (2, 301, 400), (3, 350, 450)])
+  later = chronology(2, [(1, 100, 300), (2, 401, 500)])
+  expect answers(candidates([full, later], whole(found([1, 2, 3])))[0].readings) == [:yes, :unknown]
+}
+
 test "one entry covers two if it has both of their gaps, whichever rival comes first" {
   full = chronology(1, [(1, 100, 200), (2, 301, 400), (3, 501, 600)])
   partial = chronology(2, [(1, 100, 200), (3, 501, 600)])
@@ -161,10 +176,19 @@ test "the entries that no other covers are listed, unchanged and in order" (seed
     == shown.filter(one => not shown.any(other => other != one and other.covers(one)))
 }
 
+// The exception is a no that rests on filling the years, if the new rival adds one that isn't
+// filled.
 test "a site that has a disputed abandonment still has one when a rival is added" (seed: u64) {
   (rivals, assemblage) = (similar_rivals(seed), found([1, 2, 3, 4, 5]))
-  if verdicts(abandonments(rivals[1..], whole(assemblage))).has(:disputed) {
-    expect verdicts(abandonments(rivals, whole(assemblage))).has(:disputed)
+  (added, others) = (rivals[0], rivals[1..])
+  for one in abandonments(others, whole(assemblage)) {
+    reading = break_under(added, added.gaps_of(whole(assemblage)), one.between)
+    for i, rival in others {
+      if one.readings[i].answer != :no { continue }
+      if can_place(rival, one.between) or fills_every_yes(rival.periods_of(assemblage), [reading]) {
+        expect verdicts(abandonments(rivals, whole(assemblage))).has(:disputed)
+      }
+    }
   }
 }
 
@@ -253,8 +277,17 @@ test "strays that overlap no gap leave the abandonments that the site would have
     occupation.shared_periods(rival.gaps_of(whole(rest)), rival.spans_of(strays)).is_empty()
   })
 
+  // Under a rival that can't place a break, a stray can also help to fill the others' gaps there.
+  may_fill = candidates(rivals, whole(rest)).any(one => {
+    gaps = one.readings.flat_map(reading => reading.years)
+    rivals.any(rival => {
+      not can_place(rival, one.between)
+        and not occupation.shared_periods(gaps, rival.spans_of(strays)).is_empty()
+    })
+  })
+
   if is_clear {
-    expect abandonments(rivals, sifted) == abandonments(rivals, whole(rest))
+    expect may_fill or abandonments(rivals, sifted) == abandonments(rivals, whole(rest))
     expect empty_under_all(rivals, sifted) == empty_under_all(rivals, whole(rest))
   }
 }

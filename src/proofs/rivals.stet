@@ -53,6 +53,22 @@ proof fn own_break_is_confirmed(
   }
 }
 
+// So every entry has a yes, and any no disputes it.
+proof fn has_a_yes(rivals: [Chronology], sifted: Sifted, one: Abandonment) {
+  require has_each_answer(rivals, sifted, one), is_shown(rivals, sifted, one.between)
+  claim any reading in one.readings { reading.answer == :yes }
+
+  prove every i in 0..rivals.size {
+    every year: Year {
+      if rivals[i].is_in_gap(sifted, year) and is_break_at(rivals[i], sifted, year, one.between) {
+        one.readings[i].answer == :yes
+      }
+    }
+  } by {
+    own_break_is_confirmed(rivals[i], sifted, year, one.between, one.readings[i])
+  }
+}
+
 spec fn has_every_gap(rivals: [Chronology], sifted: Sifted, listed: [Abandonment]) -> Bool {
   every i in 0..rivals.size {
     every year: Year {
