@@ -123,12 +123,14 @@ So an entry can have several gaps under one chronology, and only a `disputed` en
 
 Finds whose style no compared chronology dates count for nothing in a verdict. `ignored_finds`, beside `abandonments` or `verdict`, says how many there are, even if that's 0. For an overlap or a neighbor, it counts both sites' finds together.
 
+A chronology's gaps are only as sure as the finds that it leaves undated are few. So beside `abandonments`, `undated_by_chronology` lists `{"chronology_id", "finds"}` for every compared chronology, in the order of the readings. `finds` is the number of the site's finds that it doesn't date, strays included, even if that's 0.
+
 **A chronology that dates a plain ware can turn `disputed` into `unopposed`.** Once a compared chronology dates a ware, one that leaves it undated can't rule out a site that has it, in a century or an overlap. So if A says yes and B no, adding a third that dates the site's plain ware makes B's answer `unknown`. Choose just the other chronologies, with `?chronology=`, to see the dispute again.
 
 To set stray finds aside, add `?min_finds=`, from 1 (the default) to 1000, to `/chronologies/:id/sites/:site`, `/sites/:id/abandonments` or `/valley/abandonments`. Any other value gets 400. A style with fewer than that many finds at a site is a *stray* there:
 - It adds nothing to the site's `periods`, and is in neither of an abandonment's two groups of styles. Gaps, abandonments and `empty_under_all` lie between the periods that are left, and the valley's list and its `?verdict=` go by those.
 - Its finds are counted in `stray_finds`, whether or not they're dated. Each of those replies, or each item of the list, has that number, even if it's 0.
-- They're still finds, so `finds`, `undated_finds`, `ignored_finds`, `styles` and the weights in `centuries` count them as usual.
+- They're still finds, so `finds`, `undated_finds`, `undated_by_chronology`, `ignored_finds`, `styles` and the weights in `centuries` count them as usual.
 - A site is still never shown as abandoned in a year that one of its finds could date from. So a stray's own years are left out of any gap, which may shorten it, split it in two or close it.
 
 Both of the valley's century routes take `?min_years=`, from 1 (the default) to 100. So `min_years=2` keeps a style that begins in 300 from putting a site in century 3. Of a site in a century, a chronology says:
@@ -191,7 +193,7 @@ Comparing chronologies:
 - An abandonment is `disputed` if a chronology that has no gap at the site has every year of the yeses in a find's span.
 - No listed abandonment covers another, and one is only left out if a listed one covers it. Only a `disputed` one covers a `disputed` one.
 - A year is in `empty_under_all` exactly if there's a chronology to compare and each has the site in a gap that year. Its spans are in order, with at least a year between them.
-- A site's `ignored_finds` counts exactly the finds that no compared chronology dates.
+- A site's `ignored_finds` counts exactly the finds that no compared chronology dates, and its `undated_by_chronology` those that each one doesn't.
 
 Comparing them across the valley:
 - A site's answers in a century, their years, its verdict and its styles at issue are exactly as "The API" describes. A yes goes by that chronology's dates alone, and a site has a style at issue exactly if it's disputed.

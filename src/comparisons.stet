@@ -11,7 +11,7 @@ import ./chronologies
 import ./dating { Chronology, Sifted, StyleCount }
 import ./finds
 import ./presence { MinYears }
-import ./rivals { Abandonment, Reading, Verdict }
+import ./rivals { Abandonment, Reading, Undated, Verdict }
 import ./site_search
 import ./sites { SiteView }
 import ./summaries { Strays }
@@ -106,6 +106,7 @@ data Abandonments is Json {
   site: SiteView,
   abandonments: List<Abandonment>,
   ignored_finds: Int,
+  undated_by_chronology: List<Undated>,
   stray_finds: Int,
   empty_under_all: List<Span>,
 }
@@ -121,6 +122,7 @@ fn abandonments_at(
     site: sites.view(site),
     abandonments: rivals.abandonments(compared, sifted),
     ignored_finds: rivals.ignored_finds(compared, assemblage),
+    undated_by_chronology: rivals.undated_by_chronology(compared, assemblage),
     stray_finds: sifted.stray_finds(),
     empty_under_all: rivals.empty_under_all(compared, sifted),
   }

@@ -145,6 +145,12 @@ pub spec fn Chronology.undated_in(self, assemblage: [StyleCount]) -> Int {
   assemblage.sum(count => if @spans.has(count.style_id) { 0 } else { count.finds })
 }
 
+pub fn Chronology.undated_finds(self, assemblage: [StyleCount]) -> Int {
+  claim result == @undated_in(assemblage)
+
+  assemblage.filter(count => not @spans.has(count.style_id)).sum(count => count.finds)
+}
+
 // One of the finds could have been made in one of the years from `first` to `last`.
 pub spec fn Chronology.reaches(self, assemblage: [StyleCount], first: Int, last: Int) -> Bool {
   any count in assemblage {
@@ -176,8 +182,7 @@ pub fn Chronology.weigh(self, assemblage: [StyleCount]) -> Weighing {
       == @is_within_extent(assemblage, century)
   }
 
-  undated_finds =
-    assemblage.filter(count => not @spans.has(count.style_id)).sum(count => count.finds)
+  undated_finds = @undated_finds(assemblage)
   Weighing { centuries: weights.spread(@lots_of(assemblage)), undated_finds }
 }
 

@@ -1490,6 +1490,31 @@ test "a rival has to fill the years of every yes, so a longer gap can end its di
   })
 }
 
+// Each chronology's id, and the finds that it doesn't date.
+fn undated(reply: Reply, at: Str = "") -> Text {
+  pairs(reply, "{at}undated_by_chronology", "chronology_id", "finds")
+}
+
+test "a site's abandonments say how many of its finds each chronology leaves undated" {
+  with_moche_sites(() => {
+    expect pampa_under("AB").json_at("undated_by_chronology")
+      == `[{"chronology_id":1,"finds":50},{"chronology_id":2,"finds":4}]`
+    expect undated(pampa_under("DA")) == "1 50, 4 0" and undated(pampa_under("B")) == "2 4"
+    for query in ["", "min_finds=2"] {
+      expect undated(get_under("AB", "/sites/2/abandonments", query)) == "1 1, 2 4"
+      listed = get_under("AB", "/valley/abandonments", query)
+      expect undated(listed, "items.0.") == "1 50, 2 4"
+        and undated(listed, "items.1.") == "1 1, 2 4"
+    }
+
+    for id in 1..=4 {
+      expect admin().post("/chronologies/{id}/withdraw", "").status() == 204
+    }
+
+    expect pampa_under("").json_at("undated_by_chronology") == "[]"
+  })
+}
+
 // ## Against a model
 
 test "as a survey changes, the public routes give a plain model's answers" (seed: u64) {

@@ -252,11 +252,13 @@ pub fn Survey.neighbors(self, rivals: [Chronology], site: Site, cells: Int) -> L
 
 data Break is Json { earlier_styles: List<Int>, later_styles: List<Int> }
 data Abandonment is Json { between: Break, verdict: Text, readings: List<Reading> }
+data Undated is Json { chronology_id: Int, finds: Int }
 
 pub data Abandonments is Json {
   site: SiteView,
   abandonments: List<Abandonment>,
   ignored_finds: Int,
+  undated_by_chronology: List<Undated>,
   stray_finds: Int,
   empty_under_all: List<Years>,
 }
@@ -339,6 +341,10 @@ pub fn Survey.abandonments(self, rivals: [Chronology], site: Site, min_finds: In
     site: site.view(),
     abandonments,
     ignored_finds: ignored(rivals, finds),
+    undated_by_chronology: rivals.map(rival => Undated {
+      chronology_id: rival.id,
+      finds: rival.undated(finds),
+    }),
     stray_finds: finds.size - counted.size,
     empty_under_all,
   }

@@ -61,6 +61,18 @@ fn is_dated_by_any(rivals: [Chronology], style_id: Int) -> Bool {
   rivals.any(rival => rival.spans.has(style_id))
 }
 
+// The finds that one chronology doesn't date, and that so have no part in its answers.
+pub data Undated is Json { chronology_id: Int, finds: Int }
+
+pub fn undated_by_chronology(rivals: [Chronology], assemblage: [StyleCount]) -> List<Undated> {
+  claim result.size == rivals.size
+  claim every i in 0..rivals.size {
+    result[i].chronology_id == rivals[i].id and result[i].finds == rivals[i].undated_in(assemblage)
+  }
+
+  rivals.map(rival => Undated { chronology_id: rival.id, finds: rival.undated_finds(assemblage) })
+}
+
 // ## Contemporaries
 
 // Could two sites have been inhabited at once? There's a reading for each rival, in order.
