@@ -1515,6 +1515,29 @@ test "a site's abandonments say how many of its finds each chronology leaves und
   })
 }
 
+// ## Options
+
+fn refuses_option(target: Str, option: Str) -> Bool {
+  is_refused_for(anonymous().get(target), option, "{option}: isn't an option")
+}
+
+test "an option that's misspelled, or is another route's, is refused by name" {
+  with_valley(() => {
+    expect refuses_option("/sites/1/abandonments?chronology_id=1", "chronology_id")
+    expect refuses_option("/sites/1/abandonments?verdict=disputed", "verdict")
+    expect refuses_option("/valley/abandonments?min_find=2", "min_find")
+    expect refuses_option("/sites/1/overlap/2?min_finds=2", "min_finds")
+    expect refuses_option("/valley/centuries?limit=5", "limit")
+    expect refuses_option("/sites?name=Pampa", "name")
+
+    // With Gallinazo, Alto is agreed in century 3 too, so there's a second page.
+    expect post_find(field_worker("ben"), 5, 2).status() == 201
+    query = "min_years=2&verdict=agreed&verdict=unopposed&limit=1"
+    next = get_under("AB", "/valley/centuries/3", query).text_at("next")
+    expect site_names(get_under("AB", "/valley/centuries/3", "{query}&after={next}")) == "Alto"
+  })
+}
+
 // ## Against a model
 
 test "as a survey changes, the public routes give a plain model's answers" (seed: u64) {
