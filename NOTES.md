@@ -36,6 +36,7 @@
 - A site's style is at issue in a century if a chronology that says yes gives it a year of that century which one that says no doesn't give it.
 - The valley's comparison runs from the first century that a find reaches under any compared chronology to the last. `min_years` changes neither those centuries nor their weights.
 - In the valley's two lists, every page but the last is full, and a page only has a `next` if another site follows. `?verdict=` keeps a site's other abandonments beside those that match.
+- An unknown option is refused even if it's empty, and before a bad value or a missing row is. The routes that need a token, and `/healthz`, ignore one.
 - The public sees a site's name, and its cell of 0.05°. A corrected site shows the cell that it's now in.
 - A neighbor is a site in the same cell or one that touches it, unless the reader asks for more cells or fewer. It never goes by distance.
 - A summary runs from the first century that a find reaches to the last, including the empty ones between.

@@ -98,6 +98,8 @@ A list comes in pages of `items`. Pass its `next` as `?after=` for the following
 | `/valley/centuries/:century` | Whether each site was inhabited in that century, under each chronology |
 | `/valley/abandonments` | The sites that have an abandonment, each as `/sites/:id/abandonments` gives it |
 
+Each of these refuses an option that it doesn't take, with a 400 `unknown_option` whose `field` names it. If there are several, it names the first.
+
 The last six compare all chronologies that haven't been withdrawn, or those in `?chronology=1&chronology=2`. Each gives a reading, whose answer is `yes`, `no`, or `unknown` if it doesn't date enough of the styles to say. The verdict sums them up:
 
 | Verdict | The chronologies' answers |
@@ -222,6 +224,7 @@ These are only tested:
 - That no public reply changes when a field worker moves a site within its area or writes other notes.
 - That a site's notes only change when notes are sent.
 - That names and sources with a coordinate are refused.
+- That a public route refuses exactly the options that it doesn't take.
 - That two styles, sites or chronologies don't get the same name.
 - That a token signs in the right member until it's replaced or revoked, and that each role is held to its own work.
 

@@ -19,6 +19,7 @@ import ./sites
 import ./accounts
 import ./styles
 import ./names
+import ./options
 
 // Sites and finds have public columns, and `whole` is the way to the others: locations and notes.
 // Only these two functions' routes take it, and each claims that its routes need a member's token.
@@ -68,6 +69,7 @@ fn main() {
         request => access.sign_in(request, admin_token),
         http.json_errors,
         add_routes,
+        order: options.RefuseUnknown {},
       )
     }
   })

@@ -1414,7 +1414,7 @@ test "no abandonment has a year that a stray could date from" {
   })
 }
 
-test "no other route reads min_finds" {
+test "no other route takes min_finds" {
   with_strays(() => {
     for path in [
       "/chronologies/1/finds/1",
@@ -1429,7 +1429,7 @@ test "no other route reads min_finds" {
       plain = anonymous().get(path)
       expect plain.status() == 200 and not plain.contains("stray_finds")
       for value in ["2", "two"] {
-        expect anonymous().get("{path}?min_finds={value}").body == plain.body
+        expect refuses_option("{path}?min_finds={value}", "min_finds")
       }
     }
   })
