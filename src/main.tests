@@ -475,6 +475,32 @@ test "a style isn't named again with its accent typed apart, or with a no-break 
   })
 }
 
+test "a style isn't named with a control character, with a blank, or again with a look-alike" {
+  with_server(() => {
+    for name in ["Moche", "Early Nasca", "Chavín", "Q'eya", "PV23-1"] {
+      expect post_style(name).status() == 201
+    }
+
+    for name in ["Moche\u{7f}", "Moche\u{9d}", "Late\nMoche", "\u{200b}", "\u{2800}"] {
+      expect post_style(name).status() == 400
+    }
+
+    for name in [
+      "Moche\u{fffc}",
+      "Moche\u{2800}",
+      "Early\u{2800}Nasca",
+      "Chav\u{131}\u{301}n",
+      "Q\u{2019}eya",
+      "PV23\u{2011}1",
+    ] {
+      twin = post_style(name)
+      expect twin.status() == 409 and twin.text_at("code") == "name_taken"
+    }
+
+    for name in ["Chavin", "Qeya", "PV231"] { expect post_style(name).status() == 201 }
+  })
+}
+
 // In the C locale, Postgres knows the case of ASCII letters alone.
 const in_c_locale: [Sql] = [
   `alter table style alter name type text collate "C"`,
