@@ -552,21 +552,31 @@ test "a name whose key is as long as any is accepted" {
 }
 
 // A reader would tell each of these from the others.
-const different_names: [Str] = ["Ñawin Pukio", "Nawin Pukio", "ÑawinPukio", "Chavín de Huántar"]
+const different_names: [Str] = [
+  "Ñawin Pukio", "Nawin Pukio", "ÑawinPukio", "Chavín de Huántar", "Q'eya-Ñawin", "Qeya Ñawin",
+]
+
+fn ways_to_type(letter: Char) -> List<Text> {
+  match letter {
+    ' ' => [" ", "  ", "\u{a0}", " \u{200b}", "\u{2800}"]
+    'i' => ["i", "\u{131}"]
+    'í' => ["í", "\u{131}\u{301}"]
+    '\'' => ["'", "\u{2018}", "\u{2019}", "\u{2bc}"]
+    '-' => ["-", "\u{2010}", "\u{2011}", "\u{2012}", "\u{2013}", "\u{2014}", "\u{2015}"]
+    else => ["{letter}"]
+  }
+}
 
 // A reader would take any of these for the same name.
 fn respell(edit rng: Rng, name: Str) -> Text {
-  spaces: [Str] = [" ", "  ", "\u{a0}", "\t", " \u{200b}"]
   var spelled = ""
   for letter in name.chars {
-    if letter == ' ' {
-      spelled.add(spaces[rng.below(spaces.size)])
-      continue
-    }
-
-    cased = if rng.below(2) == 0 { unicode.upper("{letter}") } else { unicode.lower("{letter}") }
+    forms = ways_to_type(letter)
+    typed = forms[rng.below(forms.size)]
+    cased = if rng.below(2) == 0 { unicode.upper(typed) } else { unicode.lower(typed) }
     spelled.add(if rng.below(2) == 0 { unicode.nfd(cased) } else { cased })
-    if rng.below(20) == 0 { spelled.add("\u{ad}") }  // A soft hyphen, as pasted from a paper.
+    if rng.below(20) == 0 { spelled.add("\u{ad}") }    // A soft hyphen, as pasted from a paper.
+    if rng.below(20) == 0 { spelled.add("\u{fffc}") }  // Where the paper had a picture.
   }
 
   spelled
@@ -614,6 +624,50 @@ test "a name is refused exactly if another of its kind has it, however each is s
           scenarios.start([])
         }
       }
+    }
+  })
+}
+
+test "no kind of name can have any control character" {
+  with_server(() => {
+    (ana, rosa) = (field_worker("ana"), researcher("rosa"))
+    _ = (add_site(ana, "Pampa"), add_style(ana, "Moche"))
+    for code in 0..=0x9f {
+      if 0x20 <= code < 0x7f { continue }
+      for reply in send_as_each_name(ana, rosa, "Late{Char(u8(code))}Moche") {
+        expect is_refused_for(reply, "name", "control character")
+      }
+    }
+  })
+}
+
+const blanks: [Str] = [
+  " ",
+  "\u{a0}",
+  "\u{3000}",
+  "\u{2800}",
+  "\u{ad}",
+  "\u{200b}",
+  "\u{3164}",
+  "\u{feff}",
+  "\u{fffc}",
+]
+
+test "no kind of name can be blank, but one with blanks between its letters is kept as typed" (
+  seed: u64,
+) {
+  with_server(() => {
+    (ana, rosa) = (field_worker("ana"), researcher("rosa"))
+    _ = (add_site(ana, "Pampa"), add_style(ana, "Moche"))
+    var rng = random.new(seed)
+    for size in 1..=4 {
+      blank = rng.sample(blanks, size).join("")
+      for reply in send_as_each_name(ana, rosa, blank) {
+        expect is_refused_for(reply, "name", "space")
+      }
+
+      name = "Q\u{2019}eya{blank}{size}"
+      for reply in send_as_each_name(ana, rosa, name) { expect reply.text_at("name") == name }
     }
   })
 }
