@@ -21,6 +21,7 @@
 14. Without `min_finds`, or with 1, no find is set aside, and `stray_finds` is 0.
 15. Raising `min_finds` never adds a year to a site's periods, and never changes a weight.
 16. A site's notes only change when I send notes.
+17. Whatever is already stored still reads as it did, even a name or source that would now be refused.
 
 ## Other rules
 - A find is one entry of one style, and weighs one however many sherds it has. Its weight is spread evenly over its span's years, and is given to six places. Its running total is rounded down at the end of each century, so thirds are 0.333333, 0.333333 and 0.333334.
@@ -41,7 +42,8 @@
 - A neighbor is a site in the same cell or one that touches it, unless the reader asks for more cells or fewer. It never goes by distance.
 - A summary runs from the first century that a find reaches to the last, including the empty ones between.
 - A revision of a chronology is published under a new name. A withdrawn one can still be read and chosen, and can't be restored.
-- Names of styles, sites and chronologies are unique whatever their case, their kind of spaces, any invisible characters and how their accents were typed. An accent itself counts, so "Virú" and "Viru" are two names. Twins that an older build or an import stored are kept.
+- An accent counts in a name, so "Virú" and "Viru" are two names. Twins that an older build or an import stored are kept.
+- The control characters are U+0000 to U+001F, which includes a tab, and U+007F to U+009F. In a name that's already stored, one counts as a space or as invisible, so `Moche\u007f` keeps `Moche` from being added.
 - A site whose stored name would now be refused has to be given another when it's corrected. An account's name isn't public, so only its length and the spaces at its ends are checked.
 - A style can't be renamed, merged or removed. So finds under a misspelled style stay undated until each is removed and entered again.
 - Any field worker may correct or remove any site or find, but a site can't be removed while it has finds. A `notes` of `null` gets 400.

@@ -162,6 +162,8 @@ The other routes take `Authorization: Bearer TOKEN`. A field with `?` may be lef
 
 A `PUT` that leaves `notes` out keeps the site's notes, and `"notes": ""` clears them.
 
+The name of a style, site or chronology is stored as it was typed. It gets 400 if it has a control character, such as a line break, or has only spaces and invisible characters. It gets 409 `name_taken` if another of its kind differs only in case, kinds of space, invisible characters or how an accent was typed. U+FFFC counts as invisible, and U+2800 as a space. In comparing names, a dotless `ı` also counts as `i`, U+2018, U+2019 and U+02BC as `'`, and U+2010 to U+2015 as `-`. Other look-alikes, such as letters of another alphabet, aren't caught.
+
 **Names and sources are public, and can give a site's place away.** So a chronology's `source`, or the `name` of a site, style or chronology, gets 400 if it has a digit, a point and four digits in a row, as `-8.1349` does, outside a DOI. The reply's `field` says which. A DOI runs from `10.`, some digits and a slash, up to the next space. That rule has limits:
 - Other ways of writing a place get through, such as `8,1349`, degrees and minutes, UTM or "Cerro Blanco summit". So does `-10.1349/-77.9908`, which has the form of a DOI. Keep landmarks and directions in the site's notes.
 - Names and sources that were stored before the rule are still shown. A site can be renamed, but a style or a chronology can't be changed.
@@ -223,7 +225,7 @@ These are only tested:
 - That `min_finds` changes no weight, no count but `stray_finds`, and no other route.
 - That no public reply changes when a field worker moves a site within its area or writes other notes.
 - That a site's notes only change when notes are sent.
-- That names and sources with a coordinate are refused.
+- That a name or source with a coordinate is refused, as is a name that's blank or has a control character, and that those already stored can still be read.
 - That a public route refuses exactly the options that it doesn't take.
 - That two styles, sites or chronologies don't get the same name.
 - That a token signs in the right member until it's replaced or revoked, and that each role is held to its own work.

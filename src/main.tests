@@ -531,6 +531,42 @@ test "names that were stored earlier are taken, and twins among them are kept" {
   })
 }
 
+test "names and sources that would now be refused are still read, and are still taken" {
+  stored: [Sql] = [
+    "insert into style (name) values ('Moche' || chr(127)), ('\u{200b}')",
+    "insert into style (name) values ('Q''eya'), ('Q\u{2019}eya')",
+    "insert into site values (1, 'Huaca -8.1349', 0, 0, 0, 0, 'Looted')",
+    """
+      with added as (
+        insert into chronology (name, source, style_count, published_by)
+        values ('Long\u{2011}1', 'Pampa, -8.1349', 1, 1) returning id)
+      insert into style_span select id, 1, 1, 9 from added
+      """,
+  ]
+
+  test_db.run(main, database.Migrations.steps, inserts: stored, () => {
+    styles = anonymous().get("/styles")
+    for i, name in ["Moche\u{7f}", "\u{200b}", "Q'eya", "Q\u{2019}eya"] {
+      expect styles.text_at("items.{i}.name") == name
+    }
+
+    expect anonymous().get("/sites/1").text_at("name") == "Huaca -8.1349"
+    expect anonymous().get("/chronologies/1").text_at("source") == "Pampa, -8.1349"
+    expect admin().post("/chronologies/1/withdraw", "").status() == 204
+    for twin in [
+      post_style("Moche"),
+      post_style("Q\u{2bc}eya"),
+      publish(researcher("rosa"), "Long-1", [(1, 1, 9)]),
+    ] {
+      expect twin.text_at("code") == "name_taken"
+    }
+
+    ana = field_worker("ana")
+    expect ana.put("/sites/1", site_body_without_notes("Huaca -8.1349", 1, 1)).status() == 400
+    expect ana.put("/sites/1", site_body_without_notes("Huaca", 1, 1)).text_at("notes") == "Looted"
+  })
+}
+
 test "when two field workers give sites one name at once, in two spellings, just one gets it" {
   with_server(() => {
     (ana, ben) = (field_worker("ana"), field_worker("ben"))

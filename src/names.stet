@@ -13,23 +13,60 @@ pub type Name = Text
 // Anyone can read the name of a style, a site or a chronology. One that's already stored needn't
 // fit this type, so read it as a Text.
 pub type PublicName = Name
-  where not coordinates.appear_in(it),
+  where not it.has_controls(), "can't have a control character, such as a line break",
+    not as_seen(it).is_empty(), "can't have only spaces and invisible characters",
+    not coordinates.appear_in(it),
     "is public, so it can't have what looks like a coordinate: a digit, a point and four digits"
 
 // Notes often say how to get to a site, so only members are shown them.
 pub type Notes = Text where it.char_count() <= 5000, "must be at most 5000 characters"
+
+const braille_blank: Char = '\u{2800}'
+const pasted_picture: Char = '\u{fffc}'
+
+// The name's words, one space apart and without their invisible characters.
+fn as_seen(name: Str) -> Text {
+  var visible = ""
+  for letter in name.chars {
+    if letter.is_space() or letter == braille_blank {
+      visible.push(' ')
+    } else if not is_invisible(letter) {
+      visible.push_char(letter)
+    }
+  }
+
+  unicode.words(visible).join(" ")
+}
+
+// A name that an older build stored may have a control character.
+fn is_invisible(letter: Char) -> Bool {
+  unicode.is_default_ignorable(letter)
+    or letter == pasted_picture
+    or unicode.category(letter) == :control
+}
 
 // ## Unique names
 
 // Names that a reader would take for the same have the same key. It's worked out here, since what
 // Postgres makes of a letter depends on the database's locale.
 fn key_of(name: Str) -> Text {
-  var visible = ""
-  for letter in name.chars {
-    if not unicode.is_default_ignorable(letter) { visible.push_char(letter) }
-  }
+  var plain = ""
+  for letter in unicode.name_key(as_seen(name)).chars { plain.push_char(plain_form(letter)) }
 
-  unicode.name_key(unicode.words(visible).join(" "))
+  // An i that was dotless may now join its accent.
+  unicode.nfc(plain)
+}
+
+// Folding the case of this letter gives an apostrophe, so that has to come first.
+expect key_of("\u{149}") == key_of("'n")
+
+fn plain_form(letter: Char) -> Char {
+  match letter {
+    '\u{131}' => 'i'
+    '\u{2018}' | '\u{2019}' | '\u{2bc}' => '\''
+    '\u{2010}'..='\u{2015}' => '-'
+    else => letter
+  }
 }
 
 pub type Kind = style | site | chronology
