@@ -348,8 +348,10 @@ fn candidates(rivals: [Chronology], sifted: Sifted) -> List<Abandonment> {
   }
 
   gaps = rivals.map(chronology => chronology.gaps_of(sifted))
-  periods = rivals.map(chronology => chronology.periods_of(sifted.assemblage))
   breaks = breaks_among(rivals, sifted, gaps)
+  if breaks.is_empty() { return [] }
+
+  periods = rivals.map(chronology => chronology.periods_of(sifted.assemblage))
   var listed = List<Abandonment>()
   for at, between in breaks {
     invariant listed.size == at

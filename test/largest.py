@@ -132,6 +132,29 @@ def check_partial_rivals(sites):
     assert [neighbor["ignored_finds"] for neighbor in neighbors] == [2] * (SITES - 1)
 
 
+def check_filling_rivals(site):
+    """Half have a gap after every style. The others date only the first, to all of those years."""
+    author = add_member("researcher")
+    styles = [style["id"] for style in call("GET", "/styles")["items"]]
+    gapped = [
+        {"style_id": style, "years": {"first": n * 100 + 1, "last": n * 100 + 50}}
+        for n, style in enumerate(styles)
+    ]
+    filling = [{"style_id": styles[0], "years": {"first": 1, "last": 20_000}}]
+    rivals = [gapped, filling] * (CHRONOLOGIES // 2)
+    ids = [
+        call("POST", "/chronologies", {"name": f"Opposed {n}", "styles": dated}, author)["id"]
+        for n, dated in enumerate(rivals)
+    ]
+
+    compared = timed_get(f"/sites/{site}/abandonments?" + "&".join(f"chronology={id}" for id in ids))
+    answers = [[one["answer"] for one in entry["readings"]] for entry in compared["abandonments"]]
+    assert answers == [["yes", "no"] * (CHRONOLOGIES // 2)] * (STYLES - 1)
+    assert compared["undated_by_chronology"] == [
+        {"chronology_id": id, "finds": STYLES - len(dated)} for id, dated in zip(ids, rivals)
+    ]
+
+
 with serving():
     sites, spans_by_chronology = enter_survey()
     reconnect()
@@ -141,3 +164,4 @@ with serving():
     check_strays(sites[-1], spans_by_chronology)
     reconnect()
     check_partial_rivals(sites)
+    check_filling_rivals(sites[0])
