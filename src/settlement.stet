@@ -156,8 +156,6 @@ fn centuries_reached(chronology: Chronology, assemblage: [StyleCount]) -> List<C
     invariant reached.is_sorted()
 
     for at in years.century_position_of(period.first)..years.century_position_of(period.last) + 1 {
-      invariant reached.is_sorted()
-
       // None comes after the next to be added, which keeps them sorted.
       invariant every century in reached {
         years.position_of(century) <= min(at, years.century_position_of(period.last))
