@@ -125,7 +125,7 @@ So an entry can have several gaps under one chronology, and only a `disputed` en
 
 Finds whose style no compared chronology dates count for nothing in a verdict. `ignored_finds`, beside `abandonments` or `verdict`, says how many there are, even if that's 0. For an overlap or a neighbor, it counts both sites' finds together.
 
-A chronology's gaps are only as sure as the finds that it leaves undated are few. So beside `abandonments`, `undated_by_chronology` lists `{"chronology_id", "finds"}` for every compared chronology, in the order of the readings. `finds` is the number of the site's finds that it doesn't date, strays included, even if that's 0.
+A chronology may have a gap just because it leaves finds undated. So beside `abandonments`, `undated_by_chronology` lists `{"chronology_id", "finds"}` for every compared chronology, in the order of the readings. `finds` is the number of the site's finds that it doesn't date, strays included, even if that's 0.
 
 **A chronology that dates a plain ware can turn `disputed` into `unopposed`.** Once a compared chronology dates a ware, one that leaves it undated can't rule out a site that has it, in a century or an overlap. So if A says yes and B no, adding a third that dates the site's plain ware makes B's answer `unknown`. Choose just the other chronologies, with `?chronology=`, to see the dispute again.
 
@@ -222,7 +222,7 @@ These are only tested:
 - The order of a site's abandonments.
 - That the valley's lists keep the right sites and fill their pages, and so have as many sites as `/valley/centuries` counts. A list is read in batches of sites, so during fieldwork it may show each site as it was at a slightly different moment.
 - That `ignored_finds` adds up both sites of an overlap, or all of the valley's, and that entering such finds changes no answer or verdict.
-- That `min_finds` changes no weight, no count but `stray_finds`, and no other route.
+- That `min_finds` changes no weight, and no count but `stray_finds`.
 - That no public reply changes when a field worker moves a site within its area or writes other notes.
 - That a site's notes only change when notes are sent.
 - That a name or source with a coordinate is refused, as is a name that's blank or has a control character, and that those already stored can still be read.

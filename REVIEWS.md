@@ -1,5 +1,7 @@
 # Reviews
 
+Each describes the service as it was then. Both reviews' bugs have since been mended. README.md and NOTES.md give today's rules.
+
 ## 2027-01-07, at 3bb6444
 One small bug, in names. No wrong date, weight or verdict, lost data, panic or leaked location was found.
 
