@@ -4,7 +4,7 @@ import random { Rng }
 import server/scenarios { TestClient, anonymous }
 import ./grid { Degrees }
 import ./model { Chronology, Find, Site, Survey, Years }
-import ./scenes { add_style, field_worker, post_find, publish, researcher, site_body }
+import ./scenes/helpers/calls { add_style, field_worker, post_find, publish, researcher, site_body }
 
 // These are few and close together, so that styles are shared, spans touch and sites lie on edges.
 const style_count = 6

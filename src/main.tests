@@ -1,40 +1,29 @@
 // These tests run the real server beside an empty database, on a simulated network and clock.
 import json
-import keys { FakeKeys }
 import random { Rng }
 import sql
 import tasks
 import unicode
 import server/access_test { Customer }
-import server/db { Schema }
-import server/scenarios { Reply, TestClient, anonymous }
+import server/scenarios { Reply, anonymous }
 import server/test_db
 import server/two_worlds
 import ./fieldwork
 import ./grid { Latitude, Longitude }
 import ./model
-import ./scenes {
-  add_site, add_style, admin, admin_token, enter_moche_sites, enter_pampa, enter_strays,
-  enter_survey, enter_valley, field_worker, post_find, publish, publish_a_to_c, publish_a_to_g,
-  publish_moche_rivals, researcher, site_body, site_body_without_notes, with_token,
+import ./scenes/helpers/calls {
+  add_site, add_style, admin, enter_moche_sites, enter_pampa, enter_strays, enter_survey,
+  enter_valley, field_worker, post_find, post_style, publish, publish_a_to_c, publish_a_to_g,
+  publish_moche_rivals, researcher, send_as_each_name, site_body, site_body_without_notes,
+  with_token,
 }
+import ./scenes/helpers/replies {
+  column, entries, is_bad_request, next_of, pairs, refuses_option, site_names,
+}
+import ./scenes/helpers/rows { database_refuses, execute }
 import ./weights { Weight }
 
-with scenarios
-
-// The test database accepts any client, so its password is empty.
-with Keys, KeyChecks =
-  FakeKeys.with_keys([("DATABASE_URL", "".bytes), ("ADMIN_TOKEN", admin_token.bytes)])
-
-fn with_server(scene: fn()) { test_db.run(main, database.Migrations.steps, scene) }
-
-fn is_refused(statement: sql.Statement) -> Bool {
-  with db.Pool = db.new_pool(), db.Db = test_db.of_scene() {
-    db.transaction(tx => tx.execute(statement)) catch _ { return true }
-  }
-
-  false
-}
+with main
 
 // ## Accounts and styles
 
@@ -67,9 +56,9 @@ test "a token that was handed out for the first admin stops working, and no othe
     "update account set token_hash = sha256(name::bytea)",
   ]
 
-  test_db.run(main, database.Migrations.steps[..14], inserts: stored, () => {
+  with_stored(stored, migrations: 14, () => {
     expect test_db.rows("select id from account where token_hash is not null") == [["2"]]
-    expect is_refused("update account set token_hash = 'x' where id = 1")
+    expect database_refuses("update account set token_hash = 'x' where id = 1")
   })
 }
 
@@ -245,11 +234,11 @@ test "a correction without notes doesn't undo notes that are sent at the same ti
 test "the database refuses a site whose cell isn't the one that its location is in" {
   with_server(() => {
     _ = add_site(field_worker("ana"), "Huaca", -8.13, -78.99)
-    expect is_refused("update site set latitude = -8.1")
-    expect is_refused("update site set longitude = -79.000001")
-    expect is_refused("update site set cell_row = cell_row + 1")
-    expect is_refused("update site set cell_column = cell_column - 1")
-    expect not is_refused("update site set latitude = -8.100001, longitude = -79")
+    expect database_refuses("update site set latitude = -8.1")
+    expect database_refuses("update site set longitude = -79.000001")
+    expect database_refuses("update site set cell_row = cell_row + 1")
+    expect database_refuses("update site set cell_column = cell_column - 1")
+    expect not database_refuses("update site set latitude = -8.100001, longitude = -79")
   })
 }
 
@@ -273,11 +262,10 @@ test "the server and the database agree on the cell at its edges, and at the end
 }
 
 test "sites that were stored before cells were checked are kept" {
-  unchecked = database.Migrations.steps[..11]
   site: Sql = "insert into site values (1, 'Huaca', -163, -1580, -8.134912, -78.990817, '')"
-  test_db.run(main, unchecked, inserts: [site], () => {
+  with_stored([site], migrations: 11, () => {
     expect anonymous().get("/sites/1").json_at("area.west") == "-79.00"
-    expect is_refused("update site set longitude = -78.5")
+    expect database_refuses("update site set longitude = -78.5")
   })
 }
 
@@ -392,23 +380,25 @@ test "the database refuses any change to a published chronology" {
     (salinar, moche) = (add_style(rosa, "Salinar"), add_style(rosa, "Moche"))
     _ = publish(rosa, "Long", [(salinar, -200, 100)])
 
-    expect is_refused("update style_span set last_year = 101")
-    expect is_refused("delete from style_span")
-    expect is_refused("insert into style_span values (1, {moche}, 100, 800)")
-    expect is_refused("update chronology set name = 'Short', is_withdrawn = true")
-    expect is_refused("update chronology set source = 'Elsewhere', is_withdrawn = true")
-    expect is_refused("update chronology set published_by = 1, is_withdrawn = true")
-    expect is_refused("update chronology set published_at = '2020-01-01', is_withdrawn = true")
-    expect is_refused("update chronology set id = 2, is_withdrawn = true")
-    expect is_refused("delete from chronology")
-    expect not is_refused("update chronology set is_withdrawn = true")
-    expect is_refused("update chronology set is_withdrawn = false")
+    expect database_refuses("update style_span set last_year = 101")
+    expect database_refuses("delete from style_span")
+    expect database_refuses("insert into style_span values (1, {moche}, 100, 800)")
+    expect database_refuses("update chronology set name = 'Short', is_withdrawn = true")
+    expect database_refuses("update chronology set source = 'Elsewhere', is_withdrawn = true")
+    expect database_refuses("update chronology set published_by = 1, is_withdrawn = true")
+    expect database_refuses(
+      "update chronology set published_at = '2020-01-01', is_withdrawn = true"
+    )
+    expect database_refuses("update chronology set id = 2, is_withdrawn = true")
+    expect database_refuses("delete from chronology")
+    expect not database_refuses("update chronology set is_withdrawn = true")
+    expect database_refuses("update chronology set is_withdrawn = false")
   })
 }
 
 // It adds a whole chronology, so that only its years can be at fault.
-fn is_span_refused(first: Int, last: Int) -> Bool {
-  is_refused("""
+fn database_refuses_span(first: Int, last: Int) -> Bool {
+  database_refuses("""
     with added as (
       insert into chronology (name, source, style_count, published_by) values ('Imported', '', 1, 1)
       returning id)
@@ -420,10 +410,10 @@ test "the database refuses a span that names year zero, runs backward or is out 
   with_server(() => {
     _ = add_style(admin(), "Salinar")
     for (first, last) in [(0, 9), (-9, 0), (9, 8), (-20_001, 9), (9, 20_001)] {
-      expect is_span_refused(first, last)
+      expect database_refuses_span(first, last)
     }
 
-    expect not is_span_refused(-20_000, 20_000)
+    expect not database_refuses_span(-20_000, 20_000)
   })
 }
 
@@ -461,10 +451,6 @@ test "names, notes, sources and lists of styles are accepted up to their limits,
 }
 
 // ## Names
-
-fn post_style(name: Str) -> Reply {
-  admin().post("/styles", json.object().put("name", name).finish())
-}
 
 test "a style isn't named again with its accent typed apart, or with a no-break space" {
   with_server(() => {
@@ -508,7 +494,7 @@ const in_c_locale: [Sql] = [
 ]
 
 test "a style isn't named again in capitals, whatever the database's locale" {
-  test_db.run(main, database.Migrations.steps, inserts: in_c_locale, () => {
+  with_stored(in_c_locale, () => {
     expect post_style("Chimú").status() == 201
     expect post_style("CHIMÚ").status() == 409
   })
@@ -520,7 +506,7 @@ test "names that were stored earlier are taken, and twins among them are kept" {
     "insert into site values (1, 'Virú', 0, 0, 0, 0, ''), (2, 'Viru\u{301}', 0, 0, 0, 0, '')",
   ]
 
-  test_db.run(main, database.Migrations.steps[..13], inserts: stored, () => {
+  with_stored(stored, migrations: 13, () => {
     ana = field_worker("ana")
     expect anonymous().get("/styles").int_at("items.size") == 2
     expect post_style("Vi\u{ad}rú").text_at("code") == "name_taken"
@@ -544,7 +530,7 @@ test "names and sources that would now be refused are still read, and are still 
       """,
   ]
 
-  test_db.run(main, database.Migrations.steps, inserts: stored, () => {
+  with_stored(stored, () => {
     styles = anonymous().get("/styles")
     for i, name in ["Moche\u{7f}", "\u{200b}", "Q'eya", "Q\u{2019}eya"] {
       expect styles.text_at("items.{i}.name") == name
@@ -624,7 +610,7 @@ test "a name is refused exactly if another of its kind has it, however each is s
   seed: u64,
 ) {
   set_time_limit(5m)
-  test_db.run(main, database.Migrations.steps, inserts: in_c_locale, () => {
+  with_stored(in_c_locale, () => {
     (ana, rosa, plain) = (field_worker("ana"), researcher("rosa"), add_style(admin(), "Plain"))
     var rng = random.new(seed), styles = Set<Text>(), chronologies = Set<Text>()
     var sites = Map<Int, Text>()
@@ -671,7 +657,7 @@ test "no kind of name can have any control character" {
     for code in 0..=0x9f {
       if 0x20 <= code < 0x7f { continue }
       for reply in send_as_each_name(ana, rosa, "Late{Char(u8(code))}Moche") {
-        expect is_refused_for(reply, "name", "control character")
+        expect is_bad_request(reply, "name", "control character")
       }
     }
   })
@@ -699,7 +685,7 @@ test "no kind of name can be blank, but one with blanks between its letters is k
     for size in 1..=4 {
       blank = rng.sample(blanks, size).join("")
       for reply in send_as_each_name(ana, rosa, blank) {
-        expect is_refused_for(reply, "name", "space")
+        expect is_bad_request(reply, "name", "space")
       }
 
       name = "Q\u{2019}eya{blank}{size}"
@@ -709,10 +695,6 @@ test "no kind of name can be blank, but one with blanks between its letters is k
 }
 
 // ## Coordinates in public text
-
-fn is_refused_for(reply: Reply, field: Str, why: Str) -> Bool {
-  reply.status() == 400 and reply.text_at("error").contains(why) and reply.text_at("field") == field
-}
 
 test "a name that has a coordinate is refused" {
   with_server(() => {
@@ -725,7 +707,7 @@ test "a name that has a coordinate is refused" {
       post_style("Ware 78.9908"),
       publish(rosa, "Ware 78.9908", [(moche, 1, 9)]),
     ] {
-      expect is_refused_for(reply, "name", "coordinate")
+      expect is_bad_request(reply, "name", "coordinate")
     }
 
     expect anonymous().get("/sites").body == listed
@@ -741,7 +723,7 @@ test "a source that has a coordinate is refused, but it may have a DOI" {
       "C14 from Pampa, -8.134900, -78.990800",
       "doi:10.1017/laq.2019.1234 at -8.1349",
     ] {
-      expect is_refused_for(publish(rosa, "Long", styles, source), "source", "coordinate")
+      expect is_bad_request(publish(rosa, "Long", styles, source), "source", "coordinate")
     }
 
     cited = "doi:10.1017/laq.2019.1234, pp. 12-30, for 2.500 to 1.800 a.C."
@@ -769,18 +751,6 @@ const lead_ins: [Str] = [
 
 const endings: [Str] = ["", "°S", ".", ")", " S", " 10.1017/laq.2019.1234", ";doi:10.1017/laq"]
 
-// Sends a text as each kind of name. The replies are for a style, a chronology, a new site, and
-// then site 1, once the new one is removed. Style 1 has to exist too.
-fn send_as_each_name(worker: TestClient, author: TestClient, name: Str) -> List<Reply> {
-  added = worker.post("/sites", site_body(name, 0, 0))
-  if added.status() == 201 {
-    expect worker.delete("/sites/{added.int_at("id")}").status() == 204
-  }
-
-  renamed = worker.put("/sites/1", site_body(name, 0, 0))
-  [post_style(name), publish(author, name, [(1, 1, 9)]), added, renamed]
-}
-
 test "wherever a member writes a number, the public reads it only if it has under four places" (
   seed: u64,
 ) {
@@ -796,7 +766,7 @@ test "wherever a member writes a number, the public reads it only if it has unde
         expect if places < 4 {
           reply.status() is 200 | 201
         } else {
-          is_refused_for(reply, "name", "coordinate")
+          is_bad_request(reply, "name", "coordinate")
         }
       }
 
@@ -804,7 +774,7 @@ test "wherever a member writes a number, the public reads it only if it has unde
       expect if places < 4 {
         cited.status() == 201
       } else {
-        is_refused_for(cited, "source", "coordinate")
+        is_bad_request(cited, "source", "coordinate")
       }
 
       // Only members read these.
@@ -863,11 +833,6 @@ test "a site's periods, gaps and weights follow the chronology" {
 }
 
 // ## The valley
-
-// Returns one field of each item of a list in a reply.
-fn column(reply: Reply, list: Str, field: Str) -> List<Text> {
-  List.filled_by(reply.int_at("{list}.size"), i => reply.json_at("{list}.{i}.{field}"))
-}
 
 test "the valley's centuries hold the weight of every dated find" {
   with_survey(() => {
@@ -1048,17 +1013,6 @@ fn get_under(letters: Str, path: Str, query: Str = "") -> Reply {
 
 fn pampa_under(letters: Str) -> Reply { get_under(letters, "/sites/1/abandonments") }
 
-// Each abandonment in a line: its earlier styles, its later ones, its verdict and its answers.
-fn entries(reply: Reply) -> List<Text> {
-  List.filled_by(reply.int_at("abandonments.size"), i => {
-    earlier = reply.json_at("abandonments.{i}.between.earlier_styles")
-    later = reply.json_at("abandonments.{i}.between.later_styles")
-    verdict = reply.text_at("abandonments.{i}.verdict")
-    answers = column(reply, "abandonments.{i}.readings", "answer").join(" ").replace(`"`, "")
-    "{earlier} {later} {verdict}: {answers}"
-  })
-}
-
 test "a gap isn't listed again because one chronology leaves a style undated" {
   with_pampa(() => {
     pampa = pampa_under("AB")
@@ -1156,12 +1110,6 @@ fn with_valley(scene: fn()) {
     scene()
   })
 }
-
-fn site_names(page: Reply) -> Text {
-  column(page, "items", "site.name").join(" ").replace(`"`, "")
-}
-
-fn next_of(page: Reply) -> Text? { json.parse(page.body).at("next").opt_text() }
 
 test "the valley's abandonments are those of each site that has any" {
   with_valley(() => {
@@ -1269,11 +1217,6 @@ fn census_lines(reply: Reply) -> List<Text> {
     styles = pairs(reply, "{at}.styles_at_issue", "style_id", "sites")
     "{reply.int_at("{at}.century")}: {counts} | {readings} | {styles}".trim()
   })
-}
-
-fn pairs(reply: Reply, list: Str, first: Str, second: Str) -> Text {
-  (firsts, seconds) = (column(reply, list, first), column(reply, list, second))
-  List.filled_by(firsts.size, i => "{firsts[i]} {seconds[i]}").join(", ")
 }
 
 const centuries_under_a_and_b: List<Text> = [
@@ -1391,7 +1334,7 @@ test "the valley's lists refuse a bad verdict or page" {
 test "a page is full, however far apart the sites that it keeps are" {
   with_valley(() => {
     // Those that get Cerro's styles are on each side of where a batch of sites ends.
-    expect not is_refused("""
+    execute("""
       insert into site select n, 'Site ' || n, 0, 0, 0, 0, '' from generate_series(6, 900) n
       """)
 
@@ -1632,10 +1575,6 @@ test "a site's abandonments say how many of its finds each chronology leaves und
 }
 
 // ## Options
-
-fn refuses_option(target: Str, option: Str) -> Bool {
-  is_refused_for(anonymous().get(target), option, "{option}: isn't an option")
-}
 
 test "an option that's misspelled, or is another route's, is refused by name" {
   with_valley(() => {

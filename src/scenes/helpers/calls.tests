@@ -1,9 +1,8 @@
-// Helpers for the tests that call the running server.
+// Calls the running server, to add members and to enter what they find and publish.
 import json { Json }
 import server/scenarios { Reply, TestClient, as_user }
-import ./grid { Latitude, Location, Longitude }
-
-pub const admin_token: Str = "the admin's token for tests"
+import ../../grid { Latitude, Location, Longitude }
+import ../../main { admin_token }
 
 pub fn with_token(name: Str, token: Str) -> TestClient {
   as_user(name).with_header("authorization", "Bearer {token}")
@@ -22,6 +21,10 @@ pub fn researcher(name: Str) -> TestClient { add_member(name, "researcher") }
 
 pub fn add_style(member: TestClient, name: Str) -> Int {
   member.post("/styles", json.object().put("name", name).finish()).int_at("id")
+}
+
+pub fn post_style(name: Str) -> Reply {
+  admin().post("/styles", json.object().put("name", name).finish())
 }
 
 pub fn site_body(name: Str, latitude: Latitude, longitude: Longitude, notes: Str = "") -> Text {
@@ -70,6 +73,18 @@ pub fn publish(
     styles.map(((style_id, first, last)) => StyleYears { style_id, years: Years { first, last } })
   body = json.object().put("name", name).put("source", source).put("styles", dated).finish()
   author.post("/chronologies", body)
+}
+
+// Sends a text as each kind of name. The replies are for a style, a chronology, a new site, and
+// then site 1, once the new one is removed. Style 1 has to exist too.
+pub fn send_as_each_name(worker: TestClient, author: TestClient, name: Str) -> List<Reply> {
+  added = worker.post("/sites", site_body(name, 0, 0))
+  if added.status() == 201 {
+    expect worker.delete("/sites/{added.int_at("id")}").status() == 204
+  }
+
+  renamed = worker.put("/sites/1", site_body(name, 0, 0))
+  [post_style(name), publish(author, name, [(1, 1, 9)]), added, renamed]
 }
 
 // Enters Pampa as site 1, with a find each of Gallinazo, Moche and Wari, and three of Plain. Those
