@@ -1,0 +1,21 @@
+// How much may be sent at once.
+import ../main { with_server }
+import ./helpers/calls {
+  add_site, add_style, field_worker, post_find, publish, researcher, site_body,
+}
+
+with main
+
+test "names, notes, sources and lists of styles are accepted up to their limits, and no further" {
+  with_server(() => {
+    (ana, rosa) = (field_worker("ana"), researcher("rosa"))
+    styles = List.filled_by(201, i => (add_style(ana, "Style {i}"), 1, 9))
+    site = add_site(ana, "Pampa")
+    for (over, status) in [(1, 400), (0, 201)] {
+      expect ana.post("/sites", site_body("ñ".repeat(200 + over), 0, 0)).status() == status
+      expect post_find(ana, site, 1, "ñ".repeat(5000 + over)).status() == status
+      expect publish(rosa, "Wide", styles[..200 + over]).status() == status
+      expect publish(rosa, "Cited", styles[..1], "ñ".repeat(2000 + over)).status() == status
+    }
+  })
+}
