@@ -1,6 +1,7 @@
 // Runs the real server beside an empty database, on a simulated network and clock. A file of tests
 // that says `with main` gets these providers.
 import keys { FakeKeys }
+import sql
 import server/db { Schema }
 import server/scenarios
 import server/test_db

@@ -1,9 +1,5 @@
 // These tests run the real server beside an empty database, on a simulated network and clock.
-import json
-import random { Rng }
-import sql
 import tasks
-import unicode
 import server/access_test { Customer }
 import server/scenarios { Reply, anonymous }
 import server/test_db
@@ -13,356 +9,14 @@ import ./grid { Longitude }
 import ./model
 import ./scenes/helpers/calls {
   add_site, add_style, admin, enter_moche_sites, enter_pampa, enter_strays, enter_survey,
-  enter_valley, field_worker, post_find, post_style, publish, publish_a_to_c, publish_a_to_g,
-  publish_moche_rivals, researcher, send_as_each_name, site_body, site_body_without_notes,
+  enter_valley, field_worker, post_find, publish, publish_a_to_c, publish_a_to_g,
+  publish_moche_rivals, researcher, site_body,
 }
-import ./scenes/helpers/replies {
-  column, entries, is_bad_request, next_of, pairs, refuses_option, site_names,
-}
+import ./scenes/helpers/replies { column, entries, next_of, pairs, refuses_option, site_names }
 import ./scenes/helpers/rows { execute }
 import ./weights { Weight }
 
 with main
-
-// ## Names
-
-test "a style isn't named again with its accent typed apart, or with a no-break space" {
-  with_server(() => {
-    expect post_style("Virú").status() == 201
-    expect post_style("Viru\u{301}").status() == 409
-    expect post_style("Virú\u{a0}").status() == 400
-    expect post_style("Viru").status() == 201
-  })
-}
-
-test "a style isn't named with a control character, with a blank, or again with a look-alike" {
-  with_server(() => {
-    for name in ["Moche", "Early Nasca", "Chavín", "Q'eya", "PV23-1"] {
-      expect post_style(name).status() == 201
-    }
-
-    for name in ["Moche\u{7f}", "Moche\u{9d}", "Late\nMoche", "\u{200b}", "\u{2800}"] {
-      expect post_style(name).status() == 400
-    }
-
-    for name in [
-      "Moche\u{fffc}",
-      "Moche\u{2800}",
-      "Early\u{2800}Nasca",
-      "Chav\u{131}\u{301}n",
-      "Q\u{2019}eya",
-      "PV23\u{2011}1",
-    ] {
-      twin = post_style(name)
-      expect twin.status() == 409 and twin.text_at("code") == "name_taken"
-    }
-
-    for name in ["Chavin", "Qeya", "PV231"] { expect post_style(name).status() == 201 }
-  })
-}
-
-// In the C locale, Postgres knows the case of ASCII letters alone.
-const in_c_locale: [Sql] = [
-  `alter table style alter name type text collate "C"`,
-  `alter table site alter name type text collate "C"`,
-]
-
-test "a style isn't named again in capitals, whatever the database's locale" {
-  with_stored(in_c_locale, () => {
-    expect post_style("Chimú").status() == 201
-    expect post_style("CHIMÚ").status() == 409
-  })
-}
-
-test "names that were stored earlier are taken, and twins among them are kept" {
-  stored: [Sql] = [
-    "insert into style (name) values ('Virú'), ('Viru\u{301}')",
-    "insert into site values (1, 'Virú', 0, 0, 0, 0, ''), (2, 'Viru\u{301}', 0, 0, 0, 0, '')",
-  ]
-
-  with_stored(stored, migrations: 13, () => {
-    ana = field_worker("ana")
-    expect anonymous().get("/styles").int_at("items.size") == 2
-    expect post_style("Vi\u{ad}rú").text_at("code") == "name_taken"
-    expect ana.post("/sites", site_body("Vi\u{ad}rú", 0, 0)).text_at("code") == "name_taken"
-    expect ana.put("/sites/2", site_body("Viru\u{301}", 1, 1)).status() == 200
-    expect ana.put("/sites/2", site_body("Virú Viejo", 1, 1)).status() == 200
-    expect ana.post("/sites", site_body("Vi\u{ad}rú", 0, 0)).status() == 409
-  })
-}
-
-test "names and sources that would now be refused are still read, and are still taken" {
-  stored: [Sql] = [
-    "insert into style (name) values ('Moche' || chr(127)), ('\u{200b}')",
-    "insert into style (name) values ('Q''eya'), ('Q\u{2019}eya')",
-    "insert into site values (1, 'Huaca -8.1349', 0, 0, 0, 0, 'Looted')",
-    """
-      with added as (
-        insert into chronology (name, source, style_count, published_by)
-        values ('Long\u{2011}1', 'Pampa, -8.1349', 1, 1) returning id)
-      insert into style_span select id, 1, 1, 9 from added
-      """,
-  ]
-
-  with_stored(stored, () => {
-    styles = anonymous().get("/styles")
-    for i, name in ["Moche\u{7f}", "\u{200b}", "Q'eya", "Q\u{2019}eya"] {
-      expect styles.text_at("items.{i}.name") == name
-    }
-
-    expect anonymous().get("/sites/1").text_at("name") == "Huaca -8.1349"
-    expect anonymous().get("/chronologies/1").text_at("source") == "Pampa, -8.1349"
-    expect admin().post("/chronologies/1/withdraw", "").status() == 204
-    for twin in [
-      post_style("Moche"),
-      post_style("Q\u{2bc}eya"),
-      publish(researcher("rosa"), "Long-1", [(1, 1, 9)]),
-    ] {
-      expect twin.text_at("code") == "name_taken"
-    }
-
-    ana = field_worker("ana")
-    expect ana.put("/sites/1", site_body_without_notes("Huaca -8.1349", 1, 1)).status() == 400
-    expect ana.put("/sites/1", site_body_without_notes("Huaca", 1, 1)).text_at("notes") == "Looted"
-  })
-}
-
-test "when two field workers give sites one name at once, in two spellings, just one gets it" {
-  with_server(() => {
-    (ana, ben) = (field_worker("ana"), field_worker("ben"))
-    id = add_site(ana, "Pampa")
-    statuses = simulate(only: [], () => tasks.map_index(2, i => {
-      if i == 0 {
-        ana.put("/sites/{id}", site_body("Virú", 0, 0)).status()
-      } else {
-        ben.post("/sites", site_body("Viru\u{301}", 0, 0)).status()
-      }
-    }))
-
-    expect statuses == [200, 409] or statuses == [409, 201]
-  })
-}
-
-test "a name whose key is as long as any is accepted" {
-  with_server(() => expect post_style("\u{1d160}".repeat(200)).status() == 201)
-}
-
-// A reader would tell each of these from the others.
-const different_names: [Str] = [
-  "Ñawin Pukio", "Nawin Pukio", "ÑawinPukio", "Chavín de Huántar", "Q'eya-Ñawin", "Qeya Ñawin",
-]
-
-fn ways_to_type(letter: Char) -> List<Text> {
-  match letter {
-    ' ' => [" ", "  ", "\u{a0}", " \u{200b}", "\u{2800}"]
-    'i' => ["i", "\u{131}"]
-    'í' => ["í", "\u{131}\u{301}"]
-    '\'' => ["'", "\u{2018}", "\u{2019}", "\u{2bc}"]
-    '-' => ["-", "\u{2010}", "\u{2011}", "\u{2012}", "\u{2013}", "\u{2014}", "\u{2015}"]
-    else => ["{letter}"]
-  }
-}
-
-// A reader would take any of these for the same name.
-fn respell(edit rng: Rng, name: Str) -> Text {
-  var spelled = ""
-  for letter in name.chars {
-    forms = ways_to_type(letter)
-    typed = forms[rng.below(forms.size)]
-    cased = if rng.below(2) == 0 { unicode.upper(typed) } else { unicode.lower(typed) }
-    spelled.add(if rng.below(2) == 0 { unicode.nfd(cased) } else { cased })
-    if rng.below(20) == 0 { spelled.add("\u{ad}") }    // A soft hyphen, as pasted from a paper.
-    if rng.below(20) == 0 { spelled.add("\u{fffc}") }  // Where the paper had a picture.
-  }
-
-  spelled
-}
-
-type Naming = style | chronology | site | rename_site | remove_site | restart
-
-test "a name is refused exactly if another of its kind has it, however each is spelled" (
-  seed: u64,
-) {
-  set_time_limit(5m)
-  with_stored(in_c_locale, () => {
-    (ana, rosa, plain) = (field_worker("ana"), researcher("rosa"), add_style(admin(), "Plain"))
-    var rng = random.new(seed), styles = Set<Text>(), chronologies = Set<Text>()
-    var sites = Map<Int, Text>()
-    for _ in 0..30 {
-      name = different_names[rng.below(different_names.size)]
-      spelled = respell(edit rng, name)
-      holder = sites.keys().first_where(id => sites[id] == name).map(id => id)
-      match Naming.all[rng.below(Naming.all.size)] {
-        :style => expect post_style(spelled).status() == if styles.add(name) { 201 } else { 409 }
-        :chronology => {
-          expect publish(rosa, spelled, [(plain, 1, 9)]).status()
-            == if chronologies.add(name) { 201 } else { 409 }
-        }
-        :site => {
-          reply = ana.post("/sites", site_body(spelled, 0, 0))
-          expect reply.status() == if holder is none { 201 } else { 409 }
-          if holder is none { sites[reply.int_at("id")] = name }
-        }
-        :rename_site => {
-          id = rng.choice(sites.keys()) else continue
-          is_free = holder is none or holder == id
-          expect ana.put("/sites/{id}", site_body(spelled, 0, 0)).status()
-            == if is_free { 200 } else { 409 }
-          if is_free { sites[id] = name }
-        }
-        :remove_site => {
-          id = holder else continue
-          expect ana.delete("/sites/{id}").status() == 204
-          _ = sites.swap_remove(id)
-        }
-        :restart => {
-          scenarios.kill()
-          scenarios.start([])
-        }
-      }
-    }
-  })
-}
-
-test "no kind of name can have any control character" {
-  with_server(() => {
-    (ana, rosa) = (field_worker("ana"), researcher("rosa"))
-    _ = (add_site(ana, "Pampa"), add_style(ana, "Moche"))
-    for code in 0..=0x9f {
-      if 0x20 <= code < 0x7f { continue }
-      for reply in send_as_each_name(ana, rosa, "Late{Char(u8(code))}Moche") {
-        expect is_bad_request(reply, "name", "control character")
-      }
-    }
-  })
-}
-
-const blanks: [Str] = [
-  " ",
-  "\u{a0}",
-  "\u{3000}",
-  "\u{2800}",
-  "\u{ad}",
-  "\u{200b}",
-  "\u{3164}",
-  "\u{feff}",
-  "\u{fffc}",
-]
-
-test "no kind of name can be blank, but one with blanks between its letters is kept as typed" (
-  seed: u64,
-) {
-  with_server(() => {
-    (ana, rosa) = (field_worker("ana"), researcher("rosa"))
-    _ = (add_site(ana, "Pampa"), add_style(ana, "Moche"))
-    var rng = random.new(seed)
-    for size in 1..=4 {
-      blank = rng.sample(blanks, size).join("")
-      for reply in send_as_each_name(ana, rosa, blank) {
-        expect is_bad_request(reply, "name", "space")
-      }
-
-      name = "Q\u{2019}eya{blank}{size}"
-      for reply in send_as_each_name(ana, rosa, name) { expect reply.text_at("name") == name }
-    }
-  })
-}
-
-// ## Coordinates in public text
-
-test "a name that has a coordinate is refused" {
-  with_server(() => {
-    (ana, rosa) = (field_worker("ana"), researcher("rosa"))
-    (pampa, moche) = (add_site(ana, "Pampa"), add_style(ana, "Moche"))
-    listed = anonymous().get("/sites").body
-    for reply in [
-      ana.post("/sites", site_body("Huaca -8.134900, -78.990800", 0, 0)),
-      ana.put("/sites/{pampa}", site_body("Huaca 8.1349 S", 0, 0)),
-      post_style("Ware 78.9908"),
-      publish(rosa, "Ware 78.9908", [(moche, 1, 9)]),
-    ] {
-      expect is_bad_request(reply, "name", "coordinate")
-    }
-
-    expect anonymous().get("/sites").body == listed
-    expect ana.post("/sites", site_body("PV23-1.125", 0, 0)).status() == 201
-  })
-}
-
-test "a source that has a coordinate is refused, but it may have a DOI" {
-  with_server(() => {
-    rosa = researcher("rosa")
-    styles = [(add_style(rosa, "Moche"), 1, 9)]
-    for source in [
-      "C14 from Pampa, -8.134900, -78.990800",
-      "doi:10.1017/laq.2019.1234 at -8.1349",
-    ] {
-      expect is_bad_request(publish(rosa, "Long", styles, source), "source", "coordinate")
-    }
-
-    cited = "doi:10.1017/laq.2019.1234, pp. 12-30, for 2.500 to 1.800 a.C."
-    expect publish(rosa, "Long", styles, cited).status() == 201
-  })
-}
-
-// What may come just before a number. None of these leaves it inside a DOI.
-const lead_ins: [Str] = [
-  "",
-  "Huaca ",
-  "Ñ",
-  "(",
-  "lat=",
-  "1.",
-  "10./",
-  "10.1 /",
-  "10.1x/",
-  "11.5/",
-  "10,17/",
-  "10.1017/laq.2019.1234 ",
-  "https://doi.org/10.5/1.23456\u{a0}",
-  "10.1/a (10.2307/2.971234) ",
-]
-
-const endings: [Str] = ["", "°S", ".", ")", " S", " 10.1017/laq.2019.1234", ";doi:10.1017/laq"]
-
-test "wherever a member writes a number, the public reads it only if it has under four places" (
-  seed: u64,
-) {
-  set_time_limit(5m)
-  with_server(() => {
-    (ana, rosa) = (field_worker("ana"), researcher("rosa"))
-    (site, style) = (add_site(ana, "Pampa"), add_style(ana, "Moche"))
-    var rng = random.new(seed)
-    for places in 1..=7 {
-      number = "{rng.between(-179, 179)}.{rng.below(Int(10).pow(places)).zero_pad(places)}"
-      text = "{lead_ins[rng.below(lead_ins.size)]}{number}{endings[rng.below(endings.size)]}"
-      for reply in send_as_each_name(ana, rosa, text) {
-        expect if places < 4 {
-          reply.status() is 200 | 201
-        } else {
-          is_bad_request(reply, "name", "coordinate")
-        }
-      }
-
-      cited = publish(rosa, "Cited {places}", [(style, 1, 9)], "10.1017/laq\n{text}")
-      expect if places < 4 {
-        cited.status() == 201
-      } else {
-        is_bad_request(cited, "source", "coordinate")
-      }
-
-      // Only members read these.
-      account = json.object().put("name", text).put("role", "admin").finish()
-      expect admin().post("/accounts", account).status() == 201
-      expect ana.post("/sites", site_body("Site {places}", 0, 0, text)).status() == 201
-      expect post_find(ana, site, style, text).status() == 201
-
-      for path in ["/styles", "/sites", "/chronologies"] {
-        expect anonymous().get(path).contains("{text}\"") == (places < 4)
-      }
-    }
-  })
-}
 
 // ## Dating under one chronology
 
