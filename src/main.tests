@@ -5,223 +5,16 @@ import server/scenarios { Reply, anonymous }
 import server/test_db
 import server/two_worlds
 import ./fieldwork
-import ./grid { Longitude }
 import ./model
 import ./scenes/helpers/calls {
-  add_site, add_style, admin, enter_moche_sites, enter_pampa, enter_strays, enter_survey,
-  enter_valley, field_worker, post_find, publish, publish_a_to_c, publish_a_to_g,
-  publish_moche_rivals, researcher, site_body,
+  add_site, add_style, admin, enter_moche_sites, enter_pampa, enter_strays, enter_valley,
+  field_worker, post_find, publish, publish_a_to_c, publish_a_to_g, publish_moche_rivals,
+  researcher, site_body,
 }
 import ./scenes/helpers/replies { column, entries, next_of, pairs, refuses_option, site_names }
 import ./scenes/helpers/rows { execute }
-import ./weights { Weight }
 
 with main
-
-// ## Dating under one chronology
-
-fn with_survey(scene: fn()) {
-  with_server(() => {
-    enter_survey()
-    scene()
-  })
-}
-
-test "a find's weight is spread across the turn of the era, with no century zero" {
-  with_survey(() => {
-    salinar = anonymous().get("/chronologies/1/finds/8")
-    expect salinar.json_at("years") == `{"first":-200,"last":100}`
-    expect salinar.json_at("centuries")
-      == `[{"century":-2,"weight":0.333333},`
-        + `{"century":-1,"weight":0.333333},{"century":1,"weight":0.333334}]`
-
-    plain = anonymous().get("/chronologies/1/finds/5")
-    expect plain.json_at("years") == "null" and plain.json_at("centuries") == "[]"
-    for path in ["3/finds/8", "1/finds/99", "3/sites/1", "1/sites/99"] {
-      expect anonymous().get("/chronologies/{path}").status() == 404
-    }
-  })
-}
-
-test "a site's periods, gaps and weights follow the chronology" {
-  with_survey(() => {
-    long = anonymous().get("/chronologies/1/sites/1")
-    expect long.json_at("periods") == `[{"first":101,"last":950},{"first":1001,"last":1400}]`
-    expect long.json_at("gaps") == `[{"first":951,"last":1000}]`
-    expect long.int_at("finds") == 5 and long.int_at("undated_finds") == 1
-    expect long.json_at("styles.0") == `{"style_id":2,"finds":2,"years":{"first":101,"last":800}}`
-
-    // That's a seventh of each of two Moche finds, and a quarter of the Wari one.
-    expect long.json_at("centuries.6") == `{"century":8,"weight":0.535716}`
-
-    short = anonymous().get("/chronologies/2/sites/1")
-    expect short.json_at("gaps") == `[{"first":601,"last":700},{"first":901,"last":1100}]`
-    expect short.json_at("centuries.4") == `{"century":7,"weight":0.000000}`
-  })
-}
-
-// ## The valley
-
-test "the valley's centuries hold the weight of every dated find" {
-  with_survey(() => {
-    for id in 1..=2 {
-      summary = anonymous().get("/chronologies/{id}/centuries")
-      expect summary.int_at("finds") == 9 and summary.int_at("undated_finds") == 1
-      shares = column(summary, "centuries", "weight")
-      expect shares.sum(text => Weight.read(text) else panic("it's a decimal")) == 8
-    }
-
-    short = anonymous().get("/chronologies/2/centuries")
-    expect column(short, "centuries", "century").join(" ") == "-1 1 2 3 4 5 6 7 8 9 10 11 12 13 14"
-    expect column(short, "centuries", "sites").join(" ") == "1 1 0 3 3 3 3 0 2 2 0 0 1 1 1"
-    expect short.json_at("centuries.0")
-      == `{"century":-1,"years":{"first":-100,"last":-1},"sites":1,"weight":0.500000}`
-  })
-}
-
-test "one address can't ask for the valley's summary without end" {
-  with_survey(() => {
-    for _ in 0..30 {
-      expect anonymous().get("/chronologies/1/centuries").status() == 200
-    }
-
-    expect anonymous().get("/chronologies/1/centuries").status() == 429
-  })
-}
-
-test "a site that's inhabited twice in a century is counted in it once" {
-  with_survey(() => {
-    _ = publish(researcher("luis"), "Brief", [(2, 501, 520), (3, 581, 600)])
-    expect anonymous().get("/chronologies/3/centuries").int_at("centuries.0.sites") == 4
-    expect anonymous().get("/chronologies/3/centuries/6").json_at("items.0.periods")
-      == `[{"first":501,"last":520},{"first":581,"last":600}]`
-  })
-}
-
-test "a century's sites are listed with their years and weights in it" {
-  with_survey(() => {
-    eighth = anonymous().get("/chronologies/1/centuries/8")
-    expect column(eighth, "items", "site.id") == ["1", "2", "3", "5"]
-    expect column(eighth, "items", "weight") == ["0.535716", "0.142858", "0.250000", "0.142858"]
-    expect eighth.json_at("items.2.periods") == `[{"first":751,"last":800}]`
-
-    next = anonymous().get("/chronologies/1/centuries/8?limit=3").text_at("next")
-    rest = anonymous().get("/chronologies/1/centuries/8?after={next}")
-    expect column(rest, "items", "site.id") == ["5"]
-  })
-}
-
-fn sites_in_year(chronology_id: Int, year: Int) -> List<Text> {
-  column(anonymous().get("/chronologies/{chronology_id}/years/{year}"), "items", "id")
-}
-
-test "a year's sites are those that could have been inhabited at once" {
-  with_survey(() => {
-    expect sites_in_year(1, 750) == ["1", "2", "5"]
-      and sites_in_year(1, 751) == ["1", "2", "3", "5"]
-    expect sites_in_year(2, 751) == ["1", "3"] and sites_in_year(2, 650).is_empty()
-    expect sites_in_year(1, -1) == ["4"]
-    for path in ["years/0", "centuries/0", "years/20001", "centuries/-201"] {
-      expect anonymous().get("/chronologies/1/{path}").status() == 404
-    }
-  })
-}
-
-// ## Comparing chronologies
-
-test "neighbors are listed with whether their overlap depends on the chronology" {
-  with_survey(() => {
-    around_pampa = anonymous().get("/sites/2/neighbors")
-    expect column(around_pampa, "items", "site.id") == ["1", "3", "4"]
-    expect column(around_pampa, "items", "verdict") == [`"agreed"`, `"disputed"`, `"rejected"`]
-    expect around_pampa.json_at("items.1.readings")
-      == `[{"chronology_id":1,"answer":"yes","years":[{"first":751,"last":800}]},`
-        + `{"chronology_id":2,"answer":"no","years":[]}]`
-    expect anonymous().get("/sites/2/overlap/3").body == around_pampa.json_at("items.1")
-
-    expect column(anonymous().get("/sites/2/neighbors?within=0"), "items", "site.id") == ["1"]
-    expect anonymous().get("/sites/2/neighbors?within=2").int_at("items.size") == 4
-    expect anonymous().get("/sites/2/overlap/2").status() == 400
-    for path in ["99/neighbors", "99/overlap/2", "2/overlap/99"] {
-      expect anonymous().get("/sites/{path}").status() == 404
-    }
-  })
-}
-
-test "neighbors are compared under just the chronologies that are chosen" {
-  with_survey(() => {
-    long = anonymous().get("/sites/2/neighbors?chronology=1")
-    expect column(long, "items", "verdict") == [`"agreed"`, `"agreed"`, `"rejected"`]
-    short = anonymous().get("/sites/2/neighbors?chronology=2")
-    expect column(short, "items", "verdict") == [`"agreed"`, `"rejected"`, `"rejected"`]
-    expect anonymous().get("/sites/2/neighbors?chronology=9").status() == 404
-  })
-}
-
-test "a site that's far to the east or west isn't a neighbor" {
-  with_server(() => {
-    ana = field_worker("ana")
-    longitudes: [Longitude] = [-78.99, -78.94, -78.89, -79.01, -79.06]
-    for i, longitude in longitudes { _ = add_site(ana, "Site {i}", longitude: longitude) }
-
-    neighbors = anonymous().get("/sites/1/neighbors")
-    expect column(neighbors, "items", "site.id") == ["2", "4"]
-    expect neighbors.text_at("items.0.verdict") == "unknown"
-  })
-}
-
-fn pampa_and_cerro(query: Str) -> Reply { anonymous().get("/sites/2/overlap/3{query}") }
-
-test "a withdrawn chronology is compared only if it's asked for" {
-  with_survey(() => {
-    expect pampa_and_cerro("?chronology=2&chronology=2").int_at("readings.size") == 1
-    expect pampa_and_cerro("?chronology=2").text_at("verdict") == "rejected"
-    expect pampa_and_cerro("?chronology=9").status() == 404
-
-    expect admin().post("/chronologies/2/withdraw", "").status() == 204
-    expect pampa_and_cerro("").text_at("verdict") == "agreed"
-    expect pampa_and_cerro("?chronology=2&chronology=1").text_at("verdict") == "disputed"
-  })
-}
-
-test "if there are too many chronologies to compare, none is silently left out" {
-  with_survey(() => {
-    luis = researcher("luis")
-    for id in 3..=20 { _ = publish(luis, "Draft {id}", [(2, 1, 9)]) }
-    expect pampa_and_cerro("").int_at("readings.size") == 20
-
-    _ = publish(luis, "One more", [(2, 1, 9)])
-    expect pampa_and_cerro("").status() == 400
-    expect pampa_and_cerro("?chronology=1&chronology=21").text_at("verdict") == "unopposed"
-  })
-}
-
-test "a site's abandonments are listed with whether they depend on the chronology" {
-  with_survey(() => {
-    huaca = anonymous().get("/sites/1/abandonments")
-    expect column(huaca, "abandonments", "verdict") == [`"agreed"`, `"disputed"`]
-    expect column(huaca, "abandonments", "between") == [
-      `{"earlier_styles":[2,3],"later_styles":[4]}`,
-      `{"earlier_styles":[2],"later_styles":[3,4]}`,
-    ]
-    expect huaca.json_at("abandonments.1.readings")
-      == `[{"chronology_id":1,"answer":"no","years":[]},`
-        + `{"chronology_id":2,"answer":"yes","years":[{"first":601,"last":700}]}]`
-
-    expect anonymous().get("/sites/1/abandonments?chronology=1").int_at("abandonments.size") == 1
-    expect anonymous().get("/sites/2/abandonments").int_at("abandonments.size") == 0
-    expect anonymous().get("/sites/99/abandonments").status() == 404
-  })
-}
-
-test "a reply says so when it ignores no finds" {
-  with_survey(() => {
-    expect anonymous().get("/sites/2/abandonments").int_at("ignored_finds") == 0
-    expect pampa_and_cerro("").int_at("ignored_finds") == 0
-    expect column(anonymous().get("/sites/2/neighbors"), "items", "ignored_finds")
-      == ["1", "0", "0"]
-  })
-}
 
 // ## Pampa under chronologies A to G
 

@@ -1,8 +1,10 @@
-// How much may be sent at once.
+// How much may be sent at once, and how often a summary may be asked for.
+import server/scenarios { anonymous }
 import ../main { with_server }
 import ./helpers/calls {
   add_site, add_style, field_worker, post_find, publish, researcher, site_body,
 }
+import ./helpers/surveys { coast, with_survey }
 
 with main
 
@@ -17,5 +19,15 @@ test "names, notes, sources and lists of styles are accepted up to their limits,
       expect publish(rosa, "Wide", styles[..200 + over]).status() == status
       expect publish(rosa, "Cited", styles[..1], "ñ".repeat(2000 + over)).status() == status
     }
+  })
+}
+
+test "one address can't ask for the valley's summary without end" {
+  with_survey(coast, () => {
+    for _ in 0..30 {
+      expect anonymous().get("/chronologies/1/centuries").status() == 200
+    }
+
+    expect anonymous().get("/chronologies/1/centuries").status() == 429
   })
 }

@@ -183,25 +183,3 @@ pub fn publish_moche_rivals() {
 
   for (name, styles) in chronologies { expect publish(rosa, name, styles).status() == 201 }
 }
-
-// Enters a small survey, in which everything is numbered from 1 in the order that it's given here.
-// The chronologies disagree about whether Moche lasted until Wari began. Neither dates Plain.
-pub fn enter_survey() {
-  (ana, rosa) = (field_worker("ana"), researcher("rosa"))
-  [salinar, moche, wari, chimu, plain] = ["Salinar", "Moche", "Wari", "Chimu", "Plain"].map(
-    name => add_style(ana, name)
-  ) else panic("there are five")
-
-  add_sites_with_finds(ana, [
-    ("Huaca", -8.13, [moche, moche, wari, chimu, plain]),
-    ("Pampa", -8.14, [moche]),
-    ("Cerro", -8.09, [wari]),
-    ("Playa", -8.16, [salinar]),
-    ("Sierra", -8.01, [moche]),
-  ])
-
-  long = [(salinar, -200, 100), (moche, 101, 800), (wari, 751, 950), (chimu, 1001, 1400)]
-  short = [(salinar, -100, 100), (moche, 201, 600), (wari, 701, 900), (chimu, 1101, 1400)]
-  expect publish(rosa, "Long", long).status() == 201
-  expect publish(rosa, "Short", short).status() == 201
-}

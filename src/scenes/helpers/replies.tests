@@ -22,9 +22,12 @@ pub fn pairs(reply: Reply, list: Str, first: Str, second: Str) -> Text {
   List.filled_by(firsts.size, i => "{firsts[i]} {seconds[i]}").join(", ")
 }
 
-pub fn site_names(page: Reply) -> Text {
-  column(page, "items", "site.name").join(" ").replace(`"`, "")
+// Returns a text field of each item, as in "yes no".
+pub fn words(reply: Reply, list: Str, field: Str) -> Text {
+  column(reply, list, field).join(" ").replace(`"`, "")
 }
+
+pub fn site_names(page: Reply) -> Text { words(page, "items", "site.name") }
 
 pub fn next_of(page: Reply) -> Text? { json.parse(page.body).at("next").opt_text() }
 
