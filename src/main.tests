@@ -7,24 +7,13 @@ import server/two_worlds
 import ./fieldwork
 import ./model
 import ./scenes/helpers/calls {
-  add_site, add_style, admin, enter_moche_sites, enter_pampa, enter_strays, enter_valley,
-  field_worker, post_find, publish, publish_a_to_c, publish_a_to_g, publish_moche_rivals,
-  researcher, site_body,
+  add_site, add_style, admin, enter_moche_sites, enter_strays, enter_valley, field_worker,
+  post_find, publish, publish_a_to_c, publish_moche_rivals, researcher, site_body,
 }
 import ./scenes/helpers/replies { column, entries, next_of, pairs, refuses_option, site_names }
 import ./scenes/helpers/rows { execute }
 
 with main
-
-// ## Pampa under chronologies A to G
-
-fn with_pampa(scene: fn()) {
-  with_server(() => {
-    enter_pampa()
-    publish_a_to_g()
-    scene()
-  })
-}
 
 // `letters` names the chronologies to compare, as in "AB".
 fn get_under(letters: Str, path: Str, query: Str = "") -> Reply {
@@ -33,94 +22,6 @@ fn get_under(letters: Str, path: Str, query: Str = "") -> Reply {
 }
 
 fn pampa_under(letters: Str) -> Reply { get_under(letters, "/sites/1/abandonments") }
-
-test "a gap isn't listed again because one chronology leaves a style undated" {
-  with_pampa(() => {
-    pampa = pampa_under("AB")
-    expect entries(pampa) == ["[1] [2] agreed: yes yes"]
-    expect column(pampa, "abandonments.0.readings", "years")
-      == [`[{"first":201,"last":400}]`, `[{"first":201,"last":400}]`]
-  })
-}
-
-test "a gap is in two entries if neither covers the other" {
-  with_pampa(() => {
-    expect entries(pampa_under("AC"))
-      == ["[1] [2,3] disputed: yes no", "[1,3] [2] disputed: no yes"]
-  })
-}
-
-test "an entry that a rival denies by filling its years covers one that the rival denies outright" {
-  with_pampa(() => expect entries(pampa_under("ABD")) == ["[1] [2] disputed: yes yes no"])
-}
-
-test "a break that's dated differently is one entry, with each chronology's years" {
-  with_pampa(() => {
-    (apart, nested) = (pampa_under("AE"), pampa_under("FG"))
-    expect entries(apart) == ["[1] [2,3] agreed: yes yes"]
-    expect column(apart, "abandonments.0.readings", "years")
-      == [`[{"first":201,"last":400}]`, `[{"first":451,"last":550}]`]
-    expect entries(nested) == ["[1] [2] agreed: yes yes"]
-    expect column(nested, "abandonments.0.readings", "years")
-      == [`[{"first":-50,"last":100}]`, `[{"first":-1,"last":1}]`]
-  })
-}
-
-test "a chronology that leaves out the disputed style doesn't hide the dispute" {
-  with_pampa(() => {
-    expect entries(pampa_under("ABC")) == [
-      "[1] [2,3] disputed: yes unknown no",
-      "[1] [2] agreed: yes yes yes",
-      "[1,3] [2] disputed: no unknown yes",
-    ]
-  })
-}
-
-test "the reader is told which years are empty under all of the compared chronologies" {
-  with_pampa(() => {
-    for letters in ["AB", "AC"] {
-      expect pampa_under(letters).json_at("empty_under_all") == `[{"first":201,"last":400}]`
-    }
-
-    for letters in ["ABD", "AE"] {
-      expect pampa_under(letters).json_at("empty_under_all") == "[]"
-    }
-
-    expect pampa_under("FG").json_at("empty_under_all") == `[{"first":-1,"last":1}]`
-  })
-}
-
-test "before any chronology is published, a site has no gaps, and all of its finds are ignored" {
-  with_server(() => {
-    enter_pampa()
-    pampa = anonymous().get("/sites/1/abandonments")
-    expect pampa.json_at("abandonments") == "[]" and pampa.json_at("empty_under_all") == "[]"
-    expect pampa.int_at("ignored_finds") == 6
-    expect anonymous().get("/sites/2/overlap/3").int_at("ignored_finds") == 5
-    expect column(anonymous().get("/sites/1/neighbors"), "items", "ignored_finds") == ["8"]
-  })
-}
-
-test "a site's abandonments say how many finds no compared chronology dates" {
-  with_pampa(() => {
-    expect pampa_under("AB").int_at("ignored_finds") == 3
-    expect pampa_under("FG").int_at("ignored_finds") == 4
-  })
-}
-
-test "an overlap or a neighbor counts the ignored finds of both sites, and keeps its verdict" {
-  with_pampa(() => {
-    pair = get_under("AB", "/sites/2/overlap/3")
-    expect pair.text_at("verdict") == "rejected" and pair.int_at("ignored_finds") == 3
-
-    for (letters, verdict, ignored) in [("AB", "unopposed", 4), ("B", "unknown", 6)] {
-      neighbors = get_under(letters, "/sites/1/neighbors")
-      expect column(neighbors, "items", "site.name") == [`"Loma"`]
-      expect neighbors.text_at("items.0.verdict") == verdict
-      expect neighbors.int_at("items.0.ignored_finds") == ignored
-    }
-  })
-}
 
 // ## The whole valley under chronologies A to C
 
@@ -147,14 +48,6 @@ test "the valley's abandonments are those of each site that has any" {
 
     expect site_names(get_under("AB", "/valley/abandonments", "verdict=disputed")) == "Cerro"
     expect site_names(get_under("AB", "/valley/abandonments", "verdict=rejected")) == ""
-  })
-}
-
-test "a site that's kept for one abandonment's verdict is shown with all of them" {
-  with_pampa(() => {
-    listed = get_under("ABC", "/valley/abandonments", "verdict=disputed")
-    expect listed.json_at("items") == "[{pampa_under("ABC").body}]"
-    expect listed.int_at("items.0.abandonments.size") == 3
   })
 }
 

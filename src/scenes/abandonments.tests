@@ -2,8 +2,11 @@
 // strays.tests.
 import server/scenarios { anonymous }
 import ../main
-import ./helpers/replies { column, words }
-import ./helpers/surveys { coast, huaca, long, pampa, with_survey }
+import ./helpers/replies { column, entries, words }
+import ./helpers/surveys {
+  Chronology, brief_gap_at_era, coast, get_under, huaca, later_gap, long, pampa, three_styles,
+  wari_early, wari_in_gap, wari_last, wari_undated, where_wari_goes, wide_gap_at_era, with_survey,
+}
 
 with main
 
@@ -25,5 +28,83 @@ test "a site's abandonments are listed with whether they depend on the chronolog
       == 1
     expect anonymous().get("/sites/{pampa.id}/abandonments").int_at("abandonments.size") == 0
     expect anonymous().get("/sites/99/abandonments").status() == 404
+  })
+}
+
+test "a break that's dated differently is one entry, with each chronology's years" {
+  with_survey(where_wari_goes, () => {
+    apart = three_styles.abandonments([wari_last, later_gap])
+    expect entries(apart) == ["[1] [2,3] agreed: yes yes"]
+    expect column(apart, "abandonments.0.readings", "years")
+      == [`[{"first":201,"last":400}]`, `[{"first":451,"last":550}]`]
+
+    nested = three_styles.abandonments([wide_gap_at_era, brief_gap_at_era])
+    expect entries(nested) == ["[1] [2] agreed: yes yes"]
+    expect column(nested, "abandonments.0.readings", "years")
+      == [`[{"first":-50,"last":100}]`, `[{"first":-1,"last":1}]`]
+  })
+}
+
+// ## Entries that cover others
+
+test "a gap isn't listed again because one chronology leaves a style undated" {
+  with_survey(where_wari_goes, () => {
+    listed = three_styles.abandonments([wari_last, wari_undated])
+    expect entries(listed) == ["[1] [2] agreed: yes yes"]
+    expect column(listed, "abandonments.0.readings", "years")
+      == [`[{"first":201,"last":400}]`, `[{"first":201,"last":400}]`]
+  })
+}
+
+test "a gap is in two entries if neither covers the other" {
+  with_survey(where_wari_goes, () => {
+    expect entries(three_styles.abandonments([wari_last, wari_early]))
+      == ["[1] [2,3] disputed: yes no", "[1,3] [2] disputed: no yes"]
+  })
+}
+
+test "an entry that a rival denies by filling its years covers one that the rival denies outright" {
+  with_survey(where_wari_goes, () => {
+    expect entries(three_styles.abandonments([wari_last, wari_undated, wari_in_gap]))
+      == ["[1] [2] disputed: yes yes no"]
+  })
+}
+
+test "a chronology that leaves out the disputed style doesn't hide the dispute" {
+  with_survey(where_wari_goes, () => {
+    expect entries(three_styles.abandonments([wari_last, wari_undated, wari_early])) == [
+      "[1] [2,3] disputed: yes unknown no",
+      "[1] [2] agreed: yes yes yes",
+      "[1,3] [2] disputed: no unknown yes",
+    ]
+  })
+}
+
+// ## The years that nobody disputes
+
+test "the reader is told which years are empty under all of the compared chronologies" {
+  with_survey(where_wari_goes, () => {
+    cases: [(List<Chronology>, Str)] = [
+      ([wari_last, wari_undated], `[{"first":201,"last":400}]`),
+      ([wari_last, wari_early], `[{"first":201,"last":400}]`),
+      ([wari_last, wari_undated, wari_in_gap], "[]"),
+      ([wari_last, later_gap], "[]"),
+      ([wide_gap_at_era, brief_gap_at_era], `[{"first":-1,"last":1}]`),
+    ]
+
+    for (compared, years) in cases {
+      expect three_styles.abandonments(compared).json_at("empty_under_all") == years
+    }
+  })
+}
+
+// ## The whole valley
+
+test "a site that's kept for one abandonment's verdict is shown with all of them" {
+  with_survey(where_wari_goes, () => {
+    compared = [wari_last, wari_undated, wari_early]
+    listed = get_under(compared, "/valley/abandonments", "verdict=disputed")
+    expect listed.json_at("items") == "[{three_styles.abandonments(compared).body}]"
+    expect listed.int_at("items.0.abandonments.size") == 3
   })
 }

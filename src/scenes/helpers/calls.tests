@@ -87,38 +87,6 @@ pub fn send_as_each_name(worker: TestClient, author: TestClient, name: Str) -> L
   [post_style(name), publish(author, name, [(1, 1, 9)]), added, renamed]
 }
 
-// Enters Pampa as site 1, with a find each of Gallinazo, Moche and Wari, and three of Plain. Those
-// are styles 1 to 4. Cerro, Huaca and Loma are sites 2 to 4, and only Loma is near Pampa.
-pub fn enter_pampa() {
-  ana = field_worker("ana")
-  [gallinazo, moche, wari, plain] = ["Gallinazo", "Moche", "Wari", "Plain"].map(
-    name => add_style(ana, name)
-  ) else panic("there are four")
-
-  add_sites_with_finds(ana, [
-    ("Pampa", -8.13, [gallinazo, moche, wari, plain, plain, plain]),
-    ("Cerro", -8.51, [gallinazo, plain, plain]),
-    ("Huaca", -8.52, [moche, plain]),
-    ("Loma", -8.14, [wari, plain]),
-  ])
-}
-
-// Publishes chronologies A to G of Pampa's styles, as 1 to 7. None dates Plain.
-pub fn publish_a_to_g() {
-  (rosa, gallinazo, moche, wari) = (researcher("rosa"), 1, 2, 3)
-  chronologies: List<(Text, List<(Int, Int, Int)>)> = [
-    ("A", [(gallinazo, 1, 200), (moche, 401, 600), (wari, 601, 700)]),
-    ("B", [(gallinazo, 1, 200), (moche, 401, 600)]),
-    ("C", [(gallinazo, 1, 200), (moche, 401, 600), (wari, 101, 200)]),
-    ("D", [(gallinazo, 1, 300), (wari, 301, 500)]),
-    ("E", [(gallinazo, 1, 450), (moche, 551, 700), (wari, 701, 800)]),
-    ("F", [(gallinazo, -300, -51), (moche, 101, 300)]),
-    ("G", [(gallinazo, -300, -2), (moche, 2, 300)]),
-  ]
-
-  for (name, styles) in chronologies { expect publish(rosa, name, styles).status() == 201 }
-}
-
 // They're styles 1 to 5.
 fn add_valley_styles(member: TestClient) -> List<Int> {
   ["Salinar", "Gallinazo", "Moche", "Wari", "Plain"].map(name => add_style(member, name))

@@ -1,6 +1,6 @@
 // The surveys that scenes begin with. They all have the same styles, and no two have a site or a
 // chronology of the same name.
-import server/scenarios { TestClient }
+import server/scenarios { Reply, TestClient, anonymous }
 import ../../grid { Latitude }
 import ../../main { with_server }
 import ./calls { add_site, add_style, field_worker, post_find, publish, researcher }
@@ -41,6 +41,16 @@ pub fn with_survey(survey: Survey, scene: fn()) {
   })
 }
 
+// Compares just those chronologies. The readings come in order of id.
+pub fn get_under(compared: [Chronology], path: Str, query: Str = "") -> Reply {
+  chosen = compared.map(chronology => "chronology={chronology.id}").join("&")
+  anonymous().get("{path}?{chosen}&{query}")
+}
+
+pub fn Site.abandonments(self, compared: [Chronology], query: Str = "") -> Reply {
+  get_under(compared, "/sites/{@id}/abandonments", query)
+}
+
 // ## The coast
 // Its chronologies disagree about whether Moche lasted until Wari began.
 
@@ -71,4 +81,86 @@ pub const short = Chronology {
 pub const coast = Survey {
   sites: [huaca, pampa, cerro, playa, sierra],
   chronologies: [long, short],
+}
+
+// ## Where Wari goes
+// Most of its chronologies have a gap between Salinar and Moche, but they place Wari differently.
+
+pub const three_styles = Site {
+  id: 1,
+  name: "Three-styles",
+  finds: [salinar, moche, wari, plain, plain, plain],
+  latitude: -8.13,
+}
+
+pub const salinar_and_plain = Site {
+  id: 2,
+  name: "Salinar-and-Plain",
+  finds: [salinar, plain, plain],
+  latitude: -8.51,
+}
+
+pub const moche_and_plain = Site {
+  id: 3,
+  name: "Moche-and-Plain",
+  finds: [moche, plain],
+  latitude: -8.52,
+}
+
+// This is the only neighbor of `three_styles`.
+const wari_and_plain = Site { id: 4, name: "Wari-and-Plain", finds: [wari, plain], latitude: -8.14 }
+
+pub const wari_last = Chronology {
+  id: 1,
+  name: "Wari last",
+  spans: [(salinar, 1, 200), (moche, 401, 600), (wari, 601, 700)],
+}
+
+pub const wari_undated = Chronology {
+  id: 2,
+  name: "Wari undated",
+  spans: [(salinar, 1, 200), (moche, 401, 600)],
+}
+
+pub const wari_early = Chronology {
+  id: 3,
+  name: "Wari early",
+  spans: [(salinar, 1, 200), (moche, 401, 600), (wari, 101, 200)],
+}
+
+pub const wari_in_gap = Chronology {
+  id: 4,
+  name: "Wari in the gap",
+  spans: [(salinar, 1, 300), (wari, 301, 500)],
+}
+
+pub const later_gap = Chronology {
+  id: 5,
+  name: "Later gap",
+  spans: [(salinar, 1, 450), (moche, 551, 700), (wari, 701, 800)],
+}
+
+pub const wide_gap_at_era = Chronology {
+  id: 6,
+  name: "Wide gap at the era",
+  spans: [(salinar, -300, -51), (moche, 101, 300)],
+}
+
+pub const brief_gap_at_era = Chronology {
+  id: 7,
+  name: "Brief gap at the era",
+  spans: [(salinar, -300, -2), (moche, 2, 300)],
+}
+
+pub const where_wari_goes = Survey {
+  sites: [three_styles, salinar_and_plain, moche_and_plain, wari_and_plain],
+  chronologies: [
+    wari_last,
+    wari_undated,
+    wari_early,
+    wari_in_gap,
+    later_gap,
+    wide_gap_at_era,
+    brief_gap_at_era,
+  ],
 }
