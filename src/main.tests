@@ -7,8 +7,8 @@ import server/two_worlds
 import ./fieldwork
 import ./model
 import ./scenes/helpers/calls {
-  add_site, add_style, admin, enter_moche_sites, enter_strays, enter_valley, field_worker,
-  post_find, publish, publish_a_to_c, publish_moche_rivals, researcher, site_body,
+  add_site, add_style, admin, enter_strays, enter_valley, field_worker, post_find, publish,
+  publish_a_to_c, researcher, site_body,
 }
 import ./scenes/helpers/replies { column, entries, next_of, pairs, refuses_option, site_names }
 import ./scenes/helpers/rows { execute }
@@ -20,8 +20,6 @@ fn get_under(letters: Str, path: Str, query: Str = "") -> Reply {
   chosen = letters.bytes.map(letter => "chronology={letter - 'A' + 1}").join("&")
   anonymous().get("{path}?{chosen}&{query}")
 }
-
-fn pampa_under(letters: Str) -> Reply { get_under(letters, "/sites/1/abandonments") }
 
 // ## The whole valley under chronologies A to C
 
@@ -416,75 +414,6 @@ test "min_finds is from 1 to 1000" {
         expect anonymous().get("{path}?min_finds={bad}").status() == 400
       }
     }
-  })
-}
-
-// ## A rival that dates just what comes between
-
-fn with_moche_sites(scene: fn()) {
-  with_server(() => {
-    enter_moche_sites()
-    publish_moche_rivals()
-    scene()
-  })
-}
-
-test "an abandonment is disputed if a rival fills all of its years, even with a stray" {
-  with_moche_sites(() => {
-    pampa = pampa_under("AB")
-    expect entries(pampa) == ["[1] [4] disputed: yes no"]
-    expect column(pampa, "abandonments.0.readings", "years") == [`[{"first":51,"last":600}]`, "[]"]
-    expect pampa.int_at("ignored_finds") == 0 and pampa.json_at("empty_under_all") == "[]"
-    for query in ["", "min_finds=2"] {
-      expect entries(get_under("AB", "/sites/2/abandonments", query)) == entries(pampa)
-    }
-
-    expect site_names(get_under("AB", "/valley/abandonments", "verdict=disputed")) == "Pampa Cerro"
-    expect site_names(get_under("AB", "/valley/abandonments", "verdict=unopposed")) == ""
-  })
-}
-
-test "a rival that leaves one year open doesn't dispute an abandonment" {
-  with_moche_sites(() => {
-    expect entries(pampa_under("AC")) == ["[1] [4] unopposed: yes unknown"]
-    agreed = pampa_under("AD")
-    expect entries(agreed) == ["[1] [4] agreed: yes yes"]
-    expect column(agreed, "abandonments.0.readings", "years")
-      == [`[{"first":51,"last":600}]`, `[{"first":51,"last":51}]`]
-    expect entries(pampa_under("B")).is_empty()
-  })
-}
-
-test "a rival has to fill the years of every yes, so a longer gap can end its dispute" {
-  with_moche_sites(() => {
-    expect publish(researcher("luis"), "E", [(1, -50, 49), (4, 601, 700)]).status() == 201
-    expect entries(pampa_under("ABD")) == ["[1] [4] disputed: yes no yes"]
-    expect entries(pampa_under("ABE")) == ["[1] [4] unopposed: yes unknown yes"]
-  })
-}
-
-// Each chronology's id, and the finds that it doesn't date.
-fn undated(reply: Reply, at: Str = "") -> Text {
-  pairs(reply, "{at}undated_by_chronology", "chronology_id", "finds")
-}
-
-test "a site's abandonments say how many of its finds each chronology leaves undated" {
-  with_moche_sites(() => {
-    expect pampa_under("AB").json_at("undated_by_chronology")
-      == `[{"chronology_id":1,"finds":50},{"chronology_id":2,"finds":4}]`
-    expect undated(pampa_under("DA")) == "1 50, 4 0" and undated(pampa_under("B")) == "2 4"
-    for query in ["", "min_finds=2"] {
-      expect undated(get_under("AB", "/sites/2/abandonments", query)) == "1 1, 2 4"
-      listed = get_under("AB", "/valley/abandonments", query)
-      expect undated(listed, "items.0.") == "1 50, 2 4"
-        and undated(listed, "items.1.") == "1 1, 2 4"
-    }
-
-    for id in 1..=4 {
-      expect admin().post("/chronologies/{id}/withdraw", "").status() == 204
-    }
-
-    expect pampa_under("").json_at("undated_by_chronology") == "[]"
   })
 }
 

@@ -2,10 +2,13 @@
 // strays.tests.
 import server/scenarios { anonymous }
 import ../main
-import ./helpers/replies { column, entries, words }
+import ./helpers/calls { researcher }
+import ./helpers/replies { column, entries, site_names, words }
 import ./helpers/surveys {
-  Chronology, brief_gap_at_era, coast, get_under, huaca, later_gap, long, pampa, three_styles,
-  wari_early, wari_in_gap, wari_last, wari_undated, where_wari_goes, wide_gap_at_era, with_survey,
+  Chronology, brief_gap_at_era, chimu, coast, ends_only, get_under, huaca, later_gap, long,
+  middle_less_a_year, much_wari, one_wari, one_year_gap, pampa, salinar, three_styles, wari_early,
+  wari_in_gap, wari_in_the_middle, wari_last, wari_undated, where_wari_goes, whole_middle,
+  wide_gap_at_era, with_survey,
 }
 
 with main
@@ -42,6 +45,53 @@ test "a break that's dated differently is one entry, with each chronology's year
     expect entries(nested) == ["[1] [2] agreed: yes yes"]
     expect column(nested, "abandonments.0.readings", "years")
       == [`[{"first":-50,"last":100}]`, `[{"first":-1,"last":1}]`]
+  })
+}
+
+// ## A rival that dates just what comes between
+
+test "an abandonment is disputed if a rival fills all of its years, even with a stray" {
+  with_survey(wari_in_the_middle, () => {
+    compared = [ends_only, whole_middle]
+    listed = much_wari.abandonments(compared)
+    expect entries(listed) == ["[1] [4] disputed: yes no"]
+    expect column(listed, "abandonments.0.readings", "years") == [`[{"first":51,"last":600}]`, "[]"]
+    expect listed.int_at("ignored_finds") == 0 and listed.json_at("empty_under_all") == "[]"
+    for query in ["", "min_finds=2"] {
+      expect entries(one_wari.abandonments(compared, query)) == entries(listed)
+    }
+
+    expect site_names(get_under(compared, "/valley/abandonments", "verdict=disputed"))
+      == "Much-Wari One-Wari"
+    expect site_names(get_under(compared, "/valley/abandonments", "verdict=unopposed")) == ""
+  })
+}
+
+test "a rival that leaves one year open doesn't dispute an abandonment" {
+  with_survey(wari_in_the_middle, () => {
+    expect entries(much_wari.abandonments([ends_only, middle_less_a_year]))
+      == ["[1] [4] unopposed: yes unknown"]
+    agreed = much_wari.abandonments([ends_only, one_year_gap])
+    expect entries(agreed) == ["[1] [4] agreed: yes yes"]
+    expect column(agreed, "abandonments.0.readings", "years")
+      == [`[{"first":51,"last":600}]`, `[{"first":51,"last":51}]`]
+    expect entries(much_wari.abandonments([whole_middle])).is_empty()
+  })
+}
+
+test "a rival has to fill the years of every yes, so a longer gap can end its dispute" {
+  with_survey(wari_in_the_middle, () => {
+    longer_gap = Chronology {
+      id: 5,
+      name: "Longer gap",
+      spans: [(salinar, -50, 49), (chimu, 601, 700)],
+    }
+
+    longer_gap.enter(researcher("luis"))
+    expect entries(much_wari.abandonments([ends_only, whole_middle, one_year_gap]))
+      == ["[1] [4] disputed: yes no yes"]
+    expect entries(much_wari.abandonments([ends_only, whole_middle, longer_gap]))
+      == ["[1] [4] unopposed: yes unknown yes"]
   })
 }
 

@@ -1,11 +1,12 @@
 // The counts of finds that one compared chronology leaves undated, or that they all do.
-import server/scenarios { anonymous }
+import server/scenarios { Reply, anonymous }
 import ../main
-import ./helpers/replies { column, site_names }
+import ./helpers/calls { admin }
+import ./helpers/replies { column, pairs, site_names }
 import ./helpers/surveys {
-  Chronology, Survey, brief_gap_at_era, cerro, coast, get_under, moche_and_plain, pampa,
-  salinar_and_plain, three_styles, wari_last, wari_undated, where_wari_goes, wide_gap_at_era,
-  with_survey,
+  Chronology, Survey, brief_gap_at_era, cerro, coast, ends_only, get_under, moche_and_plain,
+  much_wari, one_wari, one_year_gap, pampa, salinar_and_plain, three_styles, wari_in_the_middle,
+  wari_last, wari_undated, where_wari_goes, whole_middle, wide_gap_at_era, with_survey,
 }
 
 with main
@@ -53,5 +54,34 @@ test "before any chronology is published, a site has no gaps, and all of its fin
     expect pair.int_at("ignored_finds") == 5
     neighbors = anonymous().get("/sites/{three_styles.id}/neighbors")
     expect column(neighbors, "items", "ignored_finds") == ["8"]
+  })
+}
+
+// ## Under each chronology
+
+// Each chronology's id, and the finds that it doesn't date.
+fn undated(reply: Reply, at: Str = "") -> Text {
+  pairs(reply, "{at}undated_by_chronology", "chronology_id", "finds")
+}
+
+test "a site's abandonments say how many of its finds each chronology leaves undated" {
+  with_survey(wari_in_the_middle, () => {
+    compared = [ends_only, whole_middle]
+    expect much_wari.abandonments(compared).json_at("undated_by_chronology")
+      == `[{"chronology_id":1,"finds":50},{"chronology_id":2,"finds":4}]`
+    expect undated(much_wari.abandonments([one_year_gap, ends_only])) == "1 50, 4 0"
+    expect undated(much_wari.abandonments([whole_middle])) == "2 4"
+    for query in ["", "min_finds=2"] {
+      expect undated(one_wari.abandonments(compared, query)) == "1 1, 2 4"
+      listed = get_under(compared, "/valley/abandonments", query)
+      expect undated(listed, "items.0.") == "1 50, 2 4"
+        and undated(listed, "items.1.") == "1 1, 2 4"
+    }
+
+    for id in 1..=4 {
+      expect admin().post("/chronologies/{id}/withdraw", "").status() == 204
+    }
+
+    expect much_wari.abandonments([]).json_at("undated_by_chronology") == "[]"
   })
 }

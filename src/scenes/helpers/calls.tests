@@ -126,28 +126,3 @@ pub fn publish_a_to_c() {
 
   for (name, styles) in chronologies { expect publish(rosa, name, styles).status() == 201 }
 }
-
-// Enters the valley's styles, and Pampa and Cerro as sites 1 and 2. Each has two finds of Salinar
-// and two of Wari. Pampa has 50 of Moche, and Cerro has one.
-pub fn enter_moche_sites() {
-  ana = field_worker("ana")
-  [salinar, _, moche, wari, _] = add_valley_styles(ana) else panic("there are five")
-  around: List<Int> = [salinar, salinar, wari, wari]
-  add_sites_with_finds(ana, [
-    ("Pampa", -8.13, around + List.filled(50, moche)),
-    ("Cerro", -8.14, around + [moche]),
-  ])
-}
-
-// Publishes chronologies A to D as 1 to 4. A leaves Moche undated, and B and C date nothing else.
-pub fn publish_moche_rivals() {
-  (rosa, salinar, moche, wari) = (researcher("rosa"), 1, 3, 4)
-  chronologies: List<(Text, List<(Int, Int, Int)>)> = [
-    ("A", [(salinar, -50, 50), (wari, 601, 700)]),
-    ("B", [(moche, 51, 600)]),
-    ("C", [(moche, 52, 600)]),
-    ("D", [(salinar, -50, 50), (moche, 52, 600), (wari, 601, 700)]),
-  ]
-
-  for (name, styles) in chronologies { expect publish(rosa, name, styles).status() == 201 }
-}

@@ -164,3 +164,48 @@ pub const where_wari_goes = Survey {
     brief_gap_at_era,
   ],
 }
+
+// ## Wari in the middle
+// Its sites have Wari between Salinar and Chimu. One chronology dates just those ends, and two date
+// just the middle.
+
+const two_of_each_end: List<Int> = [salinar, salinar, chimu, chimu]
+
+pub const much_wari = Site {
+  id: 1,
+  name: "Much-Wari",
+  finds: two_of_each_end + List.filled(50, wari),
+  latitude: -8.13,
+}
+
+pub const one_wari = Site {
+  id: 2,
+  name: "One-Wari",
+  finds: two_of_each_end + [wari],
+  latitude: -8.14,
+}
+
+pub const ends_only = Chronology {
+  id: 1,
+  name: "Ends only",
+  spans: [(salinar, -50, 50), (chimu, 601, 700)],
+}
+
+pub const whole_middle = Chronology { id: 2, name: "Whole middle", spans: [(wari, 51, 600)] }
+
+pub const middle_less_a_year = Chronology {
+  id: 3,
+  name: "Middle less a year",
+  spans: [(wari, 52, 600)],
+}
+
+pub const one_year_gap = Chronology {
+  id: 4,
+  name: "One-year gap",
+  spans: [(salinar, -50, 50), (wari, 52, 600), (chimu, 601, 700)],
+}
+
+pub const wari_in_the_middle = Survey {
+  sites: [much_wari, one_wari],
+  chronologies: [ends_only, whole_middle, middle_less_a_year, one_year_gap],
+}
