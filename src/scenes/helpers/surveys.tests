@@ -209,3 +209,43 @@ pub const wari_in_the_middle = Survey {
   sites: [much_wari, one_wari],
   chronologies: [ends_only, whole_middle, middle_less_a_year, one_year_gap],
 }
+
+// ## The valley
+// Its two full chronologies put Chimu after a gap, or overlapping Wari.
+
+pub const early_site = Site {
+  id: 1,
+  name: "Early",
+  finds: [salinar, moche, plain],
+  latitude: -8.13,
+}
+
+pub const late_site = Site { id: 2, name: "Late", finds: [wari, wari, chimu], latitude: -8.14 }
+const chimu_site = Site { id: 3, name: "Chimu-only", finds: [chimu], latitude: -8.15 }
+const wari_site = Site { id: 4, name: "Wari-only", finds: [wari], latitude: -8.16 }
+pub const empty_site = Site { id: 5, name: "Empty", finds: [], latitude: -8.17 }
+
+pub const late_chimu = Chronology {
+  id: 1,
+  name: "Late Chimu",
+  spans: [(salinar, -50, 50), (moche, 201, 300), (wari, 300, 499), (chimu, 601, 700)],
+}
+
+pub const early_chimu = Chronology {
+  id: 2,
+  name: "Early Chimu",
+  spans: [(salinar, -100, -1), (moche, 201, 250), (wari, 351, 450), (chimu, 431, 530)],
+}
+
+pub const just_moche_and_wari = Chronology {
+  id: 3,
+  name: "Just Moche and Wari",
+  spans: [(moche, 201, 300), (wari, 301, 400)],
+}
+
+pub const late_and_early_chimu: List<Chronology> = [late_chimu, early_chimu]
+
+pub const valley = Survey {
+  sites: [early_site, late_site, chimu_site, wari_site, empty_site],
+  chronologies: [late_chimu, early_chimu, just_moche_and_wari],
+}
