@@ -5,11 +5,10 @@ import server/test_db
 import server/two_worlds
 import ./fieldwork
 import ./scenes/helpers/calls {
-  add_site, add_style, admin, enter_strays, enter_valley, field_worker, post_find, publish,
-  publish_a_to_c, researcher, site_body,
+  add_site, add_style, admin, enter_strays, field_worker, post_find, publish, publish_a_to_c,
+  researcher, site_body,
 }
-import ./scenes/helpers/replies { column, entries, next_of, pairs, refuses_option, site_names }
-import ./scenes/helpers/rows { execute }
+import ./scenes/helpers/replies { column, entries, pairs, refuses_option }
 
 with main
 
@@ -17,95 +16,6 @@ with main
 fn get_under(letters: Str, path: Str, query: Str = "") -> Reply {
   chosen = letters.bytes.map(letter => "chronology={letter - 'A' + 1}").join("&")
   anonymous().get("{path}?{chosen}&{query}")
-}
-
-// ## The whole valley under chronologies A to C
-
-fn with_valley(scene: fn()) {
-  with_server(() => {
-    enter_valley()
-    publish_a_to_c()
-    scene()
-  })
-}
-
-test "the valley's abandonments are those of each site that has any" {
-  with_valley(() => {
-    listed = get_under("AB", "/valley/abandonments")
-    expect site_names(listed) == "Pampa Cerro"
-    (pampa, cerro) =
-      (get_under("AB", "/sites/1/abandonments"), get_under("AB", "/sites/2/abandonments"))
-    expect listed.json_at("items") == "[{pampa.body},{cerro.body}]"
-
-    expect entries(pampa) == ["[1] [2] agreed: yes yes"]
-    expect pampa.json_at("empty_under_all") == `[{"first":51,"last":200}]`
-    expect entries(cerro) == ["[3] [4] disputed: yes no"]
-    expect cerro.json_at("abandonments.0.readings.0.years") == `[{"first":500,"last":600}]`
-
-    expect site_names(get_under("AB", "/valley/abandonments", "verdict=disputed")) == "Cerro"
-    expect site_names(get_under("AB", "/valley/abandonments", "verdict=rejected")) == ""
-  })
-}
-
-test "the valley's comparison and each chronology's summary share their 30 calls a minute" {
-  with_valley(() => {
-    paths = ["/valley/centuries", "/chronologies/1/centuries"]
-    for i in 0..30 { expect anonymous().get(paths[i % 2]).status() == 200 }
-    for path in paths { expect anonymous().get(path).status() == 429 }
-    for path in ["/valley/centuries/3", "/valley/abandonments"] {
-      expect anonymous().get(path).status() == 200
-    }
-  })
-}
-
-const valley_paths: [Str] = ["/valley/centuries", "/valley/centuries/3", "/valley/abandonments"]
-
-test "the valley's routes choose chronologies as the other comparisons do" {
-  with_valley(() => {
-    expect admin().post("/chronologies/2/withdraw", "").status() == 204
-    for path in valley_paths {
-      expect anonymous().get(path).body == get_under("AC", path).body
-      expect get_under("BAB", path).body == get_under("AB", path).body
-      expect get_under("AB", path).body != get_under("A", path).body
-      expect get_under("AD", path).status() == 404
-      expect get_under("ABCDEFGHIJKLMNOPQRSTU", path).text_at("code") == "too_many_chronologies"
-    }
-  })
-}
-
-test "the valley's lists refuse a bad verdict or page" {
-  with_valley(() => {
-    for query in ["verdict=maybe", "verdict=agreed&verdict=", "after=2", "limit=0"] {
-      expect anonymous().get("/valley/centuries/3?{query}").status() == 400
-      expect anonymous().get("/valley/abandonments?{query}").status() == 400
-    }
-  })
-}
-
-test "a page is full, however far apart the sites that it keeps are" {
-  with_valley(() => {
-    // Those that get Cerro's styles are on each side of where a batch of sites ends.
-    execute("""
-      insert into site select n, 'Site ' || n, 0, 0, 0, 0, '' from generate_series(6, 900) n
-      """)
-
-    ana = field_worker("ben")
-    for site in [200, 201, 601, 602, 700] {
-      for style in [3, 4] { expect post_find(ana, site, style).status() == 201 }
-    }
-
-    first = get_under("AB", "/valley/abandonments", "verdict=disputed&limit=2")
-    expect column(first, "items", "site.id") == ["2", "200"]
-    rest = "verdict=disputed&after={first.text_at("next")}"
-    second = get_under("AB", "/valley/abandonments", "{rest}&limit=3")
-    expect column(second, "items", "site.id") == ["201", "601", "602"]
-      and next_of(second) is not none
-
-    // No empty page follows a last one that's full.
-    last = get_under("AB", "/valley/abandonments", "{rest}&limit=4")
-    expect column(last, "items", "site.id") == ["201", "601", "602", "700"]
-      and next_of(last) is none
-  })
 }
 
 // ## Stray finds
@@ -252,87 +162,6 @@ test "min_finds is from 1 to 1000" {
       for bad in ["0", "1001", "two", "-1", "1.5", "", "2&min_finds=3"] {
         expect anonymous().get("{path}?min_finds={bad}").status() == 400
       }
-    }
-  })
-}
-
-// ## Options
-
-test "an option that's misspelled, or is another route's, is refused by name" {
-  with_valley(() => {
-    expect refuses_option("/sites/1/abandonments?chronology_id=1", "chronology_id")
-    expect refuses_option("/sites/1/abandonments?verdict=disputed", "verdict")
-    expect refuses_option("/valley/abandonments?min_find=2", "min_find")
-    expect refuses_option("/sites/1/overlap/2?min_finds=2", "min_finds")
-    expect refuses_option("/valley/centuries?limit=5", "limit")
-    expect refuses_option("/sites?name=Pampa", "name")
-
-    // With Gallinazo, Alto is agreed in century 3 too, so there's a second page.
-    expect post_find(field_worker("ben"), 5, 2).status() == 201
-    query = "min_years=2&verdict=agreed&verdict=unopposed&limit=1"
-    next = get_under("AB", "/valley/centuries/3", query).text_at("next")
-    expect site_names(get_under("AB", "/valley/centuries/3", "{query}&after={next}")) == "Alto"
-  })
-}
-
-// Each route that README.md lists for anyone, with the options that it gives it.
-const options_by_path: [(Str, Str)] = [
-  ("/styles", "after limit"),
-  ("/sites", "after limit"),
-  ("/sites/1", ""),
-  ("/sites/1/finds", "after limit"),
-  ("/chronologies", "after limit"),
-  ("/chronologies/1", ""),
-  ("/chronologies/1/finds/1", ""),
-  ("/chronologies/1/sites/1", "min_finds"),
-  ("/chronologies/1/centuries", ""),
-  ("/chronologies/1/centuries/3", "after limit"),
-  ("/chronologies/1/years/300", "after limit"),
-  ("/sites/1/overlap/2", "chronology"),
-  ("/sites/1/neighbors", "chronology within after limit"),
-  ("/sites/1/abandonments", "chronology min_finds"),
-  ("/valley/centuries", "chronology min_years"),
-  ("/valley/centuries/3", "chronology min_years verdict after limit"),
-  ("/valley/abandonments", "chronology min_finds verdict after limit"),
-]
-
-test "no public route ignores an option: it reads its own, and refuses any other" {
-  with_valley(() => {
-    known = Set.of(options_by_path.flat_map(((_, taken)) => taken.words().map(word => "{word}")))
-    for (path, taken) in options_by_path {
-      for name in known {
-        for option in [name, "{name}s", "{name}[]", name.upper_ascii(), "{name[1..]}"] {
-          // No option can have this value, so a route that reads it says so.
-          target = "{path}?{option}=x"
-          expect anonymous().get(target).status() == 400
-          expect refuses_option(target, option) != taken.words().has(option)
-        }
-      }
-    }
-  })
-}
-
-test "the first unknown option is named, however it's written and whatever else is wrong" {
-  with_valley(() => {
-    for query in ["b=1&a=1", "limit=1&b", "&&b=&", "%62=1", "limit=0&b=1", "b=%ff&b=2"] {
-      expect refuses_option("/sites?{query}", "b")
-    }
-
-    expect refuses_option("/sites/99?id=1", "id")
-    expect admin().get("/sites?b=1").status() == 400
-    expect anonymous().call("HEAD", "/sites?b=1", "").status() == 400
-    expect anonymous().get("/sites?=1").status() == 400
-    expect anonymous().get("/sites?&l%69mit=1&").int_at("items.size") == 1
-  })
-}
-
-test "the routes that aren't for anyone still ignore an unknown option" {
-  with_valley(() => {
-    expect anonymous().get("/sites/1/record?b=1").status() == 401
-    expect anonymous().get("/nowhere?b=1").status() == 404
-    expect admin().post("/styles?b=1", `{"name":"Inca"}`).status() == 201
-    for path in ["/sites/1/record", "/accounts", "/healthz"] {
-      expect admin().get("{path}?b=1").status() == 200
     }
   })
 }

@@ -5,10 +5,10 @@ import ../main
 import ./helpers/calls { researcher }
 import ./helpers/replies { column, entries, site_names, words }
 import ./helpers/surveys {
-  Chronology, brief_gap_at_era, chimu, coast, ends_only, get_under, huaca, later_gap, long,
-  middle_less_a_year, much_wari, one_wari, one_year_gap, pampa, salinar, three_styles, wari_early,
-  wari_in_gap, wari_in_the_middle, wari_last, wari_undated, where_wari_goes, whole_middle,
-  wide_gap_at_era, with_survey,
+  Chronology, brief_gap_at_era, chimu, coast, early_site, ends_only, get_under, huaca,
+  late_and_early_chimu, late_site, later_gap, long, middle_less_a_year, much_wari, one_wari,
+  one_year_gap, pampa, salinar, three_styles, valley, wari_early, wari_in_gap, wari_in_the_middle,
+  wari_last, wari_undated, where_wari_goes, whole_middle, wide_gap_at_era, with_survey,
 }
 
 with main
@@ -149,6 +149,25 @@ test "the reader is told which years are empty under all of the compared chronol
 }
 
 // ## The whole valley
+
+test "the valley's abandonments are those of each site that has any" {
+  with_survey(valley, () => {
+    compared = late_and_early_chimu
+    listed = get_under(compared, "/valley/abandonments")
+    expect site_names(listed) == "Early Late"
+    early = early_site.abandonments(compared)
+    late = late_site.abandonments(compared)
+    expect listed.json_at("items") == "[{early.body},{late.body}]"
+
+    expect entries(early) == ["[1] [2] agreed: yes yes"]
+    expect early.json_at("empty_under_all") == `[{"first":51,"last":200}]`
+    expect entries(late) == ["[3] [4] disputed: yes no"]
+    expect late.json_at("abandonments.0.readings.0.years") == `[{"first":500,"last":600}]`
+
+    expect site_names(get_under(compared, "/valley/abandonments", "verdict=disputed")) == "Late"
+    expect site_names(get_under(compared, "/valley/abandonments", "verdict=rejected")) == ""
+  })
+}
 
 test "a site that's kept for one abandonment's verdict is shown with all of them" {
   with_survey(where_wari_goes, () => {

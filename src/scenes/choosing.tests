@@ -3,7 +3,10 @@ import server/scenarios { Reply, anonymous }
 import ../main
 import ./helpers/calls { admin, publish, researcher }
 import ./helpers/replies { words }
-import ./helpers/surveys { cerro, coast, long, moche, pampa, short, with_survey }
+import ./helpers/surveys {
+  Chronology, cerro, coast, early_chimu, get_under, just_moche_and_wari, late_chimu, long, moche,
+  pampa, short, valley, with_survey,
+}
 
 with main
 
@@ -43,5 +46,23 @@ test "if there are too many chronologies to compare, none is silently left out" 
     _ = publish(luis, "One more", [(moche, 1, 9)])
     expect pampa_and_cerro([]).status() == 400
     expect pampa_and_cerro([long.id, 21]).text_at("verdict") == "unopposed"
+  })
+}
+
+test "the valley's routes choose chronologies as the other comparisons do" {
+  with_survey(valley, () => {
+    expect admin().post("/chronologies/{early_chimu.id}/withdraw", "").status() == 204
+    unpublished = List.filled_by(18, i => Chronology { ..late_chimu, id: 4 + i })
+    for path in ["/valley/centuries", "/valley/centuries/3", "/valley/abandonments"] {
+      expect anonymous().get(path).body == get_under([late_chimu, just_moche_and_wari], path).body
+
+      both = get_under([late_chimu, early_chimu], path).body
+      expect get_under([early_chimu, late_chimu, early_chimu], path).body == both
+      expect get_under([late_chimu], path).body != both
+
+      expect get_under([late_chimu, unpublished[0]], path).status() == 404
+      expect get_under(valley.chronologies + unpublished, path).text_at("code")
+        == "too_many_chronologies"
+    }
   })
 }

@@ -4,7 +4,7 @@ import ../main { with_server }
 import ./helpers/calls {
   add_site, add_style, field_worker, post_find, publish, researcher, site_body,
 }
-import ./helpers/surveys { coast, with_survey }
+import ./helpers/surveys { coast, valley, with_survey }
 
 with main
 
@@ -29,5 +29,16 @@ test "one address can't ask for the valley's summary without end" {
     }
 
     expect anonymous().get("/chronologies/1/centuries").status() == 429
+  })
+}
+
+test "the valley's comparison and each chronology's summary share their 30 calls a minute" {
+  with_survey(valley, () => {
+    paths = ["/valley/centuries", "/chronologies/1/centuries"]
+    for i in 0..30 { expect anonymous().get(paths[i % 2]).status() == 200 }
+    for path in paths { expect anonymous().get(path).status() == 429 }
+    for path in ["/valley/centuries/3", "/valley/abandonments"] {
+      expect anonymous().get(path).status() == 200
+    }
   })
 }

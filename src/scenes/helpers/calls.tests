@@ -92,19 +92,6 @@ fn add_valley_styles(member: TestClient) -> List<Int> {
   ["Salinar", "Gallinazo", "Moche", "Wari", "Plain"].map(name => add_style(member, name))
 }
 
-// Enters the valley's styles, and Pampa, Cerro, Huaca, Loma and Alto as sites 1 to 5.
-pub fn enter_valley() {
-  ana = field_worker("ana")
-  [salinar, gallinazo, moche, wari, plain] = add_valley_styles(ana) else panic("there are five")
-  add_sites_with_finds(ana, [
-    ("Pampa", -8.13, [salinar, gallinazo, plain]),
-    ("Cerro", -8.14, [moche, moche, wari]),
-    ("Huaca", -8.15, [wari]),
-    ("Loma", -8.16, [moche]),
-    ("Alto", -8.17, []),
-  ])
-}
-
 // Enters the valley's styles, and Pampa and Cerro as sites 1 and 2. Each has just one of Salinar.
 pub fn enter_strays() {
   ana = field_worker("ana")
