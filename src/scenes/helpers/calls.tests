@@ -50,14 +50,6 @@ pub fn post_find(worker: TestClient, site_id: Int, style_id: Int, notes: Str = "
   worker.post("/sites/{site_id}/finds", body)
 }
 
-// Each site is its name, its latitude and the style of each of its finds.
-fn add_sites_with_finds(worker: TestClient, sites: [(Text, Latitude, List<Int>)]) {
-  for (name, latitude, styles) in sites {
-    site = add_site(worker, name, latitude)
-    for style in styles { expect post_find(worker, site, style).status() == 201 }
-  }
-}
-
 // These aren't the server's own types, so that a test can send years that it refuses.
 data Years is Json { first: Int, last: Int }
 data StyleYears is Json { style_id: Int, years: Years }
@@ -85,31 +77,4 @@ pub fn send_as_each_name(worker: TestClient, author: TestClient, name: Str) -> L
 
   renamed = worker.put("/sites/1", site_body(name, 0, 0))
   [post_style(name), publish(author, name, [(1, 1, 9)]), added, renamed]
-}
-
-// They're styles 1 to 5.
-fn add_valley_styles(member: TestClient) -> List<Int> {
-  ["Salinar", "Gallinazo", "Moche", "Wari", "Plain"].map(name => add_style(member, name))
-}
-
-// Enters the valley's styles, and Pampa and Cerro as sites 1 and 2. Each has just one of Salinar.
-pub fn enter_strays() {
-  ana = field_worker("ana")
-  [salinar, gallinazo, moche, wari, plain] = add_valley_styles(ana) else panic("there are five")
-  add_sites_with_finds(ana, [
-    ("Pampa", -8.13, [salinar, gallinazo, gallinazo, gallinazo, plain]),
-    ("Cerro", -8.14, [salinar, moche, moche, wari, wari]),
-  ])
-}
-
-// Publishes chronologies A to C of the valley's styles, as 1 to 3. None dates Plain.
-pub fn publish_a_to_c() {
-  (rosa, salinar, gallinazo, moche, wari) = (researcher("rosa"), 1, 2, 3, 4)
-  chronologies: List<(Text, List<(Int, Int, Int)>)> = [
-    ("A", [(salinar, -50, 50), (gallinazo, 201, 300), (moche, 300, 499), (wari, 601, 700)]),
-    ("B", [(salinar, -100, -1), (gallinazo, 201, 250), (moche, 351, 450), (wari, 431, 530)]),
-    ("C", [(gallinazo, 201, 300), (moche, 301, 400)]),
-  ]
-
-  for (name, styles) in chronologies { expect publish(rosa, name, styles).status() == 201 }
 }

@@ -249,3 +249,33 @@ pub const valley = Survey {
   sites: [early_site, late_site, chimu_site, wari_site, empty_site],
   chronologies: [late_chimu, early_chimu, just_moche_and_wari],
 }
+
+// ## Strays
+// Its sites have styles with just one find. It has the valley's chronologies.
+
+pub const stray_before_moche = Site {
+  id: 1,
+  name: "Stray-before-Moche",
+  finds: [salinar, moche, moche, moche, plain],
+  latitude: -8.13,
+}
+
+pub const stray_before_gap = Site {
+  id: 2,
+  name: "Stray-before-gap",
+  finds: [salinar, wari, wari, chimu, chimu],
+  latitude: -8.14,
+}
+
+pub const strays = Survey {
+  sites: [stray_before_moche, stray_before_gap],
+  chronologies: valley.chronologies,
+}
+
+// A scene has to enter this one itself.
+pub const stray_in_gap = Site {
+  id: 3,
+  name: "Stray-in-gap",
+  finds: [salinar, salinar, moche, chimu, chimu],
+  latitude: -8.13,
+}
