@@ -37,12 +37,12 @@ test "a site's abandonments are listed with whether they depend on the chronolog
 test "a break that's dated differently is one entry, with each chronology's years" {
   with_survey(where_wari_goes, () => {
     apart = three_styles.abandonments([wari_last, later_gap])
-    expect entries(apart) == ["[1] [2,3] agreed: yes yes"]
+    expect entries(apart) == ["[Salinar] [Moche Wari] agreed: yes yes"]
     expect column(apart, "abandonments.0.readings", "years")
       == [`[{"first":201,"last":400}]`, `[{"first":451,"last":550}]`]
 
     nested = three_styles.abandonments([wide_gap_at_era, brief_gap_at_era])
-    expect entries(nested) == ["[1] [2] agreed: yes yes"]
+    expect entries(nested) == ["[Salinar] [Moche] agreed: yes yes"]
     expect column(nested, "abandonments.0.readings", "years")
       == [`[{"first":-50,"last":100}]`, `[{"first":-1,"last":1}]`]
   })
@@ -54,7 +54,7 @@ test "an abandonment is disputed if a rival fills all of its years, even with a 
   with_survey(wari_in_the_middle, () => {
     compared = [ends_only, whole_middle]
     listed = much_wari.abandonments(compared)
-    expect entries(listed) == ["[1] [4] disputed: yes no"]
+    expect entries(listed) == ["[Salinar] [Chimu] disputed: yes no"]
     expect column(listed, "abandonments.0.readings", "years") == [`[{"first":51,"last":600}]`, "[]"]
     expect listed.int_at("ignored_finds") == 0 and listed.json_at("empty_under_all") == "[]"
     for query in ["", "min_finds=2"] {
@@ -70,9 +70,9 @@ test "an abandonment is disputed if a rival fills all of its years, even with a 
 test "a rival that leaves one year open doesn't dispute an abandonment" {
   with_survey(wari_in_the_middle, () => {
     expect entries(much_wari.abandonments([ends_only, middle_less_a_year]))
-      == ["[1] [4] unopposed: yes unknown"]
+      == ["[Salinar] [Chimu] unopposed: yes unknown"]
     agreed = much_wari.abandonments([ends_only, one_year_gap])
-    expect entries(agreed) == ["[1] [4] agreed: yes yes"]
+    expect entries(agreed) == ["[Salinar] [Chimu] agreed: yes yes"]
     expect column(agreed, "abandonments.0.readings", "years")
       == [`[{"first":51,"last":600}]`, `[{"first":51,"last":51}]`]
     expect entries(much_wari.abandonments([whole_middle])).is_empty()
@@ -89,9 +89,9 @@ test "a rival has to fill the years of every yes, so a longer gap can end its di
 
     longer_gap.enter(researcher("luis"))
     expect entries(much_wari.abandonments([ends_only, whole_middle, one_year_gap]))
-      == ["[1] [4] disputed: yes no yes"]
+      == ["[Salinar] [Chimu] disputed: yes no yes"]
     expect entries(much_wari.abandonments([ends_only, whole_middle, longer_gap]))
-      == ["[1] [4] unopposed: yes unknown yes"]
+      == ["[Salinar] [Chimu] unopposed: yes unknown yes"]
   })
 }
 
@@ -100,7 +100,7 @@ test "a rival has to fill the years of every yes, so a longer gap can end its di
 test "a gap isn't listed again because one chronology leaves a style undated" {
   with_survey(where_wari_goes, () => {
     listed = three_styles.abandonments([wari_last, wari_undated])
-    expect entries(listed) == ["[1] [2] agreed: yes yes"]
+    expect entries(listed) == ["[Salinar] [Moche] agreed: yes yes"]
     expect column(listed, "abandonments.0.readings", "years")
       == [`[{"first":201,"last":400}]`, `[{"first":201,"last":400}]`]
   })
@@ -109,23 +109,23 @@ test "a gap isn't listed again because one chronology leaves a style undated" {
 test "a gap is in two entries if neither covers the other" {
   with_survey(where_wari_goes, () => {
     expect entries(three_styles.abandonments([wari_last, wari_early]))
-      == ["[1] [2,3] disputed: yes no", "[1,3] [2] disputed: no yes"]
+      == ["[Salinar] [Moche Wari] disputed: yes no", "[Salinar Wari] [Moche] disputed: no yes"]
   })
 }
 
 test "an entry that a rival denies by filling its years covers one that the rival denies outright" {
   with_survey(where_wari_goes, () => {
     expect entries(three_styles.abandonments([wari_last, wari_undated, wari_in_gap]))
-      == ["[1] [2] disputed: yes yes no"]
+      == ["[Salinar] [Moche] disputed: yes yes no"]
   })
 }
 
 test "a chronology that leaves out the disputed style doesn't hide the dispute" {
   with_survey(where_wari_goes, () => {
     expect entries(three_styles.abandonments([wari_last, wari_undated, wari_early])) == [
-      "[1] [2,3] disputed: yes unknown no",
-      "[1] [2] agreed: yes yes yes",
-      "[1,3] [2] disputed: no unknown yes",
+      "[Salinar] [Moche Wari] disputed: yes unknown no",
+      "[Salinar] [Moche] agreed: yes yes yes",
+      "[Salinar Wari] [Moche] disputed: no unknown yes",
     ]
   })
 }
@@ -159,9 +159,9 @@ test "the valley's abandonments are those of each site that has any" {
     late = late_site.abandonments(compared)
     expect listed.json_at("items") == "[{early.body},{late.body}]"
 
-    expect entries(early) == ["[1] [2] agreed: yes yes"]
+    expect entries(early) == ["[Salinar] [Moche] agreed: yes yes"]
     expect early.json_at("empty_under_all") == `[{"first":51,"last":200}]`
-    expect entries(late) == ["[3] [4] disputed: yes no"]
+    expect entries(late) == ["[Wari] [Chimu] disputed: yes no"]
     expect late.json_at("abandonments.0.readings.0.years") == `[{"first":500,"last":600}]`
 
     expect site_names(get_under(compared, "/valley/abandonments", "verdict=disputed")) == "Late"

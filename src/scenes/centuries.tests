@@ -4,10 +4,10 @@ import server/scenarios { Reply, anonymous }
 import ../main
 import ../model
 import ./helpers/calls { add_site, field_worker, post_find, researcher }
-import ./helpers/replies { column, next_of, pairs, site_names }
+import ./helpers/replies { column, next_of, pairs, site_names, styles_at, words }
 import ./helpers/surveys {
   Chronology, Survey, early_chimu, empty_site, get_under, late_and_early_chimu, late_chimu, plain,
-  valley, wari, with_survey,
+  style_name, valley, wari, with_survey,
 }
 
 with main
@@ -18,8 +18,8 @@ with main
 fn presences(page: Reply) -> List<Text> {
   List.filled_by(page.int_at("items.size"), i => {
     (name, verdict) = (page.text_at("items.{i}.site.name"), page.text_at("items.{i}.verdict"))
-    answers = column(page, "items.{i}.readings", "answer").join(" ").replace(`"`, "")
-    "{name} {verdict}: {answers} {page.json_at("items.{i}.styles_at_issue")}"
+    answers = words(page, "items.{i}.readings", "answer")
+    "{name} {verdict}: {answers} {styles_at(page, "items.{i}.styles_at_issue")}"
   })
 }
 
@@ -32,8 +32,8 @@ test "a century's sites are kept by verdict, and one boundary year can put a sit
       "/valley/centuries/3",
       "verdict=disputed&limit=1&after={after}",
     )
-    expect presences(first) == ["Late disputed: yes no [3]"]
-    expect presences(second) == ["Wari-only disputed: yes no [3]"] and next_of(second) is none
+    expect presences(first) == ["Late disputed: yes no [Wari]"]
+    expect presences(second) == ["Wari-only disputed: yes no [Wari]"] and next_of(second) is none
     for page in [first, second] {
       expect column(page, "items.0.readings", "years") == [`[{"first":300,"last":300}]`, "[]"]
     }
@@ -51,7 +51,7 @@ test "a chronology only says yes to a century if it gives the site enough of its
     expect presences(most)[1..4] == [
       "Late agreed: yes yes []",
       "Chimu-only rejected: no no []",
-      "Wari-only disputed: yes no [3]",
+      "Wari-only disputed: yes no [Wari]",
     ]
     expect column(most, "items.1.readings", "years")
       == [`[{"first":401,"last":499}]`, `[{"first":401,"last":500}]`]
@@ -59,7 +59,7 @@ test "a chronology only says yes to a century if it gives the site enough of its
 
     expect presences(get_under(late_and_early_chimu, "/valley/centuries/5", "min_years=100"))[1..4]
       == [
-        "Late disputed: no yes [4]",
+        "Late disputed: no yes [Chimu]",
         "Chimu-only rejected: no no []",
         "Wari-only rejected: no no []",
       ]
@@ -71,8 +71,8 @@ test "a chronology that leaves a site's style undated can't rule it out of a cen
     expect presences(get_under(valley.chronologies, "/valley/centuries/5")) == [
       "Early unknown: no no unknown []",
       "Late unopposed: yes yes unknown []",
-      "Chimu-only disputed: no yes unknown [4]",
-      "Wari-only disputed: yes yes no [3]",
+      "Chimu-only disputed: no yes unknown [Chimu]",
+      "Wari-only disputed: yes yes no [Wari]",
       "Empty unknown: unknown unknown unknown []",
     ]
   })
@@ -85,7 +85,7 @@ test "a chronology that dates a plain ware can end a dispute, which the others a
     expect presences(get_under([late_chimu, early_chimu, just_plain], "/valley/centuries/1"))[0]
       == "Early unopposed: yes unknown unknown []"
     expect presences(get_under(late_and_early_chimu, "/valley/centuries/1"))[0]
-      == "Early disputed: yes no [1]"
+      == "Early disputed: yes no [Salinar]"
   })
 }
 
@@ -108,20 +108,24 @@ fn census_lines(reply: Reply) -> List<Text> {
     at = "centuries.{i}"
     counts = model.verdict_names.map(name => reply.json_at("{at}.verdicts.{name}")).join(" ")
     readings = pairs(reply, "{at}.readings", "sites", "weight")
-    styles = pairs(reply, "{at}.styles_at_issue", "style_id", "sites")
-    "{reply.int_at("{at}.century")}: {counts} | {readings} | {styles}".trim()
+    styles = List.filled_by(reply.int_at("{at}.styles_at_issue.size"), k => {
+      style = "{at}.styles_at_issue.{k}"
+      "{style_name(reply.int_at("{style}.style_id"))} {reply.int_at("{style}.sites")}"
+    })
+
+    "{reply.int_at("{at}.century")}: {counts} | {readings} | {styles.join(", ")}".trim()
   })
 }
 
 const under_late_and_early_chimu: List<Text> = [
   "-1: 1 0 0 3 1 | 1 0.500000, 1 1.000000 |",
-  "1: 0 1 0 3 1 | 1 0.500000, 0 0.000000 | 1 1",
+  "1: 0 1 0 3 1 | 1 0.500000, 0 0.000000 | Salinar 1",
   "2: 0 0 0 4 1 | 0 0.000000, 0 0.000000 |",
-  "3: 1 2 0 1 1 | 3 1.015000, 1 1.000000 | 3 2",
+  "3: 1 2 0 1 1 | 3 1.015000, 1 1.000000 | Wari 2",
   "4: 2 0 0 2 1 | 2 1.500000, 2 1.500000 |",
-  "5: 2 1 0 1 1 | 2 1.485000, 3 2.900000 | 4 1",
-  "6: 0 2 0 2 1 | 0 0.000000, 2 0.600000 | 4 2",
-  "7: 0 2 0 2 1 | 2 2.000000, 0 0.000000 | 4 2",
+  "5: 2 1 0 1 1 | 2 1.485000, 3 2.900000 | Chimu 1",
+  "6: 0 2 0 2 1 | 0 0.000000, 2 0.600000 | Chimu 2",
+  "7: 0 2 0 2 1 | 2 2.000000, 0 0.000000 | Chimu 2",
 ]
 
 test "each century counts the valley's sites by verdict, and names the styles at issue" {
@@ -137,7 +141,7 @@ test "each century counts the valley's sites by verdict, and names the styles at
         + `"styles_at_issue":[{"style_id":1,"sites":1}]}`
 
     expect census_lines(get_under(valley.chronologies, "/valley/centuries"))[5]
-      == "5: 0 2 1 0 2 | 2 1.485000, 3 2.900000, 0 0.000000 | 3 1, 4 1"
+      == "5: 0 2 1 0 2 | 2 1.485000, 3 2.900000, 0 0.000000 | Wari 1, Chimu 1"
   })
 }
 

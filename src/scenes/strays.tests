@@ -69,12 +69,13 @@ test "an abandonment that rests on a stray isn't listed" {
 test "a stray is in neither group of an abandonment that's left" {
   with_survey(strays, () => {
     whole = stray_before_gap.abandonments(late_and_early_chimu)
-    expect entries(whole) == ["[1] [3,4] agreed: yes yes", "[1,3] [4] disputed: yes no"]
+    expect entries(whole)
+      == ["[Salinar] [Wari Chimu] agreed: yes yes", "[Salinar Wari] [Chimu] disputed: yes no"]
     expect whole.int_at("stray_finds") == 0
     expect stray_before_gap.abandonments(late_and_early_chimu, "min_finds=1").body == whole.body
 
     sifted = without_single_finds(stray_before_gap)
-    expect entries(sifted) == ["[3] [4] disputed: yes no"]
+    expect entries(sifted) == ["[Wari] [Chimu] disputed: yes no"]
     expect column(sifted, "abandonments.0.readings", "years")
       == [`[{"first":500,"last":600}]`, "[]"]
     expect sifted.json_at("empty_under_all") == "[]"
@@ -98,7 +99,7 @@ test "a style stops being a stray at the site where enough of it is found" {
     expect post_find(field_worker("ben"), stray_before_moche.id, salinar).status() == 201
 
     site = without_single_finds(stray_before_moche)
-    expect entries(site) == ["[1] [2] agreed: yes yes"]
+    expect entries(site) == ["[Salinar] [Moche] agreed: yes yes"]
     expect site.json_at("empty_under_all") == `[{"first":51,"last":200}]`
     expect site.int_at("stray_finds") == 1
     expect without_single_finds(stray_before_gap).body == other.body
@@ -109,7 +110,7 @@ test "no abandonment has a year that a stray could date from" {
   with_survey(strays, () => {
     stray_in_gap.enter(field_worker("ben"))
     site = without_single_finds(stray_in_gap)
-    expect entries(site) == ["[1] [4] agreed: yes yes"]
+    expect entries(site) == ["[Salinar] [Chimu] agreed: yes yes"]
     expect pairs(site, "abandonments.0.readings.0.years", "first", "last") == "51 200, 301 600"
     expect pairs(site, "abandonments.0.readings.1.years", "first", "last") == "1 200, 251 430"
     expect pairs(site, "empty_under_all", "first", "last") == "51 200, 301 430"

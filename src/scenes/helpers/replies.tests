@@ -1,6 +1,7 @@
 // Reads the server's replies, in short forms for a test to compare.
 import json
 import server/scenarios { Reply, anonymous }
+import ./surveys { style_name }
 
 // It's a 400 that names the field, and whose message has the words in `why`.
 pub fn is_bad_request(reply: Reply, field: Str, why: Str) -> Bool {
@@ -31,13 +32,19 @@ pub fn site_names(page: Reply) -> Text { words(page, "items", "site.name") }
 
 pub fn next_of(page: Reply) -> Text? { json.parse(page.body).at("next").opt_text() }
 
+// Returns a list of a survey's styles by name, as in "[Salinar Moche]".
+pub fn styles_at(reply: Reply, list: Str) -> Text {
+  names = List.filled_by(reply.int_at("{list}.size"), i => style_name(reply.int_at("{list}.{i}")))
+  "[{names.join(" ")}]"
+}
+
 // Each abandonment in a line: its earlier styles, its later ones, its verdict and its answers.
 pub fn entries(reply: Reply) -> List<Text> {
   List.filled_by(reply.int_at("abandonments.size"), i => {
-    earlier = reply.json_at("abandonments.{i}.between.earlier_styles")
-    later = reply.json_at("abandonments.{i}.between.later_styles")
+    earlier = styles_at(reply, "abandonments.{i}.between.earlier_styles")
+    later = styles_at(reply, "abandonments.{i}.between.later_styles")
     verdict = reply.text_at("abandonments.{i}.verdict")
-    answers = column(reply, "abandonments.{i}.readings", "answer").join(" ").replace(`"`, "")
+    answers = words(reply, "abandonments.{i}.readings", "answer")
     "{earlier} {later} {verdict}: {answers}"
   })
 }

@@ -6,13 +6,15 @@ import ../../main { with_server }
 import ./calls { add_site, add_style, field_worker, post_find, publish, researcher }
 
 // In order of id.
-pub const style_names: [Str] = ["Salinar", "Moche", "Wari", "Chimu", "Plain"]
+const style_names: [Str] = ["Salinar", "Moche", "Wari", "Chimu", "Plain"]
 
 pub const salinar = 1
 pub const moche = 2
 pub const wari = 3
 pub const chimu = 4
 pub const plain = 5  // No survey dates it.
+
+pub fn style_name(id: Int) -> Text { style_names[id - 1] }
 
 // `finds` has the style of each find.
 pub data Site { id: Int, name: Text, finds: List<Int>, latitude: Latitude }
