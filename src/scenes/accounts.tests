@@ -6,6 +6,7 @@ import server/test_db
 import ../access { Role }
 import ../main { admin_token, with_server, with_stored }
 import ./helpers/calls { admin, field_worker, researcher, with_token }
+import ./helpers/replies { refusal }
 import ./helpers/rows { database_refuses }
 
 with main
@@ -27,7 +28,7 @@ test "only an admin hands out tokens, and one that's replaced or revoked stops w
 
 test "the first admin isn't told that ADMIN_TOKEN was revoked or replaced, when it still works" {
   with_server(() => {
-    expect admin().delete("/accounts/1/token").status() == 409
+    expect refusal(admin().delete("/accounts/1/token")) == "409 token_is_a_setting"
     expect admin().post("/accounts/1/token", "").status() == 409
     expect admin().get("/accounts").status() == 200
   })

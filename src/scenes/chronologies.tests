@@ -3,7 +3,9 @@ import tasks
 import server/scenarios { anonymous }
 import ../main { with_server }
 import ./helpers/calls { add_style, admin, field_worker, publish, researcher }
+import ./helpers/replies { column, refusal }
 import ./helpers/rows { database_refuses }
+import ./helpers/surveys { chimu, just_styles, moche, salinar, wari, with_survey }
 
 with main
 
@@ -23,9 +25,8 @@ test "only a researcher publishes a chronology, and anyone can read it" {
 }
 
 test "a chronology with a bad span or style is refused whole" {
-  with_server(() => {
+  with_survey(just_styles, () => {
     rosa = researcher("rosa")
-    (salinar, moche) = (add_style(rosa, "Salinar"), add_style(rosa, "Moche"))
     for bad in [
       (moche, 0, 9),
       (moche, -9, 0),
@@ -39,6 +40,39 @@ test "a chronology with a bad span or style is refused whole" {
 
     expect publish(rosa, "Long", []).status() == 400
     expect anonymous().get("/chronologies").int_at("items.size") == 0
+  })
+}
+
+test "a chronology's styles are listed by first year, then last year, then id" {
+  with_survey(just_styles, () => {
+    spans = [(chimu, 101, 300), (wari, 101, 200), (moche, 101, 300), (salinar, 401, 500)]
+    id = publish(researcher("luis"), "A", spans).int_at("id")
+    expect column(anonymous().get("/chronologies/{id}"), "styles", "style_id")
+      == [wari, moche, chimu, salinar].map(style => "{style}")
+  })
+}
+
+test "a repeated style is refused before an unknown one, and that before a name that's taken" {
+  with_survey(just_styles, () => {
+    luis = researcher("luis")
+    expect publish(luis, "A", [(moche, 101, 300)]).status() == 201
+    expect refusal(publish(luis, "A", [(99, 1, 9), (99, 1, 9)])) == "400 style_repeated"
+    expect refusal(publish(luis, "A", [(99, 1, 9)])) == "400 unknown_style"
+    expect refusal(publish(luis, "A", [(salinar, 1, 9)])) == "409 name_taken"
+  })
+}
+
+test "a field worker can't withdraw a chronology, its author can twice, and its name stays taken" {
+  with_survey(just_styles, () => {
+    (ben, luis) = (field_worker("ben"), researcher("luis"))
+    id = publish(luis, "A", [(moche, 101, 300)]).int_at("id")
+    expect ben.post("/chronologies/{id}/withdraw", "").status() == 403
+    expect ben.post("/chronologies/99/withdraw", "").status() == 404
+    for _ in 0..2 {
+      expect luis.post("/chronologies/{id}/withdraw", "").status() == 204
+    }
+
+    expect refusal(publish(luis, "A", [(salinar, 1, 9)])) == "409 name_taken"
   })
 }
 
@@ -60,9 +94,8 @@ test "its author or an admin withdraws a chronology, which can still be read" {
 }
 
 test "the database refuses any change to a published chronology" {
-  with_server(() => {
+  with_survey(just_styles, () => {
     rosa = researcher("rosa")
-    (salinar, moche) = (add_style(rosa, "Salinar"), add_style(rosa, "Moche"))
     _ = publish(rosa, "Long", [(salinar, -200, 100)])
 
     expect database_refuses("update style_span set last_year = 101")
@@ -103,9 +136,8 @@ test "the database refuses a span that names year zero, runs backward or is out 
 }
 
 test "when two researchers publish one name at once, a reader sees one whole chronology or none" {
-  with_server(() => {
+  with_survey(just_styles, () => {
     authors = [researcher("rosa"), researcher("luis")]
-    (salinar, moche) = (add_style(admin(), "Salinar"), add_style(admin(), "Moche"))
     replies = simulate(only: [], () => tasks.map_index(3, i => {
       if i == 2 { return anonymous().get("/chronologies/1") }
       publish(authors[i], "Long", [(salinar, -200, 100 + i), (moche, 200 + i, 800)])

@@ -3,6 +3,8 @@ import tasks
 import server/scenarios { anonymous }
 import ../main { with_server }
 import ./helpers/calls { add_site, add_style, admin, field_worker, post_find, researcher }
+import ./helpers/replies { refusal }
+import ./helpers/surveys { chimu, just_styles, wari, with_survey }
 
 with main
 
@@ -36,6 +38,28 @@ test "a find that's sent again after a lost reply is counted once" {
     _ = simulate(only: [:lost_reply], () => post_find(retrying, site, style))
     expect post_find(retrying, site, style).status() == 201
     expect ana.get("/sites/{site}/finds").int_at("items.size") == 1
+  })
+}
+
+test "a key that's sent again gets the first reply, and is refused with another find" {
+  with_survey(just_styles, () => {
+    ben = field_worker("ben")
+    (west, retrying) = (add_site(ben, "West"), ben.with_header("idempotency-key", "bag-17"))
+    (first, second) = (post_find(retrying, west, wari), post_find(retrying, west, wari))
+    expect first.status() == 201 and second.status() == 201 and second.body == first.body
+    expect refusal(post_find(retrying, west, chimu)) == "409 key_reused"
+    expect anonymous().get("/sites/{west}/finds").int_at("items.size") == 1
+  })
+}
+
+test "a find needs a known site and then a known style, and keeps its site from being removed" {
+  with_survey(just_styles, () => {
+    ben = field_worker("ben")
+    east = add_site(ben, "East")
+    expect post_find(ben, 99, 99).status() == 404
+    expect refusal(post_find(ben, east, 99)) == "400 unknown_style"
+    expect post_find(ben, east, wari).status() == 201
+    expect refusal(ben.delete("/sites/{east}")) == "409 has_finds"
   })
 }
 

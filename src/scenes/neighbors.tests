@@ -3,7 +3,7 @@ import server/scenarios { anonymous }
 import ../grid { Longitude }
 import ../main { with_server }
 import ./helpers/calls { add_site, field_worker }
-import ./helpers/replies { column, site_names, words }
+import ./helpers/replies { column, is_bad_request, refusal, site_names, words }
 import ./helpers/surveys { cerro, coast, pampa, with_survey }
 
 with main
@@ -38,4 +38,28 @@ test "a site that's far to the east or west isn't a neighbor" {
     expect column(neighbors, "items", "site.id") == ["2", "4"]
     expect neighbors.text_at("items.0.verdict") == "unknown"
   })
+}
+
+test "sites on each side of longitude 180 are neighbors only the long way around" {
+  with_server(() => {
+    ana = field_worker("ana")
+    east = add_site(ana, "East", 0, 179.99)
+    _ = add_site(ana, "West", 0, -179.99)
+    for (query, names) in [
+      ("", ""),
+      ("within=7198", ""),
+      ("within=7199", "West"),
+      ("within=7200", "West"),
+    ] {
+      expect site_names(anonymous().get("/sites/{east}/neighbors?{query}")) == names
+    }
+
+    for cells in [7201, -1] {
+      expect is_bad_request(anonymous().get("/sites/{east}/neighbors?within={cells}"), "within")
+    }
+  })
+}
+
+test "a site isn't compared with itself, even if there's no such site" {
+  with_server(() => expect refusal(anonymous().get("/sites/99/overlap/99")) == "400 same_site")
 }

@@ -3,8 +3,11 @@ import json
 import server/scenarios { Reply, anonymous }
 import ./surveys { style_name }
 
+// Its status and its code, as in "409 name_taken".
+pub fn refusal(reply: Reply) -> Text { "{reply.status()} {reply.text_at("code")}" }
+
 // It's a 400 that names the field, and whose message has the words in `why`.
-pub fn is_bad_request(reply: Reply, field: Str, why: Str) -> Bool {
+pub fn is_bad_request(reply: Reply, field: Str, why: Str = "") -> Bool {
   reply.status() == 400 and reply.text_at("error").contains(why) and reply.text_at("field") == field
 }
 

@@ -33,6 +33,8 @@ pub fn Chronology.enter(self, author: TestClient) {
   expect publish(author, @name, @spans).int_at("id") == @id
 }
 
+pub const just_styles = Survey {}
+
 pub fn with_survey(survey: Survey, scene: fn()) {
   with_server(() => {
     (ana, rosa) = (field_worker("ana"), researcher("rosa"))
