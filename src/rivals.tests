@@ -1,44 +1,31 @@
 import random
-
-// Each style is its id, its first year and its last.
-fn chronology(id: Int, styles: [(Int, Year, Year)]) -> Chronology {
-  Chronology {
-    id,
-    spans: Map.of(styles, ((style_id, first, last)) => (style_id, Span { first, last })),
-  }
-}
-
-fn found(style_ids: [Int]) -> List<StyleCount> {
-  style_ids.map(style_id => StyleCount { style_id, finds: 1 })
-}
-
-fn answers(readings: [Reading]) -> List<Answer> { readings.map(reading => reading.answer) }
+import ./samples { answers, chronology, one_each_of }
 
 expect verdict([]) == :unknown
 
 test "sites aren't contemporaries because one chronology's span meets another's" {
   early = chronology(1, [(1, 100, 200), (2, 300, 400)])
   late = chronology(2, [(1, 300, 400), (2, 500, 600)])
-  readings = overlaps([early, late], found([1]), found([2]))
+  readings = overlaps([early, late], one_each_of([1]), one_each_of([2]))
   expect answers(readings) == [:no, :no] and verdict(readings) == :rejected
 
   (just_first, just_second) = (chronology(1, [(1, 100, 200)]), chronology(2, [(2, 100, 200)]))
-  expect answers(overlaps([just_first, just_second], found([1]), found([2])))
+  expect answers(overlaps([just_first, just_second], one_each_of([1]), one_each_of([2])))
     == [:unknown, :unknown]
 }
 
 test "a chronology that leaves out a rival's style can't rule an overlap out" {
   full = chronology(1, [(1, 100, 200), (2, 300, 400), (3, 150, 350)])
   partial = chronology(2, [(1, 100, 200), (2, 300, 400)])
-  readings = overlaps([full, partial], found([1, 3]), found([2]))
+  readings = overlaps([full, partial], one_each_of([1, 3]), one_each_of([2]))
   expect answers(readings) == [:yes, :unknown] and verdict(readings) == :unopposed
 }
 
 test "a style that nobody dates is no evidence either way" {
   rivals = [chronology(1, [(1, 100, 200), (2, 300, 400)])]
-  expect answers(overlaps(rivals, found([1, 9]), found([2, 9]))) == [:no]
-  expect answers(overlaps(rivals, found([9]), found([2, 9]))) == [:unknown]
-  expect answers(overlaps(rivals, found([1]), found([]))) == [:unknown]
+  expect answers(overlaps(rivals, one_each_of([1, 9]), one_each_of([2, 9]))) == [:no]
+  expect answers(overlaps(rivals, one_each_of([9]), one_each_of([2, 9]))) == [:unknown]
+  expect answers(overlaps(rivals, one_each_of([1]), one_each_of([]))) == [:unknown]
 }
 
 // There are few of these, so that styles are shared and spans touch.
@@ -53,7 +40,7 @@ fn rivals_from(drawn: [Drawn]) -> List<Chronology> {
 }
 
 fn assemblage_from(drawn: [FewStyles]) -> List<StyleCount> {
-  found(Set.of(drawn.map(id => Int(id))).keys().sorted())
+  one_each_of(Set.of(drawn.map(id => Int(id))).keys().sorted())
 }
 
 test "it doesn't matter which of two sites is asked about" (
@@ -75,7 +62,7 @@ fn verdicts(listed: [Abandonment]) -> List<Verdict> { listed.map(one => one.verd
 test "chronologies agree on an abandonment that they put in different centuries" {
   early = chronology(1, [(1, 100, 200), (2, 301, 400)])
   late = chronology(2, [(1, 500, 600), (2, 701, 800)])
-  listed = abandonments([early, late], whole(found([1, 2, 9])))
+  listed = abandonments([early, late], whole(one_each_of([1, 2, 9])))
   expect verdicts(listed) == [:agreed]
   expect listed[0].between == Break { earlier_styles: [1], later_styles: [2] }
   expect listed[0].readings[1].years == [Span { first: 601, last: 700 }]
@@ -88,8 +75,9 @@ test "an abandonment is disputed if a rival closes the gap, fills it or reverses
     chronology(2, [(2, 100, 200), (1, 301, 400)]),
   )
 
-  listed =
-    abandonments([chronology(1, [(1, 100, 200), (2, 301, 400)]), rival], whole(found([1, 2, 3])))
+  listed = abandonments([chronology(1, [(1, 100, 200), (2, 301, 400)]), rival], whole(one_each_of([
+    1, 2, 3,
+  ])))
   expect answers(listed[0].readings) == [:yes, :no] and listed[0].verdict == :disputed
 }
 
@@ -99,29 +87,29 @@ test "a rival that leaves out one of the styles can deny an abandonment, but can
   closed = chronology(3, [(1, 100, 320), (2, 301, 400)])
   open = chronology(4, [(1, 100, 200), (2, 301, 400)])
   rivals = [full, one_side, closed, open]
-  shown = candidates(rivals, whole(found([1, 2, 3])))
+  shown = candidates(rivals, whole(one_each_of([1, 2, 3])))
   expect answers(shown[0].readings) == [:yes, :unknown, :no, :unknown]
 
   // The last rival's own break covers that one, and is still denied.
-  expect abandonments(rivals, whole(found([1, 2, 3]))) == [shown[1]]
+  expect abandonments(rivals, whole(one_each_of([1, 2, 3]))) == [shown[1]]
   expect answers(shown[1].readings) == [:yes, :unknown, :no, :yes]
 }
 
 test "a rival that leaves out one of the earlier styles can't confirm an abandonment either" {
   full = chronology(1, [(1, 100, 200), (2, 150, 250), (3, 401, 500)])
   partial = chronology(2, [(1, 100, 200), (3, 401, 500)])
-  shown = candidates([full, partial], whole(found([1, 2, 3])))
+  shown = candidates([full, partial], whole(one_each_of([1, 2, 3])))
   expect shown[0].between == Break { earlier_styles: [1, 2], later_styles: [3] }
   expect answers(shown[0].readings) == [:yes, :unknown] and shown[0].verdict == :unopposed
 
   // The rival's own break covers that one.
-  expect abandonments([full, partial], whole(found([1, 2, 3]))) == [shown[1]]
+  expect abandonments([full, partial], whole(one_each_of([1, 2, 3]))) == [shown[1]]
 }
 
 test "a rival fills a gap with several styles across the turn of the era, unless it skips a year" {
   (first, answer) = each((1, Answer.no), (2, Answer.unknown))
   filling = chronology(2, [(1, -200, -51), (2, -50, -1), (3, first, 100)])
-  shown = candidates([chronology(1, [(1, -200, -101), (4, 101, 200)]), filling], whole(found([
+  shown = candidates([chronology(1, [(1, -200, -101), (4, 101, 200)]), filling], whole(one_each_of([
     1, 2, 3, 4,
   ])))
   expect answers(shown[0].readings) == [:yes, answer]
@@ -130,14 +118,15 @@ test "a rival fills a gap with several styles across the turn of the era, unless
 test "a rival that has its own gap between the groups doesn't deny it by filling another's" {
   full = chronology(1, [(1, 100, 200), (2, 301, 400), (3, 350, 450)])
   later = chronology(2, [(1, 100, 300), (2, 401, 500)])
-  expect answers(candidates([full, later], whole(found([1, 2, 3])))[0].readings) == [:yes, :unknown]
+  expect answers(candidates([full, later], whole(one_each_of([1, 2, 3])))[0].readings)
+    == [:yes, :unknown]
 }
 
 test "one entry covers two if it has both of their gaps, whichever rival comes first" {
   full = chronology(1, [(1, 100, 200), (2, 301, 400), (3, 501, 600)])
   partial = chronology(2, [(1, 100, 200), (3, 501, 600)])
   (rivals, full_at) = each(([full, partial], 0), ([partial, full], 1))
-  listed = abandonments(rivals, whole(found([1, 2, 3])))
+  listed = abandonments(rivals, whole(one_each_of([1, 2, 3])))
   expect verdicts(listed) == [:agreed]
   expect listed[0].readings[full_at].years
     == [Span { first: 201, last: 300 }, Span { first: 401, last: 500 }]
@@ -147,15 +136,17 @@ test "a gap that one rival closes stays disputed if another joins it to a gap th
   full = chronology(1, [(1, 100, 200), (2, 301, 400), (3, 501, 600)])
   closed = chronology(2, [(1, 100, 300), (2, 301, 400), (3, 501, 600)])
   partial = chronology(3, [(1, 100, 200), (3, 501, 600)])
-  expect verdicts(abandonments([full, closed], whole(found([1, 2, 3])))) == [:disputed, :agreed]
-  expect verdicts(abandonments([full, closed, partial], whole(found([1, 2, 3]))))
+  expect verdicts(abandonments([full, closed], whole(one_each_of([1, 2, 3]))))
+    == [:disputed, :agreed]
+  expect verdicts(abandonments([full, closed, partial], whole(one_each_of([1, 2, 3]))))
     == [:disputed, :agreed]
 }
 
 test "the same years under another chronology don't cover a gap" {
   one = chronology(1, [(1, 100, 200), (2, 301, 400)])
   reversed = chronology(2, [(2, 100, 200), (1, 301, 400)])
-  expect verdicts(abandonments([one, reversed], whole(found([1, 2])))) == [:disputed, :disputed]
+  expect verdicts(abandonments([one, reversed], whole(one_each_of([1, 2]))))
+    == [:disputed, :disputed]
 }
 
 // Their spans are short and in much the same order, so that they often share a gap.
@@ -170,7 +161,7 @@ fn similar_rivals(seed: u64) -> List<Chronology> {
 }
 
 test "the entries that no other covers are listed, unchanged and in order" (seed: u64) {
-  (rivals, assemblage) = (similar_rivals(seed), found([1, 2, 3, 4, 5]))
+  (rivals, assemblage) = (similar_rivals(seed), one_each_of([1, 2, 3, 4, 5]))
   shown = candidates(rivals, whole(assemblage))
   expect abandonments(rivals, whole(assemblage))
     == shown.filter(one => not shown.any(other => other != one and other.covers(one)))
@@ -179,7 +170,7 @@ test "the entries that no other covers are listed, unchanged and in order" (seed
 // The exception is a no that rests on filling the years, if the new rival adds one that isn't
 // filled.
 test "a site that has a disputed abandonment still has one when a rival is added" (seed: u64) {
-  (rivals, assemblage) = (similar_rivals(seed), found([1, 2, 3, 4, 5]))
+  (rivals, assemblage) = (similar_rivals(seed), one_each_of([1, 2, 3, 4, 5]))
   (added, others) = (rivals[0], rivals[1..])
   for one in abandonments(others, whole(assemblage)) {
     reading = break_under(added, added.gaps_of(whole(assemblage)), one.between)
@@ -217,14 +208,14 @@ test "a chronology never disputes a copy of itself" (drawn: Drawn, styles: List<
 test "a rival's style splits another's gap, and the years after its last style aren't a gap" {
   wide = chronology(1, [(1, -20_000, -101), (2, 901, 20_000)])
   split = chronology(2, [(1, -300, -201), (3, -1, -1), (2, 501, 600)])
-  expect empty_under_all(each([wide, split], [split, wide]), whole(found([1, 2, 3])))
+  expect empty_under_all(each([wide, split], [split, wide]), whole(one_each_of([1, 2, 3])))
     == [Span { first: -100, last: -2 }, Span { first: 1, last: 500 }]
 }
 
 // ## Ignored finds
 
 test "finds that nobody dates are counted, and change no answer" (seed: u64, plain_finds: u16) {
-  (rivals, ours, theirs) = (similar_rivals(seed), found([1, 3, 5]), found([2, 4]))
+  (rivals, ours, theirs) = (similar_rivals(seed), one_each_of([1, 3, 5]), one_each_of([2, 4]))
   plain: List<StyleCount> = [StyleCount { style_id: 9, finds: plain_finds }]
   expect ignored_finds(rivals, ours + plain) == ignored_finds(rivals, ours) + plain_finds
   expect overlaps(rivals, ours + plain, theirs + plain) == overlaps(rivals, ours, theirs)

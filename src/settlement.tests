@@ -1,17 +1,14 @@
-const two_styles = Chronology {
-  id: 1,
-  spans: Map.of_pairs([(1, Span { first: -50, last: 50 }), (2, Span { first: 201, last: 300 })]),
-}
+import ./samples { chronology, finds_of }
 
-fn found(style_id: Int, finds: Size) -> StyleCount { StyleCount { style_id, finds } }
+const two_styles = chronology(1, [(1, -50, 50), (2, 201, 300)])
 
 expect summarize(two_styles, []) == Summary { finds: 0, undated_finds: 0, centuries: [] }
 
 test "finds are added up across sites and styles, whether or not they're dated" {
   summary = summarize(two_styles, [
-    [found(1, 2), found(8, 3)],
+    finds_of([(1, 2), (8, 3)]),
     [],
-    [found(9, 1), found(2, 1), found(1, 1), found(8, 1)],
+    finds_of([(9, 1), (2, 1), (1, 1), (8, 1)]),
   ])
   expect summary.finds == 9 and summary.undated_finds == 5
   expect summary.centuries.map(one => "{one.century}: {one.weight} at {one.sites}")
