@@ -1,5 +1,4 @@
-import random
-import ./samples { answers, chronology, one_each_of }
+import ./samples { Comparison, Drawn, answers, chronology, finds_of, one_each_of }
 
 expect verdict([]) == :unknown
 
@@ -28,29 +27,10 @@ test "a style that nobody dates is no evidence either way" {
   expect answers(overlaps(rivals, one_each_of([1]), one_each_of([]))) == [:unknown]
 }
 
-// There are few of these, so that styles are shared and spans touch.
-type FewStyles = Int where 1 <= it <= 5
-type NearYear = Int where -8 <= it <= 8 and it != 0
-type Drawn = List<(FewStyles, NearYear, NearYear)>
-
-fn rivals_from(drawn: [Drawn]) -> List<Chronology> {
-  List.filled_by(drawn.size, id => {
-    chronology(id, drawn[id].map(((style_id, a, b)) => (Int(style_id), min(a, b), max(a, b))))
-  })
-}
-
-fn assemblage_from(drawn: [FewStyles]) -> List<StyleCount> {
-  one_each_of(Set.of(drawn.map(id => Int(id))).keys().sorted())
-}
-
-test "it doesn't matter which of two sites is asked about" (
-  drawn: List<Drawn>,
-  our_styles: List<FewStyles>,
-  their_styles: List<FewStyles>,
-) {
-  (rivals, ours, theirs) =
-    (rivals_from(drawn), assemblage_from(our_styles), assemblage_from(their_styles))
-  expect overlaps(rivals, ours, theirs) == overlaps(rivals, theirs, ours)
+test "it doesn't matter which of two sites is asked about" (drawn: Drawn) {
+  for Comparison { compared, ours, theirs } in drawn.comparisons() {
+    expect overlaps(compared, ours, theirs) == overlaps(compared, theirs, ours)
+  }
 }
 
 // ## Abandonments
@@ -149,58 +129,54 @@ test "the same years under another chronology don't cover a gap" {
     == [:disputed, :disputed]
 }
 
-// Their spans are short and in much the same order, so that they often share a gap.
-fn similar_rivals(seed: u64) -> List<Chronology> {
-  var rng = random.new(seed)
-  List.filled_by(rng.between(1, 4), id => {
-    chronology(id, rng.sample([1, 2, 3, 4, 5], rng.between(2, 5)).map(style_id => {
-      first = 3 * style_id - 12 + rng.below(5)
-      (style_id, years.year_at(first), years.year_at(first + rng.below(2)))
-    }))
-  })
-}
-
-test "the entries that no other covers are listed, unchanged and in order" (seed: u64) {
-  (rivals, assemblage) = (similar_rivals(seed), one_each_of([1, 2, 3, 4, 5]))
-  shown = candidates(rivals, whole(assemblage))
-  expect abandonments(rivals, whole(assemblage))
-    == shown.filter(one => not shown.any(other => other != one and other.covers(one)))
+test "the entries that no other covers are listed, unchanged and in order" (drawn: Drawn) {
+  for Comparison { compared, ours, .. } in drawn.comparisons() {
+    shown = candidates(compared, whole(ours))
+    expect abandonments(compared, whole(ours))
+      == shown.filter(one => not shown.any(other => other != one and other.covers(one)))
+  }
 }
 
 // The exception is a no that rests on filling the years, if the new rival adds one that isn't
 // filled.
-test "a site that has a disputed abandonment still has one when a rival is added" (seed: u64) {
-  (rivals, assemblage) = (similar_rivals(seed), one_each_of([1, 2, 3, 4, 5]))
-  (added, others) = (rivals[0], rivals[1..])
-  for one in abandonments(others, whole(assemblage)) {
-    reading = break_under(added, added.gaps_of(whole(assemblage)), one.between)
-    for i, rival in others {
-      if one.readings[i].answer != :no { continue }
-      if can_place(rival, one.between) or fills_every_yes(rival.periods_of(assemblage), [reading]) {
-        expect verdicts(abandonments(rivals, whole(assemblage))).has(:disputed)
+test "a site that has a disputed abandonment still has one when a rival is added" (drawn: Drawn) {
+  for Comparison { compared, ours, .. } in drawn.comparisons() {
+    if compared.is_empty() { continue }
+    (added, others) = (compared[0], compared[1..])
+    for one in abandonments(others, whole(ours)) {
+      reading = break_under(added, added.gaps_of(whole(ours)), one.between)
+      for i, rival in others {
+        if one.readings[i].answer != :no { continue }
+        if can_place(rival, one.between) or fills_every_yes(rival.periods_of(ours), [reading]) {
+          expect verdicts(abandonments(compared, whole(ours))).has(:disputed)
+        }
       }
     }
   }
 }
 
 test "every gap under every rival is listed, and each listed break has a rival that shows it" (
-  drawn: List<Drawn>,
-  styles: List<FewStyles>,
+  drawn: Drawn,
 ) {
-  (rivals, assemblage) = (rivals_from(drawn), assemblage_from(styles))
-  (shown, listed) = (candidates(rivals, whole(assemblage)), abandonments(rivals, whole(assemblage)))
-  expect listed.all(one => answers(one.readings).has(:yes))
-  for i, rival in rivals {
-    for gap in rival.gaps_of(whole(assemblage)) {
-      expect shown.any(one => one.readings[i].years == [gap])
-      expect listed.any(one => one.readings[i].years.has(gap))
+  for Comparison { compared, ours, .. } in drawn.comparisons() {
+    (shown, listed) = (candidates(compared, whole(ours)), abandonments(compared, whole(ours)))
+    expect listed.all(one => answers(one.readings).has(:yes))
+    for i, rival in compared {
+      for gap in rival.gaps_of(whole(ours)) {
+        expect shown.any(one => one.readings[i].years == [gap])
+        expect listed.any(one => one.readings[i].years.has(gap))
+      }
     }
   }
 }
 
-test "a chronology never disputes a copy of itself" (drawn: Drawn, styles: List<FewStyles>) {
-  listed = abandonments(rivals_from([drawn, drawn]), whole(assemblage_from(styles)))
-  expect listed.all(one => one.verdict == :agreed)
+test "a chronology never disputes a copy of itself" (drawn: Drawn) {
+  for Comparison { compared, ours, .. } in drawn.comparisons() {
+    for original in compared {
+      listed = abandonments([original, Chronology { ..original, id: original.id + 1 }], whole(ours))
+      expect listed.all(one => one.verdict == :agreed)
+    }
+  }
 }
 
 // ## The years that nobody disputes
@@ -214,13 +190,14 @@ test "a rival's style splits another's gap, and the years after its last style a
 
 // ## Ignored finds
 
-test "finds that nobody dates are counted, and change no answer" (seed: u64, plain_finds: u16) {
-  (rivals, ours, theirs) = (similar_rivals(seed), one_each_of([1, 3, 5]), one_each_of([2, 4]))
-  plain: List<StyleCount> = [StyleCount { style_id: 9, finds: plain_finds }]
-  expect ignored_finds(rivals, ours + plain) == ignored_finds(rivals, ours) + plain_finds
-  expect overlaps(rivals, ours + plain, theirs + plain) == overlaps(rivals, ours, theirs)
-  expect abandonments(rivals, whole(ours + plain)) == abandonments(rivals, whole(ours))
-  expect empty_under_all(rivals, whole(ours + plain)) == empty_under_all(rivals, whole(ours))
+test "finds that nobody dates are counted, and change no answer" (drawn: Drawn, plain_finds: u16) {
+  plain = finds_of([(9, plain_finds)])
+  for Comparison { compared, ours, theirs } in drawn.comparisons() {
+    expect ignored_finds(compared, ours + plain) == ignored_finds(compared, ours) + plain_finds
+    expect overlaps(compared, ours + plain, theirs + plain) == overlaps(compared, ours, theirs)
+    expect abandonments(compared, whole(ours + plain)) == abandonments(compared, whole(ours))
+    expect empty_under_all(compared, whole(ours + plain)) == empty_under_all(compared, whole(ours))
+  }
 }
 
 // ## Stray finds
@@ -258,27 +235,29 @@ test "a site isn't called abandoned in a stray's years, whether they split a gap
 type FewFinds = Int where 1 <= it <= 3
 
 test "strays that overlap no gap leave the abandonments that the site would have without them" (
-  seed: u64,
+  drawn: Drawn,
   finds: [FewFinds; 5],
 ) {
-  (rivals, assemblage) = (similar_rivals(seed), counted(finds.map(n => Size(n))))
+  assemblage = counted(finds.map(n => Size(n)))
   sifted = Sifted { assemblage, min_finds: 2 }
   (rest, strays) = (sifted.without_strays(), assemblage.filter(count => count.finds == 1))
-  is_clear = rivals.all(rival => {
-    occupation.shared_periods(rival.gaps_of(whole(rest)), rival.spans_of(strays)).is_empty()
-  })
-
-  // Under a rival that can't place a break, a stray can also help to fill the others' gaps there.
-  may_fill = candidates(rivals, whole(rest)).any(one => {
-    gaps = one.readings.flat_map(reading => reading.years)
-    rivals.any(rival => {
-      not can_place(rival, one.between)
-        and not occupation.shared_periods(gaps, rival.spans_of(strays)).is_empty()
+  for Comparison { compared, .. } in drawn.comparisons() {
+    is_clear = compared.all(rival => {
+      occupation.shared_periods(rival.gaps_of(whole(rest)), rival.spans_of(strays)).is_empty()
     })
-  })
 
-  if is_clear {
-    expect may_fill or abandonments(rivals, sifted) == abandonments(rivals, whole(rest))
-    expect empty_under_all(rivals, sifted) == empty_under_all(rivals, whole(rest))
+    // Under a rival that can't place a break, a stray can also help to fill the others' gaps there.
+    may_fill = candidates(compared, whole(rest)).any(one => {
+      gaps = one.readings.flat_map(reading => reading.years)
+      compared.any(rival => {
+        not can_place(rival, one.between)
+          and not occupation.shared_periods(gaps, rival.spans_of(strays)).is_empty()
+      })
+    })
+
+    if is_clear {
+      expect may_fill or abandonments(compared, sifted) == abandonments(compared, whole(rest))
+      expect empty_under_all(compared, sifted) == empty_under_all(compared, whole(rest))
+    }
   }
 }

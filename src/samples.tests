@@ -1,4 +1,5 @@
 // Chronologies and finds for the tests of the calculations.
+import random
 import ./dating { Chronology, StyleCount }
 import ./rivals { Answer, Reading }
 import ./years { Span, Year }
@@ -21,3 +22,56 @@ pub fn one_each_of(style_ids: [Int]) -> List<StyleCount> {
 }
 
 pub fn answers(readings: [Reading]) -> List<Answer> { readings.map(reading => reading.answer) }
+
+// ## Generated comparisons
+
+// There are few of these, so that styles are shared and spans touch.
+type FewStyles = Int where 1 <= it <= 5
+type NearYear = Int where -8 <= it <= 8 and it != 0
+
+// A property takes one of these, and has to hold for each of its `comparisons`.
+pub type Drawn {
+  spans: List<List<(FewStyles, NearYear, NearYear)>>,
+  our_styles: List<FewStyles>,
+  their_styles: List<FewStyles>,
+  seed: u64,
+}
+
+// Some chronologies, and the finds at two sites.
+pub data Comparison { compared: List<Chronology>, ours: List<StyleCount>, theirs: List<StyleCount> }
+
+// Arbitrary chronologies reach odd cases, such as having no spans, but seldom share a gap. Similar
+// ones often do, so their entries cover and dispute each other.
+pub fn Drawn.comparisons(self) -> List<Comparison> {
+  similar = @similar_chronologies()
+  [
+    Comparison {
+      compared: @arbitrary_chronologies(),
+      ours: assemblage_from(@our_styles),
+      theirs: assemblage_from(@their_styles),
+    },
+    Comparison { compared: similar, ours: one_each_of([1, 3, 5]), theirs: one_each_of([2, 4]) },
+    Comparison { compared: similar, ours: one_each_of([1, 2, 3, 4, 5]), theirs: one_each_of([3]) },
+  ]
+}
+
+fn Drawn.arbitrary_chronologies(self) -> List<Chronology> {
+  List.filled_by(@spans.size, id => {
+    chronology(id, @spans[id].map(((style_id, a, b)) => (Int(style_id), min(a, b), max(a, b))))
+  })
+}
+
+// Their spans are short and in much the same order.
+fn Drawn.similar_chronologies(self) -> List<Chronology> {
+  var rng = random.new(@seed)
+  List.filled_by(rng.between(1, 4), id => {
+    chronology(id, rng.sample([1, 2, 3, 4, 5], rng.between(2, 5)).map(style_id => {
+      first = 3 * style_id - 12 + rng.below(5)
+      (style_id, years.year_at(first), years.year_at(first + rng.below(2)))
+    }))
+  })
+}
+
+fn assemblage_from(drawn: [FewStyles]) -> List<StyleCount> {
+  one_each_of(Set.of(drawn.map(id => Int(id))).keys().sorted())
+}
