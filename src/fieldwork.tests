@@ -177,40 +177,13 @@ pub fn Fieldwork.check_dating(edit self) {
   }
 }
 
-// Checks each site under the current chronologies, and under a choice of any, in any order.
-pub fn Fieldwork.check_comparisons(edit self) {
+// Returns the current chronologies, and then a choice of any, in any order. Each comes with the
+// query that asks for it.
+fn Fieldwork.draw_comparisons(edit self) -> List<(List<Chronology>, Text)> {
   ids = @survey.chronologies.map(chronology => chronology.id)
-  for chosen in [List<Int>(), @rng.sample(ids, @rng.between(1, 3))] {
-    rivals = @survey.compared(chosen)
-    query = chosen.map(id => "&chronology={id}").join("")
-    for site in @survey.sites {
-      from = "/sites/{site.id}"
-      expect_reply("{from}/abandonments?{query}", @survey.abandonments(rivals, site, 1))
-
-      cells = @rng.below(3)
-      reach = if cells == 1 { "" } else { "&within={cells}" }
-      expect_list("{from}/neighbors", @survey.neighbors(rivals, site, cells), "{query}{reach}")
-
-      if @rng.choice(@survey.sites.filter(one => one.id != site.id)) is some(other) {
-        expect_reply("{from}/overlap/{other.id}?{query}", @survey.overlap(rivals, site, other))
-      }
-    }
-  }
-}
-
-// Checks each site's abandonments and the valley's, with and without strays.
-pub fn Fieldwork.check_strays(edit self) {
-  rivals = @survey.compared([])
-  for (min_finds, option) in stray_options {
-    for site in @survey.sites {
-      expected = @survey.abandonments(rivals, site, min_finds)
-      expect_reply("/sites/{site.id}/abandonments?{option}", expected)
-    }
-
-    (verdicts, filter) = @draw_verdicts()
-    abandoned = @survey.abandoned_sites(rivals, min_finds, verdicts)
-    expect_list("/valley/abandonments", abandoned, "{option}{filter}")
-  }
+  [List<Int>(), @rng.sample(ids, @rng.between(1, 3))].map(chosen => {
+    (@survey.compared(chosen), chosen.map(id => "&chronology={id}").join(""))
+  })
 }
 
 // Returns the verdicts that a list should keep, and the query that asks for them.
@@ -220,26 +193,49 @@ fn Fieldwork.draw_verdicts(edit self) -> (List<Text>, Text) {
   (if asked.is_empty() { model.verdict_names } else { asked }, query)
 }
 
-// Checks the whole valley under the current chronologies, and under a choice of any, in any order.
-pub fn Fieldwork.check_valley(edit self) {
-  ids = @survey.chronologies.map(chronology => chronology.id)
-  for chosen in [List<Int>(), @rng.sample(ids, @rng.between(1, 3))] {
-    rivals = @survey.compared(chosen)
-    query = chosen.map(id => "&chronology={id}").join("")
-    (verdicts, filter) = @draw_verdicts()
-    abandoned = @survey.abandoned_sites(rivals, 1, verdicts)
-    expect_list("/valley/abandonments", abandoned, "{query}{filter}")
+// Checks each site's neighbors, and its overlap with one other site.
+pub fn Fieldwork.check_overlaps(edit self) {
+  for (compared, query) in @draw_comparisons() {
+    for site in @survey.sites {
+      from = "/sites/{site.id}"
+      cells = @rng.below(3)
+      reach = if cells == 1 { "" } else { "&within={cells}" }
+      expect_list("{from}/neighbors", @survey.neighbors(compared, site, cells), "{query}{reach}")
 
-    min_years = one_of(edit @rng, edge_counts)
-    @check_centuries(rivals, min_years, "{query}&min_years={min_years}")
+      if @rng.choice(@survey.sites.filter(one => one.id != site.id)) is some(other) {
+        expect_reply("{from}/overlap/{other.id}?{query}", @survey.overlap(compared, site, other))
+      }
+    }
   }
 }
 
-fn Fieldwork.check_centuries(edit self, rivals: [Chronology], min_years: Int, query: Str) {
-  expect_reply("/valley/centuries?{query}", @survey.census(rivals, min_years))
-  for century in model.all_centuries() {
-    (verdicts, filter) = @draw_verdicts()
-    kept = @survey.presences(rivals, century, min_years).filter(one => verdicts.has(one.verdict))
-    expect_list("/valley/centuries/{century}", kept, "{query}{filter}")
+// Checks each site's abandonments and the valley's list of them, at each `min_finds` up to that.
+pub fn Fieldwork.check_abandonments(edit self, highest_min_finds: Int) {
+  for (compared, query) in @draw_comparisons() {
+    for (min_finds, option) in stray_options[..highest_min_finds] {
+      for site in @survey.sites {
+        expected = @survey.abandonments(compared, site, min_finds)
+        expect_reply("/sites/{site.id}/abandonments?{query}{option}", expected)
+      }
+
+      (verdicts, filter) = @draw_verdicts()
+      abandoned = @survey.abandoned_sites(compared, min_finds, verdicts)
+      expect_list("/valley/abandonments", abandoned, "{query}{option}{filter}")
+    }
+  }
+}
+
+// Checks the valley's counts, and each century's list of sites.
+pub fn Fieldwork.check_centuries(edit self) {
+  for (compared, chosen) in @draw_comparisons() {
+    min_years = one_of(edit @rng, edge_counts)
+    query = "{chosen}&min_years={min_years}"
+    expect_reply("/valley/centuries?{query}", @survey.census(compared, min_years))
+    for century in model.all_centuries() {
+      (verdicts, filter) = @draw_verdicts()
+      listed = @survey.presences(compared, century, min_years)
+      kept = listed.filter(one => verdicts.has(one.verdict))
+      expect_list("/valley/centuries/{century}", kept, "{query}{filter}")
+    }
   }
 }

@@ -20,18 +20,19 @@ test "as a survey changes, the public routes give a plain model's answers" (seed
       work.carry_on()
       work.check_evidence()
       work.check_dating()
-      work.check_comparisons()
+      work.check_overlaps()
+      work.check_abandonments(highest_min_finds: 1)
     }
   })
 }
 
-test "as a survey changes, the whole valley's routes give a plain model's answers" (seed: u64) {
+test "as a survey changes, the valley's centuries give a plain model's answers" (seed: u64) {
   set_time_limit(5m)
   with_server(() => {
     var work = fieldwork.begin(seed)
     for _ in 0..2 {
       work.carry_on()
-      work.check_valley()
+      work.check_centuries()
     }
   })
 }
@@ -45,7 +46,7 @@ test "as finds are added, the routes that set strays aside give a plain model's 
     for _ in 0..2 {
       work.add_finds(14)
       work.check_dating()
-      work.check_strays()
+      work.check_abandonments(highest_min_finds: 3)
     }
   })
 }

@@ -25,10 +25,7 @@ test "a site's abandonments are listed with whether they depend on the chronolog
       == `[{"chronology_id":1,"answer":"no","years":[]},`
         + `{"chronology_id":2,"answer":"yes","years":[{"first":601,"last":700}]}]`
 
-    expect anonymous()
-        .get("/sites/{huaca.id}/abandonments?chronology={long.id}")
-        .int_at("abandonments.size")
-      == 1
+    expect huaca.abandonments([long]).int_at("abandonments.size") == 1
     expect anonymous().get("/sites/{pampa.id}/abandonments").int_at("abandonments.size") == 0
     expect anonymous().get("/sites/99/abandonments").status() == 404
   })
