@@ -3,7 +3,7 @@ part proofs/census
 
 import json { Json }
 import ./dating { Chronology, StyleCount }
-import ./occupation { covers }
+import ./occupation { has_year }
 import ./presence { MinYears, Presence, Question }
 import ./rivals { Verdict }
 import ./settlement
@@ -181,7 +181,7 @@ fn centuries_of(compared: [Chronology], assemblage: [StyleCount]) -> List<Centur
 
   spans = compared.flat_map(chronology => chronology.spans_of(assemblage))
   prove every year: Year {
-    covers(spans, year) == any rival in compared { rival.allows(assemblage, year) }
+    has_year(spans, year) == any rival in compared { rival.allows(assemblage, year) }
   }
 
   prove every century: Century {

@@ -52,20 +52,20 @@ pub fn load(edit tx: Tx, id: Int) -> Chronology {
   Chronology { id, spans: Map.of(spans_in(edit tx, id), span => (span.style_id, span.years)) }
 }
 
-const max_rivals = 20
+const max_compared = 20
 
 // Returns the chosen chronologies in order of id. If none is chosen, that's all that haven't been
 // withdrawn.
-pub fn load_rivals(edit tx: Tx, chosen: [Int]) -> List<Chronology> {
+pub fn load_compared(edit tx: Tx, chosen: [Int]) -> List<Chronology> {
   ids = if chosen.is_empty() {
     tx.all<Int>("select id from {access.chronologies()} where not is_withdrawn")
   } else {
     Set.of(chosen).keys()
   }
 
-  if ids.size > max_rivals {
+  if ids.size > max_compared {
     fail error.bad_request(
-      "Choose up to {max_rivals} chronologies, as in ?chronology=1&chronology=2.",
+      "Choose up to {max_compared} chronologies, as in ?chronology=1&chronology=2.",
       code: "too_many_chronologies",
     )
   }

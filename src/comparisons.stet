@@ -61,7 +61,7 @@ fn compare_pair(_: Anyone, id: Int, other_id: Int, chosen: Chosen) -> Overlap {
   db.snapshot(tx => {
     (site, other) = (sites.find(edit tx, id), sites.find(edit tx, other_id))
     (ours, theirs) = (finds.assemblage_of(edit tx, site.id), finds.assemblage_of(edit tx, other.id))
-    overlap_with(other, theirs, ours, chronologies.load_rivals(edit tx, chosen.chronology))
+    overlap_with(other, theirs, ours, chronologies.load_compared(edit tx, chosen.chronology))
   })
 }
 
@@ -88,7 +88,7 @@ fn compare_neighbors(
 
     page = tx.page<PublicSite>(nearby, "id", paging.page())
     (
-      chronologies.load_rivals(edit tx, chosen.chronology),
+      chronologies.load_compared(edit tx, chosen.chronology),
       finds.assemblage_of(edit tx, id),
       finds.with_assemblages(edit tx, page.items),
       page.next,
@@ -139,7 +139,7 @@ fn compare_abandonments(
     (
       sites.find(edit tx, id),
       finds.assemblage_of(edit tx, id),
-      chronologies.load_rivals(edit tx, chosen.chronology),
+      chronologies.load_compared(edit tx, chosen.chronology),
     )
   })
 
@@ -150,7 +150,7 @@ fn compare_abandonments(
 
 // A chronology's spans never change, so they needn't be read in the same snapshot as the finds.
 fn Chosen.load(self) -> List<Chronology> {
-  db.snapshot(tx => chronologies.load_rivals(edit tx, @chronology))
+  db.snapshot(tx => chronologies.load_compared(edit tx, @chronology))
 }
 
 // This reads ?verdict=agreed&verdict=unknown.

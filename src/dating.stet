@@ -1,6 +1,6 @@
 // What one chronology makes of a site's finds.
 import sql { Row }
-import ./occupation { covers }
+import ./occupation { has_year }
 import ./weights { Lot, Share, Weight }
 import ./years { Century, Span, Year }
 
@@ -41,13 +41,13 @@ pub spec fn Chronology.allows(self, assemblage: [StyleCount], year: Int) -> Bool
 }
 
 pub fn Chronology.spans_of(self, assemblage: [StyleCount]) -> List<Span> {
-  claim every year: Year { covers(result, year) == @allows(assemblage, year) }
+  claim every year: Year { has_year(result, year) == @allows(assemblage, year) }
 
   assemblage.filter_map(count => @spans.get(count.style_id))
 }
 
 pub fn Chronology.periods_of(self, assemblage: [StyleCount]) -> List<Span> {
-  claim every year: Year { covers(result, year) == @allows(assemblage, year) }
+  claim every year: Year { has_year(result, year) == @allows(assemblage, year) }
   claim occupation.are_apart(result)
 
   occupation.periods(@spans_of(assemblage))
@@ -72,7 +72,7 @@ pub spec fn Chronology.is_in_gap(self, sifted: Sifted, year: Int) -> Bool {
 // A stray is still a find, so the site is never called abandoned in its years. But it doesn't show
 // that the site was inhabited before a gap, or after one.
 pub fn Chronology.gaps_of(self, sifted: Sifted) -> List<Span> {
-  claim every year: Year { covers(result, year) == @is_in_gap(sifted, year) }
+  claim every year: Year { has_year(result, year) == @is_in_gap(sifted, year) }
   claim occupation.are_apart(result)
 
   // With no strays, a search of the whole valley needn't look up every span twice.
@@ -111,11 +111,11 @@ pub proof fn raising_min_finds_adds_no_year(
 
   spec lax = Sifted { assemblage, min_finds: lower }
   spec strict = Sifted { assemblage, min_finds: higher }
-  claim if covers(chronology.periods_of(strict.without_strays()), year) {
-    covers(chronology.periods_of(lax.without_strays()), year)
+  claim if has_year(chronology.periods_of(strict.without_strays()), year) {
+    has_year(chronology.periods_of(lax.without_strays()), year)
   }
 
-  claim if covers(chronology.gaps_of(strict), year) { covers(chronology.gaps_of(lax), year) }
+  claim if has_year(chronology.gaps_of(strict), year) { has_year(chronology.gaps_of(lax), year) }
 }
 
 // By default, nothing that was found is a stray, and every year between two periods is in a gap.
@@ -128,8 +128,8 @@ pub proof fn default_sets_nothing_aside(
 
   spec whole = Sifted { assemblage }
   claim whole.without_strays() == assemblage and whole.stray_finds() == 0
-  claim covers(chronology.gaps_of(whole), year)
-    == covers(occupation.gaps(chronology.spans_of(assemblage)), year)
+  claim has_year(chronology.gaps_of(whole), year)
+    == has_year(occupation.gaps(chronology.spans_of(assemblage)), year)
 }
 
 // The millionths that these finds put in a century: each one's share, by its own style's span.

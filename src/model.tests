@@ -213,13 +213,13 @@ pub fn Survey.compared(self, chosen: [Int]) -> List<Chronology> {
 fn Chronology.dated(self, styles: [Int]) -> List<Int> { styles.filter(id => @spans.has(id)) }
 
 // It dates something among these finds, and every style of theirs that any rival does.
-fn Chronology.dates_enough(self, rivals: [Chronology], finds: [Find]) -> Bool {
+fn Chronology.dates_enough(self, compared: [Chronology], finds: [Find]) -> Bool {
   dated = @dated(styles_of(finds))
-  not dated.is_empty() and rivals.all(one => one.dated(styles_of(finds)).all(id => dated.has(id)))
+  not dated.is_empty() and compared.all(one => one.dated(styles_of(finds)).all(id => dated.has(id)))
 }
 
-fn ignored(rivals: [Chronology], finds: [Find]) -> Int {
-  finds.count(find => rivals.all(rival => not rival.spans.has(find.style_id)))
+fn ignored(compared: [Chronology], finds: [Find]) -> Int {
+  finds.count(find => compared.all(rival => not rival.spans.has(find.style_id)))
 }
 
 pub data Overlap is Json {
@@ -229,25 +229,25 @@ pub data Overlap is Json {
   readings: List<Reading>,
 }
 
-pub fn Survey.overlap(self, rivals: [Chronology], site: Site, other: Site) -> Overlap {
+pub fn Survey.overlap(self, compared: [Chronology], site: Site, other: Site) -> Overlap {
   (ours, theirs) = (@finds_at(site), @finds_at(other))
-  readings = rivals.map(rival => {
+  readings = compared.map(rival => {
     years = runs(year => rival.allows(ours, year) and rival.allows(theirs, year))
-    dates_enough = rival.dates_enough(rivals, ours) and rival.dates_enough(rivals, theirs)
+    dates_enough = rival.dates_enough(compared, ours) and rival.dates_enough(compared, theirs)
     answer = if not years.is_empty() { "yes" } else if dates_enough { "no" } else { "unknown" }
     Reading { chronology_id: rival.id, answer, years }
   })
 
-  ignored_finds = ignored(rivals, ours + theirs)
+  ignored_finds = ignored(compared, ours + theirs)
   Overlap { site: other.view(), verdict: verdict(readings), ignored_finds, readings }
 }
 
-pub fn Survey.neighbors(self, rivals: [Chronology], site: Site, cells: Int) -> List<Overlap> {
+pub fn Survey.neighbors(self, compared: [Chronology], site: Site, cells: Int) -> List<Overlap> {
   @sites
     .filter(other => other.id != site.id)
     .filter(other => (other.row() - site.row()).abs() <= cells)
     .filter(other => (other.column() - site.column()).abs() <= cells)
-    .map(other => @overlap(rivals, site, other))
+    .map(other => @overlap(compared, site, other))
 }
 
 data Break is Json { earlier_styles: List<Int>, later_styles: List<Int> }
@@ -314,17 +314,22 @@ fn Abandonment.covers(self, other: Abandonment) -> Bool {
     and other.denied_by().all(id => @denied_by().has(id))
 }
 
-pub fn Survey.abandonments(self, rivals: [Chronology], site: Site, min_finds: Int) -> Abandonments {
+pub fn Survey.abandonments(
+  self,
+  compared: [Chronology],
+  site: Site,
+  min_finds: Int,
+) -> Abandonments {
   finds = @finds_at(site)
   counted = without_strays(finds, min_finds)
   var breaks = List<Break>()
-  for rival in rivals {
+  for rival in compared {
     for gap in rival.gaps(finds, min_finds) { breaks.push_unique(rival.break_at(counted, gap)) }
   }
 
   entries = breaks.map(between => {
-    var readings = rivals.map(rival => rival.reading_of(finds, min_finds, between))
-    for i, rival in rivals {
+    var readings = compared.map(rival => rival.reading_of(finds, min_finds, between))
+    for i, rival in compared {
       if rival.fills(finds, between, readings) { readings[i].answer = "no" }
     }
 
@@ -332,16 +337,16 @@ pub fn Survey.abandonments(self, rivals: [Chronology], site: Site, min_finds: In
   })
 
   abandonments = entries.filter(one => not entries.any(other => other != one and other.covers(one)))
-  gaps = rivals.map(rival => rival.gaps(finds, min_finds))
+  gaps = compared.map(rival => rival.gaps(finds, min_finds))
   empty_under_all = runs(year => {
-    not rivals.is_empty() and gaps.all(own => own.any(gap => gap.first <= year <= gap.last))
+    not compared.is_empty() and gaps.all(own => own.any(gap => gap.first <= year <= gap.last))
   })
 
   Abandonments {
     site: site.view(),
     abandonments,
-    ignored_finds: ignored(rivals, finds),
-    undated_by_chronology: rivals.map(rival => Undated {
+    ignored_finds: ignored(compared, finds),
+    undated_by_chronology: compared.map(rival => Undated {
       chronology_id: rival.id,
       finds: rival.undated(finds),
     }),
@@ -356,12 +361,12 @@ pub const verdict_names: List<Text> = ["agreed", "disputed", "unopposed", "rejec
 
 pub fn Survey.abandoned_sites(
   self,
-  rivals: [Chronology],
+  compared: [Chronology],
   min_finds: Int,
   verdicts: [Text],
 ) -> List<Abandonments> {
   @sites
-    .map(site => @abandonments(rivals, site, min_finds))
+    .map(site => @abandonments(compared, site, min_finds))
     .filter(item => item.abandonments.any(entry => verdicts.has(entry.verdict)))
 }
 
@@ -376,16 +381,16 @@ pub data Presence is Json {
 // There's one for every site.
 pub fn Survey.presences(
   self,
-  rivals: [Chronology],
+  compared: [Chronology],
   century: Int,
   min_years: Int,
 ) -> List<Presence> {
   during = years_in(century)
   @sites.map(site => {
     finds = @finds_at(site)
-    ayes = rivals.filter(rival => during.count(year => rival.allows(finds, year)) >= min_years)
-    noes = rivals.filter(rival => not ayes.has(rival) and rival.dates_enough(rivals, finds))
-    readings = rivals.map(rival => {
+    ayes = compared.filter(rival => during.count(year => rival.allows(finds, year)) >= min_years)
+    noes = compared.filter(rival => not ayes.has(rival) and rival.dates_enough(compared, finds))
+    readings = compared.map(rival => {
       if not ayes.has(rival) {
         answer = if noes.has(rival) { "no" } else { "unknown" }
         return Reading { chronology_id: rival.id, answer, years: [] }
@@ -406,7 +411,7 @@ pub fn Survey.presences(
     Presence {
       site: site.view(),
       verdict: verdict(readings),
-      ignored_finds: ignored(rivals, finds),
+      ignored_finds: ignored(compared, finds),
       readings,
       styles_at_issue,
     }
@@ -428,11 +433,11 @@ pub data Census is Json { finds: Int, ignored_finds: Int, centuries: List<Counte
 
 fn Survey.count_century(
   self,
-  rivals: [Chronology],
+  compared: [Chronology],
   century: Int,
   min_years: Int,
 ) -> CountedCentury {
-  listed = @presences(rivals, century, min_years)
+  listed = @presences(compared, century, min_years)
   readings = listed.flat_map(one => one.readings)
   at_issue = listed.flat_map(one => one.styles_at_issue)
   var styles_at_issue = List<StyleAtIssue>()
@@ -448,7 +453,7 @@ fn Survey.count_century(
     century,
     years: runs(year => century_of(year) == century)[0],
     verdicts: Map.of(verdict_names, name => (name, listed.count(one => one.verdict == name))),
-    readings: rivals.map(rival => CountedReading {
+    readings: compared.map(rival => CountedReading {
       chronology_id: rival.id,
       sites: readings.count(one => one.chronology_id == rival.id and one.answer == "yes"),
       weight: rival.weight(@finds, century),
@@ -457,10 +462,10 @@ fn Survey.count_century(
   }
 }
 
-pub fn Survey.census(self, rivals: [Chronology], min_years: Int) -> Census {
-  reached = all_centuries().filter(century => rivals.any(rival => rival.reaches(@finds, century)))
+pub fn Survey.census(self, compared: [Chronology], min_years: Int) -> Census {
+  reached = all_centuries().filter(century => compared.any(rival => rival.reaches(@finds, century)))
   centuries = all_centuries()
     .filter(century => reached.any(one => one <= century) and reached.any(one => one >= century))
-    .map(century => @count_century(rivals, century, min_years))
-  Census { finds: @finds.size, ignored_finds: ignored(rivals, @finds), centuries }
+    .map(century => @count_century(compared, century, min_years))
+  Census { finds: @finds.size, ignored_finds: ignored(compared, @finds), centuries }
 }

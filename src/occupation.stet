@@ -1,7 +1,7 @@
 // When a site may have been inhabited, given the spans of the styles that were found there.
 import ./years { Span, Year }
 
-pub spec fn covers(spans: [Span], year: Int) -> Bool {
+pub spec fn has_year(spans: [Span], year: Int) -> Bool {
   any span in spans { span.first <= year <= span.last }
 }
 
@@ -16,13 +16,13 @@ pub spec fn are_apart(periods: [Span]) -> Bool {
 
 // Joins the spans that overlap or follow each other directly.
 pub fn periods(spans: [Span]) -> List<Span> {
-  claim every year: Year { covers(result, year) == covers(spans, year) }
+  claim every year: Year { has_year(result, year) == has_year(spans, year) }
   claim are_apart(result)
 
   sorted = spans.sorted_by(span => span.first)
   var joined = List<Span>()
   for at, span in sorted {
-    invariant every year: Year { covers(joined, year) == covers(sorted[..at], year) }
+    invariant every year: Year { has_year(joined, year) == has_year(sorted[..at], year) }
     invariant every period in joined {
       every rest in sorted[at..] { period.first <= rest.first }
     }
@@ -38,11 +38,11 @@ pub fn periods(spans: [Span]) -> List<Span> {
   joined
 }
 
-// The apparent abandonments: the years that no span covers, after one span and before another.
+// The apparent abandonments: the years that are in no span, after one span and before another.
 pub fn gaps(spans: [Span]) -> List<Span> {
   claim every year: Year {
-    covers(result, year)
-      == (not covers(spans, year)
+    has_year(result, year)
+      == (not has_year(spans, year)
         and (any span in spans { span.last < year })
         and (any span in spans { span.first > year }))
   }
@@ -51,13 +51,13 @@ pub fn gaps(spans: [Span]) -> List<Span> {
 
   joined = periods(spans)
   if joined.is_empty() { return [] }
-  prove covers(spans, joined[0].first) and covers(spans, joined[joined.size - 1].last)
+  prove has_year(spans, joined[0].first) and has_year(spans, joined[joined.size - 1].last)
 
   var between = List<Span>()
   for at in 1..joined.size {
     invariant every year: Year {
-      covers(between, year)
-        == (joined[0].first <= year <= joined[at - 1].last and not covers(joined, year))
+      has_year(between, year)
+        == (joined[0].first <= year <= joined[at - 1].last and not has_year(joined, year))
     }
 
     between.push(Span {
@@ -73,8 +73,8 @@ pub fn gaps(spans: [Span]) -> List<Span> {
 pub fn gaps_among(spans: [Span], counted: [Span]) -> List<Span> {
   proved require every span in counted { spans.has(span) }
   claim every year: Year {
-    covers(result, year)
-      == (not covers(spans, year)
+    has_year(result, year)
+      == (not has_year(spans, year)
         and (any span in counted { span.last < year })
         and (any span in counted { span.first > year }))
   }
@@ -85,15 +85,15 @@ pub fn gaps_among(spans: [Span], counted: [Span]) -> List<Span> {
   last_start = counted.map(span => span.first).max() else return []
 
   // So each gap is wholly on one side of both.
-  prove covers(spans, first_end) and covers(spans, last_start)
+  prove has_year(spans, first_end) and has_year(spans, last_start)
 
   gaps(spans).filter(gap => first_end < gap.first and gap.last < last_start)
 }
 
-// The years that both lists cover, such as those in which two sites may both have been inhabited.
+// The years that are in both lists, such as those in which two sites may both have been inhabited.
 pub fn shared_periods(ours: [Span], theirs: [Span]) -> List<Span> {
   claim every year: Year {
-    covers(result, year) == (covers(ours, year) and covers(theirs, year))
+    has_year(result, year) == (has_year(ours, year) and has_year(theirs, year))
   }
 
   claim are_apart(result)
@@ -102,7 +102,8 @@ pub fn shared_periods(ours: [Span], theirs: [Span]) -> List<Span> {
   var shared = List<Span>()
   for at, our in our_periods {
     invariant every year: Year {
-      covers(shared, year) == (covers(our_periods[..at], year) and covers(their_periods, year))
+      has_year(shared, year)
+        == (has_year(our_periods[..at], year) and has_year(their_periods, year))
     }
 
     invariant every period in shared { at > 0 and period.last <= our_periods[at - 1].last }
@@ -116,7 +117,7 @@ pub fn shared_periods(ours: [Span], theirs: [Span]) -> List<Span> {
 pub fn has_every_year(periods: [Span], during: Span) -> Bool {
   proved require are_apart(periods)
   claim result == every year: Year {
-    if during.has(year) { covers(periods, year) }
+    if during.has(year) { has_year(periods, year) }
   }
 
   // If the period that has its first year ends too soon, the year after that is in none of them.
@@ -124,7 +125,7 @@ pub fn has_every_year(periods: [Span], during: Span) -> Bool {
   prove every period in periods {
     if period.first <= during.first <= period.last < during.last {
       during.has(years.year_after(period.last))
-        and not covers(periods, years.year_after(period.last))
+        and not has_year(periods, years.year_after(period.last))
     }
   }
 
@@ -134,7 +135,7 @@ pub fn has_every_year(periods: [Span], during: Span) -> Bool {
 pub fn parts_within(periods: [Span], during: Span) -> List<Span> {
   proved require are_apart(periods)
   claim every year: Year {
-    covers(result, year) == (covers(periods, year) and during.has(year))
+    has_year(result, year) == (has_year(periods, year) and during.has(year))
   }
 
   claim every span in result { during.first <= span.first and span.last <= during.last }

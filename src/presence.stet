@@ -3,7 +3,7 @@
 part proofs/presence
 
 import ./dating { Chronology, StyleCount }
-import ./occupation { covers }
+import ./occupation { has_year }
 import ./rivals { Answer, Reading, Verdict }
 import ./years { Century, Span, Year }
 
@@ -32,7 +32,7 @@ pub spec fn says_yes(
 
 pub spec fn Question.answer(self, chronology: Chronology, assemblage: [StyleCount]) -> Answer {
   if says_yes(chronology, assemblage, @century, @min_years) { return :yes }
-  if rivals.dates_enough(chronology, @compared, assemblage) { :no } else { :unknown }
+  if rivals.dates_every_datable_style(chronology, @compared, assemblage) { :no } else { :unknown }
 }
 
 pub spec fn Question.verdict(self, assemblage: [StyleCount]) -> Verdict {
@@ -93,7 +93,7 @@ spec fn has_years_of(
   reading.chronology_id == chronology.id
     and occupation.are_apart(reading.years)
     and every year: Year {
-      covers(reading.years, year)
+      has_year(reading.years, year)
         == (reading.answer == :yes
           and years.years_of(century).has(year)
           and chronology.allows(assemblage, year))
@@ -124,7 +124,8 @@ pub type DatedSite {
 
   claim @datings.size == @compared.size and every i in 0..@datings.size {
     @datings[i].is_by(@compared[i], @assemblage, @style_ids)
-      and @datings[i].can_rule_out == rivals.dates_enough(@compared[i], @compared, @assemblage)
+      and @datings[i].can_rule_out
+        == rivals.dates_every_datable_style(@compared[i], @compared, @assemblage)
   }
 
 // `spans` has one for each of the site's `style_ids`.
@@ -141,7 +142,7 @@ spec fn Dating.is_by(
     and (every at in 0..style_ids.size { @spans[at] == chronology.spans.get(style_ids[at]) })
     and occupation.are_apart(@periods)
     and every year: Year {
-      covers(@periods, year) == chronology.allows(assemblage, year)
+      has_year(@periods, year) == chronology.allows(assemblage, year)
     }
 }
 
@@ -151,7 +152,7 @@ pub fn date(compared: [Chronology], assemblage: [StyleCount]) -> DatedSite {
   style_ids = ascending(rivals.datable(compared, assemblage))
   datings = compared.map(chronology => date_under(chronology, assemblage, style_ids))
   prove every i in 0..compared.size {
-    datings[i].can_rule_out == rivals.dates_enough(compared[i], compared, assemblage)
+    datings[i].can_rule_out == rivals.dates_every_datable_style(compared[i], compared, assemblage)
   } by {
     datable_styles_are_enough(compared, i, assemblage, style_ids)
   }
@@ -182,7 +183,7 @@ fn date_under(chronology: Chronology, assemblage: [StyleCount], style_ids: [Int]
     chronology_id: chronology.id,
     spans: style_ids.map(id => chronology.spans.get(id)),
     periods: chronology.periods_of(assemblage),
-    can_rule_out: rivals.dates_all(chronology, style_ids),
+    can_rule_out: rivals.can_rule_out(chronology, style_ids),
   }
 }
 
@@ -201,7 +202,7 @@ pub fn DatedSite.in_century(self, century: Century, min_years: MinYears) -> Pres
     } by {
       count_same(
         range_list(during.first, during.last + 1),
-        year => covers(@datings[i].periods, year),
+        year => has_year(@datings[i].periods, year),
         year => @compared[i].allows(@assemblage, year),
       )
     }
@@ -224,11 +225,11 @@ fn Dating.reading(self, during: Span, min_years: MinYears) -> Reading {
   proved require occupation.are_apart(@periods)
   proved require during.first > 0 or during.last < 0
   claim result.chronology_id == @chronology_id and occupation.are_apart(result.years)
-  claim (result.answer == :yes) == (years_covered(@periods, during.first, during.last) >= min_years)
+  claim (result.answer == :yes) == (years_among(@periods, during.first, during.last) >= min_years)
   claim result.answer == :yes or (result.answer == :no) == @can_rule_out
   claim every year: Year {
-    covers(result.years, year)
-      == (result.answer == :yes and during.has(year) and covers(@periods, year))
+    has_year(result.years, year)
+      == (result.answer == :yes and during.has(year) and has_year(@periods, year))
   }
 
   within = occupation.parts_within(@periods, during)

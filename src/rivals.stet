@@ -4,7 +4,7 @@ part proofs/rivals
 
 import json { Json }
 import ./dating { Chronology, Sifted, StyleCount }
-import ./occupation { covers }
+import ./occupation { has_year }
 import ./years { Span, Year }
 
 // It's unknown if the chronology doesn't date enough of the styles to say.
@@ -46,50 +46,53 @@ pub fn verdict(readings: [Reading]) -> Verdict {
 }
 
 // The finds that no rival dates, and that so have no part in any answer.
-pub fn ignored_finds(rivals: [Chronology], assemblage: [StyleCount]) -> Int {
+pub fn ignored_finds(compared: [Chronology], assemblage: [StyleCount]) -> Int {
   claim result == assemblage.sum(count => {
-    if any rival in rivals { rival.spans.has(count.style_id) } { 0 } else { count.finds }
+    if any rival in compared { rival.spans.has(count.style_id) } { 0 } else { count.finds }
   })
 
   // It's never more than any one rival leaves undated.
-  claim every rival in rivals { result <= rival.undated_in(assemblage) }
+  claim every rival in compared { result <= rival.undated_in(assemblage) }
 
-  assemblage.filter(count => not is_dated_by_any(rivals, count.style_id)).sum(count => count.finds)
+  assemblage
+    .filter(count => not is_dated_by_any(compared, count.style_id))
+    .sum(count => count.finds)
 }
 
-fn is_dated_by_any(rivals: [Chronology], style_id: Int) -> Bool {
-  rivals.any(rival => rival.spans.has(style_id))
+fn is_dated_by_any(compared: [Chronology], style_id: Int) -> Bool {
+  compared.any(rival => rival.spans.has(style_id))
 }
 
 // The finds that one chronology doesn't date, and that so have no part in its answers.
 pub data Undated is Json { chronology_id: Int, finds: Int }
 
-pub fn undated_by_chronology(rivals: [Chronology], assemblage: [StyleCount]) -> List<Undated> {
-  claim result.size == rivals.size
-  claim every i in 0..rivals.size {
-    result[i].chronology_id == rivals[i].id and result[i].finds == rivals[i].undated_in(assemblage)
+pub fn undated_by_chronology(compared: [Chronology], assemblage: [StyleCount]) -> List<Undated> {
+  claim result.size == compared.size
+  claim every i in 0..compared.size {
+    result[i].chronology_id == compared[i].id
+      and result[i].finds == compared[i].undated_in(assemblage)
   }
 
-  rivals.map(rival => Undated { chronology_id: rival.id, finds: rival.undated_finds(assemblage) })
+  compared.map(rival => Undated { chronology_id: rival.id, finds: rival.undated_finds(assemblage) })
 }
 
 // ## Contemporaries
 
 // Could two sites have been inhabited at once? There's a reading for each rival, in order.
-pub fn overlaps(rivals: [Chronology], ours: [StyleCount], theirs: [StyleCount]) -> List<Reading> {
-  claim result.size == rivals.size
-  claim every i in 0..rivals.size { is_overlap_under(rivals[i], ours, theirs, result[i]) }
-  claim every i in 0..rivals.size {
+pub fn overlaps(compared: [Chronology], ours: [StyleCount], theirs: [StyleCount]) -> List<Reading> {
+  claim result.size == compared.size
+  claim every i in 0..compared.size { is_overlap_under(compared[i], ours, theirs, result[i]) }
+  claim every i in 0..compared.size {
     (result[i].answer == :no)
       == (result[i].years.size == 0
-        and dates_enough(rivals[i], rivals, ours)
-        and dates_enough(rivals[i], rivals, theirs))
+        and dates_every_datable_style(compared[i], compared, ours)
+        and dates_every_datable_style(compared[i], compared, theirs))
   }
 
-  (our_datable, their_datable) = (datable(rivals, ours), datable(rivals, theirs))
-  rivals.map(chronology => {
-    can_rule_out = dates_all(chronology, our_datable) and dates_all(chronology, their_datable)
-    overlap_under(chronology, ours, theirs, can_rule_out)
+  (our_datable, their_datable) = (datable(compared, ours), datable(compared, theirs))
+  compared.map(chronology => {
+    may_say_no = can_rule_out(chronology, our_datable) and can_rule_out(chronology, their_datable)
+    overlap_under(chronology, ours, theirs, may_say_no)
   })
 }
 
@@ -104,20 +107,20 @@ spec fn is_overlap_under(
   reading.chronology_id == chronology.id
     and (reading.answer == :yes) == (reading.years.size > 0)
     and every year: Year {
-      covers(reading.years, year)
+      has_year(reading.years, year)
         == (chronology.allows(ours, year) and chronology.allows(theirs, year))
     }
 }
 
 // It dates something at the site, and every style there that any rival does.
-pub spec fn dates_enough(
+pub spec fn dates_every_datable_style(
   chronology: Chronology,
-  rivals: [Chronology],
+  compared: [Chronology],
   assemblage: [StyleCount],
 ) -> Bool {
   (any count in assemblage { chronology.spans.has(count.style_id) }) and every count in assemblage {
     chronology.spans.has(count.style_id)
-      or every rival in rivals { not rival.spans.has(count.style_id) }
+      or every rival in compared { not rival.spans.has(count.style_id) }
   }
 }
 
@@ -125,31 +128,32 @@ fn overlap_under(
   chronology: Chronology,
   ours: [StyleCount],
   theirs: [StyleCount],
-  can_rule_out: Bool,
+  may_say_no: Bool,
 ) -> Reading {
   claim is_overlap_under(chronology, ours, theirs, result)
-  claim (result.answer == :no) == (result.years.size == 0 and can_rule_out)
+  claim (result.answer == :no) == (result.years.size == 0 and may_say_no)
 
   shared = occupation.shared_periods(chronology.spans_of(ours), chronology.spans_of(theirs))
-  answer: Answer = if not shared.is_empty() { :yes } else if can_rule_out { :no } else { :unknown }
+  answer: Answer = if not shared.is_empty() { :yes } else if may_say_no { :no } else { :unknown }
   Reading { chronology_id: chronology.id, answer, years: shared }
 }
 
 // The styles that any rival dates. A plain ware that none of them does isn't held against each, or
 // no overlap could ever be ruled out.
-pub fn datable(rivals: [Chronology], assemblage: [StyleCount]) -> List<Int> {
+pub fn datable(compared: [Chronology], assemblage: [StyleCount]) -> List<Int> {
   claim every id: Int {
     result.has(id)
       == ((any count in assemblage { count.style_id == id })
-        and any rival in rivals { rival.spans.has(id) })
+        and any rival in compared { rival.spans.has(id) })
   }
 
-  assemblage.map(count => count.style_id).filter(id => is_dated_by_any(rivals, id))
+  assemblage.map(count => count.style_id).filter(id => is_dated_by_any(compared, id))
 }
 
-// It's false if there are none, since there's then no evidence to go by.
-pub fn dates_all(chronology: Chronology, style_ids: [Int]) -> Bool {
-  not style_ids.is_empty() and style_ids.all(id => chronology.spans.has(id))
+// Whether a chronology may say no of a site that has these `datable` styles. It works out what
+// `dates_every_datable_style` specifies. With none, there's no evidence to go by.
+pub fn can_rule_out(chronology: Chronology, datable_ids: [Int]) -> Bool {
+  not datable_ids.is_empty() and datable_ids.all(id => chronology.spans.has(id))
 }
 
 // ## Abandonments
@@ -161,23 +165,23 @@ pub data Break { earlier_styles: List<Int>, later_styles: List<Int> }
 pub data Abandonment is Json { between: Break, verdict: Verdict, readings: List<Reading> }
 
 // Returns the breaks that the rivals show, apart from any that another of them covers.
-pub fn abandonments(rivals: [Chronology], sifted: Sifted) -> List<Abandonment> {
-  claim every abandonment in result { has_each_answer(rivals, sifted, abandonment) }
+pub fn abandonments(compared: [Chronology], sifted: Sifted) -> List<Abandonment> {
+  claim every abandonment in result { has_each_answer(compared, sifted, abandonment) }
 
   // None is made up or repeated, and one is only left out if a listed one covers it.
-  claim every abandonment in result { is_shown(rivals, sifted, abandonment.between) }
+  claim every abandonment in result { is_shown(compared, sifted, abandonment.between) }
   claim every i in 0..result.size {
     every j in i + 1..result.size { result[i].between != result[j].between }
   }
 
-  claim are_picked_in_order(result, candidates(rivals, sifted))
+  claim are_picked_in_order(result, candidates(compared, sifted))
   claim none_covers_another(result)
-  claim every candidate in candidates(rivals, sifted) {
+  claim every candidate in candidates(compared, sifted) {
     any abandonment in result { is_covered_by(candidate, abandonment) }
   }
 
   // No dispute is hidden.
-  claim every candidate in candidates(rivals, sifted) {
+  claim every candidate in candidates(compared, sifted) {
     every abandonment in result {
       if candidate.verdict == :disputed and is_covered_by(candidate, abandonment) {
         abandonment.verdict == :disputed
@@ -186,10 +190,10 @@ pub fn abandonments(rivals: [Chronology], sifted: Sifted) -> List<Abandonment> {
   }
 
   // No rival's gap is lost.
-  claim every i in 0..rivals.size {
+  claim every i in 0..compared.size {
     every year: Year {
-      if rivals[i].is_in_gap(sifted, year) {
-        any abandonment in result { covers(abandonment.readings[i].years, year) }
+      if compared[i].is_in_gap(sifted, year) {
+        any abandonment in result { has_year(abandonment.readings[i].years, year) }
       }
     }
   }
@@ -197,12 +201,12 @@ pub fn abandonments(rivals: [Chronology], sifted: Sifted) -> List<Abandonment> {
   // Nobody is cited as agreeing unless their own dates leave a year between all of those styles.
   claim every abandonment in result {
     abandonment.verdict != :agreed
-      or every rival in rivals { leaves_a_year_in(rival, abandonment.between) }
+      or every rival in compared { leaves_a_year_in(rival, abandonment.between) }
   }
 
   // A rival that has the site inhabited all through an abandonment, and never empty, disputes it.
   claim every abandonment in result {
-    every rival in rivals {
+    every rival in compared {
       if fills(rival, sifted, abandonment.readings)
           and every year: Year { not rival.is_in_gap(sifted, year) } {
         abandonment.verdict == :disputed
@@ -210,10 +214,10 @@ pub fn abandonments(rivals: [Chronology], sifted: Sifted) -> List<Abandonment> {
     }
   }
 
-  shown = candidates(rivals, sifted)
+  shown = candidates(compared, sifted)
   spec all = shown
   listed = without_covered(shown)
-  proof covering_loses_no_gap(rivals, sifted, all, listed)
+  proof covering_loses_no_gap(compared, sifted, all, listed)
   prove every candidate in all {
     every abandonment in listed {
       if candidate.verdict == :disputed and is_covered_by(candidate, abandonment) {
@@ -221,18 +225,18 @@ pub fn abandonments(rivals: [Chronology], sifted: Sifted) -> List<Abandonment> {
       }
     }
   } by {
-    only_a_dispute_covers_one(rivals, sifted, candidate, abandonment)
+    only_a_dispute_covers_one(compared, sifted, candidate, abandonment)
   }
 
   prove every abandonment in listed {
-    every rival in rivals {
+    every rival in compared {
       if fills(rival, sifted, abandonment.readings)
           and every year: Year { not rival.is_in_gap(sifted, year) } {
         abandonment.verdict == :disputed
       }
     }
   } by {
-    has_a_yes(rivals, sifted, abandonment)
+    has_a_yes(compared, sifted, abandonment)
   }
 
   listed
@@ -321,21 +325,21 @@ fn without_covered(take all: List<Abandonment>) -> List<Abandonment> {
 }
 
 // Returns each break that any rival shows, with a reading for each rival, in order.
-fn candidates(rivals: [Chronology], sifted: Sifted) -> List<Abandonment> {
-  claim every abandonment in result { has_each_answer(rivals, sifted, abandonment) }
+fn candidates(compared: [Chronology], sifted: Sifted) -> List<Abandonment> {
+  claim every abandonment in result { has_each_answer(compared, sifted, abandonment) }
 
   // None is made up, listed twice or left out.
-  claim every abandonment in result { is_shown(rivals, sifted, abandonment.between) }
+  claim every abandonment in result { is_shown(compared, sifted, abandonment.between) }
   claim every i in 0..result.size {
     every j in i + 1..result.size { result[i].between != result[j].between }
   }
 
-  claim every i in 0..rivals.size {
+  claim every i in 0..compared.size {
     every year: Year {
-      if rivals[i].is_in_gap(sifted, year) {
+      if compared[i].is_in_gap(sifted, year) {
         any abandonment in result {
-          is_break_at(rivals[i], sifted, year, abandonment.between)
-            and covers(abandonment.readings[i].years, year)
+          is_break_at(compared[i], sifted, year, abandonment.between)
+            and has_year(abandonment.readings[i].years, year)
         }
       }
     }
@@ -344,39 +348,39 @@ fn candidates(rivals: [Chronology], sifted: Sifted) -> List<Abandonment> {
   // Nobody is cited as agreeing unless their own dates leave a year between all of those styles.
   claim every abandonment in result {
     abandonment.verdict != :agreed
-      or every rival in rivals { leaves_a_year_in(rival, abandonment.between) }
+      or every rival in compared { leaves_a_year_in(rival, abandonment.between) }
   }
 
-  gaps = rivals.map(chronology => chronology.gaps_of(sifted))
-  breaks = breaks_among(rivals, sifted, gaps)
+  gaps = compared.map(chronology => chronology.gaps_of(sifted))
+  breaks = breaks_among(compared, sifted, gaps)
   if breaks.is_empty() { return [] }
 
-  periods = rivals.map(chronology => chronology.periods_of(sifted.assemblage))
+  periods = compared.map(chronology => chronology.periods_of(sifted.assemblage))
   var listed = List<Abandonment>()
   for at, between in breaks {
     invariant listed.size == at
     invariant every k in 0..at { listed[k].between == breaks[k] }
-    invariant every abandonment in listed { has_each_answer(rivals, sifted, abandonment) }
+    invariant every abandonment in listed { has_each_answer(compared, sifted, abandonment) }
 
-    listed.push(abandonment_at(rivals, sifted, gaps, periods, between))
+    listed.push(abandonment_at(compared, sifted, gaps, periods, between))
   }
 
-  prove every i in 0..rivals.size {
+  prove every i in 0..compared.size {
     every year: Year {
-      if rivals[i].is_in_gap(sifted, year) {
+      if compared[i].is_in_gap(sifted, year) {
         any abandonment in listed {
-          is_break_at(rivals[i], sifted, year, abandonment.between)
-            and covers(abandonment.readings[i].years, year)
+          is_break_at(compared[i], sifted, year, abandonment.between)
+            and has_year(abandonment.readings[i].years, year)
         }
       }
     }
   } by {
     prove every k in 0..breaks.size {
-      if rivals[i].is_in_gap(sifted, year) and is_break_at(rivals[i], sifted, year, breaks[k]) {
-        covers(listed[k].readings[i].years, year)
+      if compared[i].is_in_gap(sifted, year) and is_break_at(compared[i], sifted, year, breaks[k]) {
+        has_year(listed[k].readings[i].years, year)
       }
     } by {
-      own_break_is_confirmed(rivals[i], sifted, year, breaks[k], listed[k].readings[i])
+      own_break_is_confirmed(compared[i], sifted, year, breaks[k], listed[k].readings[i])
     }
   }
 
@@ -385,14 +389,15 @@ fn candidates(rivals: [Chronology], sifted: Sifted) -> List<Abandonment> {
 
 // It has each rival's own reading, in order, and their verdict. A rival that dates no style of one
 // of the groups says no exactly if it fills the years of every yes.
-spec fn has_each_answer(rivals: [Chronology], sifted: Sifted, abandonment: Abandonment) -> Bool {
-  abandonment.readings.size == rivals.size
+spec fn has_each_answer(compared: [Chronology], sifted: Sifted, abandonment: Abandonment) -> Bool {
+  abandonment.readings.size == compared.size
     and abandonment.verdict == verdict(abandonment.readings)
-    and every i in 0..rivals.size {
-      is_gap_under(rivals[i], sifted, abandonment.readings[i])
-        and is_break_under(rivals[i], sifted, abandonment.between, abandonment.readings[i])
-        and if not dates_each_side(rivals[i], abandonment.between) {
-          (abandonment.readings[i].answer == :no) == fills(rivals[i], sifted, abandonment.readings)
+    and every i in 0..compared.size {
+      is_gap_under(compared[i], sifted, abandonment.readings[i])
+        and is_break_under(compared[i], sifted, abandonment.between, abandonment.readings[i])
+        and if not dates_some_of_each_group(compared[i], abandonment.between) {
+          (abandonment.readings[i].answer == :no)
+            == fills(compared[i], sifted, abandonment.readings)
         }
     }
 }
@@ -401,7 +406,7 @@ spec fn has_each_answer(rivals: [Chronology], sifted: Sifted, abandonment: Aband
 spec fn fills(chronology: Chronology, sifted: Sifted, readings: [Reading]) -> Bool {
   every reading in readings {
     every year: Year {
-      if covers(reading.years, year) { chronology.allows(sifted.assemblage, year) }
+      if has_year(reading.years, year) { chronology.allows(sifted.assemblage, year) }
     }
   }
 }
@@ -421,7 +426,7 @@ spec fn is_gap_under(chronology: Chronology, sifted: Sifted, reading: Reading) -
   reading.chronology_id == chronology.id
     and (reading.answer == :yes) == (reading.years.size > 0)
     and every year: Year {
-      if covers(reading.years, year) { not chronology.allows(sifted.assemblage, year) }
+      if has_year(reading.years, year) { not chronology.allows(sifted.assemblage, year) }
     }
 }
 
@@ -434,12 +439,12 @@ spec fn is_break_under(
   reading: Reading,
 ) -> Bool {
   (every year: Year {
-    covers(reading.years, year)
-      == (dates_all_of(chronology, between)
+    has_year(reading.years, year)
+      == (dates_all_of_each_group(chronology, between)
         and chronology.is_in_gap(sifted, year)
         and parts(chronology, between, year, year))
   })
-    and if dates_each_side(chronology, between) {
+    and if dates_some_of_each_group(chronology, between) {
       (reading.answer == :no) == every year: Year {
         not (chronology.is_in_gap(sifted, year) and parts(chronology, between, year, year))
       }
@@ -456,13 +461,13 @@ spec fn parts(chronology: Chronology, between: Break, first: Int, last: Int) -> 
     }
 }
 
-spec fn dates_each_side(chronology: Chronology, between: Break) -> Bool {
+spec fn dates_some_of_each_group(chronology: Chronology, between: Break) -> Bool {
   (any id in between.earlier_styles { chronology.spans.has(id) })
     and any id in between.later_styles { chronology.spans.has(id) }
 }
 
-spec fn dates_all_of(chronology: Chronology, between: Break) -> Bool {
-  dates_each_side(chronology, between)
+spec fn dates_all_of_each_group(chronology: Chronology, between: Break) -> Bool {
+  dates_some_of_each_group(chronology, between)
     and (every id in between.earlier_styles { chronology.spans.has(id) })
     and every id in between.later_styles { chronology.spans.has(id) }
 }
@@ -484,8 +489,8 @@ spec fn has_style(sifted: Sifted, id: Int) -> Bool {
 }
 
 // It's the break at a gap that one of the rivals has.
-spec fn is_shown(rivals: [Chronology], sifted: Sifted, between: Break) -> Bool {
-  any rival in rivals {
+spec fn is_shown(compared: [Chronology], sifted: Sifted, between: Break) -> Bool {
+  any rival in compared {
     any year: Year {
       rival.is_in_gap(sifted, year) and is_break_at(rival, sifted, year, between)
     }
@@ -493,49 +498,50 @@ spec fn is_shown(rivals: [Chronology], sifted: Sifted, between: Break) -> Bool {
 }
 
 spec fn are_gaps_of(chronology: Chronology, sifted: Sifted, gaps: [Span]) -> Bool {
-  every year: Year { covers(gaps, year) == chronology.is_in_gap(sifted, year) }
+  every year: Year { has_year(gaps, year) == chronology.is_in_gap(sifted, year) }
 }
 
 spec fn are_periods_of(chronology: Chronology, assemblage: [StyleCount], periods: [Span]) -> Bool {
-  occupation.are_apart(periods)
-    and every year: Year { covers(periods, year) == chronology.allows(assemblage, year) }
+  occupation.are_apart(periods) and every year: Year {
+    has_year(periods, year) == chronology.allows(assemblage, year)
+  }
 }
 
 // Returns the break at each gap, once. `gaps` has the site's under each rival.
-fn breaks_among(rivals: [Chronology], sifted: Sifted, gaps: [List<Span>]) -> List<Break> {
-  proved require gaps.size == rivals.size
-  proved require every i in 0..rivals.size { are_gaps_of(rivals[i], sifted, gaps[i]) }
-  claim every between in result { is_shown(rivals, sifted, between) }
+fn breaks_among(compared: [Chronology], sifted: Sifted, gaps: [List<Span>]) -> List<Break> {
+  proved require gaps.size == compared.size
+  proved require every i in 0..compared.size { are_gaps_of(compared[i], sifted, gaps[i]) }
+  claim every between in result { is_shown(compared, sifted, between) }
   claim every i in 0..result.size {
     every j in i + 1..result.size { result[i] != result[j] }
   }
 
-  claim every i in 0..rivals.size {
+  claim every i in 0..compared.size {
     every year: Year {
-      if covers(gaps[i], year) {
-        any between in result { is_break_at(rivals[i], sifted, year, between) }
+      if has_year(gaps[i], year) {
+        any between in result { is_break_at(compared[i], sifted, year, between) }
       }
     }
   }
 
   var breaks = Set<Break>()
-  for i, chronology in rivals {
-    invariant every between in breaks { is_shown(rivals, sifted, between) }
-    invariant every done in 0..i { lists_each(breaks, rivals[done], sifted, gaps[done]) }
+  for i, chronology in compared {
+    invariant every between in breaks { is_shown(compared, sifted, between) }
+    invariant every done in 0..i { lists_each(breaks, compared[done], sifted, gaps[done]) }
 
     for j, gap in gaps[i] {
-      invariant every between in breaks { is_shown(rivals, sifted, between) }
-      invariant every done in 0..i { lists_each(breaks, rivals[done], sifted, gaps[done]) }
+      invariant every between in breaks { is_shown(compared, sifted, between) }
+      invariant every done in 0..i { lists_each(breaks, compared[done], sifted, gaps[done]) }
       invariant lists_each(breaks, chronology, sifted, gaps[i][..j])
 
       prove every year: Year {
-        if gap.first <= year <= gap.last { covers(gaps[i], year) }
+        if gap.first <= year <= gap.last { has_year(gaps[i], year) }
       }
 
       prove chronology.is_in_gap(sifted, gap.first)
       between = break_at(chronology, sifted, gap)
       prove is_break_at(chronology, sifted, gap.first, between)
-      prove is_shown(rivals, sifted, between)
+      prove is_shown(compared, sifted, between)
       breaks.add(between)
     }
   }
@@ -551,7 +557,7 @@ spec fn lists_each(
   gaps: [Span],
 ) -> Bool {
   every year: Year {
-    if covers(gaps, year) {
+    if has_year(gaps, year) {
       any between in breaks { is_break_at(chronology, sifted, year, between) }
     }
   }
@@ -580,31 +586,33 @@ fn break_at(chronology: Chronology, sifted: Sifted, gap: Span) -> Break {
 
 // `gaps` and `periods` have the site's under each rival. The periods include its strays.
 fn abandonment_at(
-  rivals: [Chronology],
+  compared: [Chronology],
   sifted: Sifted,
   gaps: [List<Span>],
   periods: [List<Span>],
   between: Break,
 ) -> Abandonment {
-  proved require gaps.size == rivals.size
-  proved require every i in 0..rivals.size { are_gaps_of(rivals[i], sifted, gaps[i]) }
-  proved require periods.size == rivals.size
-  proved require every i in 0..rivals.size {
-    are_periods_of(rivals[i], sifted.assemblage, periods[i])
+  proved require gaps.size == compared.size
+  proved require every i in 0..compared.size { are_gaps_of(compared[i], sifted, gaps[i]) }
+  proved require periods.size == compared.size
+  proved require every i in 0..compared.size {
+    are_periods_of(compared[i], sifted.assemblage, periods[i])
   }
 
-  proved require is_shown(rivals, sifted, between)
+  proved require is_shown(compared, sifted, between)
   claim result.between == between
-  claim has_each_answer(rivals, sifted, result)
-  claim result.verdict != :agreed or every rival in rivals { leaves_a_year_in(rival, between) }
+  claim has_each_answer(compared, sifted, result)
+  claim result.verdict != :agreed or every rival in compared { leaves_a_year_in(rival, between) }
 
-  var readings = List.filled_by(rivals.size, i => break_under(rivals[i], gaps[i], between))
-  prove every i in 0..rivals.size { is_break_under(rivals[i], sifted, between, readings[i]) } by {
-    whole_gaps_part_styles(rivals[i], sifted, gaps[i], between, readings[i])
+  var readings = List.filled_by(compared.size, i => break_under(compared[i], gaps[i], between))
+  prove every i in 0..compared.size {
+    is_break_under(compared[i], sifted, between, readings[i])
+  } by {
+    whole_gaps_part_styles(compared[i], sifted, gaps[i], between, readings[i])
   }
 
   // A rival that can't place the break can still have the site inhabited in all of its years.
-  for at, rival in rivals {
+  for at, rival in compared {
     if readings[at].answer == :unknown
         and fills_every_yes(periods[at], readings)
         and not can_place(rival, between) {
@@ -619,7 +627,7 @@ fn fills_every_yes(periods: [Span], readings: [Reading]) -> Bool {
   proved require occupation.are_apart(periods)
   claim result == every reading in readings {
     every year: Year {
-      if covers(reading.years, year) { covers(periods, year) }
+      if has_year(reading.years, year) { has_year(periods, year) }
     }
   }
 
@@ -635,16 +643,17 @@ fn can_place(chronology: Chronology, between: Break) -> Bool {
 spec fn picks_from(chronology: Chronology, gaps: [Span], between: Break, reading: Reading) -> Bool {
   (every gap in reading.years {
     gaps.has(gap)
-      and dates_all_of(chronology, between)
+      and dates_all_of_each_group(chronology, between)
       and parts(chronology, between, gap.first, gap.last)
   })
     and (every gap in gaps {
-      if dates_all_of(chronology, between) and parts(chronology, between, gap.first, gap.last) {
+      if dates_all_of_each_group(chronology, between)
+          and parts(chronology, between, gap.first, gap.last) {
         reading.years.has(gap)
       }
     })
     and (reading.answer == :no)
-      == (dates_each_side(chronology, between)
+      == (dates_some_of_each_group(chronology, between)
         and every gap in gaps { not parts(chronology, between, gap.first, gap.last) })
 }
 
@@ -663,7 +672,7 @@ fn break_under(chronology: Chronology, gaps: [Span], between: Break) -> Reading 
   last_before = ends.max() else return undecided
   first_after = starts.min() else return undecided
 
-  prove dates_each_side(chronology, between)
+  prove dates_some_of_each_group(chronology, between)
   prove every first: Int {
     (last_before < first) == every id in between.earlier_styles {
       if chronology.spans.get(id) is some(span) { span.last < first }
@@ -696,31 +705,31 @@ fn break_under(chronology: Chronology, gaps: [Span], between: Break) -> Reading 
 // ## The years that nobody disputes
 
 // The years that every rival has in one of the site's gaps, whichever styles it puts around them.
-pub fn empty_under_all(rivals: [Chronology], sifted: Sifted) -> List<Span> {
+pub fn empty_under_all(compared: [Chronology], sifted: Sifted) -> List<Span> {
   claim every year: Year {
-    covers(result, year)
-      == (rivals.size > 0 and every rival in rivals { rival.is_in_gap(sifted, year) })
+    has_year(result, year)
+      == (compared.size > 0 and every rival in compared { rival.is_in_gap(sifted, year) })
   }
 
   claim occupation.are_apart(result)
 
   // The site isn't called empty in a year that anyone could date one of its finds to.
   claim every span in result {
-    every rival in rivals { not rival.reaches(sifted.assemblage, span.first, span.last) }
+    every rival in compared { not rival.reaches(sifted.assemblage, span.first, span.last) }
   }
 
-  if rivals.is_empty() { return [] }
-  var empty = rivals[0].gaps_of(sifted)
-  for at in 1..rivals.size {
+  if compared.is_empty() { return [] }
+  var empty = compared[0].gaps_of(sifted)
+  for at in 1..compared.size {
     invariant every year: Year {
-      covers(empty, year) == every rival in rivals[..at] { rival.is_in_gap(sifted, year) }
+      has_year(empty, year) == every rival in compared[..at] { rival.is_in_gap(sifted, year) }
     }
 
-    empty = occupation.shared_periods(empty, rivals[at].gaps_of(sifted))
+    empty = occupation.shared_periods(empty, compared[at].gaps_of(sifted))
   }
 
   prove every span in empty {
-    every rival in rivals { not rival.reaches(sifted.assemblage, span.first, span.last) }
+    every rival in compared { not rival.reaches(sifted.assemblage, span.first, span.last) }
   } by {
     styles_keep_clear(rival, sifted.assemblage, span)
   }

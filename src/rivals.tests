@@ -21,10 +21,10 @@ test "a chronology that leaves out a rival's style can't rule an overlap out" {
 }
 
 test "a style that nobody dates is no evidence either way" {
-  rivals = [chronology(1, [(1, 100, 200), (2, 300, 400)])]
-  expect answers(overlaps(rivals, one_each_of([1, 9]), one_each_of([2, 9]))) == [:no]
-  expect answers(overlaps(rivals, one_each_of([9]), one_each_of([2, 9]))) == [:unknown]
-  expect answers(overlaps(rivals, one_each_of([1]), one_each_of([]))) == [:unknown]
+  compared = [chronology(1, [(1, 100, 200), (2, 300, 400)])]
+  expect answers(overlaps(compared, one_each_of([1, 9]), one_each_of([2, 9]))) == [:no]
+  expect answers(overlaps(compared, one_each_of([9]), one_each_of([2, 9]))) == [:unknown]
+  expect answers(overlaps(compared, one_each_of([1]), one_each_of([]))) == [:unknown]
 }
 
 test "it doesn't matter which of two sites is asked about" (drawn: Drawn) {
@@ -66,12 +66,12 @@ test "a rival that leaves out one of the styles can deny an abandonment, but can
   one_side = chronology(2, [(2, 301, 400), (3, 350, 450)])
   closed = chronology(3, [(1, 100, 320), (2, 301, 400)])
   open = chronology(4, [(1, 100, 200), (2, 301, 400)])
-  rivals = [full, one_side, closed, open]
-  shown = candidates(rivals, whole(one_each_of([1, 2, 3])))
+  compared = [full, one_side, closed, open]
+  shown = candidates(compared, whole(one_each_of([1, 2, 3])))
   expect answers(shown[0].readings) == [:yes, :unknown, :no, :unknown]
 
   // The last rival's own break covers that one, and is still denied.
-  expect abandonments(rivals, whole(one_each_of([1, 2, 3]))) == [shown[1]]
+  expect abandonments(compared, whole(one_each_of([1, 2, 3]))) == [shown[1]]
   expect answers(shown[1].readings) == [:yes, :unknown, :no, :yes]
 }
 
@@ -105,8 +105,8 @@ test "a rival that has its own gap between the groups doesn't deny it by filling
 test "one entry covers two if it has both of their gaps, whichever rival comes first" {
   full = chronology(1, [(1, 100, 200), (2, 301, 400), (3, 501, 600)])
   partial = chronology(2, [(1, 100, 200), (3, 501, 600)])
-  (rivals, full_at) = each(([full, partial], 0), ([partial, full], 1))
-  listed = abandonments(rivals, whole(one_each_of([1, 2, 3])))
+  (compared, full_at) = each(([full, partial], 0), ([partial, full], 1))
+  listed = abandonments(compared, whole(one_each_of([1, 2, 3])))
   expect verdicts(listed) == [:agreed]
   expect listed[0].readings[full_at].years
     == [Span { first: 201, last: 300 }, Span { first: 401, last: 500 }]
@@ -208,27 +208,27 @@ fn counted(finds: [Size]) -> List<StyleCount> {
 }
 
 test "a stray is on neither side of an abandonment, and has none before or after it" {
-  rivals = [chronology(1, [(1, 1, 100), (2, 201, 300), (3, 401, 500), (4, 601, 700)])]
+  compared = [chronology(1, [(1, 1, 100), (2, 201, 300), (3, 401, 500), (4, 601, 700)])]
   assemblage = counted([1, 2, 2, 1])
-  listed = abandonments(rivals, Sifted { assemblage, min_finds: 2 })
+  listed = abandonments(compared, Sifted { assemblage, min_finds: 2 })
   expect listed.map(one => one.between) == [Break { earlier_styles: [2], later_styles: [3] }]
   expect listed[0].readings[0].years == [Span { first: 301, last: 400 }]
-  expect abandonments(rivals, Sifted { assemblage, min_finds: 3 }).is_empty()
+  expect abandonments(compared, Sifted { assemblage, min_finds: 3 }).is_empty()
 }
 
 test "a site isn't called abandoned in a stray's years, whether they split a gap, shorten it or fill it" {
-  rivals = [(-1, 1), (-150, 50), (-100, 100)].map(((first, last)) => {
+  compared = [(-1, 1), (-150, 50), (-100, 100)].map(((first, last)) => {
     chronology(last, [(1, -200, -101), (2, first, last), (3, 101, 200)])
   })
 
   assemblage = counted([2, 1, 2])
-  listed = abandonments(rivals, Sifted { assemblage, min_finds: 2 })
+  listed = abandonments(compared, Sifted { assemblage, min_finds: 2 })
   expect listed.map(one => one.between) == [Break { earlier_styles: [1], later_styles: [3] }]
   expect answers(listed[0].readings) == [:yes, :yes, :no]
   expect listed[0].readings[0].years
     == [Span { first: -100, last: -2 }, Span { first: 2, last: 100 }]
   expect listed[0].readings[1].years == [Span { first: 51, last: 100 }]
-  expect empty_under_all(rivals[..2], Sifted { assemblage, min_finds: 2 })
+  expect empty_under_all(compared[..2], Sifted { assemblage, min_finds: 2 })
     == [Span { first: 51, last: 100 }]
 }
 

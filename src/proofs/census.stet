@@ -113,19 +113,19 @@ proof fn same_years_have_one_extent(
   century: Century,
 ) {
   require every year: Year {
-    covers(spans, year) == any rival in compared { rival.allows(assemblage, year) }
+    has_year(spans, year) == any rival in compared { rival.allows(assemblage, year) }
   }
 
   claim is_within_extent(compared, assemblage, century) == is_among(spans, century)
 
-  prove every span in spans { covers(spans, span.first) and covers(spans, span.last) }
+  prove every span in spans { has_year(spans, span.first) and has_year(spans, span.last) }
   prove every rival in compared {
     every count in assemblage {
       if rival.spans.get(count.style_id) is some(span) {
         rival.allows(assemblage, span.first)
           and rival.allows(assemblage, span.last)
-          and covers(spans, span.first)
-          and covers(spans, span.last)
+          and has_year(spans, span.first)
+          and has_year(spans, span.last)
       }
     }
   }

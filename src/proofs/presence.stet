@@ -14,14 +14,14 @@ proof fn datable_styles_are_enough(
         and any rival in compared { rival.spans.has(id) })
   }
 
-  claim rivals.dates_enough(compared[i], compared, assemblage)
+  claim rivals.dates_every_datable_style(compared[i], compared, assemblage)
     == (style_ids.size > 0 and every id in style_ids { compared[i].spans.has(id) })
 }
 
 // ## Counting years
 
-spec fn years_covered(spans: [Span], first: Int, last: Int) -> Int {
-  range_list(first, last + 1).count(year => covers(spans, year))
+spec fn years_among(spans: [Span], first: Int, last: Int) -> Int {
+  range_list(first, last + 1).count(year => has_year(spans, year))
 }
 
 spec fn shared_years(span: Span, first: Int, last: Int) -> Int {
@@ -32,8 +32,8 @@ spec fn shared_years(span: Span, first: Int, last: Int) -> Int {
 proof fn one_more_span(spans: [Span], span: Span, first: Int, last: Int) {
   require every earlier in spans { earlier.last < span.first }
   decreases last - first + 1
-  claim years_covered(spans + [span], first, last)
-    == years_covered(spans, first, last) + shared_years(span, first, last)
+  claim years_among(spans + [span], first, last)
+    == years_among(spans, first, last) + shared_years(span, first, last)
 
   if first <= last { one_more_span(spans, span, first, last - 1) }
 }
@@ -42,7 +42,7 @@ proof fn no_year_is_counted_twice(spans: [Span], during: Span) {
   require occupation.are_apart(spans), during.first > 0 or during.last < 0
   require every span in spans { during.first <= span.first and span.last <= during.last }
   decreases spans.size
-  claim spans.sum(span => span.length()) == years_covered(spans, during.first, during.last)
+  claim spans.sum(span => span.length()) == years_among(spans, during.first, during.last)
 
   if spans.last() is some(latest) {
     earlier = spans[..spans.size - 1]
@@ -55,10 +55,10 @@ proof fn lengths_count_years(periods: [Span], during: Span, within: [Span]) {
   require occupation.are_apart(within), during.first > 0 or during.last < 0
   require every span in within { during.first <= span.first and span.last <= during.last }
   require every year: Year {
-    covers(within, year) == (covers(periods, year) and during.has(year))
+    has_year(within, year) == (has_year(periods, year) and during.has(year))
   }
 
-  claim within.sum(span => span.length()) == years_covered(periods, during.first, during.last)
+  claim within.sum(span => span.length()) == years_among(periods, during.first, during.last)
 
   no_year_is_counted_twice(within, during)
 }

@@ -49,32 +49,33 @@ proof fn own_break_is_confirmed(
 ) {
   require is_break_under(chronology, sifted, between, reading)
   claim if chronology.is_in_gap(sifted, year) and is_break_at(chronology, sifted, year, between) {
-    covers(reading.years, year)
+    has_year(reading.years, year)
   }
 }
 
 // So every entry has a yes, and any no disputes it.
-proof fn has_a_yes(rivals: [Chronology], sifted: Sifted, one: Abandonment) {
-  require has_each_answer(rivals, sifted, one), is_shown(rivals, sifted, one.between)
+proof fn has_a_yes(compared: [Chronology], sifted: Sifted, one: Abandonment) {
+  require has_each_answer(compared, sifted, one), is_shown(compared, sifted, one.between)
   claim any reading in one.readings { reading.answer == :yes }
 
-  prove every i in 0..rivals.size {
+  prove every i in 0..compared.size {
     every year: Year {
-      if rivals[i].is_in_gap(sifted, year) and is_break_at(rivals[i], sifted, year, one.between) {
+      if compared[i].is_in_gap(sifted, year)
+          and is_break_at(compared[i], sifted, year, one.between) {
         one.readings[i].answer == :yes
       }
     }
   } by {
-    own_break_is_confirmed(rivals[i], sifted, year, one.between, one.readings[i])
+    own_break_is_confirmed(compared[i], sifted, year, one.between, one.readings[i])
   }
 }
 
-spec fn has_every_gap(rivals: [Chronology], sifted: Sifted, listed: [Abandonment]) -> Bool {
-  every i in 0..rivals.size {
+spec fn has_every_gap(compared: [Chronology], sifted: Sifted, listed: [Abandonment]) -> Bool {
+  every i in 0..compared.size {
     every year: Year {
-      if rivals[i].is_in_gap(sifted, year) {
+      if compared[i].is_in_gap(sifted, year) {
         any one in listed {
-          i < one.readings.size and covers(one.readings[i].years, year)
+          i < one.readings.size and has_year(one.readings[i].years, year)
         }
       }
     }
@@ -82,30 +83,30 @@ spec fn has_every_gap(rivals: [Chronology], sifted: Sifted, listed: [Abandonment
 }
 
 proof fn covering_loses_no_gap(
-  rivals: [Chronology],
+  compared: [Chronology],
   sifted: Sifted,
   all: [Abandonment],
   listed: [Abandonment],
 ) {
-  require has_every_gap(rivals, sifted, all)
+  require has_every_gap(compared, sifted, all)
   require every one in all {
     any other in listed { is_covered_by(one, other) }
   }
 
-  claim has_every_gap(rivals, sifted, listed)
+  claim has_every_gap(compared, sifted, listed)
 }
 
 // A yes has a gap, which the other entry must have too, and a no stays a no.
 proof fn only_a_dispute_covers_one(
-  rivals: [Chronology],
+  compared: [Chronology],
   sifted: Sifted,
   one: Abandonment,
   other: Abandonment,
 ) {
-  require has_each_answer(rivals, sifted, one), has_each_answer(rivals, sifted, other)
+  require has_each_answer(compared, sifted, one), has_each_answer(compared, sifted, other)
   claim if one.verdict == :disputed and is_covered_by(one, other) { other.verdict == :disputed }
 
-  prove every i in 0..rivals.size {
+  prove every i in 0..compared.size {
     if is_covered_by(one, other) and one.readings[i].answer == :yes {
       other.readings[i].years.has(one.readings[i].years[0]) and other.readings[i].answer == :yes
     }

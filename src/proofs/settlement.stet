@@ -32,7 +32,7 @@ proof fn same_years_reach_alike(
   during: Span,
 ) {
   require every year: Year {
-    occupation.covers(periods, year) == chronology.allows(assemblage, year)
+    occupation.has_year(periods, year) == chronology.allows(assemblage, year)
   }
 
   claim (any period in periods { period.first <= during.last and during.first <= period.last })
