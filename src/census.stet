@@ -5,8 +5,9 @@ import json { Json }
 import ./dating { Chronology, StyleCount }
 import ./occupation { has_year }
 import ./presence { MinYears, Presence, Question }
-import ./rivals { Verdict }
 import ./settlement
+import ./undated
+import ./verdicts { Verdict }
 import ./weights { Weight }
 import ./years { Century, Span, Year }
 
@@ -105,7 +106,7 @@ pub fn count(
 
   Census {
     finds: pooled.sum(count => count.finds),
-    ignored_finds: rivals.ignored_finds(compared, pooled),
+    ignored_finds: undated.ignored_finds(compared, pooled),
     centuries,
   }
 }

@@ -8,14 +8,18 @@ import server/verbs { Verbs }
 import ./access { PublicSite }
 import ./census { Census }
 import ./chronologies
+import ./contemporaries
 import ./dating { Chronology, Sifted, StyleCount }
+import ./empty_years
 import ./finds
 import ./presence { MinYears }
-import ./rivals { Abandonment, Reading, Undated, Verdict }
+import ./rivals { Abandonment }
 import ./site_search
 import ./sites { SiteView }
 import ./summaries { Strays }
+import ./undated { Undated }
 import ./valley { Summaries }
+import ./verdicts { Reading, Verdict, verdict_of }
 import ./years { Century, Span }
 
 pub fn add_routes(edit router: http.Router<Text>) {
@@ -48,9 +52,9 @@ fn overlap_with(
   ours: [StyleCount],
   compared: [Chronology],
 ) -> Overlap {
-  readings = rivals.overlaps(compared, ours, theirs)
-  ignored_finds = rivals.ignored_finds(compared, ours) + rivals.ignored_finds(compared, theirs)
-  Overlap { site: sites.view(site), verdict: rivals.verdict(readings), ignored_finds, readings }
+  readings = contemporaries.overlaps(compared, ours, theirs)
+  ignored_finds = undated.ignored_finds(compared, ours) + undated.ignored_finds(compared, theirs)
+  Overlap { site: sites.view(site), verdict: verdict_of(readings), ignored_finds, readings }
 }
 
 fn compare_pair(_: Anyone, id: Int, other_id: Int, chosen: Chosen) -> Overlap {
@@ -121,10 +125,10 @@ fn abandonments_at(
   Abandonments {
     site: sites.view(site),
     abandonments: rivals.abandonments(compared, sifted),
-    ignored_finds: rivals.ignored_finds(compared, assemblage),
-    undated_by_chronology: rivals.undated_by_chronology(compared, assemblage),
+    ignored_finds: undated.ignored_finds(compared, assemblage),
+    undated_by_chronology: undated.undated_by_chronology(compared, assemblage),
     stray_finds: sifted.stray_finds(),
-    empty_under_all: rivals.empty_under_all(compared, sifted),
+    empty_under_all: empty_years.empty_under_all(compared, sifted),
   }
 }
 
@@ -195,7 +199,7 @@ fn list_century(
     SiteInCentury {
       site: sites.view(site),
       verdict: found.verdict,
-      ignored_finds: rivals.ignored_finds(compared, assemblage),
+      ignored_finds: undated.ignored_finds(compared, assemblage),
       readings: found.readings,
       styles_at_issue: found.styles_at_issue,
     }

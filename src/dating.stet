@@ -99,6 +99,19 @@ pub fn Chronology.gaps_of(self, sifted: Sifted) -> List<Span> {
   occupation.gaps_among(all, counted)
 }
 
+// A style's span is wholly on one side of a gap.
+pub proof fn styles_keep_clear(chronology: Chronology, assemblage: [StyleCount], gap: Span) {
+  require every year: Year {
+    if gap.first <= year <= gap.last { not chronology.allows(assemblage, year) }
+  }
+
+  claim every count in assemblage {
+    if chronology.spans.get(count.style_id) is some(span) {
+      span.last < gap.first or gap.last < span.first
+    }
+  }
+}
+
 // Asking for more finds never adds a year to a site's periods, nor to its gaps.
 pub proof fn raising_min_finds_adds_no_year(
   chronology: Chronology,

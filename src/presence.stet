@@ -4,7 +4,8 @@ part proofs/presence
 
 import ./dating { Chronology, StyleCount }
 import ./occupation { has_year }
-import ./rivals { Answer, Reading, Verdict }
+import ./undated
+import ./verdicts { Answer, Reading, Verdict, verdict_of }
 import ./years { Century, Span, Year }
 
 // How many of a century's years it takes to put a site in that century.
@@ -32,7 +33,7 @@ pub spec fn says_yes(
 
 pub spec fn Question.answer(self, chronology: Chronology, assemblage: [StyleCount]) -> Answer {
   if says_yes(chronology, assemblage, @century, @min_years) { return :yes }
-  if rivals.dates_every_datable_style(chronology, @compared, assemblage) { :no } else { :unknown }
+  if undated.dates_every_datable_style(chronology, @compared, assemblage) { :no } else { :unknown }
 }
 
 pub spec fn Question.verdict(self, assemblage: [StyleCount]) -> Verdict {
@@ -125,7 +126,7 @@ pub type DatedSite {
   claim @datings.size == @compared.size and every i in 0..@datings.size {
     @datings[i].is_by(@compared[i], @assemblage, @style_ids)
       and @datings[i].can_rule_out
-        == rivals.dates_every_datable_style(@compared[i], @compared, @assemblage)
+        == undated.dates_every_datable_style(@compared[i], @compared, @assemblage)
   }
 
 // `spans` has one for each of the site's `style_ids`.
@@ -149,10 +150,10 @@ spec fn Dating.is_by(
 pub fn date(compared: [Chronology], assemblage: [StyleCount]) -> DatedSite {
   claim identical(result.compared, compared) and result.assemblage == assemblage
 
-  style_ids = ascending(rivals.datable(compared, assemblage))
+  style_ids = ascending(undated.datable(compared, assemblage))
   datings = compared.map(chronology => date_under(chronology, assemblage, style_ids))
   prove every i in 0..compared.size {
-    datings[i].can_rule_out == rivals.dates_every_datable_style(compared[i], compared, assemblage)
+    datings[i].can_rule_out == undated.dates_every_datable_style(compared[i], compared, assemblage)
   } by {
     datable_styles_are_enough(compared, i, assemblage, style_ids)
   }
@@ -183,7 +184,7 @@ fn date_under(chronology: Chronology, assemblage: [StyleCount], style_ids: [Int]
     chronology_id: chronology.id,
     spans: style_ids.map(id => chronology.spans.get(id)),
     periods: chronology.periods_of(assemblage),
-    can_rule_out: rivals.can_rule_out(chronology, style_ids),
+    can_rule_out: undated.can_rule_out(chronology, style_ids),
   }
 }
 
@@ -208,7 +209,7 @@ pub fn DatedSite.in_century(self, century: Century, min_years: MinYears) -> Pres
     }
   }
 
-  verdict = rivals.verdict(readings)
+  verdict = verdict_of(readings)
   prove verdict == question.verdict(@assemblage)
   styles_at_issue = if verdict == :disputed { @styles_at_issue(readings, during) } else { [] }
   proof disputes_have_a_style_at_issue(question, @assemblage)

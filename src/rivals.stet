@@ -1,162 +1,11 @@
-// Puts one question to several chronologies, and says whether the answer depends on which is
-// chosen. Each dates the finds by its own spans alone, and only the answers are compared.
+// Asks several chronologies whether a site was abandoned.
 part proofs/rivals
 
 import json { Json }
 import ./dating { Chronology, Sifted, StyleCount }
 import ./occupation { has_year }
+import ./verdicts { Reading, Verdict, verdict_of }
 import ./years { Span, Year }
-
-// It's unknown if the chronology doesn't date enough of the styles to say.
-pub type Answer = yes | no | unknown
-
-// One chronology's answer. If that's yes, `years` says when.
-pub data Reading is Json { chronology_id: Int, answer: Answer, years: List<Span> = [] }
-
-pub type Verdict = agreed | disputed | unopposed | rejected | unknown
-pub Verdict is Json
-
-table verdict_given(some_yes: Bool, some_no: Bool, some_unknown: Bool) -> Verdict {
-  true  | true  | _     => :disputed
-  true  | false | false => :agreed
-  true  | false | true  => :unopposed
-  false | true  | false => :rejected
-  false | _     | _     => :unknown
-}
-
-pub fn verdict(readings: [Reading]) -> Verdict {
-  claim (result == :agreed)
-    == (readings.size > 0 and every reading in readings { reading.answer == :yes })
-  claim (result == :rejected)
-    == (readings.size > 0 and every reading in readings { reading.answer == :no })
-  claim (result == :disputed) == any one in readings {
-    any other in readings { one.answer == :yes and other.answer == :no }
-  }
-
-  claim (result == :unopposed)
-    == ((any reading in readings { reading.answer == :yes })
-      and (any reading in readings { reading.answer == :unknown })
-      and every reading in readings { reading.answer != :no })
-
-  verdict_given(
-    readings.any(reading => reading.answer == :yes),
-    readings.any(reading => reading.answer == :no),
-    readings.any(reading => reading.answer == :unknown),
-  )
-}
-
-// The finds that no rival dates, and that so have no part in any answer.
-pub fn ignored_finds(compared: [Chronology], assemblage: [StyleCount]) -> Int {
-  claim result == assemblage.sum(count => {
-    if any rival in compared { rival.spans.has(count.style_id) } { 0 } else { count.finds }
-  })
-
-  // It's never more than any one rival leaves undated.
-  claim every rival in compared { result <= rival.undated_in(assemblage) }
-
-  assemblage
-    .filter(count => not is_dated_by_any(compared, count.style_id))
-    .sum(count => count.finds)
-}
-
-fn is_dated_by_any(compared: [Chronology], style_id: Int) -> Bool {
-  compared.any(rival => rival.spans.has(style_id))
-}
-
-// The finds that one chronology doesn't date, and that so have no part in its answers.
-pub data Undated is Json { chronology_id: Int, finds: Int }
-
-pub fn undated_by_chronology(compared: [Chronology], assemblage: [StyleCount]) -> List<Undated> {
-  claim result.size == compared.size
-  claim every i in 0..compared.size {
-    result[i].chronology_id == compared[i].id
-      and result[i].finds == compared[i].undated_in(assemblage)
-  }
-
-  compared.map(rival => Undated { chronology_id: rival.id, finds: rival.undated_finds(assemblage) })
-}
-
-// ## Contemporaries
-
-// Could two sites have been inhabited at once? There's a reading for each rival, in order.
-pub fn overlaps(compared: [Chronology], ours: [StyleCount], theirs: [StyleCount]) -> List<Reading> {
-  claim result.size == compared.size
-  claim every i in 0..compared.size { is_overlap_under(compared[i], ours, theirs, result[i]) }
-  claim every i in 0..compared.size {
-    (result[i].answer == :no)
-      == (result[i].years.size == 0
-        and dates_every_datable_style(compared[i], compared, ours)
-        and dates_every_datable_style(compared[i], compared, theirs))
-  }
-
-  (our_datable, their_datable) = (datable(compared, ours), datable(compared, theirs))
-  compared.map(chronology => {
-    may_say_no = can_rule_out(chronology, our_datable) and can_rule_out(chronology, their_datable)
-    overlap_under(chronology, ours, theirs, may_say_no)
-  })
-}
-
-// The reading has exactly the years that this one chronology allows to both sites, and it's a yes
-// exactly if there are any.
-spec fn is_overlap_under(
-  chronology: Chronology,
-  ours: [StyleCount],
-  theirs: [StyleCount],
-  reading: Reading,
-) -> Bool {
-  reading.chronology_id == chronology.id
-    and (reading.answer == :yes) == (reading.years.size > 0)
-    and every year: Year {
-      has_year(reading.years, year)
-        == (chronology.allows(ours, year) and chronology.allows(theirs, year))
-    }
-}
-
-// It dates something at the site, and every style there that any rival does.
-pub spec fn dates_every_datable_style(
-  chronology: Chronology,
-  compared: [Chronology],
-  assemblage: [StyleCount],
-) -> Bool {
-  (any count in assemblage { chronology.spans.has(count.style_id) }) and every count in assemblage {
-    chronology.spans.has(count.style_id)
-      or every rival in compared { not rival.spans.has(count.style_id) }
-  }
-}
-
-fn overlap_under(
-  chronology: Chronology,
-  ours: [StyleCount],
-  theirs: [StyleCount],
-  may_say_no: Bool,
-) -> Reading {
-  claim is_overlap_under(chronology, ours, theirs, result)
-  claim (result.answer == :no) == (result.years.size == 0 and may_say_no)
-
-  shared = occupation.shared_periods(chronology.spans_of(ours), chronology.spans_of(theirs))
-  answer: Answer = if not shared.is_empty() { :yes } else if may_say_no { :no } else { :unknown }
-  Reading { chronology_id: chronology.id, answer, years: shared }
-}
-
-// The styles that any rival dates. A plain ware that none of them does isn't held against each, or
-// no overlap could ever be ruled out.
-pub fn datable(compared: [Chronology], assemblage: [StyleCount]) -> List<Int> {
-  claim every id: Int {
-    result.has(id)
-      == ((any count in assemblage { count.style_id == id })
-        and any rival in compared { rival.spans.has(id) })
-  }
-
-  assemblage.map(count => count.style_id).filter(id => is_dated_by_any(compared, id))
-}
-
-// Whether a chronology may say no of a site that has these `datable` styles. It works out what
-// `dates_every_datable_style` specifies. With none, there's no evidence to go by.
-pub fn can_rule_out(chronology: Chronology, datable_ids: [Int]) -> Bool {
-  not datable_ids.is_empty() and datable_ids.all(id => chronology.spans.has(id))
-}
-
-// ## Abandonments
 
 // A gap is known by the styles on each side of it, and not by its years. So chronologies that put
 // the same break in the pottery at different dates still agree that the site was abandoned.
@@ -391,7 +240,7 @@ fn candidates(compared: [Chronology], sifted: Sifted) -> List<Abandonment> {
 // of the groups says no exactly if it fills the years of every yes.
 spec fn has_each_answer(compared: [Chronology], sifted: Sifted, abandonment: Abandonment) -> Bool {
   abandonment.readings.size == compared.size
-    and abandonment.verdict == verdict(abandonment.readings)
+    and abandonment.verdict == verdict_of(abandonment.readings)
     and every i in 0..compared.size {
       is_gap_under(compared[i], sifted, abandonment.readings[i])
         and is_break_under(compared[i], sifted, abandonment.between, abandonment.readings[i])
@@ -572,7 +421,7 @@ fn break_at(chronology: Chronology, sifted: Sifted, gap: Span) -> Break {
     if gap.first <= year <= gap.last { is_break_at(chronology, sifted, year, result) }
   }
 
-  proof styles_keep_clear(chronology, sifted.assemblage, gap)
+  proof dating.styles_keep_clear(chronology, sifted.assemblage, gap)
   var between = Break { earlier_styles: [], later_styles: [] }
   for count in sifted.assemblage {
     if count.finds < sifted.min_finds { continue }
@@ -620,7 +469,7 @@ fn abandonment_at(
     }
   }
 
-  Abandonment { between, verdict: verdict(readings), readings }
+  Abandonment { between, verdict: verdict_of(readings), readings }
 }
 
 fn fills_every_yes(periods: [Span], readings: [Reading]) -> Bool {
@@ -700,39 +549,4 @@ fn break_under(chronology: Chronology, gaps: [Span], between: Break) -> Reading 
   }
 
   Reading { chronology_id: chronology.id, answer: :yes, years: separating }
-}
-
-// ## The years that nobody disputes
-
-// The years that every rival has in one of the site's gaps, whichever styles it puts around them.
-pub fn empty_under_all(compared: [Chronology], sifted: Sifted) -> List<Span> {
-  claim every year: Year {
-    has_year(result, year)
-      == (compared.size > 0 and every rival in compared { rival.is_in_gap(sifted, year) })
-  }
-
-  claim occupation.are_apart(result)
-
-  // The site isn't called empty in a year that anyone could date one of its finds to.
-  claim every span in result {
-    every rival in compared { not rival.reaches(sifted.assemblage, span.first, span.last) }
-  }
-
-  if compared.is_empty() { return [] }
-  var empty = compared[0].gaps_of(sifted)
-  for at in 1..compared.size {
-    invariant every year: Year {
-      has_year(empty, year) == every rival in compared[..at] { rival.is_in_gap(sifted, year) }
-    }
-
-    empty = occupation.shared_periods(empty, compared[at].gaps_of(sifted))
-  }
-
-  prove every span in empty {
-    every rival in compared { not rival.reaches(sifted.assemblage, span.first, span.last) }
-  } by {
-    styles_keep_clear(rival, sifted.assemblage, span)
-  }
-
-  empty
 }

@@ -1,41 +1,5 @@
-import ./samples { Comparison, Drawn, answers, chronology, finds_of, one_each_of }
-
-expect verdict([]) == :unknown
-
-test "sites aren't contemporaries because one chronology's span meets another's" {
-  early = chronology(1, [(1, 100, 200), (2, 300, 400)])
-  late = chronology(2, [(1, 300, 400), (2, 500, 600)])
-  readings = overlaps([early, late], one_each_of([1]), one_each_of([2]))
-  expect answers(readings) == [:no, :no] and verdict(readings) == :rejected
-
-  (just_first, just_second) = (chronology(1, [(1, 100, 200)]), chronology(2, [(2, 100, 200)]))
-  expect answers(overlaps([just_first, just_second], one_each_of([1]), one_each_of([2])))
-    == [:unknown, :unknown]
-}
-
-test "a chronology that leaves out a rival's style can't rule an overlap out" {
-  full = chronology(1, [(1, 100, 200), (2, 300, 400), (3, 150, 350)])
-  partial = chronology(2, [(1, 100, 200), (2, 300, 400)])
-  readings = overlaps([full, partial], one_each_of([1, 3]), one_each_of([2]))
-  expect answers(readings) == [:yes, :unknown] and verdict(readings) == :unopposed
-}
-
-test "a style that nobody dates is no evidence either way" {
-  compared = [chronology(1, [(1, 100, 200), (2, 300, 400)])]
-  expect answers(overlaps(compared, one_each_of([1, 9]), one_each_of([2, 9]))) == [:no]
-  expect answers(overlaps(compared, one_each_of([9]), one_each_of([2, 9]))) == [:unknown]
-  expect answers(overlaps(compared, one_each_of([1]), one_each_of([]))) == [:unknown]
-}
-
-test "it doesn't matter which of two sites is asked about" (drawn: Drawn) {
-  for Comparison { compared, ours, theirs } in drawn.comparisons() {
-    expect overlaps(compared, ours, theirs) == overlaps(compared, theirs, ours)
-  }
-}
-
-// ## Abandonments
-
-fn whole(assemblage: [StyleCount]) -> Sifted { Sifted { assemblage } }
+import ./empty_years { empty_under_all }
+import ./samples { Comparison, Drawn, answers, chronology, one_each_of, whole }
 
 fn verdicts(listed: [Abandonment]) -> List<Verdict> { listed.map(one => one.verdict) }
 
@@ -87,7 +51,7 @@ test "a rival that leaves out one of the earlier styles can't confirm an abandon
 }
 
 test "a rival fills a gap with several styles across the turn of the era, unless it skips a year" {
-  (first, answer) = each((1, Answer.no), (2, Answer.unknown))
+  (first, answer) = each((1, verdicts.Answer.no), (2, verdicts.Answer.unknown))
   filling = chronology(2, [(1, -200, -51), (2, -50, -1), (3, first, 100)])
   shown = candidates([chronology(1, [(1, -200, -101), (4, 101, 200)]), filling], whole(one_each_of([
     1, 2, 3, 4,
@@ -176,27 +140,6 @@ test "a chronology never disputes a copy of itself" (drawn: Drawn) {
       listed = abandonments([original, Chronology { ..original, id: original.id + 1 }], whole(ours))
       expect listed.all(one => one.verdict == :agreed)
     }
-  }
-}
-
-// ## The years that nobody disputes
-
-test "a rival's style splits another's gap, and the years after its last style aren't a gap" {
-  wide = chronology(1, [(1, -20_000, -101), (2, 901, 20_000)])
-  split = chronology(2, [(1, -300, -201), (3, -1, -1), (2, 501, 600)])
-  expect empty_under_all(each([wide, split], [split, wide]), whole(one_each_of([1, 2, 3])))
-    == [Span { first: -100, last: -2 }, Span { first: 1, last: 500 }]
-}
-
-// ## Ignored finds
-
-test "finds that nobody dates are counted, and change no answer" (drawn: Drawn, plain_finds: u16) {
-  plain = finds_of([(9, plain_finds)])
-  for Comparison { compared, ours, theirs } in drawn.comparisons() {
-    expect ignored_finds(compared, ours + plain) == ignored_finds(compared, ours) + plain_finds
-    expect overlaps(compared, ours + plain, theirs + plain) == overlaps(compared, ours, theirs)
-    expect abandonments(compared, whole(ours + plain)) == abandonments(compared, whole(ours))
-    expect empty_under_all(compared, whole(ours + plain)) == empty_under_all(compared, whole(ours))
   }
 }
 

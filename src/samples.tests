@@ -1,7 +1,7 @@
 // Chronologies and finds for the tests of the calculations.
 import random
-import ./dating { Chronology, StyleCount }
-import ./rivals { Answer, Reading }
+import ./dating { Chronology, Sifted, StyleCount }
+import ./verdicts { Answer, Reading }
 import ./years { Span, Year }
 
 // Each style is its id, its first year and its last.
@@ -20,6 +20,9 @@ pub fn finds_of(counts: [(Int, Size)]) -> List<StyleCount> {
 pub fn one_each_of(style_ids: [Int]) -> List<StyleCount> {
   style_ids.map(style_id => StyleCount { style_id, finds: 1 })
 }
+
+// With no finds set aside as strays.
+pub fn whole(assemblage: [StyleCount]) -> Sifted { Sifted { assemblage } }
 
 pub fn answers(readings: [Reading]) -> List<Answer> { readings.map(reading => reading.answer) }
 

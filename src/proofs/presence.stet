@@ -14,7 +14,7 @@ proof fn datable_styles_are_enough(
         and any rival in compared { rival.spans.has(id) })
   }
 
-  claim rivals.dates_every_datable_style(compared[i], compared, assemblage)
+  claim undated.dates_every_datable_style(compared[i], compared, assemblage)
     == (style_ids.size > 0 and every id in style_ids { compared[i].spans.has(id) })
 }
 

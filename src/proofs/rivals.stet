@@ -1,19 +1,6 @@
 // Lemmas for the claims about abandonments.
 part of rivals
 
-// A style's span is wholly on one side of a gap.
-proof fn styles_keep_clear(chronology: Chronology, assemblage: [StyleCount], gap: Span) {
-  require every year: Year {
-    if gap.first <= year <= gap.last { not chronology.allows(assemblage, year) }
-  }
-
-  claim every count in assemblage {
-    if chronology.spans.get(count.style_id) is some(span) {
-      span.last < gap.first or gap.last < span.first
-    }
-  }
-}
-
 // So if one year of a gap comes between two groups of the site's styles, all of its years do.
 proof fn whole_gaps_part_styles(
   chronology: Chronology,
@@ -35,7 +22,7 @@ proof fn whole_gaps_part_styles(
       }
     }
   } by {
-    styles_keep_clear(chronology, sifted.assemblage, gap)
+    dating.styles_keep_clear(chronology, sifted.assemblage, gap)
   }
 }
 
