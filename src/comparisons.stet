@@ -5,6 +5,7 @@ import server/db { Page }
 import server/http { Anyone }
 import server/owned
 import server/verbs { Verbs }
+import ./abandonments { Abandonment, abandonments_at }
 import ./access { PublicSite }
 import ./census { Census }
 import ./chronologies
@@ -13,7 +14,6 @@ import ./dating { Chronology, Sifted, StyleCount }
 import ./empty_years
 import ./finds
 import ./presence { MinYears }
-import ./rivals { Abandonment }
 import ./site_search
 import ./sites { SiteView }
 import ./summaries { Strays }
@@ -115,7 +115,7 @@ data Abandonments is Json {
   empty_under_all: List<Span>,
 }
 
-fn abandonments_at(
+fn show_abandonments(
   site: PublicSite,
   assemblage: [StyleCount],
   compared: [Chronology],
@@ -124,7 +124,7 @@ fn abandonments_at(
   sifted = Sifted { assemblage, min_finds: strays.min_finds }
   Abandonments {
     site: sites.view(site),
-    abandonments: rivals.abandonments(compared, sifted),
+    abandonments: abandonments_at(compared, sifted),
     ignored_finds: undated.ignored_finds(compared, assemblage),
     undated_by_chronology: undated.undated_by_chronology(compared, assemblage),
     stray_finds: sifted.stray_finds(),
@@ -147,7 +147,7 @@ fn compare_abandonments(
     )
   })
 
-  request.compute(() => abandonments_at(site, assemblage, compared, strays))
+  request.compute(() => show_abandonments(site, assemblage, compared, strays))
 }
 
 // ## The whole valley
@@ -216,7 +216,7 @@ fn list_abandonments(
 ) -> Page<Abandonments> {
   compared = chosen.load()
   site_search.page(request, paging.page(), (site, assemblage) => {
-    item = abandonments_at(site, assemblage, compared, strays)
+    item = show_abandonments(site, assemblage, compared, strays)
     if item.abandonments.any(entry => wanted.keeps(entry.verdict)) { item } else { none }
   })
 }

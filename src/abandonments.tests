@@ -6,7 +6,7 @@ fn verdicts(listed: [Abandonment]) -> List<Verdict> { listed.map(one => one.verd
 test "chronologies agree on an abandonment that they put in different centuries" {
   early = chronology(1, [(1, 100, 200), (2, 301, 400)])
   late = chronology(2, [(1, 500, 600), (2, 701, 800)])
-  listed = abandonments([early, late], whole(one_each_of([1, 2, 9])))
+  listed = abandonments_at([early, late], whole(one_each_of([1, 2, 9])))
   expect verdicts(listed) == [:agreed]
   expect listed[0].between == Break { earlier_styles: [1], later_styles: [2] }
   expect listed[0].readings[1].years == [Span { first: 601, last: 700 }]
@@ -19,9 +19,10 @@ test "an abandonment is disputed if a rival closes the gap, fills it or reverses
     chronology(2, [(2, 100, 200), (1, 301, 400)]),
   )
 
-  listed = abandonments([chronology(1, [(1, 100, 200), (2, 301, 400)]), rival], whole(one_each_of([
-    1, 2, 3,
-  ])))
+  listed = abandonments_at(
+    [chronology(1, [(1, 100, 200), (2, 301, 400)]), rival],
+    whole(one_each_of([1, 2, 3])),
+  )
   expect answers(listed[0].readings) == [:yes, :no] and listed[0].verdict == :disputed
 }
 
@@ -35,7 +36,7 @@ test "a rival that leaves out one of the styles can deny an abandonment, but can
   expect answers(shown[0].readings) == [:yes, :unknown, :no, :unknown]
 
   // The last rival's own break covers that one, and is still denied.
-  expect abandonments(compared, whole(one_each_of([1, 2, 3]))) == [shown[1]]
+  expect abandonments_at(compared, whole(one_each_of([1, 2, 3]))) == [shown[1]]
   expect answers(shown[1].readings) == [:yes, :unknown, :no, :yes]
 }
 
@@ -47,7 +48,7 @@ test "a rival that leaves out one of the earlier styles can't confirm an abandon
   expect answers(shown[0].readings) == [:yes, :unknown] and shown[0].verdict == :unopposed
 
   // The rival's own break covers that one.
-  expect abandonments([full, partial], whole(one_each_of([1, 2, 3]))) == [shown[1]]
+  expect abandonments_at([full, partial], whole(one_each_of([1, 2, 3]))) == [shown[1]]
 }
 
 test "a rival fills a gap with several styles across the turn of the era, unless it skips a year" {
@@ -66,11 +67,13 @@ test "a rival that has its own gap between the groups doesn't deny it by filling
     == [:yes, :unknown]
 }
 
+// ## Entries that cover others
+
 test "one entry covers two if it has both of their gaps, whichever rival comes first" {
   full = chronology(1, [(1, 100, 200), (2, 301, 400), (3, 501, 600)])
   partial = chronology(2, [(1, 100, 200), (3, 501, 600)])
   (compared, full_at) = each(([full, partial], 0), ([partial, full], 1))
-  listed = abandonments(compared, whole(one_each_of([1, 2, 3])))
+  listed = abandonments_at(compared, whole(one_each_of([1, 2, 3])))
   expect verdicts(listed) == [:agreed]
   expect listed[0].readings[full_at].years
     == [Span { first: 201, last: 300 }, Span { first: 401, last: 500 }]
@@ -80,26 +83,28 @@ test "a gap that one rival closes stays disputed if another joins it to a gap th
   full = chronology(1, [(1, 100, 200), (2, 301, 400), (3, 501, 600)])
   closed = chronology(2, [(1, 100, 300), (2, 301, 400), (3, 501, 600)])
   partial = chronology(3, [(1, 100, 200), (3, 501, 600)])
-  expect verdicts(abandonments([full, closed], whole(one_each_of([1, 2, 3]))))
+  expect verdicts(abandonments_at([full, closed], whole(one_each_of([1, 2, 3]))))
     == [:disputed, :agreed]
-  expect verdicts(abandonments([full, closed, partial], whole(one_each_of([1, 2, 3]))))
+  expect verdicts(abandonments_at([full, closed, partial], whole(one_each_of([1, 2, 3]))))
     == [:disputed, :agreed]
 }
 
 test "the same years under another chronology don't cover a gap" {
   one = chronology(1, [(1, 100, 200), (2, 301, 400)])
   reversed = chronology(2, [(2, 100, 200), (1, 301, 400)])
-  expect verdicts(abandonments([one, reversed], whole(one_each_of([1, 2]))))
+  expect verdicts(abandonments_at([one, reversed], whole(one_each_of([1, 2]))))
     == [:disputed, :disputed]
 }
 
 test "the entries that no other covers are listed, unchanged and in order" (drawn: Drawn) {
   for Comparison { compared, ours, .. } in drawn.comparisons() {
     shown = candidates(compared, whole(ours))
-    expect abandonments(compared, whole(ours))
-      == shown.filter(one => not shown.any(other => other != one and other.covers(one)))
+    expect abandonments_at(compared, whole(ours))
+      == shown.filter(one => not shown.any(other => other != one and covering.covers(other, one)))
   }
 }
+
+// ## Any comparison
 
 // The exception is a no that rests on filling the years, if the new rival adds one that isn't
 // filled.
@@ -107,12 +112,12 @@ test "a site that has a disputed abandonment still has one when a rival is added
   for Comparison { compared, ours, .. } in drawn.comparisons() {
     if compared.is_empty() { continue }
     (added, others) = (compared[0], compared[1..])
-    for one in abandonments(others, whole(ours)) {
+    for one in abandonments_at(others, whole(ours)) {
       reading = break_under(added, added.gaps_of(whole(ours)), one.between)
       for i, rival in others {
         if one.readings[i].answer != :no { continue }
         if can_place(rival, one.between) or fills_every_yes(rival.periods_of(ours), [reading]) {
-          expect verdicts(abandonments(compared, whole(ours))).has(:disputed)
+          expect verdicts(abandonments_at(compared, whole(ours))).has(:disputed)
         }
       }
     }
@@ -123,7 +128,7 @@ test "every gap under every rival is listed, and each listed break has a rival t
   drawn: Drawn,
 ) {
   for Comparison { compared, ours, .. } in drawn.comparisons() {
-    (shown, listed) = (candidates(compared, whole(ours)), abandonments(compared, whole(ours)))
+    (shown, listed) = (candidates(compared, whole(ours)), abandonments_at(compared, whole(ours)))
     expect listed.all(one => answers(one.readings).has(:yes))
     for i, rival in compared {
       for gap in rival.gaps_of(whole(ours)) {
@@ -137,7 +142,8 @@ test "every gap under every rival is listed, and each listed break has a rival t
 test "a chronology never disputes a copy of itself" (drawn: Drawn) {
   for Comparison { compared, ours, .. } in drawn.comparisons() {
     for original in compared {
-      listed = abandonments([original, Chronology { ..original, id: original.id + 1 }], whole(ours))
+      listed =
+        abandonments_at([original, Chronology { ..original, id: original.id + 1 }], whole(ours))
       expect listed.all(one => one.verdict == :agreed)
     }
   }
@@ -153,10 +159,10 @@ fn counted(finds: [Size]) -> List<StyleCount> {
 test "a stray is on neither side of an abandonment, and has none before or after it" {
   compared = [chronology(1, [(1, 1, 100), (2, 201, 300), (3, 401, 500), (4, 601, 700)])]
   assemblage = counted([1, 2, 2, 1])
-  listed = abandonments(compared, Sifted { assemblage, min_finds: 2 })
+  listed = abandonments_at(compared, Sifted { assemblage, min_finds: 2 })
   expect listed.map(one => one.between) == [Break { earlier_styles: [2], later_styles: [3] }]
   expect listed[0].readings[0].years == [Span { first: 301, last: 400 }]
-  expect abandonments(compared, Sifted { assemblage, min_finds: 3 }).is_empty()
+  expect abandonments_at(compared, Sifted { assemblage, min_finds: 3 }).is_empty()
 }
 
 test "a site isn't called abandoned in a stray's years, whether they split a gap, shorten it or fill it" {
@@ -165,7 +171,7 @@ test "a site isn't called abandoned in a stray's years, whether they split a gap
   })
 
   assemblage = counted([2, 1, 2])
-  listed = abandonments(compared, Sifted { assemblage, min_finds: 2 })
+  listed = abandonments_at(compared, Sifted { assemblage, min_finds: 2 })
   expect listed.map(one => one.between) == [Break { earlier_styles: [1], later_styles: [3] }]
   expect answers(listed[0].readings) == [:yes, :yes, :no]
   expect listed[0].readings[0].years
@@ -199,7 +205,7 @@ test "strays that overlap no gap leave the abandonments that the site would have
     })
 
     if is_clear {
-      expect may_fill or abandonments(compared, sifted) == abandonments(compared, whole(rest))
+      expect may_fill or abandonments_at(compared, sifted) == abandonments_at(compared, whole(rest))
       expect empty_under_all(compared, sifted) == empty_under_all(compared, whole(rest))
     }
   }

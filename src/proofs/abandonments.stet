@@ -1,5 +1,5 @@
 // Lemmas for the claims about abandonments.
-part of rivals
+part of abandonments
 
 // So if one year of a gap comes between two groups of the site's styles, all of its years do.
 proof fn whole_gaps_part_styles(

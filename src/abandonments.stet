@@ -1,20 +1,18 @@
 // Asks several chronologies whether a site was abandoned.
-part proofs/rivals
+part proofs/abandonments
 
 import json { Json }
+import ./breaks { Break, are_gaps_of, breaks_among, has_style, is_break_at, is_shown }
+import ./covering { are_picked_in_order, is_covered_by, none_covers_another, without_covered }
 import ./dating { Chronology, Sifted, StyleCount }
 import ./occupation { has_year }
 import ./verdicts { Reading, Verdict, verdict_of }
 import ./years { Span, Year }
 
-// A gap is known by the styles on each side of it, and not by its years. So chronologies that put
-// the same break in the pottery at different dates still agree that the site was abandoned.
-pub data Break { earlier_styles: List<Int>, later_styles: List<Int> }
-
 pub data Abandonment is Json { between: Break, verdict: Verdict, readings: List<Reading> }
 
 // Returns the breaks that the rivals show, apart from any that another of them covers.
-pub fn abandonments(compared: [Chronology], sifted: Sifted) -> List<Abandonment> {
+pub fn abandonments_at(compared: [Chronology], sifted: Sifted) -> List<Abandonment> {
   claim every abandonment in result { has_each_answer(compared, sifted, abandonment) }
 
   // None is made up or repeated, and one is only left out if a listed one covers it.
@@ -89,88 +87,6 @@ pub fn abandonments(compared: [Chronology], sifted: Sifted) -> List<Abandonment>
   }
 
   listed
-}
-
-// Under each chronology, `other` has all of this one's gaps, is only unknown if this one is, and is
-// a no if this one is.
-spec fn is_covered_by(one: Abandonment, other: Abandonment) -> Bool {
-  one.readings.size == other.readings.size and every i in 0..one.readings.size {
-    (every gap in one.readings[i].years { other.readings[i].years.has(gap) })
-      and (one.readings[i].answer == :unknown or other.readings[i].answer != :unknown)
-      and (one.readings[i].answer != :no or other.readings[i].answer == :no)
-  }
-}
-
-spec fn none_covers_another(listed: [Abandonment]) -> Bool {
-  every i in 0..listed.size {
-    every j in 0..listed.size { i == j or not is_covered_by(listed[i], listed[j]) }
-  }
-}
-
-spec fn are_picked_in_order(picked: [Abandonment], all: [Abandonment]) -> Bool {
-  (every one in picked { all.has(one) }) and every i in 0..picked.size {
-    every j in i + 1..picked.size { comes_before(all, picked[i], picked[j]) }
-  }
-}
-
-spec fn comes_before(all: [Abandonment], one: Abandonment, other: Abandonment) -> Bool {
-  any i in 0..all.size {
-    any j in i + 1..all.size { all[i] == one and all[j] == other }
-  }
-}
-
-fn Abandonment.covers(self, other: Abandonment) -> Bool {
-  require @readings.size == other.readings.size
-  claim result == is_covered_by(other, self)
-
-  for i, theirs in other.readings {
-    ours = @readings[i]
-    if ours.answer == :unknown and theirs.answer != :unknown { return false }
-    if theirs.answer == :no and ours.answer != :no { return false }
-    if not theirs.years.all(gap => ours.years.has(gap)) { return false }
-  }
-
-  true
-}
-
-fn is_covered_by_another(listed: [Abandonment], at: Int) -> Bool {
-  require 0 <= at < listed.size
-  claim result == any i in 0..listed.size { i != at and is_covered_by(listed[at], listed[i]) }
-
-  // There can be thousands of entries, and looking for just one gap rules out nearly all of them.
-  one = listed[at]
-  rival = one.readings.find_where(reading => reading.answer == :yes) else panic("a rival shows it")
-  gap = one.readings[rival].years[0]
-  for i, other in listed {
-    if i != at and other.readings[rival].years.has(gap) and other.covers(one) { return true }
-  }
-
-  false
-}
-
-fn without_covered(take all: List<Abandonment>) -> List<Abandonment> {
-  claim are_picked_in_order(result, old all)
-  claim none_covers_another(result)
-  claim every one in old all {
-    any other in result { is_covered_by(one, other) }
-  }
-
-  var at = 0
-  while at < all.size {
-    // No entry covers one that has been kept.
-    invariant every done in 0..at {
-      every i in 0..all.size { i == done or not is_covered_by(all[done], all[i]) }
-    }
-
-    // Whatever covers a removed entry also covers those that it did.
-    invariant every one in old all {
-      any other in all { is_covered_by(one, other) }
-    }
-
-    if is_covered_by_another(all, at) { _ = all.remove(at) } else { at += 1 }
-  }
-
-  all
 }
 
 // Returns each break that any rival shows, with a reading for each rival, in order.
@@ -321,116 +237,10 @@ spec fn dates_all_of_each_group(chronology: Chronology, between: Break) -> Bool 
     and every id in between.later_styles { chronology.spans.has(id) }
 }
 
-// Its groups are exactly the site's styles that this chronology puts before and after that year,
-// apart from strays.
-spec fn is_break_at(chronology: Chronology, sifted: Sifted, year: Int, between: Break) -> Bool {
-  every id: Int {
-    between.earlier_styles.has(id)
-        == (has_style(sifted, id) and chronology.spans.get(id) is some(span) and span.last < year)
-      and between.later_styles.has(id)
-        == (has_style(sifted, id) and chronology.spans.get(id) is some(span) and span.first > year)
-  }
-}
-
-// The site has that style, and it isn't a stray.
-spec fn has_style(sifted: Sifted, id: Int) -> Bool {
-  any count in sifted.assemblage { count.style_id == id and count.finds >= sifted.min_finds }
-}
-
-// It's the break at a gap that one of the rivals has.
-spec fn is_shown(compared: [Chronology], sifted: Sifted, between: Break) -> Bool {
-  any rival in compared {
-    any year: Year {
-      rival.is_in_gap(sifted, year) and is_break_at(rival, sifted, year, between)
-    }
-  }
-}
-
-spec fn are_gaps_of(chronology: Chronology, sifted: Sifted, gaps: [Span]) -> Bool {
-  every year: Year { has_year(gaps, year) == chronology.is_in_gap(sifted, year) }
-}
-
 spec fn are_periods_of(chronology: Chronology, assemblage: [StyleCount], periods: [Span]) -> Bool {
   occupation.are_apart(periods) and every year: Year {
     has_year(periods, year) == chronology.allows(assemblage, year)
   }
-}
-
-// Returns the break at each gap, once. `gaps` has the site's under each rival.
-fn breaks_among(compared: [Chronology], sifted: Sifted, gaps: [List<Span>]) -> List<Break> {
-  proved require gaps.size == compared.size
-  proved require every i in 0..compared.size { are_gaps_of(compared[i], sifted, gaps[i]) }
-  claim every between in result { is_shown(compared, sifted, between) }
-  claim every i in 0..result.size {
-    every j in i + 1..result.size { result[i] != result[j] }
-  }
-
-  claim every i in 0..compared.size {
-    every year: Year {
-      if has_year(gaps[i], year) {
-        any between in result { is_break_at(compared[i], sifted, year, between) }
-      }
-    }
-  }
-
-  var breaks = Set<Break>()
-  for i, chronology in compared {
-    invariant every between in breaks { is_shown(compared, sifted, between) }
-    invariant every done in 0..i { lists_each(breaks, compared[done], sifted, gaps[done]) }
-
-    for j, gap in gaps[i] {
-      invariant every between in breaks { is_shown(compared, sifted, between) }
-      invariant every done in 0..i { lists_each(breaks, compared[done], sifted, gaps[done]) }
-      invariant lists_each(breaks, chronology, sifted, gaps[i][..j])
-
-      prove every year: Year {
-        if gap.first <= year <= gap.last { has_year(gaps[i], year) }
-      }
-
-      prove chronology.is_in_gap(sifted, gap.first)
-      between = break_at(chronology, sifted, gap)
-      prove is_break_at(chronology, sifted, gap.first, between)
-      prove is_shown(compared, sifted, between)
-      breaks.add(between)
-    }
-  }
-
-  breaks.keys()
-}
-
-// The break at each of these gaps is among them.
-spec fn lists_each(
-  breaks: Set<Break>,
-  chronology: Chronology,
-  sifted: Sifted,
-  gaps: [Span],
-) -> Bool {
-  every year: Year {
-    if has_year(gaps, year) {
-      any between in breaks { is_break_at(chronology, sifted, year, between) }
-    }
-  }
-}
-
-fn break_at(chronology: Chronology, sifted: Sifted, gap: Span) -> Break {
-  proved require every year: Year {
-    if gap.first <= year <= gap.last { not chronology.allows(sifted.assemblage, year) }
-  }
-
-  claim every year: Year {
-    if gap.first <= year <= gap.last { is_break_at(chronology, sifted, year, result) }
-  }
-
-  proof dating.styles_keep_clear(chronology, sifted.assemblage, gap)
-  var between = Break { earlier_styles: [], later_styles: [] }
-  for count in sifted.assemblage {
-    if count.finds < sifted.min_finds { continue }
-    span = chronology.spans.get(count.style_id) else continue
-    edit side = if span.last < gap.first { between.earlier_styles } else { between.later_styles }
-    side.push(count.style_id)
-  }
-
-  between
 }
 
 // `gaps` and `periods` have the site's under each rival. The periods include its strays.
