@@ -1,3 +1,4 @@
+import ./break_readings { fills_every_gap, place }
 import ./empty_years { empty_under_all }
 import ./samples { Comparison, Drawn, answers, chronology, one_each_of, whole }
 
@@ -106,6 +107,10 @@ test "the entries that no other covers are listed, unchanged and in order" (draw
 
 // ## Any comparison
 
+fn dates_some_of_both(rival: Chronology, between: Break) -> Bool {
+  [between.earlier_styles, between.later_styles].all(group => group.any(id => rival.spans.has(id)))
+}
+
 // The exception is a no that rests on filling the years, if the new rival adds one that isn't
 // filled.
 test "a site that has a disputed abandonment still has one when a rival is added" (drawn: Drawn) {
@@ -113,10 +118,11 @@ test "a site that has a disputed abandonment still has one when a rival is added
     if compared.is_empty() { continue }
     (added, others) = (compared[0], compared[1..])
     for one in abandonments_at(others, whole(ours)) {
-      reading = break_under(added, added.gaps_of(whole(ours)), one.between)
+      placed = place(added, added.gaps_of(whole(ours)), one.between)
       for i, rival in others {
         if one.readings[i].answer != :no { continue }
-        if can_place(rival, one.between) or fills_every_yes(rival.periods_of(ours), [reading]) {
+        if dates_some_of_both(rival, one.between)
+            or fills_every_gap(rival.periods_of(ours), [placed]) {
           expect verdicts(abandonments_at(compared, whole(ours))).has(:disputed)
         }
       }
@@ -195,11 +201,11 @@ test "strays that overlap no gap leave the abandonments that the site would have
       occupation.shared_periods(rival.gaps_of(whole(rest)), rival.spans_of(strays)).is_empty()
     })
 
-    // Under a rival that can't place a break, a stray can also help to fill the others' gaps there.
+    // Under a rival that leaves a group undated, a stray can also help to fill the others' gaps.
     may_fill = candidates(compared, whole(rest)).any(one => {
       gaps = one.readings.flat_map(reading => reading.years)
       compared.any(rival => {
-        not can_place(rival, one.between)
+        not dates_some_of_both(rival, one.between)
           and not occupation.shared_periods(gaps, rival.spans_of(strays)).is_empty()
       })
     })

@@ -1,42 +1,18 @@
 // Lemmas for the claims about abandonments.
 part of abandonments
 
-// So if one year of a gap comes between two groups of the site's styles, all of its years do.
-proof fn whole_gaps_part_styles(
-  chronology: Chronology,
-  sifted: Sifted,
-  gaps: [Span],
-  between: Break,
-  reading: Reading,
-) {
-  require are_gaps_of(chronology, sifted, gaps)
-  require every id in between.earlier_styles { has_style(sifted, id) }
-  require every id in between.later_styles { has_style(sifted, id) }
-  require picks_from(chronology, gaps, between, reading)
-  claim is_break_under(chronology, sifted, between, reading)
-
-  prove every gap in gaps {
-    every year: Year {
-      if gap.first <= year <= gap.last {
-        parts(chronology, between, year, year) == parts(chronology, between, gap.first, gap.last)
-      }
-    }
-  } by {
-    dating.styles_keep_clear(chronology, sifted.assemblage, gap)
-  }
-}
-
 // A chronology says yes to a break that it shows itself.
 proof fn own_break_is_confirmed(
-  chronology: Chronology,
+  compared: [Chronology],
   sifted: Sifted,
+  one: Abandonment,
+  i: Int,
   year: Year,
-  between: Break,
-  reading: Reading,
 ) {
-  require is_break_under(chronology, sifted, between, reading)
-  claim if chronology.is_in_gap(sifted, year) and is_break_at(chronology, sifted, year, between) {
-    has_year(reading.years, year)
+  require 0 <= i < compared.size, has_each_answer(compared, sifted, one)
+  claim if compared[i].is_in_gap(sifted, year)
+      and is_break_at(compared[i], sifted, year, one.between) {
+    has_year(one.readings[i].years, year)
   }
 }
 
@@ -53,7 +29,7 @@ proof fn has_a_yes(compared: [Chronology], sifted: Sifted, one: Abandonment) {
       }
     }
   } by {
-    own_break_is_confirmed(compared[i], sifted, year, one.between, one.readings[i])
+    own_break_is_confirmed(compared, sifted, one, i, year)
   }
 }
 
