@@ -88,8 +88,8 @@ type Source = Text
     not coordinates.appear_in(it),
     "is public, so it can't have what looks like a coordinate: a digit, a point and four digits"
 
-type StyleSpans = List<StyleSpan> where 1 <= it.size <= 200, "must have 1 to 200 styles"
-data NewChronology is Json { name: PublicName, source: Source = "", styles: StyleSpans }
+type NewSpans = List<StyleSpan> where 1 <= it.size <= 200, "must have 1 to 200 styles"
+data NewChronology is Json { name: PublicName, source: Source = "", styles: NewSpans }
 data SpanRow is Row { chronology_id: Id<Chronologies>, span: StyleSpan }
 
 fn publish(author: Researcher, edit tx: Tx, new: NewChronology) -> Created<Publication> {

@@ -9,17 +9,18 @@ import server/db { Db }
 import server/http
 import server/tables
 import ./access { Role }
-import ./database
-import ./comparisons
-import ./valley
-import ./summaries
-import ./chronologies
-import ./finds
-import ./sites
 import ./accounts
-import ./styles
+import ./chronologies
+import ./comparison_routes
+import ./database
+import ./dating_routes
+import ./finds
 import ./names
 import ./options
+import ./settlement_routes
+import ./sites
+import ./styles
+import ./valley_routes
 
 // Sites and finds have public columns, and `whole` is the way to the others: locations and notes.
 // Only these two functions' routes take it, and each claims that its routes need a member's token.
@@ -33,9 +34,10 @@ fn add_routes(edit router: http.Router<Text>) {
   finds.add_routes(edit router)
   finds.add_member_routes(edit router)
   chronologies.add_routes(edit router)
-  summaries.add_routes(edit router)
-  valley.add_routes(edit router)
-  comparisons.add_routes(edit router)
+  dating_routes.add_routes(edit router)
+  settlement_routes.add_routes(edit router)
+  comparison_routes.add_routes(edit router)
+  valley_routes.add_routes(edit router)
   router.health("/healthz", () => true)
 }
 

@@ -110,7 +110,7 @@ pub spec fn are_ascending(ids: [Int]) -> Bool {
 // ## Working them out
 
 // What the rivals make of one site, whichever century is asked about.
-pub type DatedSite {
+pub type SiteDatings {
   pub readonly compared: ProofOnly<List<Chronology>>,
   pub readonly assemblage: ProofOnly<List<StyleCount>>,
   style_ids: List<Int>,
@@ -147,7 +147,7 @@ spec fn Dating.is_by(
     }
 }
 
-pub fn date(compared: [Chronology], assemblage: [StyleCount]) -> DatedSite {
+pub fn date(compared: [Chronology], assemblage: [StyleCount]) -> SiteDatings {
   claim identical(result.compared, compared) and result.assemblage == assemblage
 
   style_ids = ascending(undated.datable(compared, assemblage))
@@ -158,7 +158,7 @@ pub fn date(compared: [Chronology], assemblage: [StyleCount]) -> DatedSite {
     datable_styles_are_enough(compared, i, assemblage, style_ids)
   }
 
-  DatedSite {
+  SiteDatings {
     compared: proof_only(compared),
     assemblage: proof_only(assemblage),
     style_ids,
@@ -188,7 +188,7 @@ fn date_under(chronology: Chronology, assemblage: [StyleCount], style_ids: [Int]
   }
 }
 
-pub fn DatedSite.in_century(self, century: Century, min_years: MinYears) -> Presence {
+pub fn SiteDatings.in_century(self, century: Century, min_years: MinYears) -> Presence {
   spec question = Question { compared: @compared, century, min_years }
   claim question.is_answered_by(@assemblage, result)
 
@@ -242,7 +242,7 @@ fn Dating.reading(self, during: Span, min_years: MinYears) -> Reading {
   Reading { chronology_id: @chronology_id, answer: if @can_rule_out { :no } else { :unknown } }
 }
 
-fn DatedSite.styles_at_issue(self, readings: [Reading], during: Span) -> List<Int> {
+fn SiteDatings.styles_at_issue(self, readings: [Reading], during: Span) -> List<Int> {
   proved require readings.size == @datings.size
   claim are_ascending(result)
   claim every id: Int {

@@ -88,7 +88,7 @@ spec fn splits(datings: [Dating], readings: [Reading], at: Int, during: Span) ->
   }
 }
 
-proof fn issues_match(site: DatedSite, question: Question, readings: [Reading], id: Int) {
+proof fn issues_match(site: SiteDatings, question: Question, readings: [Reading], id: Int) {
   require identical(question.compared, site.compared)
   require question.has_readings(site.assemblage, readings)
 

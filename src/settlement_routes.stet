@@ -1,4 +1,4 @@
-// The public routes that summarize the whole valley's settlement under one chronology.
+// The public routes that show settlement by century and by year, under one chronology.
 import json { Json }
 import server/db { Page, Tx }
 import server/http { Anyone }
@@ -25,10 +25,14 @@ pub fn add_routes(edit router: http.Router<Text>) {
 }
 
 // A summary reads every find, so one address can't ask for it without end.
-pub type Summaries {}
-pub Summaries is http.Limit { rate = rate.Rate { name: "summaries", n: 30, per: 1m } }
+pub type SummaryRateLimit {}
+pub SummaryRateLimit is http.Limit { rate = rate.Rate { name: "summaries", n: 30, per: 1m } }
 
-fn summarize_centuries(_: Anyone<Summaries>, request: http.Request, chronology_id: Int) -> Summary {
+fn summarize_centuries(
+  _: Anyone<SummaryRateLimit>,
+  request: http.Request,
+  chronology_id: Int,
+) -> Summary {
   // A chronology's spans never change, so they needn't be read in the same snapshot as the finds.
   chronology = db.snapshot(tx => chronologies.load(edit tx, chronology_id))
   assemblages = finds.all_assemblages()

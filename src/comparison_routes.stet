@@ -1,4 +1,4 @@
-// The public routes that show which conclusions depend on the chronology.
+// The public routes that compare chronologies at one site, or between it and others.
 import error
 import json { Json }
 import server/db { Page }
@@ -7,36 +7,25 @@ import server/owned
 import server/verbs { Verbs }
 import ./abandonments { Abandonment, abandonments_at }
 import ./access { PublicSite }
-import ./census { Census }
 import ./chronologies
 import ./contemporaries
 import ./dating { Chronology, Sifted, StyleCount }
+import ./dating_routes { Strays }
 import ./empty_years
 import ./finds
-import ./presence { MinYears }
-import ./site_search
 import ./sites { SiteView }
-import ./summaries { Strays }
 import ./undated { Undated }
-import ./valley { Summaries }
 import ./verdicts { Reading, Verdict, verdict_of }
-import ./years { Century, Span }
+import ./years { Span }
 
 pub fn add_routes(edit router: http.Router<Text>) {
   router.read("GET /sites/:id/overlap/:other_id", compare_pair)
   router.read("GET /sites/:id/neighbors", compare_neighbors)
   router.read("GET /sites/:id/abandonments", compare_abandonments)
-
-  // Each of these may go through every site, which needs more than the usual 250 ms.
-  router.with(http.Options { cpu: 10s }, group => {
-    group.read("GET /valley/centuries", compare_centuries)
-    group.read("GET /valley/centuries/:century", list_century)
-    group.read("GET /valley/abandonments", list_abandonments)
-  })
 }
 
 // This reads ?chronology=1&chronology=2.
-data Chosen is http.Query { chronology: List<Int> = [] }
+pub data Chosen is http.Query { chronology: List<Int> = [] }
 
 // Whether `site` is a possible contemporary of the one that was asked about.
 data Overlap is Json {
@@ -106,7 +95,7 @@ fn compare_neighbors(
   Page { items, next }
 }
 
-data Abandonments is Json {
+pub data Abandonments is Json {
   site: SiteView,
   abandonments: List<Abandonment>,
   ignored_finds: Int,
@@ -115,7 +104,7 @@ data Abandonments is Json {
   empty_under_all: List<Span>,
 }
 
-fn show_abandonments(
+pub fn show_abandonments(
   site: PublicSite,
   assemblage: [StyleCount],
   compared: [Chronology],
@@ -148,75 +137,4 @@ fn compare_abandonments(
   })
 
   request.compute(() => show_abandonments(site, assemblage, compared, strays))
-}
-
-// ## The whole valley
-
-// A chronology's spans never change, so they needn't be read in the same snapshot as the finds.
-fn Chosen.load(self) -> List<Chronology> {
-  db.snapshot(tx => chronologies.load_compared(edit tx, @chronology))
-}
-
-// This reads ?verdict=agreed&verdict=unknown.
-data Verdicts is http.Query { verdict: List<Verdict> = [] }
-
-fn Verdicts.keeps(self, verdict: Verdict) -> Bool { @verdict.is_empty() or @verdict.has(verdict) }
-
-data Threshold is http.Query { min_years: MinYears = 1 }
-
-fn compare_centuries(
-  _: Anyone<Summaries>,
-  request: http.Request,
-  chosen: Chosen,
-  threshold: Threshold,
-) -> Census {
-  compared = chosen.load()
-  assemblages = finds.all_assemblages()
-  request.compute(() => census.count(compared, assemblages, threshold.min_years))
-}
-
-data SiteInCentury is Json {
-  site: SiteView,
-  verdict: Verdict,
-  ignored_finds: Int,
-  readings: List<Reading>,
-  styles_at_issue: List<Int>,
-}
-
-fn list_century(
-  _: Anyone,
-  request: http.Request,
-  century: Century,
-  chosen: Chosen,
-  threshold: Threshold,
-  wanted: Verdicts,
-  paging: owned.Wanted<100>,
-) -> Page<SiteInCentury> {
-  compared = chosen.load()
-  site_search.page(request, paging.page(), (site, assemblage) => {
-    found = presence.date(compared, assemblage).in_century(century, threshold.min_years)
-    if not wanted.keeps(found.verdict) { return none }
-    SiteInCentury {
-      site: sites.view(site),
-      verdict: found.verdict,
-      ignored_finds: undated.ignored_finds(compared, assemblage),
-      readings: found.readings,
-      styles_at_issue: found.styles_at_issue,
-    }
-  })
-}
-
-fn list_abandonments(
-  _: Anyone,
-  request: http.Request,
-  chosen: Chosen,
-  strays: Strays,
-  wanted: Verdicts,
-  paging: owned.Wanted<100>,
-) -> Page<Abandonments> {
-  compared = chosen.load()
-  site_search.page(request, paging.page(), (site, assemblage) => {
-    item = show_abandonments(site, assemblage, compared, strays)
-    if item.abandonments.any(entry => wanted.keeps(entry.verdict)) { item } else { none }
-  })
 }
