@@ -7,12 +7,12 @@ import server/owned
 import server/verbs { Verbs }
 import ./abandonments { Abandonment, abandonments_at }
 import ./access { PublicSite }
+import ./assemblages { assemblage_of, with_assemblages }
 import ./chronologies
 import ./contemporaries
 import ./dating { Chronology, Sifted, StyleCount }
 import ./dating_routes { Strays }
 import ./empty_years
-import ./finds
 import ./sites { SiteView }
 import ./undated { Undated }
 import ./verdicts { Reading, Verdict, verdict_of }
@@ -53,7 +53,7 @@ fn compare_pair(_: Anyone, id: Int, other_id: Int, chosen: Chosen) -> Overlap {
 
   db.snapshot(tx => {
     (site, other) = (sites.find(edit tx, id), sites.find(edit tx, other_id))
-    (ours, theirs) = (finds.assemblage_of(edit tx, site.id), finds.assemblage_of(edit tx, other.id))
+    (ours, theirs) = (assemblage_of(edit tx, site.id), assemblage_of(edit tx, other.id))
     overlap_with(other, theirs, ours, chronologies.load_compared(edit tx, chosen.chronology))
   })
 }
@@ -82,8 +82,8 @@ fn compare_neighbors(
     page = tx.page<PublicSite>(nearby, "id", paging.page())
     (
       chronologies.load_compared(edit tx, chosen.chronology),
-      finds.assemblage_of(edit tx, id),
-      finds.with_assemblages(edit tx, page.items),
+      assemblage_of(edit tx, id),
+      with_assemblages(edit tx, page.items),
       page.next,
     )
   })
@@ -131,7 +131,7 @@ fn compare_abandonments(
   (site, assemblage, compared) = db.snapshot(tx => {
     (
       sites.find(edit tx, id),
-      finds.assemblage_of(edit tx, id),
+      assemblage_of(edit tx, id),
       chronologies.load_compared(edit tx, chosen.chronology),
     )
   })

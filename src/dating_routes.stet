@@ -5,9 +5,9 @@ import server/db { Tx }
 import server/http { Anyone }
 import server/verbs { Verbs }
 import ./access { PublicFind }
+import ./assemblages { assemblage_of }
 import ./chronologies
 import ./dating { MinFinds, Sifted, StyleCount }
-import ./finds
 import ./sites { SiteView }
 import ./weights { Share }
 import ./years { Span }
@@ -51,7 +51,7 @@ pub data Strays is http.Query { min_finds: MinFinds = 1 }
 fn date_site(_: Anyone, edit tx: Tx, chronology_id: Int, id: Int, strays: Strays) -> DatedSite {
   chronology = chronologies.load(edit tx, chronology_id)
   site = sites.find(edit tx, id)
-  assemblage = finds.assemblage_of(edit tx, id)
+  assemblage = assemblage_of(edit tx, id)
   sifted = Sifted { assemblage, min_finds: strays.min_finds }
   weighing = chronology.weigh(assemblage)
   DatedSite {

@@ -6,9 +6,9 @@ import server/owned
 import server/rate
 import server/verbs { Verbs }
 import ./access { PublicSite }
+import ./assemblages { all_assemblages, with_assemblages }
 import ./chronologies
 import ./dating { Chronology }
-import ./finds
 import ./settlement { Summary }
 import ./sites { SiteView }
 import ./weights { Weight }
@@ -35,7 +35,7 @@ fn summarize_centuries(
 ) -> Summary {
   // A chronology's spans never change, so they needn't be read in the same snapshot as the finds.
   chronology = db.snapshot(tx => chronologies.load(edit tx, chronology_id))
-  assemblages = finds.all_assemblages()
+  assemblages = all_assemblages()
   request.compute(() => settlement.summarize(chronology, assemblages))
 }
 
@@ -55,7 +55,7 @@ fn list_sites_in_century(
   (chronology, during) = (chronologies.load(edit tx, chronology_id), years.years_of(century))
   page = sites_inhabited(edit tx, chronology, during, paging)
 
-  items = finds.with_assemblages(edit tx, page.items).map(((site, assemblage)) => SiteInCentury {
+  items = with_assemblages(edit tx, page.items).map(((site, assemblage)) => SiteInCentury {
     site: sites.view(site),
     periods: chronology.periods_of(assemblage).filter_map(period => period.overlap(during)),
     weight: chronology.weight_in(assemblage, century),

@@ -3,8 +3,8 @@ import sql { Row }
 import server/db { Page, PageRequest }
 import server/http
 import ./access { PublicSite }
+import ./assemblages { with_assemblages }
 import ./dating { StyleCount }
-import ./finds
 
 const sites_per_batch = 200
 
@@ -21,7 +21,7 @@ pub fn page<T: Copy + Owned>(
     (batch, next) = db.snapshot(tx => {
       listed =
         tx.page<PublicSite>(access.sites(), "id", PageRequest { after, limit: sites_per_batch })
-      (finds.with_assemblages(edit tx, listed.items), listed.next)
+      (with_assemblages(edit tx, listed.items), listed.next)
     })
 
     room = wanted.limit + 1 - found.size

@@ -4,12 +4,12 @@ import server/db { Page }
 import server/http { Anyone }
 import server/owned
 import server/verbs { Verbs }
+import ./assemblages { all_assemblages }
 import ./census { Census }
 import ./chronologies
 import ./comparison_routes { Abandonments, Chosen, show_abandonments }
 import ./dating { Chronology }
 import ./dating_routes { Strays }
-import ./finds
 import ./presence { MinYears }
 import ./settlement_routes { SummaryRateLimit }
 import ./site_search
@@ -46,7 +46,7 @@ fn compare_centuries(
   threshold: Threshold,
 ) -> Census {
   compared = load_chosen(chosen)
-  assemblages = finds.all_assemblages()
+  assemblages = all_assemblages()
   request.compute(() => census.count(compared, assemblages, threshold.min_years))
 }
 
