@@ -14,6 +14,7 @@ import ./access { Chronologies, Researcher }
 import ./coordinates
 import ./dating { Chronology }
 import ./names { PublicName }
+import ./options { for_paging }
 import ./styles
 import ./years { Span }
 
@@ -23,6 +24,8 @@ pub fn add_routes(edit router: http.Router<Text>) {
   router.change("POST /chronologies", publish)
   router.change("POST /chronologies/:id/withdraw", withdraw)
 }
+
+pub const route_options: options.ByRoute = [("/chronologies", for_paging)]
 
 data Publication is Json, Row {
   id: Id<Chronologies>,

@@ -13,6 +13,7 @@ import ./contemporaries
 import ./dating { Chronology, Sifted, StyleCount }
 import ./dating_routes { Strays }
 import ./empty_years
+import ./options { for_paging, read_by }
 import ./sites { SiteView }
 import ./undated { Undated }
 import ./verdicts { Reading, Verdict, verdict_of }
@@ -23,6 +24,12 @@ pub fn add_routes(edit router: http.Router<Text>) {
   router.read("GET /sites/:id/neighbors", compare_neighbors)
   router.read("GET /sites/:id/abandonments", compare_abandonments)
 }
+
+pub const route_options: options.ByRoute = [
+  ("/sites/:id/overlap/:other_id", read_by<Chosen>()),
+  ("/sites/:id/neighbors", read_by<Reach>() + read_by<Chosen>() + for_paging),
+  ("/sites/:id/abandonments", read_by<Chosen>() + read_by<Strays>()),
+]
 
 // This reads ?chronology=1&chronology=2.
 pub data Chosen is http.Query { chronology: List<Int> = [] }

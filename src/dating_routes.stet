@@ -8,6 +8,7 @@ import ./access { PublicFind }
 import ./assemblages { assemblage_of }
 import ./chronologies
 import ./dating { MinFinds, Sifted, StyleCount }
+import ./options { read_by }
 import ./sites { SiteView }
 import ./weights { Share }
 import ./years { Span }
@@ -16,6 +17,10 @@ pub fn add_routes(edit router: http.Router<Text>) {
   router.query("GET /chronologies/:chronology_id/finds/:id", date_find)
   router.query("GET /chronologies/:chronology_id/sites/:id", date_site)
 }
+
+pub const route_options: options.ByRoute = [
+  ("/chronologies/:chronology_id/sites/:id", read_by<Strays>()),
+]
 
 data DatedFind { id: Int, site_id: Int, style_id: Int, years: Span?, centuries: List<Share> }
 DatedFind is Json { writes_null = true }

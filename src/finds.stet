@@ -10,12 +10,15 @@ import server/row_ids { Id }
 import server/verbs { Verbs }
 import ./access { FieldWorker, Finds, PublicFind }
 import ./names { Notes }
+import ./options { for_paging }
 import ./sites
 import ./styles
 
 pub fn add_routes(edit router: http.Router<Text>) {
   router.query("GET /sites/:site_id/finds", list_finds)
 }
+
+pub const route_options: options.ByRoute = [("/sites/:site_id/finds", for_paging)]
 
 // Only these may reach a find's notes.
 pub fn add_member_routes(edit router: http.Router<Text>) {

@@ -41,6 +41,15 @@ fn add_routes(edit router: http.Router<Text>) {
   router.health("/healthz", () => true)
 }
 
+const route_options: options.ByRoute = styles.route_options
+  + sites.route_options
+  + finds.route_options
+  + chronologies.route_options
+  + dating_routes.route_options
+  + settlement_routes.route_options
+  + comparison_routes.route_options
+  + valley_routes.route_options
+
 // HOSTS lists the names that the server answers to, and DATABASE_URL names the database.
 fn main() {
   system.private_file_modes()
@@ -71,7 +80,7 @@ fn main() {
         request => access.sign_in(request, admin_token),
         http.json_errors,
         add_routes,
-        order: options.RefuseUnknown {},
+        order: options.RefuseUnknown { routes: route_options },
       )
     }
   })

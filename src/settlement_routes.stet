@@ -9,6 +9,7 @@ import ./access { PublicSite }
 import ./assemblages { all_assemblages, with_assemblages }
 import ./chronologies
 import ./dating { Chronology }
+import ./options { for_paging }
 import ./settlement { Summary }
 import ./sites { SiteView }
 import ./weights { Weight }
@@ -23,6 +24,11 @@ pub fn add_routes(edit router: http.Router<Text>) {
   router.query("GET /chronologies/:chronology_id/centuries/:century", list_sites_in_century)
   router.query("GET /chronologies/:chronology_id/years/:year", list_sites_in_year)
 }
+
+pub const route_options: options.ByRoute = [
+  ("/chronologies/:chronology_id/centuries/:century", for_paging),
+  ("/chronologies/:chronology_id/years/:year", for_paging),
+]
 
 // A summary reads every find, so one address can't ask for it without end.
 pub type SummaryRateLimit {}

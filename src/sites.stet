@@ -11,11 +11,14 @@ import server/verbs { Verbs }
 import ./access { FieldWorker, PublicSite, Sites }
 import ./grid { Area, Location }
 import ./names { PublicName, Notes }
+import ./options { for_paging }
 
 pub fn add_routes(edit router: http.Router<Text>) {
   router.read("GET /sites", list_sites)
   router.query("GET /sites/:id", show_site)
 }
+
+pub const route_options: options.ByRoute = [("/sites", for_paging)]
 
 // Only these may reach a site's location or its notes.
 pub fn add_member_routes(edit router: http.Router<Text>) {

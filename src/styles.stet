@@ -10,11 +10,14 @@ import server/row_ids { Id }
 import server/verbs { Verbs }
 import ./access { Styles }
 import ./names { PublicName }
+import ./options { for_paging }
 
 pub fn add_routes(edit router: http.Router<Text>) {
   router.read("GET /styles", list_styles)
   router.change("POST /styles", add_style)
 }
+
+pub const route_options: options.ByRoute = [("/styles", for_paging)]
 
 data Style is Json, Row { id: Id<Styles>, name: Text }
 

@@ -10,6 +10,7 @@ import ./chronologies
 import ./comparison_routes { Abandonments, Chosen, show_abandonments }
 import ./dating { Chronology }
 import ./dating_routes { Strays }
+import ./options { for_paging, read_by }
 import ./presence { MinYears }
 import ./settlement_routes { SummaryRateLimit }
 import ./site_search
@@ -26,6 +27,18 @@ pub fn add_routes(edit router: http.Router<Text>) {
     group.read("GET /valley/abandonments", list_abandonments)
   })
 }
+
+pub const route_options: options.ByRoute = [
+  ("/valley/centuries", read_by<Chosen>() + read_by<Threshold>()),
+  (
+    "/valley/centuries/:century",
+    read_by<Chosen>() + read_by<Threshold>() + read_by<Verdicts>() + for_paging,
+  ),
+  (
+    "/valley/abandonments",
+    read_by<Chosen>() + read_by<Strays>() + read_by<Verdicts>() + for_paging,
+  ),
+]
 
 // A chronology's spans never change, so they needn't be read in the same snapshot as the finds.
 fn load_chosen(chosen: Chosen) -> List<Chronology> {
