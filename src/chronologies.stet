@@ -11,7 +11,7 @@ import server/row
 import server/row_ids { Id }
 import server/verbs { Verbs }
 import ./access { Chronologies, Researcher }
-import ./coordinates
+import ./coordinates { Public }
 import ./dating { Chronology }
 import ./names { PublicName }
 import ./options { for_paging }
@@ -86,13 +86,15 @@ fn show_chronology(_: Anyone, edit tx: Tx, id: Int) -> WithStyles {
   WithStyles { publication: format.Flat(find(edit tx, id)), styles: spans_in(edit tx, id) }
 }
 
-type Source = Text
-  where it.char_count() <= 2000,
-    not coordinates.appear_in(it),
-    "is public, so it can't have what looks like a coordinate: a digit, a point and four digits"
-
+type Source = Text where it.char_count() <= 2000
 type NewSpans = List<StyleSpan> where 1 <= it.size <= 200, "must have 1 to 200 styles"
-data NewChronology is Json { name: PublicName, source: Source = "", styles: NewSpans }
+
+data NewChronology is Json {
+  name: PublicName,
+  source: Public<Source> = Public { text: "" },
+  styles: NewSpans,
+}
+
 data SpanRow is Row { chronology_id: Id<Chronologies>, span: StyleSpan }
 
 fn publish(author: Researcher, edit tx: Tx, new: NewChronology) -> Created<Publication> {
@@ -106,7 +108,7 @@ fn publish(author: Researcher, edit tx: Tx, new: NewChronology) -> Created<Publi
 
   published = row.required(tx.execute_one<Publication>("""
     insert into {access.chronologies_for_researcher(author)} (name, source, style_count, published_by)
-    values ({new.name}, {new.source}, {new.styles.size}, {author.id})
+    values ({new.name.text}, {new.source.text}, {new.styles.size}, {author.id})
     returning *
     """))
 

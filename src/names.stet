@@ -4,19 +4,19 @@ import sql { Row }
 import unicode
 import server/db { Tx }
 import ./access
-import ./coordinates
+import ./coordinates { Public }
 
 pub type Name = Text
   where 1 <= it.char_count() <= 200 and it == unicode.trim(it),
     "must be 1 to 200 characters, with no space at either end"
 
+pub type VisibleName = Name
+  where not it.has_controls(), "can't have a control character, such as a line break",
+    not as_seen(it).is_empty(), "can't have only spaces and invisible characters"
+
 // Anyone can read the name of a style, a site or a chronology. One that's already stored needn't
 // fit this type, so read it as a Text.
-pub type PublicName = Name
-  where not it.has_controls(), "can't have a control character, such as a line break",
-    not as_seen(it).is_empty(), "can't have only spaces and invisible characters",
-    not coordinates.appear_in(it),
-    "is public, so it can't have what looks like a coordinate: a digit, a point and four digits"
+pub type PublicName = Public<VisibleName>
 
 // Notes often say how to get to a site, so only members are shown them.
 pub type Notes = Text where it.char_count() <= 5000, "must be at most 5000 characters"
@@ -75,7 +75,7 @@ pub Kind is Row
 // Fails with 409 if another of that kind has the name.
 pub fn reserve(edit tx: Tx, kind: Kind, name: PublicName) {
   added = tx.execute_and_count("""
-    insert into {access.taken_names()} (kind, key, holders) values ({kind}, {key_of(name)}, 1)
+    insert into {access.taken_names()} (kind, key, holders) values ({kind}, {key_of(name.text)}, 1)
     on conflict do nothing
     """)
 
@@ -91,7 +91,7 @@ pub fn release(edit tx: Tx, kind: Kind, name: Str) {
 }
 
 pub fn rename(edit tx: Tx, kind: Kind, from: Str, to: PublicName) {
-  if key_of(from) == key_of(to) { return }
+  if key_of(from) == key_of(to.text) { return }
   release(edit tx, kind, from)
   reserve(edit tx, kind, to)
 }

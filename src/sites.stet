@@ -64,8 +64,8 @@ fn add_site(worker: FieldWorker, edit tx: Tx, new: NewSite) -> Created<Record> {
   Created(row.required(tx.execute_one<Record>("""
     insert into {access.sites_for_field_worker(worker)}
       (name, notes, latitude, longitude, cell_row, cell_column)
-    values
-      ({new.name}, {notes}, {location.latitude}, {location.longitude}, {cell.row}, {cell.column})
+    values ({new.name.text}, {notes},
+      {location.latitude}, {location.longitude}, {cell.row}, {cell.column})
     returning *
     """)))
 }
@@ -75,7 +75,7 @@ fn correct_site(worker: FieldWorker, edit tx: Tx, id: Int, new: NewSite) -> Reco
   (location, cell) = (new.location, new.location.cell())
   error.found(tx.execute_one<Record>("""
     update {access.sites_for_field_worker(worker)}
-    set name = {new.name}, notes = coalesce({new.notes}, notes),
+    set name = {new.name.text}, notes = coalesce({new.notes}, notes),
       latitude = {location.latitude}, longitude = {location.longitude},
       cell_row = {cell.row}, cell_column = {cell.column}
     where id = {id}

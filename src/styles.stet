@@ -30,7 +30,7 @@ data NewStyle is Json { name: PublicName }
 fn add_style(member: SignedIn<Text>, edit tx: Tx, new: NewStyle) -> Created<Style> {
   names.reserve(edit tx, :style, new.name)
   Created(row.required(tx.execute_one<Style>("""
-    insert into {access.styles_for_member(member)} (name) values ({new.name}) returning *
+    insert into {access.styles_for_member(member)} (name) values ({new.name.text}) returning *
     """)))
 }
 

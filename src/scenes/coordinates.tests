@@ -46,6 +46,15 @@ test "a source that has a coordinate is refused, but it may have a DOI" {
   })
 }
 
+test "a name or a source that also breaks another rule is refused for that one" {
+  with_server(() => {
+    rosa = researcher("rosa")
+    expect is_bad_request(post_style("Ware\n8.1349"), "name", "control character")
+    cited = publish(rosa, "Long", [(add_style(rosa, "Moche"), 1, 9)], "8.1349 ".repeat(300))
+    expect is_bad_request(cited, "source", "2000")
+  })
+}
+
 // What may come just before a number. None of these leaves it inside a DOI.
 const lead_ins: [Str] = [
   "",
