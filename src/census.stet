@@ -203,8 +203,8 @@ fn centuries_across(spans: [Span]) -> List<Century> {
   (start, end) = (years.century_position_of(first), years.century_position_of(last) + 1)
   centuries = List.filled_by(end - start, i => years.century_at(start + i))
   prove every century: Century {
-    if start <= years.position_of(century) < end {
-      centuries[years.position_of(century) - start] == century
+    if start <= years.position_of_century(century) < end {
+      centuries[years.position_of_century(century) - start] == century
     }
   }
 

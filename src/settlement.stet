@@ -158,13 +158,13 @@ fn centuries_reached(chronology: Chronology, assemblage: [StyleCount]) -> List<C
     for at in years.century_position_of(period.first)..years.century_position_of(period.last) + 1 {
       // None comes after the next to be added, which keeps them sorted.
       invariant every century in reached {
-        years.position_of(century) <= min(at, years.century_position_of(period.last))
+        years.position_of_century(century) <= min(at, years.century_position_of(period.last))
       }
 
       invariant every century: Century {
         reached.has(century)
           == ((any done in periods[..i] { touches(done, century) })
-            or years.century_position_of(period.first) <= years.position_of(century) < at)
+            or years.century_position_of(period.first) <= years.position_of_century(century) < at)
       }
 
       reached.push(years.century_at(at))

@@ -9,6 +9,7 @@ import ./access { PublicSite }
 import ./assemblages { all_assemblages, with_assemblages }
 import ./chronologies
 import ./dating { Chronology }
+import ./occupation
 import ./options { for_paging }
 import ./settlement { Summary }
 import ./sites { SiteView }
@@ -63,7 +64,7 @@ fn list_sites_in_century(
 
   items = with_assemblages(edit tx, page.items).map(((site, assemblage)) => SiteInCentury {
     site: sites.view(site),
-    periods: chronology.periods_of(assemblage).filter_map(period => period.overlap(during)),
+    periods: occupation.parts_within(chronology.periods_of(assemblage), during),
     weight: chronology.weight_in(assemblage, century),
   })
 

@@ -31,7 +31,7 @@ pub fn share_of_one(span: Span, century: Century) -> Int {
   claim (result == 0) == (shared_years == 0)
   claim result >= 0
 
-  position = years.position_of(century)
+  position = years.position_of_century(century)
   weight_before(span, position + 1) - weight_before(span, position)
 }
 
@@ -74,7 +74,7 @@ pub fn spread(lots: [Lot]) -> List<Share> {
     invariant shares.sum(share => share.weight.units)
       == lots.sum(lot => lot.finds * weight_before(lot.span, position))
     invariant shares.size == position - start
-    invariant every i, share in shares { years.position_of(share.century) == start + i }
+    invariant every i, share in shares { years.position_of_century(share.century) == start + i }
 
     century = years.century_at(position)
     weight = weight_in(lots, century)
@@ -89,8 +89,8 @@ pub fn spread(lots: [Lot]) -> List<Share> {
   }
 
   prove every century: Century {
-    if start <= years.position_of(century) < end {
-      shares[years.position_of(century) - start].century == century
+    if start <= years.position_of_century(century) < end {
+      shares[years.position_of_century(century) - start].century == century
     }
   }
 

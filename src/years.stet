@@ -51,7 +51,15 @@ pub fn year_before(year: Year) -> Year {
   year_at(position_of(year) - 1)
 }
 
+// The position of the century that a year is in.
 pub fn century_position_of(year: Year) -> CenturyPosition { position_of(year).floor_div(100) }
+
+// There's no century zero either, so century -1 is at -1, and century 1 is at 0.
+pub fn position_of_century(century: Century) -> CenturyPosition {
+  claim century_at(result) == century
+
+  if century > 0 { century - 1 } else { century }
+}
 
 pub fn century_at(position: CenturyPosition) -> Century {
   if position >= 0 { position + 1 } else { position }
