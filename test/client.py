@@ -12,14 +12,23 @@ ADMIN_TOKEN = "the admin's token for these scripts"
 per_thread = threading.local()
 
 
-def call(method, path, body=None, token=None):
+def connection():
+    """Returns this thread's. After a pause it opens again, since the server closes an idle one."""
     if not hasattr(per_thread, "connection"):
         per_thread.connection = http.client.HTTPConnection("127.0.0.1", int(os.environ["PORT"]))
+    elif time.monotonic() - per_thread.last_used > 1:
+        per_thread.connection.close()
+    per_thread.last_used = time.monotonic()
+    return per_thread.connection
+
+
+def call(method, path, body=None, token=None):
     headers = {"content-type": "application/json"}
     if token:
         headers["authorization"] = f"Bearer {token}"
-    per_thread.connection.request(method, path, body and json.dumps(body), headers)
-    response = per_thread.connection.getresponse()
+    server = connection()
+    server.request(method, path, body and json.dumps(body), headers)
+    response = server.getresponse()
     text = response.read()
     assert response.status in (200, 201), (method, path, response.status, text)
     return json.loads(text, parse_float=Decimal)
@@ -32,18 +41,13 @@ def timed_get(path):
     return reply
 
 
-def reconnect():
-    """Call this after a pause, since the server may have closed an idle connection."""
-    del per_thread.connection
-
-
 def wait_until_serving(server):
     for _ in range(600):
         assert server.poll() is None, "the server stopped"
         try:
             return call("GET", "/styles")
         except ConnectionError:
-            reconnect()
+            connection().close()
             time.sleep(0.1)
     raise AssertionError("the server didn't start")
 
@@ -59,8 +63,3 @@ def serving():
         finally:
             server.terminate()
             server.wait()
-
-
-def add_member(role):
-    account = call("POST", "/accounts", {"name": role, "role": role}, ADMIN_TOKEN)
-    return call("POST", f"/accounts/{account['id']}/token", token=ADMIN_TOKEN)["token"]

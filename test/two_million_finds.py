@@ -1,41 +1,24 @@
 #!/usr/bin/env python3
-"""Reads a valley of 10,000 sites from the built server, as the public would.
+"""Tries the most finds: 10,000 sites that each have one of each of 200 styles.
 
-Each site has a find of each of 200 styles. That's too many to enter through the API, so psql does.
+It checks one chronology's summary, and then has several readers call every public route at once.
 """
-import os
 import re
-import subprocess
 from concurrent.futures import ThreadPoolExecutor
 from pathlib import Path
 
-from client import add_member, call, reconnect, serving, timed_get
+from client import call, serving, timed_get
+from survey import load_sites, publish, span
 
 STYLES, SITES, READERS = 200, 10_000, 4
 FINDS = SITES * STYLES
 
 
 def enter_survey():
-    """Styles and sites are numbered from 1. Chronology 1 gives each style the century of its id."""
-    # Checking each find's keys would take most of the script's time.
-    rows = f"""
-        insert into style (name) select 'Style ' || n from generate_series(1, {STYLES}) n;
-        insert into site (name, cell_row, cell_column, latitude, longitude, notes)
-          select 'Site ' || n, -163, -1580, -8.13, -78.99, '' from generate_series(1, {SITES}) n;
-        alter table find drop constraint find_site_id_fkey, drop constraint find_style_id_fkey,
-          drop constraint find_recorded_by_fkey;
-        insert into find (site_id, style_id, recorded_by, notes)
-          select site.id, style.id, 1, '' from site, style order by site.id, style.id;
-        analyze style, site, find
-        """
-    subprocess.run(["psql", "-qX", os.environ["DATABASE_URL"], "-c", rows], check=True)
-
-    reconnect()
-    dated = [
-        {"style_id": id, "years": {"first": id * 100 - 99, "last": id * 100 - 50}}
-        for id in range(1, STYLES + 1)
-    ]
-    call("POST", "/chronologies", {"name": "Long", "styles": dated}, add_member("researcher"))
+    """Chronology 1 gives each style the first half of the century of its id."""
+    styles = range(1, STYLES + 1)
+    load_sites(STYLES, {site: styles for site in range(1, SITES + 1)})
+    publish("Long", [[span(id * 100 - 99, id * 100 - 50) for id in styles]])
 
 
 def check_summary():

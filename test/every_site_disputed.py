@@ -1,15 +1,14 @@
 #!/usr/bin/env python3
-"""Compares five chronologies across a valley of 10,000 sites, each with 20 of 200 styles.
+"""Tries the most disputes: five chronologies across 10,000 sites, each with 20 of 200 styles.
 
 The first five have as many gaps as they can. The next five dispute every site in every century,
 with all of its styles at issue. Answers are checked against sets of years, and lists against counts.
 """
-import os
 import random
-import subprocess
 from collections import Counter
 
-from client import add_member, call, reconnect, serving, timed_get
+from client import call, serving, timed_get
+from survey import choosing, load_sites, publish, run_sql, span, years_in
 
 STYLES, SITES, STYLES_PER_SITE, CHRONOLOGIES = 200, 10_000, 20, 5
 VERDICTS = ["agreed", "disputed", "unopposed", "rejected", "unknown"]
@@ -20,31 +19,8 @@ def enter_survey():
     """Returns each site's styles by its id. Styles and sites are numbered from 1."""
     styles = range(1, STYLES + 1)
     found = {site: sorted(rng.sample(styles, STYLES_PER_SITE)) for site in range(1, SITES + 1)}
-    finds = "".join(f"{site}\t{style}\t1\t\n" for site in found for style in found[site])
-    rows = f"""
-        insert into style (name) select 'Style ' || n from generate_series(1, {STYLES}) n;
-        insert into site (name, cell_row, cell_column, latitude, longitude, notes)
-          select 'Site ' || n, -163, -1580, -8.13, -78.99, '' from generate_series(1, {SITES}) n;
-        copy find (site_id, style_id, recorded_by, notes) from stdin;
-        analyze style, site, find
-        """
-    command = ["psql", "-qX", os.environ["DATABASE_URL"], "-c", rows]
-    subprocess.run(command, input=finds, text=True, check=True)
-    reconnect()
+    load_sites(STYLES, found)
     return found
-
-
-def publish(name, rivals):
-    """Each rival is a first and last year for each style. Returns the query that chooses them."""
-    author, chosen = add_member("researcher"), []
-    for n, spans in enumerate(rivals):
-        dated = [
-            {"style_id": id, "years": {"first": first, "last": last}}
-            for id, (first, last) in enumerate(spans, 1)
-        ]
-        published = call("POST", "/chronologies", {"name": f"{name} {n}", "styles": dated}, author)
-        chosen.append(f"chronology={published['id']}")
-    return "&".join(chosen)
 
 
 def all_items(path):
@@ -58,12 +34,9 @@ def all_items(path):
         assert len(page["items"]) == 100
 
 
-def check_century(found, rivals, query, counted, min_years):
-    during = set(range(counted["years"]["first"], counted["years"]["last"] + 1))
-    given = [
-        {id: during & set(range(first, last + 1)) for id, (first, last) in enumerate(spans, 1)}
-        for spans in rivals
-    ]
+def check_century(found, compared, query, counted, min_years):
+    during = years_in([counted["years"]])
+    given = [{id: during & years_in([one]) for id, one in enumerate(spans, 1)} for spans in compared]
 
     expected = []
     for site, styles in found.items():
@@ -101,16 +74,16 @@ def check_centuries(query):
 
 def check_scattered(found):
     """Each puts the styles in its own order, with a gap after every one."""
-    rivals = []
+    compared = []
     for _ in range(CHRONOLOGIES):
         starts = rng.sample(range(-19_950, 20_000, 200), STYLES)
-        rivals.append([(start, start + rng.randrange(51, 150)) for start in starts])
-    query = publish("Scattered", rivals)
+        compared.append([span(start, start + rng.randrange(51, 150)) for start in starts])
+    query = choosing(publish("Scattered", compared))
 
     check_centuries(query)
     strict = f"{query}&min_years=40"
     last_bce = timed_get(f"/valley/centuries?{strict}")["centuries"][199]
-    check_century(found, rivals, strict, last_bce, 40)
+    check_century(found, compared, strict, last_bce, 40)
     assert timed_get(f"/valley/centuries/1?{query}&verdict=unknown")["items"] == []
 
     listed = timed_get(f"/valley/abandonments?{query}&verdict=disputed")["items"]
@@ -123,12 +96,10 @@ def check_scattered(found):
 
 def check_strays(found, query):
     """The styles with even ids get a second find at each of their sites, so the rest are strays."""
-    again = """
+    run_sql("""
         insert into find (site_id, style_id, recorded_by, notes)
           select site_id, style_id, recorded_by, notes from find where style_id % 2 = 0
-        """
-    subprocess.run(["psql", "-qX", os.environ["DATABASE_URL"], "-c", again], check=True)
-    reconnect()
+        """)
 
     strict = f"{query}&min_finds=2"
     listed = timed_get(f"/valley/abandonments?{strict}")["items"]
@@ -141,8 +112,9 @@ def check_strays(found, query):
 
 def check_opposed(found):
     """Some put every style in all of the years before year 1, and the others in all from then on."""
-    rivals = [[(1, 20_000) if n % 2 else (-20_000, -1)] * STYLES for n in range(CHRONOLOGIES)]
-    for one in check_centuries(publish("Opposed", rivals)):
+    eras = [span(-20_000, -1), span(1, 20_000)]
+    compared = [[eras[n % 2]] * STYLES for n in range(CHRONOLOGIES)]
+    for one in check_centuries(choosing(publish("Opposed", compared))):
         assert one["verdicts"]["disputed"] == SITES
         assert sum(style["sites"] for style in one["styles_at_issue"]) == SITES * STYLES_PER_SITE
 
