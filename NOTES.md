@@ -16,10 +16,8 @@
 13. Whatever is stored reads as it was stored, even a name or source that would be refused if it were sent today.
 
 ## Other rules
-- A find is one entry of one style, and weighs one however many sherds it has. Its weight is spread evenly over its span's years, and is given to six places. Its running total is rounded down at the end of each century, so thirds are 0.333333, 0.333333 and 0.333334.
-- An abandonment is a gap of at least one year between two of a site's periods. The years before the first period and after the last aren't one.
+- A find is one entry of one style, and weighs one however many sherds it has. Its weight is given to six places. Its running total is rounded down at the end of each century, so thirds are 0.333333, 0.333333 and 0.333334.
 - A site's abandonments are in the order of the first chronology that shows each, and then of their years.
-- A style can be a stray whether or not it's dated.
 - `min_years` doesn't change which centuries `/valley/centuries` lists.
 - In the valley's two lists, a page only has a `next` if another site follows.
 - An unknown option is refused even if it's empty, and before a bad value or a missing row is. The routes that need a token, and `/healthz`, ignore one.
@@ -31,5 +29,4 @@
 - A style can't be renamed, merged or removed. So finds under a misspelled style stay undated until each is removed and entered again.
 - Any field worker may correct or remove any site or find, but a site can't be removed while it has finds. A `notes` of `null` gets 400.
 - Years run from -20000 to 20000. A location is in degrees, with up to six places.
-- A chronology has up to 200 styles, and a comparison up to 20 chronologies. If more than 20 are current, the reader has to choose.
-- A name has up to 200 characters, a source 2,000 and notes 5,000.
+- A chronology has up to 200 styles. A name has up to 200 characters, a source 2,000 and notes 5,000.
