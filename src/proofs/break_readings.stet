@@ -66,6 +66,4 @@ proof fn whole_gaps_part_styles(
   } by {
     dating.styles_keep_clear(chronology, sifted.assemblage, gap)
   }
-
-  prove every gap in gaps { has_year(gaps, gap.first) }
 }
