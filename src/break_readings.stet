@@ -157,38 +157,53 @@ pub fn place(chronology: Chronology, gaps: [Span], between: Break) -> Placement 
   claim picks_from(chronology, gaps, between, result)
   claim result.kind != :apart or leaves_a_year_in(chronology, between)
 
-  ends = between.earlier_styles.filter_map(id => chronology.spans.get(id)?.last)
-  starts = between.later_styles.filter_map(id => chronology.spans.get(id)?.first)
-  last_before = ends.max() else return Placement { kind: :group_undated }
-  first_after = starts.min() else return Placement { kind: :group_undated }
-
-  prove dates_some_of_each_group(chronology, between)
-  prove every first: Int {
-    (last_before < first) == every id in between.earlier_styles {
-      if chronology.spans.get(id) is some(span) { span.last < first }
-    }
-  }
-
-  prove every last: Int {
-    (last < first_after) == every id in between.later_styles {
-      if chronology.spans.get(id) is some(span) { last < span.first }
-    }
-  }
-
+  undated = Placement { kind: :group_undated }
+  earlier = extent_of(chronology, between.earlier_styles) else return undated
+  later = extent_of(chronology, between.later_styles) else return undated
   prove every gap in gaps {
     parts(chronology, between, gap.first, gap.last)
-      == (last_before < gap.first and gap.last < first_after)
+      == (earlier.last < gap.first and gap.last < later.first)
   }
 
-  separating = gaps.filter(gap => last_before < gap.first and gap.last < first_after)
+  separating = gaps.filter(gap => earlier.last < gap.first and gap.last < later.first)
   if separating.is_empty() { return Placement { kind: :together } }
   prove gaps.has(separating[0])
     and parts(chronology, between, separating[0].first, separating[0].last)
-  if ends.size < between.earlier_styles.size or starts.size < between.later_styles.size {
-    return Placement { kind: :apart_so_far }
-  }
+  if not earlier.is_whole or not later.is_whole { return Placement { kind: :apart_so_far } }
 
   Placement { kind: :apart, gaps: separating }
+}
+
+// The first and last years that a chronology gives to any style of a group. It's whole if the
+// chronology dates all of them.
+data Extent { first: Int, last: Int, is_whole: Bool }
+
+// Returns none if it dates none of them. A search of the whole valley spends much of its time here,
+// so this builds no list.
+fn extent_of(chronology: Chronology, group: [Int]) -> Extent? {
+  claim (result is not none) == any id in group { chronology.spans.has(id) }
+  claim if result is some(extent) {
+    are_ends_of(chronology, group, extent.first, extent.last)
+      and extent.is_whole == every id in group { chronology.spans.has(id) }
+  }
+
+  var first = Int.max_value(), last = Int.min_value(), is_whole = true
+  for at, id in group {
+    invariant is_whole == every done in group[..at] { chronology.spans.has(done) }
+    invariant if any done in group[..at] { chronology.spans.has(done) } {
+      first <= last and are_ends_of(chronology, group[..at], first, last)
+    } else {
+      first == Int.max_value() and last == Int.min_value()
+    }
+
+    if chronology.spans.get(id) is some(span) {
+      (first, last) = (min(first, span.first), max(last, span.last))
+    } else {
+      is_whole = false
+    }
+  }
+
+  if first <= last { Extent { first, last, is_whole } } else { none }
 }
 
 pub fn fills_every_gap(periods: [Span], placements: [Placement]) -> Bool {

@@ -43,6 +43,16 @@ spec fn kind_given(chronology: Chronology, between: Break, has_gap: Bool) -> Kin
   if dates_all_of_each_group(chronology, between) { :apart } else { :apart_so_far }
 }
 
+spec fn are_ends_of(chronology: Chronology, group: [Int], first: Int, last: Int) -> Bool {
+  (every id in group {
+    if chronology.spans.get(id) is some(span) { first <= span.first and span.last <= last }
+  })
+    and (any id in group {
+      chronology.spans.get(id) is some(span) and span.first == first
+    })
+    and any id in group { chronology.spans.get(id) is some(span) and span.last == last }
+}
+
 // If one year of a gap comes between two groups of the site's styles, all of its years do.
 proof fn whole_gaps_part_styles(
   chronology: Chronology,
