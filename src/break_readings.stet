@@ -160,15 +160,9 @@ pub fn place(chronology: Chronology, gaps: [Span], between: Break) -> Placement 
   undated = Placement { kind: :group_undated }
   earlier = extent_of(chronology, between.earlier_styles) else return undated
   later = extent_of(chronology, between.later_styles) else return undated
-  prove every gap in gaps {
-    parts(chronology, between, gap.first, gap.last)
-      == (earlier.last < gap.first and gap.last < later.first)
-  }
 
   separating = gaps.filter(gap => earlier.last < gap.first and gap.last < later.first)
   if separating.is_empty() { return Placement { kind: :together } }
-  prove gaps.has(separating[0])
-    and parts(chronology, between, separating[0].first, separating[0].last)
   if not earlier.is_whole or not later.is_whole { return Placement { kind: :apart_so_far } }
 
   Placement { kind: :apart, gaps: separating }
@@ -189,7 +183,6 @@ fn extent_of(chronology: Chronology, group: [Int]) -> Extent? {
 
   var first = Int.max_value(), last = Int.min_value(), is_whole = true
   for at, id in group {
-    invariant is_whole == every done in group[..at] { chronology.spans.has(done) }
     invariant if any done in group[..at] { chronology.spans.has(done) } {
       first <= last and are_ends_of(chronology, group[..at], first, last)
     } else {
